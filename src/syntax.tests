@@ -1,0 +1,63 @@
+fn parsed(source: Str) -> List<Statement> { parse(lexer.tokenize(source)) }
+
+// Writes a formula's tree with its structure made plain.
+fn outline(formula: Str) -> Text {
+  [:alias(definition)] = parsed("let x = {formula}") else panic("expected one alias")
+  definition.value.outline()
+}
+
+fn Expr.outline(self) -> Text {
+  match @shape {
+    :literal(text) | :name(text) => text
+    :metric(name) => "[{name}]"
+    :chain(chain, terms) => {
+      parts = terms.map(term => "{if term.is_inverted { "~" } else { "" }}{term.value.outline()}")
+      "{chain.name}({parts.join(" ")})"
+    }
+    :operation(operation, operands) =>
+      "{operation.name}({operands.map(operand => operand.outline()).join(" ")})"
+    :call(call) => {
+      arguments = call.arguments.map(argument => argument.outline()).join(" ")
+      "{call.function}({arguments}|{call.filter?.outline() else ""}|{call.window else ""})"
+    }
+  }
+}
+
+test "operators bind as they do in SQL" {
+  expect outline("a - b * -c / (d + [e])") == "sum(a ~product(b minus(c) ~parentheses(sum(d [e]))))"
+  expect outline("a or not b + 1 > 2 AND c")
+    == "any_of(a all_of(logical_not(greater(sum(b 1) 2)) c))"
+  expect outline("a not in (1, 2) and b is not null and c <> TRUE")
+    == "all_of(is_not_in(a 1 2) is_not_null(b) unequal(c true))"
+}
+
+test "a call may have arguments, a filter and a time window" {
+  expect outline("SUM(a where b over last 30 Day)") == "sum(a|b|last 30 days)"
+  expect outline("count(over this month)") == "count(||this month)"
+  expect outline("div(a, b)") == "div(a b||)"
+}
+
+test "a statement runs until the next one begins" {
+  [:alias(first), :show(second)] =
+    parsed("title 'T'\nlet a = 1\n  + 2 # sum\nshow 'A' = a") else panic("expected two statements")
+  expect first.value.span == Span { start: 18, end: 25 }
+  expect second.name.text == "'A'"
+}
+
+test "a mistake says what was expected, and where" {
+  expect parsed("let a = 1 +") fails Mistake { at: 11, message: "expected a formula" }
+  expect parsed("let a = (1 let b = 2") fails Mistake { at: 11, message: "expected `)`" }
+  expect parsed("let null = 1") fails Mistake { at: 4, message: "expected a name" }
+  expect parsed("show a = 1") fails Mistake { at: 5, message: "expected a label in quotes" }
+  expect parsed("let a = f(over last 3 moons)") fails Mistake { at: 22, .. }
+  expect parsed("let a = sum(x) where y") fails Mistake { at: 15, .. }
+  expect parsed("let a = 1 < 2 < 3") fails Mistake { at: 14, .. }
+}
+
+test "endless nesting is a mistake, and doesn't overflow the stack" {
+  opening = each("(", "-", "not ", "f(")
+  expect parsed("let a = {opening.repeat(5000)}") fails Mistake {
+    message: "this formula is nested too deeply",
+    ..,
+  }
+}
