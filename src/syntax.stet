@@ -116,7 +116,7 @@ fn Parser.is_at_operator(self, chain: Chain) -> Bool {
 }
 
 fn Parser.term(edit self, chain: Chain) -> Expr {
-  max_depth 1000  // Each pair of parentheses takes four levels.
+  max_depth 600  // Each pair of parentheses takes four levels.
 
   start = @start()
   match chain {

@@ -1,0 +1,52 @@
+// The terms of a sum, a product or a filter, with their order forgotten.
+import ./pool { Formula, TooLarge }
+
+pub data Entry { formula: Formula, count: Int }
+
+// The entries are sorted and merged, so two bags are `==` if they hold the same terms. Repeats are
+// counted and not listed, since each of a few aliases can double a formula's length.
+pub type Bag { pub readonly entries: List<Entry> }
+
+pub fn Bag.empty() -> Bag { Bag { entries: [] } }
+
+pub fn Bag.single(formula: Formula) -> Bag { Bag { entries: [Entry { formula, count: 1 }] } }
+
+pub fn Bag.of(formulas: [Formula]) -> Bag {
+  Bag.of_entries(formulas.map(formula => Entry { formula, count: 1 }))
+}
+
+pub fn Bag.union(bags: [Bag]) -> Bag { Bag.of_entries(bags.flat_map(bag => bag.entries)) }
+
+pub fn Bag.of_entries(take unsorted: List<Entry>) -> Bag {
+  unsorted.sort_by(entry => entry.formula)
+  var entries = List<Entry>()
+  for entry in unsorted {
+    if edit entries.last() is some(last) and last.formula == entry.formula {
+      last.count = last.count.checked_add(entry.count) else fail TooLarge {}
+    } else if entry.count > 0 {
+      entries.push(entry)
+    }
+  }
+
+  Bag { entries }
+}
+
+pub fn Bag.is_empty(self) -> Bool { @entries.is_empty() }
+
+// Returns the term, if there's exactly one.
+pub fn Bag.only(self) -> Formula? {
+  if @entries is [entry] and entry.count == 1 { entry.formula } else { none }
+}
+
+pub fn Bag.count(self, formula: Formula) -> Int {
+  at = @entries.partition_point(entry => entry.formula < formula)
+  if @entries.get(at) is some(entry) and entry.formula == formula { entry.count } else { 0 }
+}
+
+// Gives each term a new count. A term whose count isn't positive is dropped.
+pub fn Bag.recounted(self, new_count: fn(Entry) -> Int) -> Bag {
+  entries = @entries.map(entry => Entry { ..entry, count: new_count(entry) })
+  Bag { entries: entries.filter(entry => entry.count > 0) }
+}
+
+pub fn Bag.distinct(self) -> Bag { @recounted(_ => 1) }
