@@ -1,0 +1,144 @@
+// Expands aliases and metric names, and finds the normalized formula of each piece of the text.
+import ./algebra
+import ./bag { Bag }
+import ./lexer { Mistake, Span }
+import ./pool { Formula, Pool, TooLarge }
+import ./syntax { Chain, Definition, Expr, Operation }
+
+// A stretch of text, and the formula that it stands for.
+pub data Piece { span: Span, formula: Formula, form: Form }
+
+pub type Form =
+  | reference  // the name of an alias or a metric
+  | chain(Chain, List<Term>)
+  | other(List<Piece>)
+
+// `adds` is what the term contributes to its chain, after any subtraction or division.
+pub data Term { operator: Span?, is_inverted: Bool, piece: Piece, adds: Bag }
+
+// The names that have been defined so far. A formula sees only those above it, so none is circular.
+pub type Scope {
+  pub formulas: Pool,
+  metrics: Map<Text, Formula> = Map(),
+  aliases: Map<Text, Formula> = Map(),
+  columns: Set<Text> = Set(),
+}
+
+pub fn Scope.new() -> Scope { Scope { formulas: Pool.new() } }
+
+// Returns a scope with these metrics but not these aliases. `formulas` has to include this scope's.
+pub fn Scope.for_another_file(self, take formulas: Pool) -> Scope {
+  Scope { formulas, metrics: @metrics }
+}
+
+pub fn Scope.define_alias(edit self, definition: Definition) -> Piece {
+  name = definition.name
+  if @aliases.has(name.text) {
+    fail Mistake { at: name.span.start, message: "`{name.text}` is defined twice" }
+  }
+
+  // The earlier use was read as a column. If it meant this alias, it could match the wrong metric.
+  if @columns.has(name.text) {
+    fail Mistake { at: name.span.start, message: "`{name.text}` is used above its definition" }
+  }
+
+  piece = @normalize(definition.value)
+  @aliases[name.text] = piece.formula
+  piece
+}
+
+pub fn Scope.define_metric(edit self, definition: Definition) -> Formula {
+  name = definition.name
+  if @metrics.has(name.text) {
+    fail Mistake { at: name.span.start, message: "[{name.text}] is defined twice" }
+  }
+
+  formula = @normalize(definition.value).formula
+  @metrics[name.text] = formula
+  formula
+}
+
+pub fn Scope.normalize(edit self, expr: Expr) -> Piece {
+  @piece(expr) catch TooLarge {} {
+    fail Mistake { at: expr.span.start, message: "this formula is too large to expand" }
+  }
+}
+
+fn Scope.piece(edit self, expr: Expr) -> Piece {
+  span = expr.span
+  match expr.shape {
+    :literal(text) => Piece { span, formula: @formulas.add(:literal(text)), form: :other([]) }
+    :name(name) => {
+      if @aliases.get(name) is some(formula) { return Piece { span, formula, form: :reference } }
+      @columns.add(name)
+      Piece { span, formula: @formulas.add(:column(name)), form: :other([]) }
+    }
+    :metric(name) => {
+      formula = @metrics.get(name)
+        else fail Mistake { at: span.start, message: "[{name}] hasn't been defined in the catalog" }
+      Piece { span, formula, form: :reference }
+    }
+    :chain(chain, written) => {
+      terms = written.map(term => @term(chain, term))
+      formula = algebra.combine(edit @formulas, chain, Bag.union(terms.map(term => term.adds)))
+      Piece { span, formula, form: :chain(chain, terms) }
+    }
+    :operation(operation, written) => {
+      operands = written.map(operand => @piece(operand))
+      formula = apply(edit @formulas, operation, operands.map(operand => operand.formula))
+      Piece { span, formula, form: :other(operands) }
+    }
+    :call(call) => @call(span, call)
+  }
+}
+
+fn Scope.term(edit self, chain: Chain, term: syntax.Term) -> Term {
+  piece = @piece(term.value)
+  formula = if not term.is_inverted {
+    piece.formula
+  } else if chain is :sum {
+    algebra.negate(edit @formulas, piece.formula)
+  } else {
+    @formulas.add(:ordered(:reciprocal, [piece.formula]))
+  }
+
+  adds = algebra.terms_of(edit @formulas, chain, formula)
+  Term { operator: term.operator, is_inverted: term.is_inverted, piece, adds }
+}
+
+fn Scope.call(edit self, span: Span, call: syntax.Call) -> Piece {
+  var parts = call.arguments.map(argument => @piece(argument))
+  arguments = parts.map(part => part.formula)
+  var filter = Bag.empty()
+  if call.filter is some(written) {
+    condition = @piece(written)
+    filter = algebra.terms_of(edit @formulas, :all_of, condition.formula)
+    parts.push(condition)
+  }
+
+  normalized = pool.Call { function: call.function, arguments, filter, window: call.window }
+  Piece { span, formula: @formulas.add(:call(normalized)), form: :other(parts) }
+}
+
+fn apply(edit formulas: Pool, operation: Operation, operands: [Formula]) -> Formula {
+  node: pool.Node = match operation {
+    :parentheses => return operands[0]
+    :minus => return algebra.negate(edit formulas, operands[0])
+    :logical_not => :ordered(:logical_not, operands)
+    :equal => :unordered(:equal, Bag.of(operands))
+    :unequal => :unordered(:unequal, Bag.of(operands))
+    :less => :ordered(:less, operands)
+    :at_most => :ordered(:at_most, operands)
+    :greater => :ordered(:less, operands.reversed())
+    :at_least => :ordered(:at_most, operands.reversed())
+    :is_null => :ordered(:is_null, operands)
+    :is_not_null => :ordered(:logical_not, [apply(edit formulas, :is_null, operands)])
+    :is_in => {
+      choices = formulas.add(:unordered(:choices, Bag.of(operands[1..]).distinct()))
+      :ordered(:is_in, [operands[0], choices])
+    }
+    :is_not_in => :ordered(:logical_not, [apply(edit formulas, :is_in, operands)])
+  }
+
+  formulas.add(node)
+}
