@@ -10,6 +10,7 @@ pub data Piece { span: Span, formula: Formula, form: Form }
 
 pub type Form =
   | reference  // the name of an alias or a metric
+  | parentheses(Piece)
   | chain(Chain, List<Term>)
   | other(List<Piece>)
 
@@ -82,6 +83,10 @@ fn Scope.piece(edit self, expr: Expr) -> Piece {
       terms = written.map(term => @term(chain, term))
       formula = algebra.combine(edit @formulas, chain, Bag.union(terms.map(term => term.adds)))
       Piece { span, formula, form: :chain(chain, terms) }
+    }
+    :operation(:parentheses, [written]) => {
+      inner = @piece(written)
+      Piece { span, formula: inner.formula, form: :parentheses(inner) }
     }
     :operation(operation, written) => {
       operands = written.map(operand => @piece(operand))

@@ -1,0 +1,32 @@
+// Substitutes metric names into one report, and checks that its meaning hasn't changed.
+import ./catalog { Catalog }
+import ./edits { Edit }
+import ./search { Finding }
+
+// The findings' positions are in the original text.
+pub data Rewritten { text: Text, findings: List<Finding> }
+
+pub fn rewrite(official: Catalog, source: Str) -> Rewritten {
+  claim if succeeds and result.text != source { means_the_same(official, source, result.text) }
+
+  report = official.read_report(source)
+  findings = search.find(official.sought, report.pieces)
+  var changes = List<Edit>()
+  for finding in findings {
+    if finding.verdict is :exact(needed) { changes.extend(needed) }
+  }
+
+  text = edits.apply(source, report.commented_gaps, changes)
+  if text != source and not means_the_same(official, source, text) {
+    panic("a substitution would have changed what the report computes")
+  }
+
+  Rewritten { text, findings }
+}
+
+// Reads both texts afresh, and compares the normalized formula of each `let` and `show`.
+fn means_the_same(official: Catalog, before: Str, after: Str) -> Bool {
+  first = official.read_report(before) catch _ { return false }
+  second = official.read_report_into(first.formulas, after) catch _ { return false }
+  first.pieces.map(piece => piece.formula) == second.pieces.map(piece => piece.formula)
+}
