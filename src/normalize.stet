@@ -125,7 +125,7 @@ fn Scope.call(edit self, span: Span, call: syntax.Call) -> Piece {
   Piece { span, formula: @formulas.add(:call(normalized)), form: :other(parts) }
 }
 
-fn apply(edit formulas: Pool, operation: Operation, operands: [Formula]) -> Formula {
+fn apply(edit formulas: Pool, operation: Operation, take operands: List<Formula>) -> Formula {
   node: pool.Node = match operation {
     :parentheses => return operands[0]
     :minus => return algebra.negate(edit formulas, operands[0])

@@ -1,0 +1,148 @@
+// These tests run the real main on a simulated machine.
+import sim
+import server/scenarios { CommandResult, check_all_or_nothing, read_file, run_command, write_file }
+
+const copied = "title 'Costs'\nshow 'Costs' = taxes + fees\n"
+const named = "title 'Costs'\nshow 'Costs' = [costs]\n"
+
+fn with_tool(scene: fn()) {
+  scenarios.run(
+    main,
+    autostart: false,
+    files: [
+      ("metrics", "metric costs = fees + taxes\nmetric cut = 0.3 * gross\n"),
+      ("a", copied),
+      ("all/b.report", copied),
+      ("all/eu/c.report", copied),
+      ("all/notes.txt", copied),
+      ("all/.old/d.report", copied),
+    ],
+    scene,
+  )
+}
+
+test "a report is changed in place, and a second run has nothing to do" with scenarios {
+  with_tool(() => {
+    expect run_command("-c metrics a") == CommandResult {
+      stdout: "a:2:16: replaced with [costs]\n1 replacement and 0 notes in 1 report\n",
+    }
+
+    expect read_file("a") == named
+    expect run_command("-c metrics a")
+      == CommandResult { stdout: "0 replacements and 0 notes in 1 report\n" }
+  })
+}
+
+test "a dry run prints a diff, and writes nothing" with scenarios {
+  with_tool(() => {
+    stdout = """
+      a:2:16: replaced with [costs]
+      --- a
+      +++ a
+      @@ -1,2 +1,2 @@
+       title 'Costs'
+      -show 'Costs' = taxes + fees
+      +show 'Costs' = [costs]
+
+      1 replacement and 0 notes in 1 report (dry run: nothing was written)
+
+      """
+    expect run_command("-c metrics --dry-run a") == CommandResult { stdout }
+    expect read_file("a") == copied
+  })
+}
+
+test "a folder is searched for reports that aren't hidden" with scenarios {
+  with_tool(() => {
+    stdout = """
+      all/b.report:2:16: replaced with [costs]
+      all/eu/c.report:2:16: replaced with [costs]
+      2 replacements and 0 notes in 2 reports
+
+      """
+    expect run_command("-c metrics {each("all", "all/")}") == CommandResult { stdout }
+    expect read_file("all/eu/c.report") == named
+    expect read_file("all/notes.txt") == copied and read_file("all/.old/d.report") == copied
+  })
+}
+
+test "a bad report is left alone, and the others are still done" with scenarios {
+  with_tool(() => {
+    write_file("broken", "{copied}show 'x' = (1\n")
+    write_file("binary", [u8(0xff)])
+    stderr = """
+      submetric: broken:4:1: expected `)`
+      submetric: gone: no such file or folder
+      submetric: binary: it isn't UTF-8 text
+      submetric: metrics:1:8: `metric` belongs in the catalog
+
+      """
+    result = run_command("-c metrics broken gone binary metrics a")
+    expect result.exit_code == 1 and result.stderr == stderr
+    expect read_file("broken") == "{copied}show 'x' = (1\n" and read_file("a") == named
+  })
+}
+
+test "nothing is done without a good catalog and a report" with scenarios {
+  with_tool(() => {
+    expect run_command("-c all/b.report a") == CommandResult {
+      exit_code: 2,
+      stderr: "submetric: all/b.report:2:6: `show` belongs in a report\n",
+    }
+
+    for arguments in ["a", "-c metrics", "-c gone a"] {
+      expect run_command(arguments).exit_code == 2
+    }
+
+    expect read_file("a") == copied
+  })
+}
+
+test "whatever fails, a report is the old one or the new one" with scenarios {
+  // A run that has nothing to change syncs nothing. So if the first run's sync failed, a power cut
+  // can still bring back the old report, which computes the same.
+  with_tool(() => check_all_or_nothing("-c metrics a", second_run_lasts: false))
+}
+
+type EditOutcome = kept | kept_and_reported | lost
+
+test "an analyst's edit during a run is noticed, up to the last look before the rename"
+    with scenarios {
+  with_tool(() => {
+    var outcomes = List<EditOutcome>()
+    for operation in 1..=60 {
+      write_file("a", copied)
+      (result, saved) = sim.pause_at_file_operation(
+        operation,
+        1m,
+        () => run_command("-c metrics a"),
+        _ => write_file("a", "title 'New'"),
+      )
+      if saved is none { break }
+
+      is_kept = read_file("a") == "title 'New'"
+      outcomes.push(
+        if not is_kept { :lost } else if result.exit_code == 1 { :kept_and_reported } else { :kept }
+      )
+    }
+
+    // The stages are: before the read, before the last look, before the rename, and after it.
+    expect outcomes.count(outcome => outcome is :lost) <= 5
+    outcomes.dedup()
+    expect outcomes == [:kept, :kept_and_reported, :lost, :kept]
+  })
+}
+
+test "two runs at once leave the report as one would" with scenarios {
+  with_tool(() => {
+    operation = each(1..=60)
+    (_, second) = sim.pause_at_file_operation(
+      operation,
+      1m,
+      () => run_command("-c metrics a"),
+      _ => run_command("-c metrics a"),
+    )
+    if operation == 60 { expect second is none }
+    expect read_file("a") == named
+  })
+}
