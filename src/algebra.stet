@@ -44,7 +44,7 @@ fn negate_each(edit formulas: Pool, terms: Bag) -> Bag {
 
 fn is_negated(edit formulas: Pool, formula: Formula) -> Bool {
   sign = formulas.add(:minus_sign)
-  formulas.node(formula) is :chain(:product, factors) and factors.count(sign) > 0
+  formulas.node(formula) is :chain(:product, factors) and factors.has(sign)
 }
 
 fn own_terms(formulas: Pool, chain: Chain, formula: Formula) -> Bag {

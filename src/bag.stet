@@ -50,3 +50,13 @@ pub fn Bag.recounted(self, new_count: fn(Entry) -> Int) -> Bag {
 }
 
 pub fn Bag.distinct(self) -> Bag { @recounted(_ => 1) }
+
+pub fn Bag.has(self, formula: Formula) -> Bool { @count(formula) > 0 }
+
+pub fn Bag.has_all(self, other: Bag) -> Bool {
+  other.entries.all(entry => @count(entry.formula) >= entry.count)
+}
+
+pub fn Bag.without(self, other: Bag) -> Bag {
+  @recounted(entry => entry.count - other.count(entry.formula))
+}

@@ -1,27 +1,34 @@
 // The official metrics, and reports as they read in the light of them.
+import ./algebra
+import ./bag { Bag }
 import ./lexer { Mistake, Span }
 import ./normalize { Piece, Scope }
 import ./pool { Formula, Pool }
-import ./syntax
+import ./syntax { Chain }
 
-pub data Metric { name: Text, formula: Formula }
+// The terms of a metric, or of its negation, as they would appear among others in a longer chain.
+// `formula` is those terms combined.
+pub data Pattern { metric: Text, is_negated: Bool, chain: Chain, terms: Bag, formula: Formula }
 
-// `sought` has the metrics whose copies are looked for, in the catalog's order.
-pub type Catalog { scope: Scope, pub readonly sought: List<Metric> }
+// `sought` names the formulas whose copies are looked for, in the catalog's order.
+pub type Catalog {
+  scope: Scope,
+  pub readonly sought: Map<Formula, Text>,
+  pub readonly patterns: List<Pattern>,
+}
 
 // `pieces` has the whole formula of each `let` and `show`. `formulas` has the catalog's as well.
 pub data Report { formulas: Pool, pieces: List<Piece>, commented_gaps: List<Span> }
 
 pub fn parse(source: Str) -> Catalog {
-  var scope = Scope.new(), sought = List<Metric>(), seen = Set<Formula>()
+  var scope = Scope.new(), sought = Map<Formula, Text>()
   for statement in syntax.parse(lexer.tokenize(source)) {
     match statement {
       :alias(definition) => _ = scope.define_alias(definition)
       :metric(definition) => {
         formula = scope.define_metric(definition)
-        if is_distinctive(scope.formulas, formula) and not seen.has(formula) {
-          seen.add(formula)
-          sought.push(Metric { name: definition.name.text, formula })
+        if is_distinctive(scope.formulas, formula) and not sought.has(formula) {
+          sought[formula] = definition.name.text
         }
       }
       :show(definition) => fail Mistake {
@@ -31,7 +38,27 @@ pub fn parse(source: Str) -> Catalog {
     }
   }
 
-  Catalog { scope, sought }
+  var patterns = List<Pattern>()
+  for formula, metric in sought {
+    more = patterns_of(edit scope.formulas, metric, formula) catch pool.TooLarge {} {
+      panic("a negation is no larger than its formula")
+    }
+
+    patterns.append(more)
+  }
+
+  Catalog { scope, sought, patterns }
+}
+
+fn patterns_of(edit formulas: Pool, metric: Str, official: Formula) -> List<Pattern> {
+  :chain(chain, terms) = formulas.node(official) else return []
+  plain = Pattern { metric, is_negated: false, chain, terms, formula: official }
+  if chain is :all_of | :any_of { return [plain] }
+
+  negation = algebra.negate(edit formulas, official)
+  negated_terms = algebra.terms_of(edit formulas, chain, negation)
+  formula = algebra.combine(edit formulas, chain, negated_terms)
+  [plain, Pattern { ..plain, is_negated: true, terms: negated_terms, formula }]
 }
 
 // Not every 0.3 is the store's fee, and a lone column isn't a formula that anybody copied.

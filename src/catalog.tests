@@ -91,7 +91,7 @@ test "a catalog and a report can't be mistaken for each other" {
 
 test "constants, lone columns and second names aren't looked for" {
   catalog = parse("metric fee = 1 - 0.7 metric spend = amount metric n = count() metric rows = [n]")
-  expect catalog.sought.map(metric => metric.name) == ["n"]
+  expect catalog.sought.values() == ["n"]
 }
 
 test "aliases that keep doubling are cheap, until they can't be counted" {

@@ -60,3 +60,49 @@ test "the final check rejects a wrong name, a lost formula and broken text" {
   expect means_the_same(official, before, "show 'x' = [costs]")
   expect not means_the_same(official, before, each("show 'x' = [net]", "", "show 'x' = [costs] +"))
 }
+
+test "a copy is found among the other terms of a chain" {
+  expect substituted("100 * {revenue} / {players}") == "100 * [revenue_per_player]"
+  expect substituted("gross  +  tips - refunds + x") == "[net]  +  tips + x"
+  expect substituted("not is_test AND x AND status = 'paid'") == "[is_real] AND x"
+  expect substituted("fees + gross + taxes - refunds") == "[costs] + [net]"
+}
+
+test "the name gets the operator that its terms need" {
+  expect substituted("x - refunds + gross") == "x + [net]"
+  expect substituted("x - fees - taxes") == "x - [costs]"
+  expect substituted("x + refunds - gross") == "x - [net]"
+  expect substituted("refunds + x - gross") == "-[net] + x"
+  expect substituted("2 / [players] * [revenue]") == "2 * [revenue_per_player]"
+  expect substituted("-[revenue] / [players]") == "-[revenue_per_player]"
+}
+
+test "terms that only look like a copy are left" {
+  formula = each(
+    "x - fees + taxes",
+    "x * fees + taxes",
+    "x - gross - refunds",
+    "refunds - gross",
+    "x / [revenue] / [players]",
+  )
+  expect substituted(formula) == formula
+}
+
+test "each term is used once, by the largest match" {
+  expect substituted("fees + taxes + fees + taxes + fees") == "[costs] + [costs] + fees"
+  expect substituted("x + fees + rent + taxes", "metric all = [costs] + rent") == "x + [all]"
+  expect substituted("fees + taxes + a + b", "metric other = taxes + a + b") == "fees + [other]"
+  expect substituted("fees + fees + taxes + a", "metric other = fees + a") == "[costs] + [other]"
+  expect substituted("x + refunds - gross", "metric loss = refunds - gross") == "x + [loss]"
+}
+
+test "a group of terms is used whole or not at all" {
+  four = "metric four = a + b + c + d"
+  expect substituted("(a + b) + (a + c) + (b + d)", four) == "(a + b) + [four]"
+  expect substituted("(fees + x) + taxes") == "(fees + x) + taxes"
+}
+
+test "comments between the terms stay" {
+  expect substituted("gross  # in\n  + tips  # extra\n  - refunds  # out\n")
+    == "[net]  # in\n  + tips  # extra\n    # out\n"
+}
