@@ -47,7 +47,8 @@ fn is_negated(edit formulas: Pool, formula: Formula) -> Bool {
   formulas.node(formula) is :chain(:product, factors) and factors.has(sign)
 }
 
-fn own_terms(formulas: Pool, chain: Chain, formula: Formula) -> Bag {
+// Like `terms_of`, but a negated sum stays one term.
+pub fn own_terms(formulas: Pool, chain: Chain, formula: Formula) -> Bag {
   match formulas.node(formula) {
     :chain(kind, terms) if kind == chain => terms
     else => Bag.single(formula)

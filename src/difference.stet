@@ -1,0 +1,176 @@
+// Finds the one thing that sets a formula apart from a metric, if there's just one.
+import ./algebra
+import ./bag { Bag }
+import ./display
+import ./pool { Call, Formula, Node, Pool }
+
+// In each pair, the first is the report's and the second is the metric's.
+pub type Difference =
+  | extra_filter(Formula)
+  | missing_filter(Formula)
+  | filter(Formula, Formula)
+  | constant(Formula, Formula)
+  | window(Text?, Text?)
+  | division(Division, Division)
+
+pub table Division | spelling: Str {
+  exact            | "/"
+  whole            | "div"
+  safe             | "safe_divide"
+}
+
+pub fn Difference.explain(self, formulas: Pool) -> Text {
+  match self {
+    :extra_filter(found) => "it has the extra filter {quoted(formulas, found)}"
+    :missing_filter(official) => "it lacks the filter {quoted(formulas, official)}"
+    :filter(found, official) =>
+      "it filters on {quoted(formulas, found)} instead of {quoted(formulas, official)}"
+    :constant(found, official) =>
+      "it has the constant {quoted(formulas, found)} instead of {quoted(formulas, official)}"
+    :window(found, official) => "it covers {period(found)} instead of {period(official)}"
+    :division(found, official) =>
+      "it divides with `{found.spelling}` instead of `{official.spelling}`"
+  }
+}
+
+fn quoted(formulas: Pool, formula: Formula) -> Text { "`{display.text(formulas, formula)}`" }
+
+fn period(window: Text?) -> Text { window.map(text => "`{text}`") else "all time" }
+
+type Distance = same | one(Difference) | far
+
+// A difference that's repeated, as on both sides of a ratio, is still one difference.
+fn Distance.plus(self, other: Distance) -> Distance {
+  if self is :same { other } else if other is :same or other == self { self } else { :far }
+}
+
+// `known` keeps a formula whose aliases share their parts from being walked in full.
+pub type Comparer { formulas: read Pool, known: Map<(Formula, Formula), Distance> }
+
+pub fn Comparer.new(formulas: Pool) -> Comparer { Comparer { formulas, known: Map() } }
+
+// Returns none if the two are the same, or differ in any other way or in more than one.
+pub fn Comparer.only_difference(edit self, found: Formula, official: Formula) -> Difference? {
+  if @distance(found, official) is :one(difference) { difference } else { none }
+}
+
+fn Comparer.distance(edit self, found: Formula, official: Formula) -> Distance {
+  if found == official { return :same }
+  if @known.get((found, official)) is some(known) { return known }
+
+  formulas = @formulas
+  var distance = @between_nodes(formulas.node(found), formulas.node(official))
+  if distance is :far and formulas.is_constant(found) and formulas.is_constant(official) {
+    distance = :one(:constant(found, official))
+  }
+
+  @known[(found, official)] = distance
+  distance
+}
+
+fn Comparer.between_nodes(edit self, found: Node, official: Node) -> Distance {
+  match (found, official) {
+    (:chain(a, ours), :chain(b, theirs)) if a == b => @between_bags(ours, theirs)
+    (:unordered(a, ours), :unordered(b, theirs)) if a == b => @between_bags(ours, theirs)
+    (:ordered(a, ours), :ordered(b, theirs)) if a == b => @between_lists(ours, theirs)
+    (:call(ours), :call(theirs)) if ours.function == theirs.function => @between_calls(ours, theirs)
+    else => @between_divisions(found, official)
+  }
+}
+
+fn Comparer.between_lists(edit self, found: [Formula], official: [Formula]) -> Distance {
+  if found.size != official.size { return :far }
+
+  var distance = Distance.same
+  for i in 0..found.size { distance = distance.plus(@distance(found[i], official[i])) }
+  distance
+}
+
+fn Comparer.between_calls(edit self, found: Call, official: Call) -> Distance {
+  arguments = @between_lists(found.arguments, official.arguments)
+  if arguments is :far { return :far }
+
+  window: Distance = if found.window == official.window {
+    :same
+  } else {
+    :one(:window(found.window, official.window))
+  }
+
+  arguments.plus(window).plus(between_filters(found.filter, official.filter))
+}
+
+fn between_filters(found: Bag, official: Bag) -> Distance {
+  match (found.without(official).entries, official.without(found).entries) {
+    ([], []) => :same
+    ([extra], []) => :one(:extra_filter(extra.formula))
+    ([], [missing]) => :one(:missing_filter(missing.formula))
+    ([extra], [missing]) => :one(:filter(extra.formula, missing.formula))
+    else => :far
+  }
+}
+
+// The terms that the two don't share have to pair off, with the same difference in each pair.
+fn Comparer.between_bags(edit self, found: Bag, official: Bag) -> Distance {
+  if found == official { return :same }
+
+  ours = found.without(official)
+  theirs = official.without(found)
+  first = ours.entries.first() else return :far
+  for partner in theirs.entries {
+    difference = @only_difference(first.formula, partner.formula) else continue
+    if @corrected(ours, theirs, difference) == theirs { return :one(difference) }
+  }
+
+  :far
+}
+
+// Swaps each term for an official one that it differs from by just `difference`, if there's one.
+pub fn Comparer.corrected(edit self, found: Bag, official: Bag, difference: Difference) -> Bag {
+  entries = found.entries.map(entry => {
+    if official.has(entry.formula) { return entry }
+    partner = official.entries.first_where(
+      other => @only_difference(entry.formula, other.formula) == difference
+    )
+    bag.Entry { ..entry, formula: partner?.formula else entry.formula }
+  })
+
+  Bag.of_entries(entries) catch pool.TooLarge {} {
+    panic("the pool has already counted these terms")
+  }
+}
+
+data Quotient { kind: Division, dividend_factors: Bag, divisor: Formula }
+
+fn Comparer.between_divisions(self, found: Node, official: Node) -> Distance {
+  ours = @as_quotient(found) else return :far
+  theirs = @as_quotient(official) else return :far
+  if Quotient { ..ours, kind: theirs.kind } == theirs {
+    :one(:division(ours.kind, theirs.kind))
+  } else {
+    :far
+  }
+}
+
+fn Comparer.as_quotient(self, node: Node) -> Quotient? {
+  match node {
+    :call(Call { function, arguments: [dividend, divisor], filter, window: none })
+        if filter.is_empty() => {
+      kind = try Division.all.first_where(each => each.spelling == function)
+      Quotient { kind, dividend_factors: algebra.own_terms(@formulas, :product, dividend), divisor }
+    }
+    :chain(:product, factors) => {
+      for factor in factors.entries {
+        if @formulas.node(factor.formula) is :ordered(:reciprocal, [divisor]) {
+          return Quotient {
+            kind: :exact,
+            dividend_factors: factors.without(Bag.single(factor.formula)),
+            divisor,
+          }
+        }
+      }
+
+      none
+    }
+    else => none
+  }
+}

@@ -1,0 +1,45 @@
+import ./catalog
+
+fn explained(found: Str, official: Str) -> Text? {
+  report = catalog.parse("").read_report("show 'found' = {found} show 'official' = {official}")
+  var comparer = Comparer.new(report.formulas)
+  difference = try comparer.only_difference(report.pieces[0].formula, report.pieces[1].formula)
+  difference.explain(report.formulas)
+}
+
+test "one filter" {
+  expect explained("sum(a where q and p)", "sum(a where p)") == "it has the extra filter `q`"
+  expect explained("sum(a)", "sum(a where not p)") == "it lacks the filter `not p`"
+  expect explained("sum(a where p and n > 5)", "sum(a where n >= 5 and p)")
+    == "it filters on `n > 5` instead of `n >= 5`"
+}
+
+test "one constant" {
+  expect explained("0.25 * a + b", "b + a * 0.30") == "it has the constant `0.25` instead of `0.3`"
+  expect explained("a / 100", "a / 1000") == "it has the constant `100` instead of `1000`"
+  expect explained("a - 5", "a + 5") == "it has the constant `-5` instead of `5`"
+  expect explained("a * 0.7", "a * (1 - 0.3)") == "it has the constant `0.7` instead of `1 + -0.3`"
+  expect explained("if(r = 'EU', a, 0)", "if('US' = r, a, 0)")
+    == "it has the constant `'EU'` instead of `'US'`"
+}
+
+test "one time window or kind of division" {
+  expect explained("f(over last 7 days)", "f()") == "it covers `last 7 days` instead of all time"
+  expect explained("div(a * 2, b)", "2 * a / b") == "it divides with `div` instead of `/`"
+  expect explained("safe_divide(a, b)", "div(a, b)")
+    == "it divides with `safe_divide` instead of `div`"
+}
+
+test "the same difference in several places is one difference" {
+  expect explained("sum(a where p) / count(where p)", "sum(a) / count()")
+    == "it has the extra filter `p`"
+}
+
+test "anything more, or anything else, isn't near" {
+  expect explained("sum(a where p and q)", "sum(a)") is none
+  expect explained("sum(a where p) / count(where q)", "sum(a) / count()") is none
+  expect explained("sum(a where p over this day)", "sum(a)") is none
+  expect explained("2 * sum(a where p)", "3 * sum(a)") is none
+  expect explained("sum(a)", each("sum(b)", "avg(a)", "sum(1)", "sum(a)")) is none
+  expect explained("div(b, a)", "a / b") is none
+}
