@@ -60,12 +60,17 @@ fn Comparer.distance(edit self, found: Formula, official: Formula) -> Distance {
 
   formulas = @formulas
   var distance = @between_nodes(formulas.node(found), formulas.node(official))
-  if distance is :far and formulas.is_constant(found) and formulas.is_constant(official) {
+  if distance is :far and @is_written_constant(found) and @is_written_constant(official) {
     distance = :one(:constant(found, official))
   }
 
   @known[(found, official)] = distance
   distance
+}
+
+// A bare minus sign doesn't count, or `100 * a` would be one constant away from `-a`.
+fn Comparer.is_written_constant(self, formula: Formula) -> Bool {
+  @formulas.is_constant(formula) and @formulas.node(formula) is not :minus_sign
 }
 
 fn Comparer.between_nodes(edit self, found: Node, official: Node) -> Distance {

@@ -41,5 +41,6 @@ test "anything more, or anything else, isn't near" {
   expect explained("sum(a where p over this day)", "sum(a)") is none
   expect explained("2 * sum(a where p)", "3 * sum(a)") is none
   expect explained("sum(a)", each("sum(b)", "avg(a)", "sum(1)", "sum(a)")) is none
+  expect explained("100 * a", "-a") is none
   expect explained("div(b, a)", "a / b") is none
 }

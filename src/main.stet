@@ -123,6 +123,10 @@ fn print_findings(name: Str, source: Str, rewritten: Rewritten, edit tally: Tall
         tally.replacements += 1
         "replaced with [{finding.metric}]"
       }
+      :near(explanation) => {
+        tally.notes += 1
+        "note: this is almost [{finding.metric}], but {explanation}"
+      }
     }
 
     Console.print(printf.replace_control_chars(at_place(name, lines.position(finding.at), message)))

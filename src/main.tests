@@ -33,6 +33,19 @@ test "a report is changed in place, and a second run has nothing to do" with sce
   })
 }
 
+test "a near miss gets a note, and its report isn't touched" with scenarios {
+  with_tool(() => {
+    write_file("a", "show 'Fée' = gross * .25")
+    stdout = """
+      a:1:14: note: this is almost [cut], but it has the constant `0.25` instead of `0.3`
+      0 replacements and 1 note in 1 report
+
+      """
+    expect run_command("-c metrics a") == CommandResult { stdout }
+    expect read_file("a") == "show 'Fée' = gross * .25"
+  })
+}
+
 test "a dry run prints a diff, and writes nothing" with scenarios {
   with_tool(() => {
     stdout = """

@@ -10,7 +10,7 @@ pub fn rewrite(official: Catalog, source: Str) -> Rewritten {
   claim if succeeds and result.text != source { means_the_same(official, source, result.text) }
 
   report = official.read_report(source)
-  findings = search.find(official, report.formulas, report.pieces)
+  findings = search.find(official, report)
   var changes = List<Edit>()
   for finding in findings {
     if finding.verdict is :exact(needed) { changes.extend(needed) }

@@ -106,3 +106,53 @@ test "comments between the terms stay" {
   expect substituted("gross  # in\n  + tips  # extra\n  - refunds  # out\n")
     == "[net]  # in\n  + tips  # extra\n    # out\n"
 }
+
+// Expects the formula to be left as it is, and returns its notes.
+fn notes(formula: Str, more_metrics: Str = "") -> List<Text> {
+  source = "show 'x' = {formula}"
+  rewritten = rewrite(catalog.parse("{metrics} {more_metrics}"), source)
+  expect rewritten.text == source
+  rewritten.findings.filter_map(finding => if finding.verdict is :near(why) {
+    "{finding.metric}: {why}"
+  } else {
+    none
+  })
+}
+
+const eu_revenue = "sum(amount where [is_real] and region = 'EU' over last 30 days)"
+
+test "a near miss is left whole, with a note for the largest metric that it resembles" {
+  expect notes("{each("", "100 * ", "1 + ")}{eu_revenue} / {players}")
+    == ["revenue_per_player: it has the extra filter `region = 'EU'`"]
+}
+
+test "another time window or kind of division is never a match" {
+  expect notes("{revenue} / {players}".replace("30", "7"))
+    == ["revenue_per_player: it covers `last 7 days` instead of `last 30 days`"]
+  division = each("div", "safe_divide")
+  expect notes("{division}({revenue}, {players})")
+    == ["revenue_per_player: it divides with `{division}` instead of `/`"]
+}
+
+test "a near miss of several metrics gets a note for each" {
+  expect notes(
+    "0.2 * gross{each("", " * x")}",
+    "metric store = 0.3 * gross metric engine = gross * 0.05",
+  )
+    == [
+      "store: it has the constant `0.2` instead of `0.3`",
+      "engine: it has the constant `0.2` instead of `0.05`",
+    ]
+}
+
+test "an exact copy of one metric isn't a near miss of another" {
+  more = "metric eu_per_player = {eu_revenue} / [players]"
+  factor = each("", "2 * ")
+  expect substituted("{factor}{revenue} / {players}", more) == "{factor}[revenue_per_player]"
+  expect substituted("{factor}{eu_revenue} / {players}", more) == "{factor}[eu_per_player]"
+}
+
+test "a copy beside a near miss, or inside a far one, is still replaced" {
+  expect substituted("{eu_revenue} / {revenue}") == "{eu_revenue} / [revenue]"
+  expect substituted("sum(amount) / {players}") == "sum(amount) / [players]"
+}

@@ -1,7 +1,8 @@
-// Finds the copies of metrics in a report. It works from the outside in, and doesn't look inside
-// what it has found, so where matches nest the largest wins.
-import ./catalog { Catalog, Pattern }
+// Finds the copies and near misses of metrics in a report. It works from the outside in, and
+// doesn't look inside what it has found, so where matches nest the largest wins.
+import ./catalog { Catalog, Pattern, Report }
 import ./cover { Offer }
+import ./difference { Comparer, Difference }
 import ./edits { Edit }
 import ./lexer { Span }
 import ./normalize { Piece, Term }
@@ -11,74 +12,149 @@ import ./syntax { Chain }
 // `at` is the byte where the formula starts.
 pub data Finding { at: Size, metric: Text, verdict: Verdict }
 
-pub type Verdict = exact(List<Edit>)
+pub type Verdict = exact(List<Edit>) | near(explanation: Text)
 
 // Returns the findings in the order of the text.
-pub fn find(official: Catalog, take formulas: Pool, pieces: [Piece]) -> List<Finding> {
-  var search = Search { official, formulas }
-  for piece in pieces { search.visit(piece) }
+pub fn find(official: Catalog, report: Report) -> List<Finding> {
+  var search = Search {
+    official,
+    formulas: report.formulas,
+    comparer: Comparer.new(report.formulas),
+  }
+
+  for piece in report.pieces { search.visit(piece) }
   search.findings.sorted_by(finding => finding.at)
 }
 
-type Search { official: read Catalog, formulas: Pool, findings: List<Finding> = [] }
+type Search {
+  official: read Catalog,
+  formulas: read Pool,
+  comparer: Comparer,
+  findings: List<Finding> = [],
+}
 
 fn Search.visit(edit self, piece: Piece) {
-  // An alias is dealt with where it's defined.
-  if piece.form is :reference { return }
-
-  // Parentheses belong to the surrounding text.
-  if piece.form is :parentheses(inner) { return @visit(inner) }
-
-  if @official.sought.get(piece.formula) is some(metric) {
-    change = Edit { span: piece.span, text: "[{metric}]" }
-    @findings.push(Finding { at: piece.span.start, metric, verdict: :exact([change]) })
-    return
-  }
-
   match piece.form {
-    :reference | :parentheses(_) => {}
-    :chain(chain, terms) => @visit_chain(chain, terms)
-    :other(parts) => for part in parts { @visit(part) }
+    :reference => {}                      // An alias is dealt with where it's defined.
+    :parentheses(inner) => @visit(inner)  // They belong to the surrounding text.
+    :chain(chain, terms) => if not @match_whole(piece) { @visit_chain(chain, terms) }
+    :other(parts) => if not @match_whole(piece) {
+      for part in parts { @visit(part) }
+    }
   }
 }
 
-// Some of a chain's terms that match a pattern.
-data Selection { pattern: Pattern, positions: List<Size>, size: Int }
+// Returns whether the piece is a copy of a metric, or else a near miss of any.
+fn Search.match_whole(edit self, piece: Piece) -> Bool {
+  official = @official
+  if official.sought.get(piece.formula) is some(metric) {
+    change = Edit { span: piece.span, text: "[{metric}]" }
+    @findings.push(Finding { at: piece.span.start, metric, verdict: :exact([change]) })
+    return true
+  }
+
+  var is_near = false
+  for formula, metric in official.sought {
+    difference = @comparer.only_difference(piece.formula, formula) else continue
+    @note(piece.span.start, metric, difference)
+    is_near = true
+  }
+
+  is_near
+}
+
+fn Search.note(edit self, at: Size, metric: Str, difference: Difference) {
+  @findings.push(Finding { at, metric, verdict: :near(difference.explain(@formulas)) })
+}
+
+// Some of a chain's terms that match a pattern, or would but for one difference.
+data Selection { pattern: Pattern, positions: List<Size>, size: i128, difference: Difference? }
 
 // Takes the largest selection until there's none, and then looks inside the terms that are left.
 fn Search.visit_chain(edit self, chain: Chain, terms: [Term]) {
-  var free = List.filled_by(terms.size, position => Offer { position, terms: terms[position].adds })
-  var selections = List<Selection>()
   official = @official
-  for pattern in official.patterns {
-    if pattern.chain == chain and @select(pattern, free, terms.size) is some(selection) {
-      selections.push(selection)
-    }
-  }
+  var free = List.filled_by(terms.size, position => Offer { position, terms: terms[position].adds })
+  var selections = official.patterns.filter_map(pattern => if pattern.chain == chain {
+    @select(pattern, terms, free)
+  } else {
+    none
+  })
 
   while selections.min_by(selection => selection.precedence()) is some(best) {
     at = terms[best.positions[0]].piece.span.start
-    @findings.push(Finding { at, metric: best.pattern.metric, verdict: :exact(best.edits(terms)) })
+    if best.difference is none {
+      @findings.push(Finding {
+        at,
+        metric: best.pattern.metric,
+        verdict: :exact(best.edits(terms)),
+      })
+    } else {
+      for rival in selections {
+        if rival.positions == best.positions and rival.difference is some(difference) {
+          @note(at, rival.pattern.metric, difference)
+        }
+      }
+    }
 
-    taken = Set.of(best.positions)
-    free.retain(offer => not taken.has(offer.position))
-    selections = selections.filter_map(earlier => @select(earlier.pattern, free, terms.size))
+    free.retain(offer => not best.positions.has(offer.position))
+    selections = selections.filter_map(earlier => @select(earlier.pattern, terms, free))
   }
 
   for offer in free { @visit(terms[offer.position].piece) }
 }
 
-fn Search.select(self, pattern: Pattern, free: [Offer], chain_size: Size) -> Selection? {
-  positions = try cover.find(pattern.terms, free)
+// Looks for an exact copy among the free terms, and then for one with each likely difference.
+fn Search.select(edit self, pattern: Pattern, terms: [Term], free: [Offer]) -> Selection? {
+  if @cover(pattern, terms, free, none) is some(exact) { return exact }
+
+  for difference in @differences(pattern, free) {
+    corrected = free.map(offer => Offer {
+      position: offer.position,
+      terms: @comparer.corrected(offer.terms, pattern.terms, difference),
+    })
+
+    if @cover(pattern, terms, corrected, difference) is some(near) { return near }
+  }
+
+  none
+}
+
+// Returns each way in which a free term just misses one of the pattern's.
+fn Search.differences(edit self, pattern: Pattern, free: [Offer]) -> Set<Difference> {
+  var differences = Set<Difference>()
+  for offer in free {
+    for found in offer.terms.entries {
+      for wanted in pattern.terms.entries {
+        if @comparer.only_difference(found.formula, wanted.formula) is some(difference) {
+          differences.add(difference)
+        }
+      }
+    }
+  }
+
+  differences
+}
+
+fn Search.cover(
+  self,
+  pattern: Pattern,
+  terms: [Term],
+  offers: [Offer],
+  difference: Difference?,
+) -> Selection? {
+  positions = try cover.find(pattern.terms, offers)
 
   // `x - a + b` is `x - [m]`, but `b - a` by itself is a formula of its own, and not `-[m]`.
-  if pattern.is_negated and pattern.chain is :sum and positions.size == chain_size { return none }
+  if pattern.is_negated and pattern.chain is :sum and positions.size == terms.size { return none }
 
-  Selection { pattern, positions, size: @formulas.size(pattern.formula) }
+  size = positions.sum(position => i128(@formulas.size(terms[position].piece.formula)))
+  Selection { pattern, positions, size, difference }
 }
 
 // The lowest goes first. Of those that tie, it's the first in the catalog.
-fn Selection.precedence(self) -> (Int, Bool) { (-@size, @pattern.is_negated) }
+fn Selection.precedence(self) -> (i128, Bool, Bool) {
+  (-@size, @difference is not none, @pattern.is_negated)
+}
 
 // The name takes the place of the first selected term. The others go, each with its operator.
 fn Selection.edits(self, terms: [Term]) -> List<Edit> {
