@@ -5,13 +5,17 @@ import ./bag { Bag }
 // `position` is the term's place in its chain.
 pub data Offer { position: Size, terms: Bag }
 
-// Returns the sorted positions of two or more offers that add up to `wanted`. It prefers early
-// ones.
+// Returns the sorted positions of two or more offers that add up to `wanted`. It prefers small
+// offers, and then early ones.
 pub fn find(wanted: Bag, offers: [Offer]) -> List<Size>? {
-  usable = offers.filter(offer => wanted.has_all(offer.terms) and offer.terms != wanted)
+  var usable = offers.filter(offer => wanted.has_all(offer.terms) and offer.terms != wanted)
   if not wanted.entries.all(entry => usable.any(offer => offer.terms.has(entry.formula))) {
     return none
   }
+
+  // A name that an earlier run put in then ranks after the terms that it replaced, so it can't
+  // change which terms are picked.
+  usable.sort_by(offer => offer.terms.entries.sum(entry => entry.count))
 
   var attempt = Attempt { offers: usable }
   if attempt.complete(wanted) { attempt.chosen.map(offer => offer.position).sorted() } else { none }

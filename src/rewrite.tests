@@ -156,3 +156,10 @@ test "a copy beside a near miss, or inside a far one, is still replaced" {
   expect substituted("{eu_revenue} / {revenue}") == "{eu_revenue} / [revenue]"
   expect substituted("sum(amount) / {players}") == "sum(amount) / [players]"
 }
+
+test "a near miss keeps the same terms on a second run" {
+  more = "metric padded = [costs] + 5"
+  once =
+    substituted(each("taxes + taxes + fees + fees + 7", "fees + fees + taxes + taxes + 7"), more)
+  expect once.count("[costs]") == 1 and substituted(once, more) == once
+}
