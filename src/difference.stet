@@ -9,6 +9,7 @@ pub type Difference =
   | extra_filter(Formula)
   | missing_filter(Formula)
   | filter(Formula, Formula)
+  | missing_constant(Formula)
   | constant(Formula, Formula)
   | window(Text?, Text?)
   | division(Division, Division)
@@ -25,6 +26,7 @@ pub fn Difference.explain(self, formulas: Pool) -> Text {
     :missing_filter(official) => "it lacks the filter {quoted(formulas, official)}"
     :filter(found, official) =>
       "it filters on {quoted(formulas, found)} instead of {quoted(formulas, official)}"
+    :missing_constant(official) => "it lacks the constant {quoted(formulas, official)}"
     :constant(found, official) =>
       "it has the constant {quoted(formulas, found)} instead of {quoted(formulas, official)}"
     :window(found, official) => "it covers {period(found)} instead of {period(official)}"
@@ -114,12 +116,17 @@ fn between_filters(found: Bag, official: Bag) -> Distance {
   }
 }
 
-// The terms that the two don't share have to pair off, with the same difference in each pair.
+// Unless just a constant is missing, the terms that the two don't share have to pair off, with the
+// same difference in each pair.
 fn Comparer.between_bags(edit self, found: Bag, official: Bag) -> Distance {
   if found == official { return :same }
 
   ours = found.without(official)
   theirs = official.without(found)
+  if ours.is_empty() and theirs.only() is some(missing) and @is_written_constant(missing) {
+    return :one(:missing_constant(missing))
+  }
+
   first = ours.entries.first() else return :far
   for partner in theirs.entries {
     difference = @only_difference(first.formula, partner.formula) else continue

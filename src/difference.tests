@@ -16,6 +16,7 @@ test "one filter" {
 
 test "one constant" {
   expect explained("0.25 * a + b", "b + a * 0.30") == "it has the constant `0.25` instead of `0.3`"
+  expect explained("a / b", "100 * a / b") == "it lacks the constant `100`"
   expect explained("a / 100", "a / 1000") == "it has the constant `100` instead of `1000`"
   expect explained("a - 5", "a + 5") == "it has the constant `-5` instead of `5`"
   expect explained("a * 0.7", "a * (1 - 0.3)") == "it has the constant `0.7` instead of `1 + -0.3`"
