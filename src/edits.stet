@@ -5,10 +5,8 @@ pub data Edit { span: Span, text: Text }
 
 // Makes the edits, which mustn't overlap. A comment in a replaced stretch follows the new text.
 pub fn apply(source: Str, commented_gaps: [Span], edits: [Edit]) -> Text {
-  final = merged(edits).map(change => Edit {
-    span: change.span,
-    text: change.text + comments_in(source, commented_gaps, change.span),
-  })
+  final = merged(edits)
+    .map(change => Edit { span: change.span, text: full_text(source, commented_gaps, change) })
 
   splice(source, final).into_text() else panic("an edit starts and ends between tokens")
 }
@@ -26,6 +24,15 @@ fn merged(edits: [Edit]) -> List<Edit> {
   }
 
   joined
+}
+
+// Adds any comments, or a space where a deletion would make one word out of two.
+fn full_text(source: Str, commented_gaps: [Span], change: Edit) -> Text {
+  text = change.text + comments_in(source, commented_gaps, change.span)
+  neighbors = [source.get(change.span.start - 1), source.get(change.span.end)]
+  is_between_words =
+    neighbors.all(neighbor => neighbor is some(byte) and lexer.word_bytes.has(byte))
+  if text.is_empty() and is_between_words { " " } else { text }
 }
 
 // Each comment comes with the line break that ends it, unless the span already ends its line.

@@ -16,7 +16,7 @@ const byte_order_mark = "\u{feff}"
 const blanks = ascii_set(" \t\r\n")
 const line_breaks = ascii_set("\r\n")
 const digits = ascii_set("0123456789")
-const word_bytes = ascii_set_where(c => c is 'a'..='z' | 'A'..='Z' | '0'..='9' | '_' | '.')
+pub const word_bytes = ascii_set_where(c => c is 'a'..='z' | 'A'..='Z' | '0'..='9' | '_' | '.')
 
 // A symbol comes before any shorter one that it starts with.
 const symbols: List<Text> = [

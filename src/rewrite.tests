@@ -1,3 +1,5 @@
+import ./lexer
+
 const metrics = """
   metric is_real = status = 'paid' and not is_test
   metric revenue = sum(amount where [is_real] over last 30 days)
@@ -162,4 +164,15 @@ test "a near miss keeps the same terms on a second run" {
   once =
     substituted(each("taxes + taxes + fees + fees + 7", "fees + fees + taxes + taxes + 7"), more)
   expect once.count("[costs]") == 1 and substituted(once, more) == once
+}
+
+test "removing a term doesn't join the words on either side of it" {
+  expect substituted("not is_test and x and status='paid'or y") == "[is_real] and x or y"
+}
+
+test "a formula at the nesting limit can still gain a minus sign" {
+  opening = "(".repeat(149)
+  closing = ")".repeat(149)
+  expect substituted("{opening}refunds + x - gross{closing}") == "{opening}-[net] + x{closing}"
+  expect substituted("({opening}x{closing})") fails lexer.Mistake { .. }
 }

@@ -129,7 +129,9 @@ fn Parser.term(edit self, chain: Chain) -> Expr {
     :sum => @chain(:product)
     :product => {
       if not @eat("-") { return @primary() }
-      operand = @term(chain)
+
+      // One sign takes no depth, so writing `-[name]` can't push a report over the limit.
+      operand = if @is_at("-") { @term(chain) } else { @primary() }
       @since(start, :operation(:minus, [operand]))
     }
   }
