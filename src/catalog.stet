@@ -7,8 +7,7 @@ import ./pool { Formula, Pool }
 import ./syntax { Chain }
 
 // The terms of a metric, or of its negation, as they would appear among others in a longer chain.
-// `formula` is those terms combined.
-pub data Pattern { metric: Text, is_negated: Bool, chain: Chain, terms: Bag, formula: Formula }
+pub data Pattern { metric: Text, is_negated: Bool, chain: Chain, terms: Bag }
 
 // `sought` names the formulas whose copies are looked for, in the catalog's order.
 pub type Catalog {
@@ -52,13 +51,12 @@ pub fn parse(source: Str) -> Catalog {
 
 fn patterns_of(edit formulas: Pool, metric: Str, official: Formula) -> List<Pattern> {
   :chain(chain, terms) = formulas.node(official) else return []
-  plain = Pattern { metric, is_negated: false, chain, terms, formula: official }
+  plain = Pattern { metric, is_negated: false, chain, terms }
   if chain is :all_of | :any_of { return [plain] }
 
   negation = algebra.negate(edit formulas, official)
   negated_terms = algebra.terms_of(edit formulas, chain, negation)
-  formula = algebra.combine(edit formulas, chain, negated_terms)
-  [plain, Pattern { ..plain, is_negated: true, terms: negated_terms, formula }]
+  [plain, Pattern { ..plain, is_negated: true, terms: negated_terms }]
 }
 
 // Not every 0.3 is the store's fee, and a lone column isn't a formula that anybody copied.
