@@ -19,3 +19,25 @@
 5. A formula that's one filter or constant away from a metric is left, and I'm told what differs.
 6. A report is never half written. A dry run, or a mistake in the report, leaves it untouched.
 7. A second run changes nothing.
+
+## Other rules
+
+- A copy may be scattered among other terms of one sum, product, `and` or `or`. The name takes the
+  place of its first term. If all its signs are flipped, `x - fees - taxes` becomes `x - [costs]`.
+- Parentheses and aliases are never split up to make a match, so `(fees + x) + taxes` stays.
+- Parentheses around a copy stay, and so does an alias that's no longer used.
+- A comment inside a replaced formula is kept after the name.
+- The largest match has the most columns, constants and calls once it's expanded. In a tie, a copy
+  beats a near miss, a plain copy beats a negated one, and then the first in the catalog wins.
+- A near miss of several metrics gets a note for each. A missing constant or another kind of
+  division is only noted for a whole sum, product or call, and not for some of a longer one's terms.
+- A metric that's only constants, or a lone column, can be named but is never substituted.
+- Arithmetic is taken to be exact, so `1` is `1.0`, and floating-point rounding is ignored.
+- A metric or an alias is defined once, above its uses. In `let a = a * 2`, the second is a column.
+- Names are ASCII letters, digits, `_` and `.`. Files are UTF-8.
+- A formula is refused if it's nested about 150 deep, or expands to more than 2^63 parts.
+- In a folder, hidden names and symbolic links are passed over. If part of it can't be listed, none
+  of it is done.
+- A report that someone edits during a run is refused, unless the edit comes in the instant between
+  the last look and the save.
+- Lines and columns refer to the report as it was before the run.
