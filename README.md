@@ -48,9 +48,9 @@ A statement may take several lines, and `#` starts a comment.
 
 ## What counts as the same formula
 
-These don't matter: the order and grouping of terms, factors, conditions and `in` lists; where a
-minus sign is written, as in `a - (b + c)` and `a - c - b`; which way a comparison faces; `0.30` or
-`.3`; the kind of quotes; and the case of keywords and function names.
+These don't matter: the order and grouping of terms, factors, conditions and `in` lists, so that
+`a - (b + c)` is `a - c - b`; which way a comparison faces; `0.30` or `.3`; the kind of quotes; and
+the case of keywords and function names.
 
 Everything else does. Nothing is cancelled, multiplied out or worked out, and `last 7 days` isn't
 `last 1 week`.
