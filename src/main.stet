@@ -34,6 +34,19 @@ data NamedFile { name: Text, path: Path }
 
 data Tally { reports: Int = 0, replacements: Int = 0, notes: Int = 0, has_failed: Bool = false }
 
+// A file is only ever replaced whole, by what `rewrite` made of the bytes that were read from it.
+claim never uses files except [files.read, file_changes.Snapshot.replace_if_unchanged]
+
+claim before file_changes.Snapshot.replace_if_unchanged(seen, path, text, _) {
+  last file_changes.snapshot(read_from, _) returned snapshot
+    and identical(read_from, path)
+    and identical(snapshot, seen)
+    and last rewrite.rewrite(_, source) returned checked
+    and seen.bytes is some(bytes)
+    and bytes == source.bytes
+    and text == checked.text.bytes
+}
+
 fn main() -> u8 {
   options = cli.read<Options>("submetric") catch e { return cli.report(e) }
   run(options)
@@ -90,10 +103,9 @@ fn reports_in(operand: cli.File) -> List<NamedFile> {
 fn is_hidden(path: Str) -> Bool { path.split('/').any(name => name.starts_with(".")) }
 
 fn process(official: Catalog, file: NamedFile, is_dry_run: Bool, edit tally: Tally) {
-  // All that's ever saved is a text that `rewrite` has checked.
-  claim before save(_, _, text) {
-    last rewrite.rewrite returned checked and text == checked.text
-  }
+  // It's this report that's saved, and it was rewritten with this catalog.
+  claim before save(saved, _, _) { identical(saved, file) }
+  claim before rewrite.rewrite(used, _) { identical(used, official) }
 
   snapshot = file_changes.snapshot(file.path) catch e { fail file_trouble(file.name, e) }
   bytes = snapshot.bytes else fail file_trouble(file.name, io.error(file.path, :missing))

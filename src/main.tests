@@ -79,6 +79,16 @@ test "a folder is searched for reports that aren't hidden" with scenarios {
   })
 }
 
+test "each report gets its own new text, even if it's named twice" with scenarios {
+  with_tool(() => {
+    write_file("b", "let b = gross * 0.3\n")
+    write_file("c", "let c = 1\n")
+    expect run_command("-c metrics {each("a b c", "c b a", "b a c a b")}").exit_code == 0
+    expect read_file("a") == named
+    expect read_file("b") == "let b = [cut]\n" and read_file("c") == "let c = 1\n"
+  })
+}
+
 test "a bad report is left alone, and the others are still done" with scenarios {
   with_tool(() => {
     write_file("broken", "{copied}show 'x' = (1\n")
