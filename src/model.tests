@@ -1,80 +1,10 @@
-// Tests the rules on generated catalogs and reports, against an evaluator that shares only the
-// parser with the program.
+// Tests the rules on generated catalogs and reports, against an evaluator that shares no code
+// with the program.
 import random { Rng }
 import ./catalog
 import ./lexer
+import ./reference { comments }
 import ./rewrite { Rewritten }
-import ./syntax { Expr }
-
-// Arithmetic is exact modulo this prime. Every other operation scrambles all of its inputs, so a
-// changed filter, window or function changes the value.
-const prime = 2_147_483_647
-
-fn scramble(text: Str) -> Int {
-  var value = 1
-  for byte in text.bytes { value = (value * value + 48_271 * Int(byte)) % prime }
-  value
-}
-
-fn inverse(value: Int) -> Int {
-  var result = 1
-  for bit in reverse 0..31 {
-    result = result * result % prime
-    if (((prime - 2) >> bit) & 1) == 1 { result = result * value % prime }
-  }
-
-  result
-}
-
-fn evaluate(expr: Expr, names: Map<Text, Int>) -> Int {
-  match expr.shape {
-    :literal(text) => scramble(text)
-    :name(name) => names.get(name) else scramble(name)
-    :metric(name) => names["[{name}]"]
-    :chain(chain, terms) => {
-      var total = evaluate(terms[0].value, names)
-      for term in terms[1..] {
-        value = evaluate(term.value, names)
-        total = match chain {
-          :sum => (total + if term.is_inverted { prime - value } else { value }) % prime
-          :product => total * (if term.is_inverted { inverse(value) } else { value }) % prime
-          :all_of => min(total, value)
-          :any_of => max(total, value)
-        }
-      }
-
-      total
-    }
-    :operation(operation, operands) => {
-      values = operands.map(operand => evaluate(operand, names))
-      match operation {
-        :parentheses => values[0]
-        :minus => (prime - values[0]) % prime
-        :greater => scramble("less {values.reversed()}")
-        :equal => scramble("equal {values.sorted()}")
-        else => scramble("{operation.name} {values}")
-      }
-    }
-    :call(call) => {
-      arguments = call.arguments.map(argument => evaluate(argument, names))
-      filter = call.filter.map(condition => evaluate(condition, names))
-      scramble("{(call.function, arguments, filter, call.window)}")
-    }
-  }
-}
-
-// The value of each statement, in order.
-fn values(metrics: Str, report: Str) -> List<Int> {
-  var names = Map<Text, Int>()
-  for statement in syntax.parse(lexer.tokenize("{metrics}\n{report}")) {
-    match statement {
-      :metric(metric) => names["[{metric.name.text}]"] = evaluate(metric.value, names)
-      :alias(other) | :show(other) => names[other.name.text] = evaluate(other.value, names)
-    }
-  }
-
-  names.values()
-}
 
 // A formula before anyone has typed it. Each term of a row has its operator.
 type Idea = atom(Text) | around(Text, Idea, Text) | row(List<(Text, Idea)>)
@@ -162,10 +92,6 @@ fn rewritten(metrics: Str, report: Str) -> Rewritten {
   rewrite.rewrite(catalog.parse(metrics), report)
 }
 
-fn comments(text: Str) -> List<Text> {
-  text.lines().filter_map(line => line.cut('#').1.map(rest => "{rest}"))
-}
-
 const samples_per_seed = 20
 
 test "a report keeps its values and its comments, and a second run changes nothing" (seed: u64) {
@@ -173,7 +99,7 @@ test "a report keeps its values and its comments, and a second run changes nothi
   for _ in 0..samples_per_seed {
     Sample { metrics, report, .. } = sample(edit rng)
     after = rewritten(metrics, report).text
-    expect values(metrics, after) == values(metrics, report)
+    expect reference.values(metrics + after) == reference.values(metrics + report)
     expect comments(after) == comments(report)
     expect rewritten(metrics, after).text == after
   }
