@@ -2,73 +2,10 @@
 // with the program.
 import random { Rng }
 import ./catalog
-import ./lexer
+import ./display
 import ./reference { comments }
 import ./rewrite { Rewritten }
-
-// A formula before anyone has typed it. Each term of a row has its operator.
-type Idea = atom(Text) | around(Text, Idea, Text) | row(List<(Text, Idea)>)
-
-fn pick(edit rng: Rng, choices: [Text]) -> Text { choices[rng.below(choices.size)] }
-
-// There are few atoms, and earlier ideas are reused, so that formulas often overlap.
-fn invent(edit rng: Rng, depth: Int, earlier: [Idea]) -> Idea {
-  if rng.chance(0.25) and rng.choice(earlier) is some(idea) { return idea }
-  if depth == 0 {
-    return :atom(pick(edit rng, [
-      "a",
-      "b",
-      "c",
-      "2",
-      "3",
-      "sum(a)",
-      "sum(a where b)",
-      "sum(a over this day)",
-    ]))
-  }
-
-  if rng.chance(0.3) {
-    wrapper =
-      pick(edit rng, ["-(_)", "sum(a where _)", "div(_, b)", "((_) > c)", "(c < (_))", "(b = (_))"])
-    (before, after) = wrapper.cut('_')
-    return :around(before, invent(edit rng, depth - 1, earlier), after else "")
-  }
-
-  operators =
-    pick(edit rng, ["+ -", "+ -", "* /", "* /", "and", "or"]).words().map(word => "{word}")
-  var terms = List<(Text, Idea)>()
-  for i in 0..2 + rng.below(3) {
-    term = invent(edit rng, rng.below(depth), earlier)
-    if term is :row(inner) and inner[0].0 == operators[0] {
-      terms.extend(inner)
-    } else {
-      terms.push((if i == 0 { operators[0] } else { pick(edit rng, operators) }, term))
-    }
-  }
-
-  :row(terms)
-}
-
-// Types the idea with its terms in any order, and with any spacing and comments.
-fn typed(edit rng: Rng, idea: Idea) -> Text {
-  match idea {
-    :atom(text) => text
-    :around(before, inner, after) => "{before}{typed(edit rng, inner)}{after}"
-    :row(terms) => {
-      var shuffled = copy terms, text = ""
-      rng.shuffle(edit shuffled)
-      while shuffled[0].0 == "/" { rng.shuffle(edit shuffled) }
-      for i, (operator, term) in shuffled {
-        gap = pick(edit rng, [" ", " ", "\t", "\r\n ", " # é{rng.below(1000)}\n"])
-        if i > 0 { text.add("{gap}{operator} ") } else if operator == "-" { text.add("-") }
-        inner = typed(edit rng, term)
-        text.add(if term is :row(_) { "({inner})" } else { inner })
-      }
-
-      text
-    }
-  }
-}
+import ./samples { Idea, invent, typed }
 
 data Sample { metrics: Text, ideas: List<Idea>, report: Text }
 
@@ -94,6 +31,21 @@ fn rewritten(metrics: Str, report: Str) -> Rewritten {
 
 const samples_per_seed = 20
 
+// This needs no two formulas to coincide, so it finds a slip in any one operator or window at once.
+test "a formula has the same value once it's normalized" (seed: u64) {
+  var rng = random.new(seed)
+  for _ in 0..samples_per_seed {
+    idea = invent(edit rng, rng.below(4), [])
+    formula = typed(edit rng, idea)
+    report = catalog.parse("").read_report("let it = {formula}")
+    normalized = display.text(report.formulas, report.pieces[0].formula)
+    is_cut_short = normalized.ends_with("…")
+    if not is_cut_short {
+      expect reference.value(normalized) == reference.value(formula)
+    }
+  }
+}
+
 test "a report keeps its values and its comments, and a second run changes nothing" (seed: u64) {
   var rng = random.new(seed)
   for _ in 0..samples_per_seed {
@@ -112,9 +64,8 @@ test "a retyped metric becomes one name, whatever is inside it" (seed: u64) {
   for n, idea in ideas {
     if not sought.has("m{n}") { continue }
     after = rewritten(metrics, "show 'x' = g({typed(edit rng, idea)})").text
-    has_parentheses = idea is :around(before, _, _) and before.starts_with("(")
-    name = if has_parentheses { "( m{n} )" } else { "m{n}" }
-    expect lexer.tokenize(after).map(token => token.text).join(" ") == "show 'x' = g ( {name} ) "
+    left = reference.pieces(after).filter(piece => not piece.starts_with("#"))
+    expect left.join(" ") == "show 'x' = g ( [m{n}] )"
   }
 }
 
