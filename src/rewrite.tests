@@ -176,3 +176,52 @@ test "a formula at the nesting limit can still gain a minus sign" {
   expect substituted("{opening}refunds + x - gross{closing}") == "{opening}-[net] + x{closing}"
   expect substituted("({opening}x{closing})") fails lexer.Mistake { .. }
 }
+
+// Makes each formula the only metric in turn, and expects just that one to get its name.
+fn expect_all_to_differ(formulas: [Text]) {
+  source = formulas.map(formula => "show 'x' = {formula}\n").join("")
+  for i, formula in formulas {
+    after = rewrite(catalog.parse("metric m = {formula}"), source).text
+    for j, line in after.lines() {
+      expect line.trim_prefix("show 'x' = ") == if i == j { "[m]" } else { formulas[j] }
+    }
+  }
+}
+
+test "no filter is taken for another" {
+  var filters: List<Text> = ["a", "not a", "a and b", "a or b", "not a and b", "not (a and b)"]
+  for operator in ["=", "!=", "<", "<=", ">", ">="] {
+    for other in ["b", "1", "-1", "10", "0.1", "'1'", "'b'", "'B'", "true", "false", "null"] {
+      filters.push("a {operator} {other}")
+    }
+  }
+
+  for rest in [
+    "is null", "is not null", "in (1, 2)", "not in (1, 2)", "in (1, 3)", "in (1, 2, 3)",
+  ] {
+    filters.extend(["a {rest}", "b {rest}"])
+  }
+
+  filters.extend(["1 in (a, 2)", "a and b or c", "a and (b or c)"])
+  expect_all_to_differ(["sum(x)"] + filters.map(filter => "sum(x where {filter})"))
+}
+
+test "no time window is taken for another" {
+  var formulas: List<Text> = ["sum(x)"]
+  for unit in ["minute", "hour", "day", "week", "month", "quarter", "year"] {
+    formulas.push("sum(x over this {unit})")
+    for count in ["1", "1.5", "3", "7", "12", "24", "30", "60"] {
+      formulas.push("sum(x over last {count} {unit}s)")
+    }
+  }
+
+  expect_all_to_differ(formulas)
+}
+
+test "no kind of division is taken for another" {
+  kinds: List<Text> = ["A / B", "div(A, B)", "safe_divide(A, B)"]
+  expect_all_to_differ(kinds.flat_map(kind => [
+    kind.replace("A", "a").replace("B", "b"),
+    kind.replace("A", "b").replace("B", "a"),
+  ]))
+}
