@@ -31,6 +31,12 @@
   beats a near miss, a plain copy beats a negated one, and then the first in the catalog wins.
 - A near miss of several metrics gets a note for each. A missing constant or another kind of
   division is only noted for a whole sum, product or call, and not for some of a longer one's terms.
+- A metric that is a filter has near misses wherever a filter can stand. The two need a condition in
+  common, or must compare the same things, as `spend >= 1000` and `spend > 1000` do. A missing or
+  wholly different condition is only noted for a whole `and` or `or`.
+- A lone condition lacks a filter only where it's all of a `where`, and not in `let paid = …`.
+- A filter metric with one more condition becomes `[whale] and x`. If parentheses or an alias are in
+  the way of that, it gets a note.
 - A metric that's only constants, or a lone column, can be named but is never substituted.
 - Arithmetic is taken to be exact, so `1` is `1.0`, and floating-point rounding is ignored.
 - A metric or an alias is defined once, above its uses. In `let a = a * 2`, the second is a column.

@@ -3,11 +3,14 @@ import ./algebra
 import ./bag { Bag }
 import ./display
 import ./pool { Call, Formula, Node, Pool }
+import ./syntax { Chain }
 
 // In each pair, the first is the report's and the second is the metric's.
 pub type Difference =
   | extra_filter(Formula)
   | missing_filter(Formula)
+  | extra_alternative(Formula)  // of an `or`
+  | missing_alternative(Formula)
   | filter(Formula, Formula)
   | missing_constant(Formula)
   | constant(Formula, Formula)
@@ -24,6 +27,8 @@ pub fn Difference.explain(self, formulas: Pool) -> Text {
   match self {
     :extra_filter(found) => "it has the extra filter {quoted(formulas, found)}"
     :missing_filter(official) => "it lacks the filter {quoted(formulas, official)}"
+    :extra_alternative(found) => "it has the extra alternative {quoted(formulas, found)}"
+    :missing_alternative(official) => "it lacks the alternative {quoted(formulas, official)}"
     :filter(found, official) =>
       "it filters on {quoted(formulas, found)} instead of {quoted(formulas, official)}"
     :missing_constant(official) => "it lacks the constant {quoted(formulas, official)}"
@@ -66,6 +71,8 @@ fn Comparer.distance(edit self, found: Formula, official: Formula) -> Distance {
     distance = :one(:constant(found, official))
   }
 
+  if distance is :far { distance = @as_filters(found, official) }
+
   @known[(found, official)] = distance
   distance
 }
@@ -103,12 +110,40 @@ fn Comparer.between_calls(edit self, found: Call, official: Call) -> Distance {
     :one(:window(found.window, official.window))
   }
 
-  arguments.plus(window).plus(between_filters(found.filter, official.filter))
+  arguments.plus(window).plus(between_conditions(:all_of, found.filter, official.filter))
 }
 
-fn between_filters(found: Bag, official: Bag) -> Distance {
+// Outside a `where`, two filters need something in common, or any two would be one change apart.
+fn Comparer.as_filters(self, found: Formula, official: Formula) -> Distance {
+  for formula in [found, official] {
+    :chain(chain, _) = @formulas.node(formula) else continue
+    if chain is :sum | :product { continue }
+
+    ours = algebra.own_terms(@formulas, chain, found)
+    theirs = algebra.own_terms(@formulas, chain, official)
+    if ours.entries.any(entry => theirs.has(entry.formula)) {
+      return between_conditions(chain, ours, theirs)
+    }
+  }
+
+  compared = sides(@formulas.node(found)) else return :far
+  if sides(@formulas.node(official)) == compared { :one(:filter(found, official)) } else { :far }
+}
+
+// What a comparison compares, whichever way it faces.
+fn sides(comparison: Node) -> List<Formula>? {
+  match comparison {
+    :ordered(:less | :at_most, both) => both.sorted()
+    :unordered(:equal | :unequal, both) => both.entries.map(entry => entry.formula)
+    else => none
+  }
+}
+
+fn between_conditions(chain: Chain, found: Bag, official: Bag) -> Distance {
   match (found.without(official).entries, official.without(found).entries) {
     ([], []) => :same
+    ([extra], []) if chain is :any_of => :one(:extra_alternative(extra.formula))
+    ([], [missing]) if chain is :any_of => :one(:missing_alternative(missing.formula))
     ([extra], []) => :one(:extra_filter(extra.formula))
     ([], [missing]) => :one(:missing_filter(missing.formula))
     ([extra], [missing]) => :one(:filter(extra.formula, missing.formula))

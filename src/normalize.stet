@@ -11,6 +11,7 @@ pub data Piece { span: Span, formula: Formula, form: Form }
 pub type Form =
   | reference  // the name of an alias or a metric
   | parentheses(Piece)
+  | filter(Piece)  // all that follows a call's `where`
   | chain(Chain, List<Term>)
   | other(List<Piece>)
 
@@ -118,7 +119,7 @@ fn Scope.call(edit self, span: Span, call: syntax.Call) -> Piece {
   if call.filter is some(written) {
     condition = @piece(written)
     filter = algebra.terms_of(edit @formulas, :all_of, condition.formula)
-    parts.push(condition)
+    parts.push(Piece { span: condition.span, formula: condition.formula, form: :filter(condition) })
   }
 
   normalized = pool.Call { function: call.function, arguments, filter, window: call.window }

@@ -147,6 +147,55 @@ test "a near miss of several metrics gets a note for each" {
     ]
 }
 
+const whale = "metric whale = spend > 1000 and level >= 10 and not is_test"
+
+test "a metric that is itself a filter has near misses too" {
+  use = each("count(where _)", "if(_, 1, 0)", "_")
+  expect notes(use.replace("_", "spend > 1000 and level >= 10"), whale)
+    == ["whale: it lacks the filter `not is_test`"]
+  expect notes(use.replace("_", "spend >= 1000 and level >= 10 and not is_test"), whale)
+    == ["whale: it filters on `spend >= 1000` instead of `spend > 1000`"]
+  expect notes(use.replace("_", "level >= 10 and is_test and spend > 1000"), whale)
+    == ["whale: it filters on `is_test` instead of `not is_test`"]
+  expect notes(use.replace("_", "spend > 500 and level >= 10 and not is_test"), whale)
+    == ["whale: it has the constant `500` instead of `1000`"]
+  expect notes(use.replace("_", "spend > 500 and level >= 10"), whale) == []
+}
+
+test "a changed comparison is noted by itself, and among more conditions" {
+  expect notes("x and spend >= 1000 and level >= 10 and y and not is_test", whale)
+    == ["whale: it filters on `spend >= 1000` instead of `spend > 1000`"]
+  expect notes("count(where 1000 = spend)", "metric big = spend > 1000")
+    == ["big: it filters on `spend = 1000` instead of `spend > 1000`"]
+  expect notes("region in (1, 2, 3)", "metric eu = region in (1, 2)")
+    == ["eu: it has the constant `(1, 2, 3)` instead of `(1, 2)`"]
+  expect notes("count(where level > 10)", "metric big = spend > 1000") == []
+}
+
+test "an `or` may lack an alternative, or have another" {
+  expect notes("b or a", "metric any = a or b or c") == ["any: it lacks the alternative `c`"]
+  expect notes("(a or x) and b", "metric both = a and b")
+    == ["both: it has the extra alternative `x`"]
+}
+
+test "a lone condition lacks a filter only where it's all of a `where`" {
+  lacking: List<Text> = ["is_real: it lacks the filter `not is_test`"]
+  expect notes(each("count(where status = 'paid')", "count(where (status = 'paid'))")) == lacking
+  expect notes("1 let paid = status = 'paid' show 'y' = count(where paid)") == lacking
+  expect notes(each("status = 'paid'", "count(where status = 'paid' and x and y)")) == []
+  expect substituted("count(where status = 'paid')", "metric paid = status = 'paid'")
+    == "count(where [paid])"
+  expect notes("count(where [paid])", "metric paid = status = 'paid'") == []
+}
+
+test "an extra filter is noted only if the metric's name can't go beside it" {
+  expect substituted("spend > 1000 and x and level >= 10 and not is_test", whale) == "[whale] and x"
+  expect substituted("not spend > 1000 or x", "metric big = spend > 1000") == "not [big] or x"
+  expect notes(each("[whale] and x", "count(where [whale] or x)"), whale) == []
+  expect notes("(spend > 1000 and x) and level >= 10 and not is_test", whale)
+    == ["whale: it has the extra filter `x`"]
+}
+
 test "an exact copy of one metric isn't a near miss of another" {
   more = "metric eu_per_player = {eu_revenue} / [players]"
   factor = each("", "2 * ")

@@ -1,12 +1,13 @@
 // Finds the copies and near misses of metrics in a report. It works from the outside in, and
 // doesn't look inside what it has found, so where matches nest the largest wins.
+import ./algebra
 import ./catalog { Catalog, Pattern, Report }
 import ./cover { Offer }
 import ./difference { Comparer, Difference }
 import ./edits { Edit }
 import ./lexer { Span }
 import ./normalize { Piece, Term }
-import ./pool { Pool }
+import ./pool { Formula, Pool }
 import ./syntax { Chain }
 
 // `at` is the byte where the formula starts.
@@ -33,34 +34,66 @@ type Search {
   findings: List<Finding> = [],
 }
 
-fn Search.visit(edit self, piece: Piece) {
+fn Search.visit(edit self, piece: Piece, is_whole_filter: Bool = false) {
   match piece.form {
-    :reference => {}                      // An alias is dealt with where it's defined.
-    :parentheses(inner) => @visit(inner)  // They belong to the surrounding text.
-    :chain(chain, terms) => if not @match_whole(piece) { @visit_chain(chain, terms) }
-    :other(parts) => if not @match_whole(piece) {
+    // An alias is dealt with where it's defined, but it's only here that it's known to stand alone.
+    :reference => if is_whole_filter and not @official.sought.has(piece.formula) {
+      _ = @note_near_misses(piece, is_whole_filter)
+    }
+    :parentheses(inner) => @visit(inner, is_whole_filter)  // They belong to the surrounding text.
+    :filter(condition) => @visit(condition, is_whole_filter: true)
+    :chain(chain, terms) => if not @match_whole(piece, is_whole_filter) {
+      @visit_chain(chain, terms)
+    }
+    :other(parts) => if not @match_whole(piece, is_whole_filter) {
       for part in parts { @visit(part) }
     }
   }
 }
 
 // Returns whether the piece is a copy of a metric, or else a near miss of any.
-fn Search.match_whole(edit self, piece: Piece) -> Bool {
+fn Search.match_whole(edit self, piece: Piece, is_whole_filter: Bool) -> Bool {
   official = @official
-  if official.sought.get(piece.formula) is some(metric) {
-    change = Edit { span: piece.span, text: "[{metric}]" }
-    @findings.push(Finding { at: piece.span.start, metric, verdict: :exact([change]) })
-    return true
-  }
+  metric = official.sought.get(piece.formula) else return @note_near_misses(piece, is_whole_filter)
+  change = Edit { span: piece.span, text: "[{metric}]" }
+  @findings.push(Finding { at: piece.span.start, metric, verdict: :exact([change]) })
+  true
+}
 
+// Returns whether there was any.
+fn Search.note_near_misses(edit self, piece: Piece, is_whole_filter: Bool) -> Bool {
+  official = @official
   var is_near = false
   for formula, metric in official.sought {
     difference = @comparer.only_difference(piece.formula, formula) else continue
+    if not @is_near_miss(piece, formula, is_whole_filter) { continue }
+
     @note(piece.span.start, metric, difference)
     is_near = true
   }
 
   is_near
+}
+
+// Whether a piece that has one difference from a metric is to be left with a note.
+fn Search.is_near_miss(self, piece: Piece, metric: Formula, is_whole_filter: Bool) -> Bool {
+  // One condition lacks nothing where it may just be a building block.
+  if @formulas.node(metric) is :chain(_, terms) and terms.has(piece.formula) {
+    return is_whole_filter
+  }
+
+  piece.form is not :reference and not @builds_on(piece, metric)
+}
+
+// Whether the piece is the metric with another condition, and so can be written `[metric] and x`.
+fn Search.builds_on(self, piece: Piece, metric: Formula) -> Bool {
+  :chain(chain, terms) = piece.form else return false
+  wanted = algebra.own_terms(@formulas, chain, metric)
+  terms.any(term => term.adds.has_all(wanted)) or cover.find(wanted, offers_of(terms)) is not none
+}
+
+fn offers_of(terms: [Term]) -> List<Offer> {
+  List.filled_by(terms.size, position => Offer { position, terms: terms[position].adds })
 }
 
 fn Search.note(edit self, at: Size, metric: Str, difference: Difference) {
@@ -73,7 +106,7 @@ data Selection { pattern: Pattern, positions: List<Size>, size: i128, difference
 // Takes the largest selection until there's none, and then looks inside the terms that are left.
 fn Search.visit_chain(edit self, chain: Chain, terms: [Term]) {
   official = @official
-  var free = List.filled_by(terms.size, position => Offer { position, terms: terms[position].adds })
+  var free = offers_of(terms)
   var selections = official.patterns.filter_map(pattern => if pattern.chain == chain {
     @select(pattern, terms, free)
   } else {
