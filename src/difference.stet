@@ -84,6 +84,7 @@ fn Comparer.is_written_constant(self, formula: Formula) -> Bool {
 
 fn Comparer.between_nodes(edit self, found: Node, official: Node) -> Distance {
   match (found, official) {
+    (:chain(:product, ours), :chain(:product, theirs)) => @between_products(ours, theirs)
     (:chain(a, ours), :chain(b, theirs)) if a == b => @between_bags(ours, theirs)
     (:unordered(a, ours), :unordered(b, theirs)) if a == b => @between_bags(ours, theirs)
     (:ordered(a, ours), :ordered(b, theirs)) if a == b => @between_lists(ours, theirs)
@@ -188,36 +189,47 @@ pub fn Comparer.corrected(edit self, found: Bag, official: Bag, difference: Diff
 
 data Quotient { kind: Division, dividend_factors: Bag, divisor: Formula }
 
-fn Comparer.between_divisions(self, found: Node, official: Node) -> Distance {
-  ours = @as_quotient(found) else return :far
-  theirs = @as_quotient(official) else return :far
-  if Quotient { ..ours, kind: theirs.kind } == theirs {
-    :one(:division(ours.kind, theirs.kind))
-  } else {
-    :far
-  }
+// The factors that the two don't share may be one quotient, as in `100 * a / b`.
+fn Comparer.between_products(edit self, found: Bag, official: Bag) -> Distance {
+  distance = @between_bags(found, official)
+  if distance is not :far { return distance }
+
+  @between_divisions(@product(found.without(official)), @product(official.without(found)))
 }
 
-fn Comparer.as_quotient(self, node: Node) -> Quotient? {
+fn Comparer.product(self, take factors: Bag) -> Node {
+  if factors.only() is some(factor) { @formulas.node(factor) } else { :chain(:product, factors) }
+}
+
+fn Comparer.between_divisions(self, found: Node, official: Node) -> Distance {
+  // Without a call on one side, both would be exact.
+  if found is not :call(_) and official is not :call(_) { return :far }
+
+  for ours in @quotients(found) {
+    for theirs in @quotients(official) {
+      if Quotient { ..ours, kind: theirs.kind } == theirs {
+        return :one(:division(ours.kind, theirs.kind))
+      }
+    }
+  }
+
+  :far
+}
+
+// Each way to read the node as a quotient. `a / b / c` has two.
+fn Comparer.quotients(self, node: Node) -> List<Quotient> {
   match node {
     :call(Call { function, arguments: [dividend, divisor], filter, window: none })
         if filter.is_empty() => {
-      kind = try Division.all.first_where(each => each.spelling == function)
-      Quotient { kind, dividend_factors: algebra.own_terms(@formulas, :product, dividend), divisor }
+      kind = Division.all.first_where(each => each.spelling == function) else return []
+      dividend_factors = algebra.own_terms(@formulas, :product, dividend)
+      [Quotient { kind, dividend_factors, divisor }]
     }
-    :chain(:product, factors) => {
-      for factor in factors.entries {
-        if @formulas.node(factor.formula) is :ordered(:reciprocal, [divisor]) {
-          return Quotient {
-            kind: :exact,
-            dividend_factors: factors.without(Bag.single(factor.formula)),
-            divisor,
-          }
-        }
-      }
-
-      none
-    }
-    else => none
+    :chain(:product, factors) => factors.entries.filter_map(factor => {
+      :ordered(:reciprocal, [divisor]) = @formulas.node(factor.formula) else return none
+      dividend_factors = factors.without(Bag.single(factor.formula))
+      Quotient { kind: :exact, dividend_factors, divisor }
+    })
+    else => []
   }
 }

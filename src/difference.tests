@@ -31,6 +31,13 @@ test "one time window or kind of division" {
     == "it divides with `safe_divide` instead of `div`"
 }
 
+test "another kind of division among more factors" {
+  expect explained("100 * div(a, b)", "100 * a / b") == "it divides with `div` instead of `/`"
+  expect explained("a / b / c", each("div(a / b, c)", "div(a / c, b)", "div(a, b) / c"))
+    == "it divides with `/` instead of `div`"
+  expect explained("100 * div(a, b)", each("10 * a / b", "100 * b / a", "100 * a")) is none
+}
+
 test "the same difference in several places is one difference" {
   expect explained("sum(a where p) / count(where p)", "sum(a) / count()")
     == "it has the extra filter `p`"

@@ -152,6 +152,31 @@ pub fn typed(edit rng: Rng, idea: Idea) -> Text {
   text
 }
 
+// One step outward from a formula: a wrapper, or a row that also has a column of its own.
+pub type Layer = wrapped(Wrapper) | among(Binding, is_inverted: Bool, column: Text)
+
+// The layers' columns start with `prefix`.
+pub fn invent_layers(edit rng: Rng, count: Size, prefix: Str) -> List<Layer> {
+  rows: List<Binding> = [:sum, :product, :both, :either]
+  List.filled_by(count, n => if rng.chance(0.5) {
+    Layer.wrapped(wrappers[rng.below(wrappers.size)])
+  } else {
+    :among(rows[rng.below(rows.size)], rng.chance(0.3), "{prefix}{n}")
+  })
+}
+
+pub fn buried(take idea: Idea, layers: [Layer]) -> Idea {
+  for layer in layers {
+    idea = match layer {
+      :wrapped(wrapper) => :around(wrapper, idea)
+      :among(row, is_inverted, column) =>
+        :row(row, [(operator(row, false), :atom(column)), (operator(row, is_inverted), idea)])
+    }
+  }
+
+  idea
+}
+
 test "however an idea is typed, the reference gives it one value" (seed: u64) {
   var rng = random.new(seed)
   idea = invent(edit rng, 3, [])

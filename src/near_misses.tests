@@ -1,0 +1,113 @@
+// Rule 5: makes one known change somewhere inside a generated metric, and expects to be told of it.
+import random { Rng }
+import ./catalog
+import ./rewrite
+import ./samples { Binding, Idea, Layer, buried, invent_layers, typed }
+
+data Change { official: Idea, found: Idea, explanation: Text }
+
+fn row(binding: Binding, terms: [Text]) -> Idea {
+  :row(binding, terms.map(term => ("{samples.operator(binding, false)}", Idea.atom(term))))
+}
+
+fn all_of(conditions: [Text]) -> Idea { row(:both, conditions) }
+
+fn filtered(conditions: [Text]) -> Idea {
+  :around(samples.call("SUM ( p WHERE _ )"), all_of(conditions))
+}
+
+fn over(window: Str) -> Idea { :atom("SUM ( p {window} )") }
+
+const big = "q > 5|5 < q"
+const real = "NOT r"
+const known = "s IS NULL"
+
+fn changes() -> List<Change> {
+  ratio = Idea.row(:product, [("*", :atom("p")), ("/", :atom("q"))])
+  whole = Idea.atom("DIV ( p , q )")
+  safe = Idea.atom("SAFE_DIVIDE ( p , q )")
+  month = over("OVER LAST 30 DAYS")
+  rows: List<(Idea, Idea, Text)> = [
+    (filtered([big]), filtered([big, real]), "has the extra filter `not r`"),
+    (filtered([big, real]), filtered([real]), "lacks the filter `q > 5`"),
+    (filtered([big]), over(""), "lacks the filter `q > 5`"),
+    (filtered([big, real]), filtered([big, known]), "filters on `s is null` instead of `not r`"),
+    (all_of([big, real, known]), all_of([big, known]), "lacks the filter `not r`"),
+    (all_of([big, real]), all_of([big, known]), "filters on `s is null` instead of `not r`"),
+    (all_of([big, real]), all_of(["q >= 5", real]), "filters on `q >= 5` instead of `q > 5`"),
+    (all_of([big, real]), all_of(["q != 5", real]), "filters on `q != 5` instead of `q > 5`"),
+    (all_of([big, real]), all_of(["q > 7", real]), "has the constant `7` instead of `5`"),
+    (
+      row(:either, [big, real, known]),
+      row(:either, [real, known]),
+      "lacks the alternative `q > 5`",
+    ),
+    (row(:product, ["p", "5"]), row(:product, ["p", "7"]), "has the constant `7` instead of `5`"),
+    (row(:sum, ["p", "5"]), row(:sum, ["p", "7"]), "has the constant `7` instead of `5`"),
+    (row(:product, ["p", "q", "5"]), row(:product, ["p", "q"]), "lacks the constant `5`"),
+    (month, over("OVER LAST 30 MONTHS"), "covers `last 30 months` instead of `last 30 days`"),
+    (month, over("OVER THIS MONTH"), "covers `this month` instead of `last 30 days`"),
+    (month, over(""), "covers all time instead of `last 30 days`"),
+    (ratio, whole, "divides with `div` instead of `/`"),
+    (safe, ratio, "divides with `/` instead of `safe_divide`"),
+    (whole, safe, "divides with `safe_divide` instead of `div`"),
+  ]
+  rows.map(((official, found, what)) => Change { official, found, explanation: "it {what}" })
+}
+
+// Whatever differs inside a `where` is called a changed filter, so the changes bring their own.
+fn layers_for_a_metric(edit rng: Rng) -> List<Layer> {
+  invent_layers(edit rng, rng.below(4), "inner")
+    .filter(layer => not (layer is :wrapped(wrapper) and wrapper.spellings.contains("WHERE")))
+}
+
+// Expects the formula to be left as it is, wherever it stands, and returns its notes.
+fn notes(edit rng: Rng, official: Idea, found: Idea) -> List<Text> {
+  metrics = catalog.parse("metric m = {typed(edit rng, official)}")
+  argument = Idea.around(samples.call("g ( _ )"), found)
+  formula = buried(argument, invent_layers(edit rng, rng.below(3), "outer"))
+  source = "show 'x' = {typed(edit rng, formula)}"
+  rewritten = rewrite.rewrite(metrics, source)
+  expect rewritten.text == source
+  rewritten.findings.map(finding => match finding.verdict {
+    :near(why) => why
+    :exact(_) => "replaced"
+  })
+}
+
+test "a formula with one change is left, with one note that says what it is" (seed: u64) {
+  var rng = random.new(seed)
+  for change in changes() {
+    layers = layers_for_a_metric(edit rng)
+    expect notes(edit rng, buried(change.official, layers), buried(change.found, layers))
+      == [change.explanation]
+  }
+}
+
+test "two changes are a near miss only if they're the same change" (seed: u64) {
+  var rng = random.new(seed)
+  all = changes()
+  for first in all {
+    second = all[rng.below(all.size)]
+
+    // In an `and` or an `or`, the pair would be one changed filter.
+    layers =
+      layers_for_a_metric(edit rng).filter(layer => layer is not :among(:both | :either, _, _))
+    official = pair(first.official, second.official)
+    found = pair(first.found, second.found)
+    expected: List<Text> = if first.explanation == second.explanation {
+      [first.explanation]
+    } else {
+      []
+    }
+
+    expect notes(edit rng, buried(official, layers), buried(found, layers)) == expected
+  }
+}
+
+fn pair(first: Idea, second: Idea) -> Idea {
+  :row(:sum, [
+    ("+", :around(samples.call("f1 ( _ )"), first)),
+    ("+", :around(samples.call("f2 ( _ )"), second)),
+  ])
+}
