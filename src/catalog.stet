@@ -1,13 +1,13 @@
 // The official metrics, and reports as they read in the light of them.
 import ./algebra
-import ./bag { Bag }
+import ./cover { Part }
 import ./lexer { Mistake, Span }
 import ./normalize { Piece, Scope }
 import ./pool { Formula, Pool }
 import ./syntax { Chain }
 
 // The terms of a metric, or of its negation, as they would appear among others in a longer chain.
-pub data Pattern { metric: Text, is_negated: Bool, chain: Chain, terms: Bag }
+pub data Pattern { metric: Text, is_negated: Bool, chain: Chain, part: Part }
 
 // `sought` names the formulas whose copies are looked for, in the catalog's order.
 pub type Catalog {
@@ -51,12 +51,12 @@ pub fn parse(source: Str) -> Catalog {
 
 fn patterns_of(edit formulas: Pool, metric: Str, official: Formula) -> List<Pattern> {
   :chain(chain, terms) = formulas.node(official) else return []
-  plain = Pattern { metric, is_negated: false, chain, terms }
-  if chain is :all_of | :any_of { return [plain] }
+  plain = Pattern { metric, is_negated: false, chain, part: Part.of(formulas, terms) }
+  if chain.is_filter() { return [plain] }
 
   negation = algebra.negate(edit formulas, official)
   negated_terms = algebra.terms_of(edit formulas, chain, negation)
-  [plain, Pattern { ..plain, is_negated: true, terms: negated_terms }]
+  [plain, Pattern { ..plain, is_negated: true, part: Part.of(formulas, negated_terms) }]
 }
 
 // Not every 0.3 is the store's fee, and a lone column isn't a formula that anybody copied.

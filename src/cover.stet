@@ -1,45 +1,73 @@
 // Picks some of a chain's terms that together are exactly a metric's. One written term can offer
 // several, as an alias for a sum does, so a first guess may have to be taken back.
 import ./bag { Bag }
+import ./pool { Pool }
+import ./syntax { Chain }
+
+// Some terms of a chain. A product's minus sign is kept apart, since two of them cancel.
+pub data Part { terms: Bag, is_negative: Bool }
+
+pub fn Part.of(formulas: Pool, signed: Bag) -> Part {
+  terms = signed.recounted(entry => if formulas.node(entry.formula) is :minus_sign {
+    0
+  } else {
+    entry.count
+  })
+
+  Part { terms, is_negative: terms != signed }
+}
 
 // `position` is the term's place in its chain.
-pub data Offer { position: Size, terms: Bag }
+pub data Offer { position: Size, part: Part }
 
 // Returns the sorted positions of two or more offers that add up to `wanted`. It prefers small
 // offers, and then early ones.
-pub fn find(wanted: Bag, offers: [Offer]) -> List<Size>? {
-  var usable = offers.filter(offer => wanted.has_all(offer.terms) and offer.terms != wanted)
-  if not wanted.entries.all(entry => usable.any(offer => offer.terms.has(entry.formula))) {
+pub fn find(chain: Chain, wanted: Part, offers: [Offer]) -> List<Size>? {
+  var usable = offers.filter(
+    offer => wanted.terms.has_all(offer.part.terms) and offer.part.terms != wanted.terms
+  )
+  has_every_term =
+    wanted.terms.entries.all(entry => usable.any(offer => offer.part.terms.has(entry.formula)))
+  if not has_every_term
+      or (wanted.is_negative and not usable.any(offer => offer.part.is_negative)) {
     return none
   }
 
   // A name that an earlier run put in then ranks after the terms that it replaced, so it can't
   // change which terms are picked.
-  usable.sort_by(offer => offer.terms.entries.sum(entry => entry.count))
+  usable.sort_by(offer => offer.part.terms.entries.sum(entry => entry.count))
 
-  var attempt = Attempt { offers: usable }
+  var attempt = Attempt { offers: usable, may_overlap: chain.is_filter() }
   if attempt.complete(wanted) { attempt.chosen.map(offer => offer.position).sorted() } else { none }
 }
 
-type Attempt { offers: [Offer], chosen: List<Offer> = [], dead_ends: Set<Situation> = Set() }
+// Offers may overlap in a filter, where a repeated condition counts once.
+type Attempt {
+  offers: [Offer],
+  may_overlap: Bool,
+  chosen: List<Offer> = [],
+  dead_ends: Set<Situation> = Set(),
+}
 
 // All that the rest of an attempt depends on. `spent` has the chosen offers that would still fit.
-data Situation { missing: Bag, spent: List<Bag> }
+data Situation { missing: Part, spent: List<Part> }
 
 // Some offer has to supply the first missing term, so only those that do are tried.
-fn Attempt.complete(edit self, missing: Bag) -> Bool {
-  needed = missing.entries.first() else return true
-  spent = @chosen.map(offer => offer.terms).filter(terms => missing.has_all(terms))
+fn Attempt.complete(edit self, missing: Part) -> Bool {
+  needed = missing.terms.entries.first() else return not missing.is_negative
+  spent = @chosen.map(offer => offer.part).filter(part => missing.terms.has_all(part.terms))
   situation = Situation { missing, spent }
   if @dead_ends.has(situation) { return false }
 
   offers = @offers
   for offer in offers {
-    fits = offer.terms.has(needed.formula) and missing.has_all(offer.terms)
+    terms = offer.part.terms
+    fits = terms.has(needed.formula) and (@may_overlap or missing.terms.has_all(terms))
     if not fits or @chosen.has(offer) { continue }
 
     @chosen.push(offer)
-    if @complete(missing.without(offer.terms)) { return true }
+    is_negative = missing.is_negative != offer.part.is_negative
+    if @complete(Part { terms: missing.terms.without(terms), is_negative }) { return true }
     _ = @chosen.pop()
   }
 

@@ -118,7 +118,7 @@ fn Comparer.between_calls(edit self, found: Call, official: Call) -> Distance {
 fn Comparer.as_filters(self, found: Formula, official: Formula) -> Distance {
   for formula in [found, official] {
     :chain(chain, _) = @formulas.node(formula) else continue
-    if chain is :sum | :product { continue }
+    if not chain.is_filter() { continue }
 
     ours = algebra.own_terms(@formulas, chain, found)
     theirs = algebra.own_terms(@formulas, chain, official)

@@ -104,6 +104,12 @@ test "a group of terms is used whole or not at all" {
   expect substituted("(fees + x) + taxes") == "(fees + x) + taxes"
 }
 
+test "two minus signs cancel in a copy, and its conditions may overlap" {
+  expect substituted("-a * x * -b", "metric area = a * b") == "[area] * x"
+  expect substituted("-a * x * -b * -c", "metric volume = a * b * c") == "-[volume] * x"
+  expect substituted("(a and b) and x and (b and c)", "metric all = a and b and c") == "[all] and x"
+}
+
 test "comments between the terms stay" {
   expect substituted("gross  # in\n  + tips  # extra\n  - refunds  # out\n")
     == "[net]  # in\n  + tips  # extra\n    # out\n"

@@ -2,7 +2,7 @@
 // doesn't look inside what it has found, so where matches nest the largest wins.
 import ./algebra
 import ./catalog { Catalog, Pattern, Report }
-import ./cover { Offer }
+import ./cover { Offer, Part }
 import ./difference { Comparer, Difference }
 import ./edits { Edit }
 import ./lexer { Span }
@@ -88,12 +88,16 @@ fn Search.is_near_miss(self, piece: Piece, metric: Formula, is_whole_filter: Boo
 // Whether the piece is the metric with another condition, and so can be written `[metric] and x`.
 fn Search.builds_on(self, piece: Piece, metric: Formula) -> Bool {
   :chain(chain, terms) = piece.form else return false
-  wanted = algebra.own_terms(@formulas, chain, metric)
-  terms.any(term => term.adds.has_all(wanted)) or cover.find(wanted, offers_of(terms)) is not none
+  wanted = Part.of(@formulas, algebra.own_terms(@formulas, chain, metric))
+  terms.any(term => term.adds.has_all(wanted.terms))
+    or cover.find(chain, wanted, @offers(terms)) is not none
 }
 
-fn offers_of(terms: [Term]) -> List<Offer> {
-  List.filled_by(terms.size, position => Offer { position, terms: terms[position].adds })
+fn Search.offers(self, terms: [Term]) -> List<Offer> {
+  List.filled_by(terms.size, position => Offer {
+    position,
+    part: Part.of(@formulas, terms[position].adds),
+  })
 }
 
 fn Search.note(edit self, at: Size, metric: Str, difference: Difference) {
@@ -106,7 +110,7 @@ data Selection { pattern: Pattern, positions: List<Size>, size: i128, difference
 // Takes the largest selection until there's none, and then looks inside the terms that are left.
 fn Search.visit_chain(edit self, chain: Chain, terms: [Term]) {
   official = @official
-  var free = offers_of(terms)
+  var free = @offers(terms)
   var selections = official.patterns.filter_map(pattern => if pattern.chain == chain {
     @select(pattern, terms, free)
   } else {
@@ -143,7 +147,10 @@ fn Search.select(edit self, pattern: Pattern, terms: [Term], free: [Offer]) -> S
   for difference in @differences(pattern, free) {
     corrected = free.map(offer => Offer {
       position: offer.position,
-      terms: @comparer.corrected(offer.terms, pattern.terms, difference),
+      part: Part {
+        ..offer.part,
+        terms: @comparer.corrected(offer.part.terms, pattern.part.terms, difference),
+      },
     })
 
     if @cover(pattern, terms, corrected, difference) is some(near) { return near }
@@ -156,8 +163,8 @@ fn Search.select(edit self, pattern: Pattern, terms: [Term], free: [Offer]) -> S
 fn Search.differences(edit self, pattern: Pattern, free: [Offer]) -> Set<Difference> {
   var differences = Set<Difference>()
   for offer in free {
-    for found in offer.terms.entries {
-      for wanted in pattern.terms.entries {
+    for found in offer.part.terms.entries {
+      for wanted in pattern.part.terms.entries {
         if @comparer.only_difference(found.formula, wanted.formula) is some(difference) {
           differences.add(difference)
         }
@@ -175,12 +182,14 @@ fn Search.cover(
   offers: [Offer],
   difference: Difference?,
 ) -> Selection? {
-  positions = try cover.find(pattern.terms, offers)
+  positions = try cover.find(pattern.chain, pattern.part, offers)
 
   // `x - a + b` is `x - [m]`, but `b - a` by itself is a formula of its own, and not `-[m]`.
   if pattern.is_negated and pattern.chain is :sum and positions.size == terms.size { return none }
 
-  size = positions.sum(position => i128(@formulas.size(terms[position].piece.formula)))
+  var selected = positions.flat_map(position => terms[position].adds.entries)
+  if pattern.chain.is_filter() { selected = Set.of(selected).keys() }
+  size = selected.sum(entry => i128(@formulas.size(entry.formula)) * entry.count)
   Selection { pattern, positions, size, difference }
 }
 

@@ -24,6 +24,8 @@ pub table Chain | operator: Str | inverse: Str? {
   product       | "*"           | "/"
 }
 
+pub fn Chain.is_filter(self) -> Bool { self is :any_of | :all_of }
+
 // The first term of a chain has no operator. An inverted one is subtracted, or is a divisor.
 pub data Term { operator: Span?, is_inverted: Bool, value: Expr }
 
