@@ -29,6 +29,8 @@
 - A comment inside a replaced formula is kept after the name.
 - The largest match has the most columns, constants and calls once it's expanded. In a tie, a copy
   beats a near miss, a plain copy beats a negated one, and then the first in the catalog wins.
+- If different terms of one chain could each make a near miss of a metric, the one with the largest
+  differing part is noted, and then the one whose note comes first in the alphabet.
 - A near miss of several metrics gets a note for each. A missing constant or another kind of
   division is only noted for a whole sum, product or call, and not for some of a longer one's terms.
 - A metric that is a filter has near misses wherever a filter can stand. The two need a condition in

@@ -40,6 +40,19 @@ pub fn Difference.explain(self, formulas: Pool) -> Text {
   }
 }
 
+// How much larger the difference makes the report's formula than the metric's.
+pub fn Difference.growth(self, formulas: Pool) -> Int {
+  match self {
+    :extra_filter(found) | :extra_alternative(found) => formulas.size(found)
+    :missing_filter(official) | :missing_alternative(official) | :missing_constant(official) =>
+      -formulas.size(official)
+    :filter(found, official) | :constant(found, official) =>
+      formulas.size(found) - formulas.size(official)
+    :window(_, _) => 0
+    :division(found, official) => Int(official is :exact) - Int(found is :exact)
+  }
+}
+
 fn quoted(formulas: Pool, formula: Formula) -> Text { "`{display.text(formulas, formula)}`" }
 
 fn period(window: Text?) -> Text { window.map(text => "`{text}`") else "all time" }

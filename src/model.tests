@@ -5,7 +5,7 @@ import ./catalog
 import ./display
 import ./reference { comments }
 import ./rewrite { Rewritten }
-import ./samples { Idea, invent, typed }
+import ./samples { Binding, Idea, invent, pick, typed }
 
 data Sample { metrics: Text, ideas: List<Idea>, report: Text }
 
@@ -53,6 +53,42 @@ test "a report keeps its values and its comments, and a second run changes nothi
     after = rewritten(metrics, report).text
     expect reference.values(metrics + after) == reference.values(metrics + report)
     expect comments(after) == comments(report)
+    expect rewritten(metrics, after).text == after
+  }
+}
+
+// A row of terms that are often one constant or filter apart.
+fn crowded_row(edit rng: Rng, kind: Binding, size: Size, names: [Text]) -> Text {
+  alike: List<Text> = [
+    "a", "b", "2", "3", "f ( 2 )", "f ( 3 )", "( a > b )", "( a >= b )", "f ( 2 + 3 )",
+  ]
+  terms = List.filled_by(
+    size,
+    n => (
+      "{samples.operator(kind, n > 0 and rng.chance(0.15))}",
+      Idea.atom(pick(edit rng, if names.size > 0 and rng.chance(0.2) { names } else { alike })),
+    ),
+  )
+  typed(edit rng, :row(kind, terms))
+}
+
+test "where copies and near misses compete for terms, a second run changes nothing" (seed: u64) {
+  var rng = random.new(seed)
+  kinds: List<Binding> = [:sum, :product, :both, :either]
+  for kind in kinds {
+    var metrics = ""
+    for n in 0..4 {
+      size = rng.between(2, 4)
+      metrics.add("metric m{n} = {crowded_row(edit rng, kind, size, [])}\n")
+    }
+
+    var report = "let x = {crowded_row(edit rng, kind, 2, [])}\n"
+    for size in 3..9 {
+      report.add("show 'y' = {crowded_row(edit rng, kind, size, ["x", "[m0]"])}\n")
+    }
+
+    after = rewritten(metrics, report).text
+    expect reference.values(metrics + after) == reference.values(metrics + report)
     expect rewritten(metrics, after).text == after
   }
 }

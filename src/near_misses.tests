@@ -84,6 +84,23 @@ test "a formula with one change is left, with one note that says what it is" (se
   }
 }
 
+test "a near miss is also noted when it's scattered through a longer chain" (seed: u64) {
+  var rng = random.new(seed)
+  kinds: List<Binding> = [:sum, :product, :both, :either]
+  columns: List<Text> = ["k1", "k2", "x", "y"]
+  for change in changes() {
+    kind = kinds[rng.below(kinds.size)]
+    official = beside(kind, change.official, columns[..2])
+    found = beside(kind, change.found, columns.first_items(rng.between(3, 4)))
+    expect notes(edit rng, official, found) == [change.explanation]
+  }
+}
+
+fn beside(kind: Binding, idea: Idea, columns: [Text]) -> Idea {
+  terms = [Idea.around(samples.call("f ( _ )"), idea)] + columns.map(column => Idea.atom(column))
+  :row(kind, terms.map(term => ("{samples.operator(kind, false)}", term)))
+}
+
 test "two changes are a near miss only if they're the same change" (seed: u64) {
   var rng = random.new(seed)
   all = changes()

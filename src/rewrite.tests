@@ -221,6 +221,18 @@ test "a near miss keeps the same terms on a second run" {
   expect once.count("[costs]") == 1 and substituted(once, more) == once
 }
 
+test "of two ways to miss a metric, a second run picks the same one" {
+  more = "metric double = b * 2  metric both = a * g(5)  metric near = g(4) * f(3) * 3"
+  once = substituted("b * 3 * g(5) * f(3) * a * 2 * (g(4) * 2)", more)
+  expect once.has('[') and substituted(once, more) == once
+}
+
+test "of two ways to miss a metric, the larger is the one that competes with a copy" {
+  more = "metric near = f(1) * a * b  metric smaller = f(2 + 3 + 4) * a"
+  expect notes("f(0) * a * b * f(2 + 3 + 4)", more)
+    == ["near: it has the constant `2 + 3 + 4` instead of `1`"]
+}
+
 test "removing a term doesn't join the words on either side of it" {
   expect substituted("not is_test and x and status='paid'or y") == "[is_real] and x or y"
 }

@@ -159,8 +159,9 @@ fn Search.select(edit self, pattern: Pattern, terms: [Term], free: [Offer]) -> S
   none
 }
 
-// Returns each way in which a free term just misses one of the pattern's.
-fn Search.differences(edit self, pattern: Pattern, free: [Offer]) -> Set<Difference> {
+// Returns each way in which a free term just misses one of the pattern's, the largest first. Their
+// order mustn't follow the text's, which changes as names are put in, or a second run could differ.
+fn Search.differences(edit self, pattern: Pattern, free: [Offer]) -> List<Difference> {
   var differences = Set<Difference>()
   for offer in free {
     for found in offer.part.terms.entries {
@@ -172,7 +173,8 @@ fn Search.differences(edit self, pattern: Pattern, free: [Offer]) -> Set<Differe
     }
   }
 
-  differences
+  ranked = differences.map(each => (-each.growth(@formulas), each.explain(@formulas), each))
+  ranked.sorted_by(each => (each.0, each.1[..])).map(each => each.2)
 }
 
 fn Search.cover(
