@@ -23,8 +23,16 @@ const symbols: List<Text> = [
   "<=", ">=", "!=", "<>", "<", ">", "=", "+", "-", "*", "/", "(", ")", ",",
 ]
 
+pub spec fn is_in_order(tokens: [Token]) -> Bool {
+  every j in 0..tokens.size {
+    every i in 0..j { tokens[i].span.end <= tokens[j].span.start }
+  }
+}
+
 // The last token is always of the kind `end`.
 pub fn tokenize(source: Str) -> List<Token> {
+  claim if succeeds { is_in_order(result) }
+
   var tokens = List<Token>()
   var at: Size = if source.starts_with(byte_order_mark) { byte_order_mark.size } else { 0 }
   loop {
@@ -38,6 +46,11 @@ pub fn tokenize(source: Str) -> List<Token> {
 
 // Returns each stretch between two tokens that has a comment in it, in order.
 pub fn commented_gaps(source: Str, tokens: [Token]) -> List<Span> {
+  claim every i in 1..tokens.size {
+    gap = Span { start: tokens[i - 1].span.end, end: tokens[i].span.start }
+    result.has(gap) == source[gap.start..gap.end].has('#')
+  }
+
   var gaps = List<Span>()
   for i in 1..tokens.size {
     gap = Span { start: tokens[i - 1].span.end, end: tokens[i].span.start }

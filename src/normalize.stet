@@ -6,7 +6,8 @@ import ./pool { Formula, Pool, TooLarge }
 import ./syntax { Chain, Definition, Expr, Operation }
 
 // A stretch of text, and the formula that it stands for.
-pub data Piece { span: Span, formula: Formula, form: Form }
+pub type Piece { pub readonly span: Span, pub readonly formula: Formula, pub readonly form: Form }
+  claim if @form is :chain(_, terms) { is_in_order(terms) }
 
 pub type Form =
   | reference  // the name of an alias or a metric
@@ -17,6 +18,16 @@ pub type Form =
 
 // `adds` is what the term contributes to its chain, after any subtraction or division.
 pub data Term { operator: Span?, is_inverted: Bool, piece: Piece, adds: Bag }
+
+// Each term comes after all the earlier ones, and its operator is in between.
+pub spec fn is_in_order(terms: [Term]) -> Bool {
+  every j in 0..terms.size {
+    every i in 0..j { terms[i].piece.span.end <= start_of(terms[j]) }
+      and (if terms[j].operator is some(operator) { operator.end <= terms[j].piece.span.start })
+  }
+}
+
+pub spec fn start_of(term: Term) -> Int { term.operator?.start else term.piece.span.start }
 
 // The names that have been defined so far. A formula sees only those above it, so none is circular.
 pub type Scope {
@@ -67,6 +78,8 @@ pub fn Scope.normalize(edit self, expr: Expr) -> Piece {
 }
 
 fn Scope.piece(edit self, expr: Expr) -> Piece {
+  claim if succeeds { result.span == expr.span }
+
   span = expr.span
   match expr.shape {
     :literal(text) => Piece { span, formula: @formulas.add(:literal(text)), form: :other([]) }
@@ -81,7 +94,7 @@ fn Scope.piece(edit self, expr: Expr) -> Piece {
       Piece { span, formula, form: :reference }
     }
     :chain(chain, written) => {
-      terms = written.map(term => @term(chain, term))
+      terms = @terms(chain, written)
       formula = algebra.combine(edit @formulas, chain, Bag.union(terms.map(term => term.adds)))
       Piece { span, formula, form: :chain(chain, terms) }
     }
@@ -98,7 +111,30 @@ fn Scope.piece(edit self, expr: Expr) -> Piece {
   }
 }
 
+fn Scope.terms(edit self, chain: Chain, written: [syntax.Term]) -> List<Term> {
+  proved require syntax.is_in_order(written)
+  claim if succeeds { is_in_order(result) }
+  claim if succeeds {
+    result.size == written.size and every n, term in result { is_placed_as(term, written[n]) }
+  }
+
+  var terms = List<Term>()
+  for done, term in written {
+    invariant terms.size == done and every n in 0..done { is_placed_as(terms[n], written[n]) }
+
+    terms.push(@term(chain, term))
+  }
+
+  terms
+}
+
+spec fn is_placed_as(term: Term, written: syntax.Term) -> Bool {
+  term.piece.span == written.value.span and term.operator == written.operator
+}
+
 fn Scope.term(edit self, chain: Chain, term: syntax.Term) -> Term {
+  claim if succeeds { is_placed_as(result, term) }
+
   piece = @piece(term.value)
   formula = if not term.is_inverted {
     piece.formula
@@ -113,6 +149,8 @@ fn Scope.term(edit self, chain: Chain, term: syntax.Term) -> Term {
 }
 
 fn Scope.call(edit self, span: Span, call: syntax.Call) -> Piece {
+  claim if succeeds { result.span == span }
+
   var parts = call.arguments.map(argument => @piece(argument))
   arguments = parts.map(part => part.formula)
   var filter = Bag.empty()

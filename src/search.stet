@@ -109,6 +109,8 @@ data Selection { pattern: Pattern, positions: List<Size>, size: i128, difference
 
 // Takes the largest selection until there's none, and then looks inside the terms that are left.
 fn Search.visit_chain(edit self, chain: Chain, terms: [Term]) {
+  proved require normalize.is_in_order(terms)
+
   official = @official
   var free = @offers(terms)
   var selections = official.patterns.filter_map(pattern => if pattern.chain == chain {
@@ -202,6 +204,19 @@ fn Selection.precedence(self) -> (i128, Bool, Bool) {
 
 // The name takes the place of the first selected term. The others go, each with its operator.
 fn Selection.edits(self, terms: [Term]) -> List<Edit> {
+  proved require normalize.is_in_order(terms)
+
+  // No edit reaches outside the chain, or into a term that isn't selected, or its operator.
+  claim every change in result {
+    normalize.start_of(terms[0]) <= change.span.start
+      and change.span.end <= terms[terms.size - 1].piece.span.end
+      and every n, term in terms {
+        @positions.has(n)
+          or change.span.end <= normalize.start_of(term)
+          or term.piece.span.end <= change.span.start
+      }
+  }
+
   var changes = @positions[1..].map(position => Edit {
     span: Span { start: terms[position - 1].piece.span.end, end: terms[position].piece.span.end },
     text: "",

@@ -6,7 +6,18 @@ pub type Statement = alias(Definition) | metric(Definition) | show(Definition)
 // For `show`, the name is the label.
 pub data Definition { name: Token, value: Expr }
 
-pub data Expr { span: Span, shape: Shape }
+pub type Expr { pub readonly span: Span, pub readonly shape: Shape }
+  claim if @shape is :chain(_, terms) { is_in_order(terms) }
+
+// Each term comes after all the earlier ones, and its operator is in between.
+pub spec fn is_in_order(terms: [Term]) -> Bool {
+  every j in 0..terms.size {
+    every i in 0..j { terms[i].value.span.end <= start_of(terms[j]) }
+      and (if terms[j].operator is some(operator) { operator.end <= terms[j].value.span.start })
+  }
+}
+
+pub spec fn start_of(term: Term) -> Int { term.operator?.start else term.value.span.start }
 
 pub type Shape =
   | literal(Text)
@@ -64,6 +75,8 @@ table comparison(symbol: Str) -> Operation? {
 }
 
 pub fn parse(tokens: [Token]) -> List<Statement> {
+  proved require lexer.is_in_order(tokens)
+
   var parser = Parser { tokens }
   parser.statements() catch TooDeep {} {
     fail Mistake { at: parser.start(), message: "this formula is nested too deeply" }
@@ -71,6 +84,14 @@ pub fn parse(tokens: [Token]) -> List<Statement> {
 }
 
 type Parser { tokens: [Token], position: Size = 0 }
+  claim lexer.is_in_order(@tokens)
+
+// The expression's span runs from the token at `first` to the last one that was read.
+spec fn Parser.has_read(self, first: Int, expr: Expr) -> Bool {
+  0 <= first < @position <= @tokens.size
+    and expr.span.start == @tokens[first].span.start
+    and expr.span.end == @tokens[@position - 1].span.end
+}
 
 fn Parser.statements(edit self) -> List<Statement> {
   var statements = List<Statement>()
@@ -99,12 +120,18 @@ fn Parser.definition(edit self, name_kind: lexer.Kind, what: Str) -> Definition 
 
 // A lone term is returned as it is.
 fn Parser.chain(edit self, chain: Chain) -> Expr {
+  claim if succeeds { @has_read(old @position, result) }
+  claim @tokens == old @tokens and @position >= old @position
+
   start = @start()
   first = @term(chain)
   if not @is_at_operator(chain) { return first }
 
   var terms: List<Term> = [Term { operator: none, is_inverted: false, value: first }]
   while @is_at_operator(chain) {
+    invariant @tokens == old @tokens and old @position < @position <= @tokens.size
+    invariant every term in terms { term.value.span.end <= @tokens[@position - 1].span.end }
+
     is_inverted = not @is_at(chain.operator)
     operator = @advance().span
     terms.push(Term { operator, is_inverted, value: @term(chain) })
@@ -119,6 +146,8 @@ fn Parser.is_at_operator(self, chain: Chain) -> Bool {
 
 fn Parser.term(edit self, chain: Chain) -> Expr {
   max_depth 600  // Each pair of parentheses takes four levels.
+  claim if succeeds { @has_read(old @position, result) }
+  claim @tokens == old @tokens and @position >= old @position
 
   start = @start()
   match chain {
@@ -140,6 +169,9 @@ fn Parser.term(edit self, chain: Chain) -> Expr {
 }
 
 fn Parser.condition(edit self) -> Expr {
+  claim if succeeds { @has_read(old @position, result) }
+  claim @tokens == old @tokens and @position >= old @position
+
   start = @start()
   left = @chain(:sum)
   if @peek().kind is :symbol and comparison(@peek().text) is some(operation) {
@@ -168,6 +200,9 @@ fn Parser.condition(edit self) -> Expr {
 }
 
 fn Parser.primary(edit self) -> Expr {
+  claim if succeeds { @has_read(old @position, result) }
+  claim @tokens == old @tokens and @position >= old @position
+
   start = @start()
   if @eat("(") {
     inner = @chain(:any_of)
@@ -189,6 +224,8 @@ fn Parser.primary(edit self) -> Expr {
 }
 
 fn Parser.call(edit self, function: Str) -> Call {
+  claim @tokens == old @tokens and @position >= old @position
+
   var call = Call { function: function.lower_ascii(), arguments: [], filter: none, window: none }
   if not (@is_at(")") or @is_at("where") or @is_at("over")) { call.arguments = @comma_separated() }
   if @eat("where") { call.filter = @chain(:any_of) }
@@ -218,6 +255,8 @@ fn Parser.time_unit(edit self) -> Text {
 }
 
 fn Parser.comma_separated(edit self) -> List<Expr> {
+  claim @tokens == old @tokens and @position >= old @position
+
   var items: List<Expr> = [@chain(:any_of)]
   while @eat(",") { items.push(@chain(:any_of)) }
   items
@@ -234,6 +273,8 @@ fn Parser.advance(edit self) -> Token {
 
 // Makes the expression that runs from `start` to the last token that was read.
 fn Parser.since(self, start: Size, take shape: Shape) -> Expr {
+  proved require if shape is :chain(_, terms) { is_in_order(terms) }
+
   Expr { span: Span { start, end: @tokens[@position - 1].span.end }, shape }
 }
 
