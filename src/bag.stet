@@ -76,7 +76,6 @@ pub fn Bag.of_entries(take unsorted: List<Entry>) -> Bag {
   unsorted.sort_by(entry => entry.formula)
   var entries = List<Entry>()
   for done, entry in unsorted {
-    invariant is_sorted_and_merged(entries)
     invariant every formula: Formula { times(entries, formula) == times(unsorted[..done], formula) }
     invariant every formula: Formula { lists(entries, formula) == lists(unsorted[..done], formula) }
     invariant every kept in entries {

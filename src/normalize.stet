@@ -4,6 +4,7 @@ import ./bag { Bag }
 import ./lexer { Mistake, Span }
 import ./pool { Formula, Pool, TooLarge }
 import ./syntax { Chain, Definition, Expr, Operation }
+import ./truth
 
 // A stretch of text, and the formula that it stands for.
 pub type Piece { pub readonly span: Span, pub readonly formula: Formula, pub readonly form: Form }
@@ -151,6 +152,13 @@ fn Scope.term(edit self, chain: Chain, term: syntax.Term) -> Term {
 fn Scope.call(edit self, span: Span, call: syntax.Call) -> Piece {
   claim if succeeds { result.span == span }
 
+  // Calls with different functions or windows, such as `div` and `safe_divide`, stay different.
+  claim if succeeds {
+    @formulas.find(result.formula) is some(:call(stored))
+      and stored.function == call.function
+      and stored.window == call.window
+  }
+
   var parts = call.arguments.map(argument => @piece(argument))
   arguments = parts.map(part => part.formula)
   var filter = Bag.empty()
@@ -165,24 +173,56 @@ fn Scope.call(edit self, span: Span, call: syntax.Call) -> Piece {
 }
 
 fn apply(edit formulas: Pool, operation: Operation, take operands: List<Formula>) -> Formula {
+  // A condition holds for just the same rows once it's normalized, nulls included.
+  claim every row: truth.Row {
+    if succeeds and truth.as_written(operation, old operands, row) is some(meant) {
+      truth.as_stored(formulas, result, row) == meant
+    }
+  }
+
   node: pool.Node = match operation {
     :parentheses => return operands[0]
     :minus => return algebra.negate(edit formulas, operands[0])
     :logical_not => :ordered(:logical_not, operands)
-    :equal => :unordered(:equal, Bag.of(operands))
-    :unequal => :unordered(:unequal, Bag.of(operands))
+    :equal => :unordered(:equal, sides(operands))
+    :unequal => :unordered(:unequal, sides(operands))
     :less => :ordered(:less, operands)
     :at_most => :ordered(:at_most, operands)
     :greater => :ordered(:less, operands.reversed())
     :at_least => :ordered(:at_most, operands.reversed())
     :is_null => :ordered(:is_null, operands)
-    :is_not_null => :ordered(:logical_not, [apply(edit formulas, :is_null, operands)])
-    :is_in => {
-      choices = formulas.add(:unordered(:choices, Bag.of(operands[1..]).distinct()))
-      :ordered(:is_in, [operands[0], choices])
+    :is_not_null => :ordered(:logical_not, [formulas.add(:ordered(:is_null, operands))])
+    :is_in => list_test(edit formulas, operands)
+    :is_not_in => {
+      is_in = list_test(edit formulas, operands)
+      :ordered(:logical_not, [formulas.add(is_in)])
     }
-    :is_not_in => :ordered(:logical_not, [apply(edit formulas, :is_in, operands)])
   }
 
   formulas.add(node)
+}
+
+fn sides(operands: [Formula]) -> Bag {
+  claim if succeeds and operands.size == 2 {
+    bag.lists(result.entries, operands[0])
+      and bag.lists(result.entries, operands[1])
+      and every side in result.entries {
+        side.formula == operands[0] or side.formula == operands[1]
+      }
+  }
+
+  Bag.of(operands)
+}
+
+fn list_test(edit formulas: Pool, operands: [Formula]) -> pool.Node {
+  claim if succeeds {
+    result is :ordered(:is_in, [subject, list])
+      and subject == operands[0]
+      and formulas.find(list) is some(:unordered(:choices, choices))
+      and (every entry in choices.entries { operands[1..].has(entry.formula) })
+      and (every choice in operands[1..] { bag.lists(choices.entries, choice) })
+  }
+
+  choices = formulas.add(:unordered(:choices, Bag.of(operands[1..]).distinct()))
+  :ordered(:is_in, [operands[0], choices])
 }

@@ -31,6 +31,10 @@ pub spec fn Pool.holds(self, formula: Formula, node: Node) -> Bool {
   Int(formula) < @stored.size and @stored[formula].node == node
 }
 
+pub spec fn Pool.find(self, formula: Formula) -> Node? {
+  if Int(formula) < @stored.size { @stored[formula].node } else { none }
+}
+
 pub fn Pool.new() -> Pool { Pool { stored: [], numbers: Map() } }
 
 pub fn Pool.add(edit self, node: Node) -> Formula {
