@@ -95,7 +95,7 @@ test "constants, lone columns and second names aren't looked for" {
 }
 
 test "aliases that keep doubling are cheap, until they can't be counted" {
-  doubling = each("a + a", "a * a", "f(a, a)")
+  doubling = each("a + a", "a * a", "f(a, a)", "a + f(a)")
   var source = "let a0 = x"
   for n in 1..=70 {
     if n == 60 { expect parse("").read_report(source).pieces.size == 60 }

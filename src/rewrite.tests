@@ -110,6 +110,16 @@ test "two minus signs cancel in a copy, and its conditions may overlap" {
   expect substituted("(a and b) and x and (b and c)", "metric all = a and b and c") == "[all] and x"
 }
 
+test "a condition that a copy repeats doesn't make it larger" {
+  more = "metric three = a and b and c  metric four = a and b and d and e"
+  expect substituted("(a and b) and (b and c) and d and e and x", more)
+    == "[four] and (b and c) and x"
+}
+
+test "a group that one attempt used up is still there for the next" {
+  expect substituted("a + (b + c) + (a + b + c)", "metric five = a + b + b + c + c") == "a + [five]"
+}
+
 test "comments between the terms stay" {
   expect substituted("gross  # in\n  + tips  # extra\n  - refunds  # out\n")
     == "[net]  # in\n  + tips  # extra\n    # out\n"
