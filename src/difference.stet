@@ -205,9 +205,17 @@ data Quotient { kind: Division, dividend_factors: Bag, divisor: Formula }
 // The factors that the two don't share may be one quotient, as in `100 * a / b`.
 fn Comparer.between_products(edit self, found: Bag, official: Bag) -> Distance {
   distance = @between_bags(found, official)
-  if distance is not :far { return distance }
+  if distance is not :far or not (@has_division_call(found) or @has_division_call(official)) {
+    return distance
+  }
 
   @between_divisions(@product(found.without(official)), @product(official.without(found)))
+}
+
+fn Comparer.has_division_call(self, factors: Bag) -> Bool {
+  factors.entries.any(
+    factor => @formulas.node(factor.formula) is :call(call) and division_in(call) is not none
+  )
 }
 
 fn Comparer.product(self, take factors: Bag) -> Node {
@@ -232,11 +240,10 @@ fn Comparer.between_divisions(self, found: Node, official: Node) -> Distance {
 // Each way to read the node as a quotient. `a / b / c` has two.
 fn Comparer.quotients(self, node: Node) -> List<Quotient> {
   match node {
-    :call(Call { function, arguments: [dividend, divisor], filter, window: none })
-        if filter.is_empty() => {
-      kind = Division.all.first_where(each => each.spelling == function) else return []
-      dividend_factors = algebra.own_terms(@formulas, :product, dividend)
-      [Quotient { kind, dividend_factors, divisor }]
+    :call(call) => {
+      kind = division_in(call) else return []
+      dividend_factors = algebra.own_terms(@formulas, :product, call.arguments[0])
+      [Quotient { kind, dividend_factors, divisor: call.arguments[1] }]
     }
     :chain(:product, factors) => factors.entries.filter_map(factor => {
       :ordered(:reciprocal, [divisor]) = @formulas.node(factor.formula) else return none
@@ -245,4 +252,12 @@ fn Comparer.quotients(self, node: Node) -> List<Quotient> {
     })
     else => []
   }
+}
+
+fn division_in(call: Call) -> Division? {
+  if call.arguments.size != 2 or call.window is not none or not call.filter.is_empty() {
+    return none
+  }
+
+  Division.all.first_where(each => each.spelling == call.function)
 }
