@@ -243,6 +243,17 @@ test "of two ways to miss a metric, the larger is the one that competes with a c
     == ["near: it has the constant `2 + 3 + 4` instead of `1`"]
 }
 
+test "a copy that a near miss lets go of is replaced in the same run" {
+  more = """
+    metric near = f(1) * g(1) * h
+    metric big = f(2 + 3 + 4) * g(2 + 3 + 4)
+    metric rival = h * u * 7
+    metric small = u * v
+    """
+  once = substituted("f(1) * f(2 + 3 + 4) * g(2 + 3 + 4) * h * u * v * 8", more)
+  expect once == "f(1) * [big] * h * [small] * 8" and substituted(once, more) == once
+}
+
 test "removing a term doesn't join the words on either side of it" {
   expect substituted("not is_test and x and status='paid'or y") == "[is_real] and x or y"
 }

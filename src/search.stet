@@ -107,44 +107,92 @@ fn Search.note(edit self, at: Size, metric: Str, difference: Difference) {
 // Some of a chain's terms that match a pattern, or would but for one difference.
 data Selection { pattern: Pattern, positions: List<Size>, size: i128, difference: Difference? }
 
-// Takes the largest selection until there's none, and then looks inside the terms that are left.
+// Replaces the copies among a chain's terms, notes its near misses, and looks inside the rest.
 fn Search.visit_chain(edit self, chain: Chain, terms: [Term]) {
   proved require normalize.is_in_order(terms)
 
+  var offers = @offers(terms), copies = List<Selection>()
+  var round = @choose(chain, offers)
+
+  // Once the names are in, a near miss may take other terms and let go of a copy. So the choice is
+  // made again until it has no more copies, and a second run finds none.
+  while not round.copies.is_empty() {
+    for found in round.copies { put_in(found, edit offers, edit copies) }
+    if not round.had_near_miss { break }
+    round = @choose(chain, offers)
+  }
+
+  for found in copies {
+    at = terms[found.positions[0]].piece.span.start
+    @findings.push(Finding {
+      at,
+      metric: found.pattern.metric,
+      verdict: :exact(found.edits(terms)),
+    })
+  }
+
+  for near in round.near_misses {
+    if near.difference is some(difference) {
+      @note(terms[near.positions[0]].piece.span.start, near.pattern.metric, difference)
+    }
+  }
+
+  named = Set.of(copies.map(found => found.positions[0]))
+  for offer in round.free {
+    if not named.has(offer.position) { @visit(terms[offer.position].piece) }
+  }
+}
+
+// Makes one offer of a copy's terms, as its name would be. It takes over any earlier copy in it.
+fn put_in(found: Selection, edit offers: List<Offer>, edit copies: List<Selection>) {
+  offers.retain(offer => not found.positions[1..].has(offer.position))
+  edit first = offers.first_where(offer => offer.position == found.positions[0])
+    else panic("a selection is made of offers")
+  first.part = found.pattern.part
+
+  inner = copies.filter(earlier => found.positions.has(earlier.positions[0]))
+  copies.retain(earlier => not found.positions.has(earlier.positions[0]))
+  positions = found.positions + inner.flat_map(earlier => copy earlier.positions[1..])
+  copies.push(Selection { ..found, positions: positions.sorted() })
+}
+
+// `had_near_miss` is true even if it lost its terms to a copy.
+data Round {
+  free: List<Offer>,
+  copies: List<Selection> = [],
+  near_misses: List<Selection> = [],
+  had_near_miss: Bool = false,
+}
+
+// Takes the largest selection until there's none.
+fn Search.choose(edit self, chain: Chain, offers: [Offer]) -> Round {
   official = @official
-  var free = @offers(terms)
+  var round = Round { free: copy offers }
   var selections = official.patterns.filter_map(pattern => if pattern.chain == chain {
-    @select(pattern, terms, free)
+    @select(pattern, offers.size, round.free)
   } else {
     none
   })
 
   while selections.min_by(selection => selection.precedence()) is some(best) {
-    at = terms[best.positions[0]].piece.span.start
+    near_misses = selections.filter(selection => selection.difference is not none)
+    if not near_misses.is_empty() { round.had_near_miss = true }
     if best.difference is none {
-      @findings.push(Finding {
-        at,
-        metric: best.pattern.metric,
-        verdict: :exact(best.edits(terms)),
-      })
+      round.copies.push(best)
     } else {
-      for rival in selections {
-        if rival.positions == best.positions and rival.difference is some(difference) {
-          @note(at, rival.pattern.metric, difference)
-        }
-      }
+      round.near_misses.append(near_misses.filter(rival => rival.positions == best.positions))
     }
 
-    free.retain(offer => not best.positions.has(offer.position))
-    selections = selections.filter_map(earlier => @select(earlier.pattern, terms, free))
+    round.free.retain(offer => not best.positions.has(offer.position))
+    selections = selections.filter_map(earlier => @select(earlier.pattern, offers.size, round.free))
   }
 
-  for offer in free { @visit(terms[offer.position].piece) }
+  round
 }
 
 // Looks for an exact copy among the free terms, and then for one with each likely difference.
-fn Search.select(edit self, pattern: Pattern, terms: [Term], free: [Offer]) -> Selection? {
-  if @cover(pattern, terms, free, none) is some(exact) { return exact }
+fn Search.select(edit self, pattern: Pattern, term_count: Size, free: [Offer]) -> Selection? {
+  if @cover(pattern, term_count, free, free, none) is some(exact) { return exact }
 
   for difference in @differences(pattern, free) {
     corrected = free.map(offer => Offer {
@@ -155,7 +203,7 @@ fn Search.select(edit self, pattern: Pattern, terms: [Term], free: [Offer]) -> S
       },
     })
 
-    if @cover(pattern, terms, corrected, difference) is some(near) { return near }
+    if @cover(pattern, term_count, free, corrected, difference) is some(near) { return near }
   }
 
   none
@@ -179,19 +227,22 @@ fn Search.differences(edit self, pattern: Pattern, free: [Offer]) -> List<Differ
   ranked.sorted_by(each => (each.0, each.1[..])).map(each => each.2)
 }
 
+// `free` has the terms as they're written, and `offers` has them as they would be if corrected.
 fn Search.cover(
   self,
   pattern: Pattern,
-  terms: [Term],
+  term_count: Size,
+  free: [Offer],
   offers: [Offer],
   difference: Difference?,
 ) -> Selection? {
   positions = try cover.find(pattern.chain, pattern.part, offers)
 
   // `x - a + b` is `x - [m]`, but `b - a` by itself is a formula of its own, and not `-[m]`.
-  if pattern.is_negated and pattern.chain is :sum and positions.size == terms.size { return none }
+  if pattern.is_negated and pattern.chain is :sum and positions.size == term_count { return none }
 
-  var selected = positions.flat_map(position => terms[position].adds.entries)
+  var selected =
+    free.filter(offer => positions.has(offer.position)).flat_map(offer => offer.part.terms.entries)
   if pattern.chain.is_filter() { selected = Set.of(selected).keys() }
   size = selected.sum(entry => i128(@formulas.size(entry.formula)) * entry.count)
   Selection { pattern, positions, size, difference }
