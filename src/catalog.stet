@@ -50,7 +50,19 @@ pub fn parse(source: Str) -> Catalog {
 }
 
 fn patterns_of(edit formulas: Pool, metric: Str, official: Formula) -> List<Pattern> {
-  :chain(chain, terms) = formulas.node(official) else return []
+  :chain(own, _) = formulas.node(official) else return []
+  var patterns = patterns_in(edit formulas, own, metric, official)
+
+  // `-(a + b)` is a product, but among the terms of a sum it's `- a - b`.
+  if own is :product and algebra.terms_of(edit formulas, :sum, official).only() is none {
+    patterns.append(patterns_in(edit formulas, :sum, metric, official))
+  }
+
+  patterns
+}
+
+fn patterns_in(edit formulas: Pool, chain: Chain, metric: Str, official: Formula) -> List<Pattern> {
+  terms = algebra.terms_of(edit formulas, chain, official)
   plain = Pattern { metric, is_negated: false, chain, part: Part.of(formulas, terms) }
   if chain.is_filter() { return [plain] }
 

@@ -80,6 +80,7 @@ test "where copies and near misses compete for terms, a second run changes nothi
     for n in 0..4 {
       size = rng.between(2, 4)
       metrics.add("metric m{n} = {crowded_row(edit rng, kind, size, [])}\n")
+      if rng.chance(0.2) { metrics.add("metric minus{n} = -[m{n}]\n") }
     }
 
     var report = "let x = {crowded_row(edit rng, kind, 2, [])}\n"

@@ -79,6 +79,13 @@ test "the name gets the operator that its terms need" {
   expect substituted("-[revenue] / [players]") == "-[revenue_per_player]"
 }
 
+test "a metric that's a negated sum is found among a sum's terms" {
+  loss = "metric loss = -(fees + taxes)"
+  expect substituted("-fees + x - taxes", loss) == "[loss] + x"
+  expect substituted("x + a + b", "metric debt = -(a + b)") == "x - [debt]"
+  expect substituted("-fees - taxes", loss) == "-fees - taxes"
+}
+
 test "terms that only look like a copy are left" {
   formula = each(
     "x - fees + taxes",

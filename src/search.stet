@@ -238,8 +238,9 @@ fn Search.cover(
 ) -> Selection? {
   positions = try cover.find(pattern.chain, pattern.part, offers)
 
-  // `x - a + b` is `x - [m]`, but `b - a` by itself is a formula of its own, and not `-[m]`.
-  if pattern.is_negated and pattern.chain is :sum and positions.size == term_count { return none }
+  // `x - a + b` is `x - [m]`, but `b - a` by itself is a formula of its own, and not `-[m]`. A
+  // whole sum that does match has been dealt with already.
+  if pattern.chain is :sum and positions.size == term_count { return none }
 
   var selected =
     free.filter(offer => positions.has(offer.position)).flat_map(offer => offer.part.terms.entries)
