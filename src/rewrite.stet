@@ -8,6 +8,11 @@ pub data Rewritten { text: Text, findings: List<Finding> }
 
 pub fn rewrite(official: Catalog, source: Str) -> Rewritten {
   claim if succeeds and result.text != source { means_the_same(official, source, result.text) }
+  claim if succeeds {
+    last edits.apply(original, _, _) returned edited
+      and original == source
+      and result.text == edited
+  }
 
   report = official.read_report(source)
   findings = search.find(official, report)
