@@ -8,6 +8,12 @@
   into the report, since the text around a replacement has to stay exact.
 - **Is an exact copy inside a near miss replaced?** No. SPEC.md says that the formula is left, so
   all of it stays as it was written until someone has settled the difference.
+- **Is a metric with something added a near miss?** Not if its name fits in, so the result is
+  `[whale] and x` or `100 * [revenue]`. If parentheses or an alias keep a filter metric's name from
+  fitting, the extra condition gets a note.
+- **Is one term of a two-term metric a near miss?** Only if it's a condition that is all of a
+  `where`. Otherwise each `[revenue]` would be almost `0.3 * [revenue]`, and each `let paid = …`
+  almost the filter that it's a part of.
 
 ## Rules that must always hold
 
@@ -24,21 +30,21 @@
 
 - A copy may be scattered among other terms of one sum, product, `and` or `or`. The name takes the
   place of its first term. If all its signs are flipped, `x - fees - taxes` becomes `x - [costs]`.
+- A whole sum isn't a copy of its negation, so `-fees - taxes` stays, even if `-(fees + taxes)` is a
+  metric.
 - Parentheses and aliases are never split up to make a match, so `(fees + x) + taxes` stays.
 - Parentheses around a copy stay, and so does an alias that's no longer used.
 - A comment inside a replaced formula is kept after the name.
 - The largest match has the most columns, constants and calls once it's expanded. In a tie, a copy
   beats a near miss, a plain copy beats a negated one, and then the first in the catalog wins.
 - If different terms of one chain could each make a near miss of a metric, the one with the largest
-  differing part is noted, and then the one whose note comes first in the alphabet.
+  differing part is noted, and then the one whose note comes first in the alphabet. If it's
+  only once a copy has its name that other terms make a near miss with it, the name stays.
 - A near miss of several metrics gets a note for each. A missing constant or another kind of
   division is only noted for a whole sum, product or call, and not for some of a longer one's terms.
 - A metric that is a filter has near misses wherever a filter can stand. The two need a condition in
   common, or must compare the same things, as `spend >= 1000` and `spend > 1000` do. A missing or
   wholly different condition is only noted for a whole `and` or `or`.
-- A lone condition lacks a filter only where it's all of a `where`, and not in `let paid = …`.
-- A filter metric with one more condition becomes `[whale] and x`. If parentheses or an alias are in
-  the way of that, it gets a note.
 - A metric that's only constants, or a lone column, can be named but is never substituted.
 - Arithmetic is taken to be exact, so `1` is `1.0`, and floating-point rounding is ignored.
 - A metric or an alias is defined once, above its uses. In `let a = a * 2`, the second is a column.

@@ -57,22 +57,40 @@ Everything else does. Nothing is cancelled, multiplied out or worked out, and `l
 
 A **near miss** differs from a metric by one filter (extra, missing or changed), one constant
 (missing or changed), its time window or its kind of division. The same difference in several
-places, as on both sides of a ratio, counts as one.
+places, as on both sides of a ratio, counts as one. A metric that is itself a filter has near misses
+too.
 
 ## How far you can trust it
 
-**Proved**
+**Proved**, with where each proof stops
 - A dry run writes no file.
-- The step that splices the edits in keeps every byte outside them, in order. Choosing the edits is
-  only tested.
+- The only write is to replace a whole file with the rewrite of the bytes that were read from that
+  same file, so a report with a mistake is never saved. The replacing itself is the library's.
+- The new text has every byte outside the edits, in order. In place of the edits it has their texts,
+  and the comments inside them, less any blanks after the last. A space may stand in for a deletion.
+  That this step is handed the right edits and all of the comments is only tested.
+- A parsed formula's span runs from its first token to its last. The edits for a copy among other
+  terms stay inside that sum, product or filter, and touch no other term or its operator. Where a
+  token or a comment begins and ends, and the edit for a whole copy, are only tested.
+- A comparison, `is null`, `is not null`, `in` or `not in` holds for the same rows once it's
+  normalized, with nulls as in SQL, given its operands' values. A call keeps its function and its
+  window. These start from the parsed formula, so reading operators and windows is only tested.
+- Sorting terms, and putting groups of them together, loses and repeats none. The rules for signs,
+  division, `and`, `or`, `not` and a call's arguments and filter are only tested.
 - Formulas are compared by number, and two different normalized formulas never get the same one.
 
 **Checked on every run.** Before a report is saved, its new text is parsed and expanded again, and
-each formula has to equal the original once normalized. If one didn't, the program would stop.
+each formula has to equal the original once normalized. If one didn't, or two edits overlapped, the
+program would stop. This uses the program's own parser and normalizer, so it can't see a slip in
+those.
 
 **Only tested**
-- That normalizing keeps a formula's value, and keeps filters, windows and kinds of division apart.
-  There are examples, and generated reports that a separate evaluator works out before and after.
-- That copies are found, the largest wins, comments survive and a second run changes nothing.
-- The notes on near misses.
+- That parsing and normalizing keep a formula's value. Generated formulas with every operator and
+  window are worked out by an evaluator that shares no code with the program. Tables of filters,
+  windows and kinds of division are also tried against each other, in every pair.
+- That no copy is missed and the largest wins. Chains of up to seven terms are compared with a model
+  that tries every set of terms.
+- That the right bytes are replaced, on generated reports whose every byte is known in advance.
+- The notes on near misses, by making each kind of change inside generated metrics.
+- That a second run changes nothing.
 - That a crash, a power cut or a failing disk leaves a report either old or new.
