@@ -29,3 +29,9 @@ echo 'metric costs = fees + taxes' > metrics
 awk 'BEGIN { print "let x = 1"; for (n = 0; n < 3000; n++) print "+ taxes + y" n " + fees" }' > long
 "$PROGRAM" --catalog metrics long > out
 grep -qx '3,000 replacements and 0 notes in 1 report' out
+
+# Two lists of ids that have nothing to do with each other.
+echo "metric testers = player in ($(seq -s , 1 2000))" > metrics
+echo "show 'x' = count(where item in ($(seq -s , 2001 4000)))" > long
+timeout 30 "$PROGRAM" --catalog metrics long > out
+grep -qx '0 replacements and 0 notes in 1 report' out
