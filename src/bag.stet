@@ -94,6 +94,12 @@ pub fn Bag.of_entries(take unsorted: List<Entry>) -> Bag {
 
 pub fn Bag.is_empty(self) -> Bool { @entries.is_empty() }
 
+// Counts repeats too.
+pub fn Bag.size(self) -> Int { @entries.sum(entry => entry.count) }
+
+// Lists each term once.
+pub fn Bag.formulas(self) -> List<Formula> { @entries.map(entry => entry.formula) }
+
 // Returns the term, if there's exactly one.
 pub fn Bag.only(self) -> Formula? {
   if @entries is [entry] and entry.count == 1 { entry.formula } else { none }

@@ -64,7 +64,8 @@ fn Distance.plus(self, other: Distance) -> Distance {
   if self is :same { other } else if other is :same or other == self { self } else { :far }
 }
 
-// `known` keeps a formula whose aliases share their parts from being walked in full.
+// `known` keeps a formula whose aliases share their parts from being walked in full. It grows
+// with each pair that's compared, so a Comparer shouldn't be kept for a whole report.
 pub type Comparer { formulas: read Pool, known: Map<(Formula, Formula), Distance> }
 
 pub fn Comparer.new(formulas: Pool) -> Comparer { Comparer { formulas, known: Map() } }
@@ -176,13 +177,30 @@ fn Comparer.between_bags(edit self, found: Bag, official: Bag) -> Distance {
     return :one(:missing_constant(missing))
   }
 
-  first = ours.entries.first() else return :far
-  for partner in theirs.entries {
-    difference = @only_difference(first.formula, partner.formula) else continue
+  if ours.size() != theirs.size() { return :far }
+
+  for difference in @shared_differences(ours.formulas(), theirs.formulas()) {
     if @corrected(ours, theirs, difference) == theirs { return :one(difference) }
   }
 
   :far
+}
+
+// Returns each difference by which every official term is missed by one of those that were found.
+// Unrelated terms run out of these at once, so that two long lists aren't compared pair by pair.
+pub fn Comparer.shared_differences(
+  edit self,
+  found: [Formula],
+  official: [Formula],
+) -> Set<Difference> {
+  var common = Set<Difference>()
+  for i, wanted in official {
+    differences = Set.of(found.filter_map(term => @only_difference(term, wanted)))
+    common = if i == 0 { differences } else { common.intersection(differences) }
+    if common.size == 0 { break }
+  }
+
+  common
 }
 
 // Swaps each term for an official one that it differs from by just `difference`, if there's one.

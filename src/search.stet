@@ -17,22 +17,12 @@ pub type Verdict = exact(List<Edit>) | near(explanation: Text)
 
 // Returns the findings in the order of the text.
 pub fn find(official: Catalog, report: Report) -> List<Finding> {
-  var search = Search {
-    official,
-    formulas: report.formulas,
-    comparer: Comparer.new(report.formulas),
-  }
-
+  var search = Search { official, formulas: report.formulas }
   for piece in report.pieces { search.visit(piece) }
   search.findings.sorted_by(finding => finding.at)
 }
 
-type Search {
-  official: read Catalog,
-  formulas: read Pool,
-  comparer: Comparer,
-  findings: List<Finding> = [],
-}
+type Search { official: read Catalog, formulas: read Pool, findings: List<Finding> = [] }
 
 fn Search.visit(edit self, piece: Piece, is_whole_filter: Bool = false) {
   match piece.form {
@@ -63,9 +53,9 @@ fn Search.match_whole(edit self, piece: Piece, is_whole_filter: Bool) -> Bool {
 // Returns whether there was any.
 fn Search.note_near_misses(edit self, piece: Piece, is_whole_filter: Bool) -> Bool {
   official = @official
-  var is_near = false
+  var comparer = Comparer.new(@formulas), is_near = false
   for formula, metric in official.sought {
-    difference = @comparer.only_difference(piece.formula, formula) else continue
+    difference = comparer.only_difference(piece.formula, formula) else continue
     if not @is_near_miss(piece, formula, is_whole_filter) { continue }
 
     @note(piece.span.start, metric, difference)
@@ -165,10 +155,9 @@ data Round {
 }
 
 // Takes the largest selection until there's none.
-fn Search.choose(edit self, chain: Chain, offers: [Offer]) -> Round {
-  official = @official
+fn Search.choose(self, chain: Chain, offers: [Offer]) -> Round {
   var round = Round { free: copy offers }
-  var selections = official.patterns.filter_map(pattern => if pattern.chain == chain {
+  var selections = @official.patterns.filter_map(pattern => if pattern.chain == chain {
     @select(pattern, offers.size, round.free)
   } else {
     none
@@ -191,15 +180,16 @@ fn Search.choose(edit self, chain: Chain, offers: [Offer]) -> Round {
 }
 
 // Looks for an exact copy among the free terms, and then for one with each likely difference.
-fn Search.select(edit self, pattern: Pattern, term_count: Size, free: [Offer]) -> Selection? {
+fn Search.select(self, pattern: Pattern, term_count: Size, free: [Offer]) -> Selection? {
   if @cover(pattern, term_count, free, free, none) is some(exact) { return exact }
 
-  for difference in @differences(pattern, free) {
+  var comparer = Comparer.new(@formulas)
+  for difference in @differences(edit comparer, pattern.part, free) {
     corrected = free.map(offer => Offer {
       position: offer.position,
       part: Part {
         ..offer.part,
-        terms: @comparer.corrected(offer.part.terms, pattern.part.terms, difference),
+        terms: comparer.corrected(offer.part.terms, pattern.part.terms, difference),
       },
     })
 
@@ -209,18 +199,30 @@ fn Search.select(edit self, pattern: Pattern, term_count: Size, free: [Offer]) -
   none
 }
 
-// Returns each way in which a free term just misses one of the pattern's, the largest first. Their
-// order mustn't follow the text's, which changes as names are put in, or a second run could differ.
-fn Search.differences(edit self, pattern: Pattern, free: [Offer]) -> List<Difference> {
-  var differences = Set<Difference>()
+// Returns each difference that may be all that keeps the free terms from matching, the largest
+// first. Their order mustn't follow the text's, which changes as names are put in, or a second run
+// could differ.
+fn Search.differences(
+  self,
+  edit comparer: Comparer,
+  wanted: Part,
+  free: [Offer],
+) -> List<Difference> {
+  var lacking = wanted.terms
   for offer in free {
-    for found in offer.part.terms.entries {
-      for wanted in pattern.part.terms.entries {
-        if @comparer.only_difference(found.formula, wanted.formula) is some(difference) {
-          differences.add(difference)
-        }
-      }
-    }
+    if offer.is_part_of(wanted) { lacking = lacking.without(offer.part.terms) }
+  }
+
+  spare =
+    free.flat_map(offer => offer.part.terms.formulas()).filter(term => not wanted.terms.has(term))
+
+  // If every term is there, but in groups that don't fit together, any of them may be the one.
+  differences = if lacking.is_empty() {
+    Set.of(
+      wanted.terms.formulas().flat_map(term => comparer.shared_differences(spare, [term]).keys())
+    )
+  } else {
+    comparer.shared_differences(spare, lacking.formulas())
   }
 
   ranked = differences.map(each => (-each.growth(@formulas), each.explain(@formulas), each))
