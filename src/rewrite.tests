@@ -226,6 +226,12 @@ test "an exact copy of one metric isn't a near miss of another" {
   expect substituted("{factor}{eu_revenue} / {players}", more) == "{factor}[eu_per_player]"
 }
 
+test "a copy with a minus sign isn't a near miss of another metric" {
+  more = "metric sales = sum(amount where paid)  metric returns = -sum(amount where refunded)"
+  expect substituted("-sum(amount where paid)", more) == "-[sales]"
+  expect notes("-[sales]", more) == []
+}
+
 test "a copy beside a near miss, or inside a far one, is still replaced" {
   expect substituted("{eu_revenue} / {revenue}") == "{eu_revenue} / [revenue]"
   expect substituted("sum(amount) / {players}") == "sum(amount) / [players]"
