@@ -1,6 +1,7 @@
 // Rule 5: makes one known change somewhere inside a generated metric, and expects to be told of it.
 import random { Rng }
 import ./catalog
+import ./reference
 import ./rewrite
 import ./samples { Binding, Idea, Layer, buried, invent_layers, typed }
 
@@ -99,6 +100,23 @@ test "a near miss is also noted when it's scattered through a longer chain" (see
 fn beside(kind: Binding, idea: Idea, columns: [Text]) -> Idea {
   terms = [Idea.around(samples.call("f ( _ )"), idea)] + columns.map(column => Idea.atom(column))
   :row(kind, terms.map(term => ("{samples.operator(kind, false)}", term)))
+}
+
+test "a copy gets its name and no note, whatever its sign and a similar metric's" (seed: u64) {
+  var rng = random.new(seed)
+  for change in changes() {
+    factor = samples.pick(edit rng, ["", " * k", " / k"])
+    copied = "f({typed(edit rng, change.found)}){factor}"
+    similar = "f({typed(edit rng, change.official)}){factor}"
+    metrics = catalog.parse(
+      "metric similar = {samples.pick(edit rng, ["", "-"])}{similar} metric m = {copied}"
+    )
+
+    use = samples.pick(edit rng, ["_", "-_", "-(_)", "g(-_)", "-_ + y", "y - _"])
+    rewritten = rewrite.rewrite(metrics, "show 'x' = {use.replace("_", copied)}")
+    expect reference.pieces(rewritten.text).has("[m]") and rewritten.findings.size == 1
+    expect rewrite.rewrite(metrics, rewritten.text).findings.is_empty()
+  }
 }
 
 test "two changes are a near miss only if they're the same change" (seed: u64) {
