@@ -9,10 +9,12 @@ import ./syntax { Chain }
 // The terms of a metric, or of its negation, as they would appear among others in a longer chain.
 pub data Pattern { metric: Text, is_negated: Bool, chain: Chain, part: Part }
 
-// `sought` names the formulas whose copies are looked for, in the catalog's order.
+// `sought` names the formulas whose copies are looked for, in the catalog's order. `negations` has
+// the products that are one of those with the other sign, and so can be written `-[name]`.
 pub type Catalog {
   scope: Scope,
   pub readonly sought: Map<Formula, Text>,
+  pub readonly negations: Set<Formula>,
   pub readonly patterns: List<Pattern>,
 }
 
@@ -37,16 +39,18 @@ pub fn parse(source: Str) -> Catalog {
     }
   }
 
-  var patterns = List<Pattern>()
+  var negations = Set<Formula>(), patterns = List<Pattern>()
   for formula, metric in sought {
-    more = patterns_of(edit scope.formulas, metric, formula) catch pool.TooLarge {} {
+    {
+      patterns.append(patterns_of(edit scope.formulas, metric, formula))
+      negation = algebra.negate(edit scope.formulas, formula)
+      if scope.formulas.node(negation) is :chain(:product, _) { negations.add(negation) }
+    } catch pool.TooLarge {} {
       panic("a negation is no larger than its formula")
     }
-
-    patterns.append(more)
   }
 
-  Catalog { scope, sought, patterns }
+  Catalog { scope, sought, negations, patterns }
 }
 
 fn patterns_of(edit formulas: Pool, metric: Str, official: Formula) -> List<Pattern> {

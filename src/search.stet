@@ -53,6 +53,8 @@ fn Search.match_whole(edit self, piece: Piece, is_whole_filter: Bool) -> Bool {
 // Returns whether there was any.
 fn Search.note_near_misses(edit self, piece: Piece, is_whole_filter: Bool) -> Bool {
   official = @official
+  if official.negations.has(piece.formula) { return false }  // It's a copy, with a minus sign.
+
   var comparer = Comparer.new(@formulas), is_near = false
   for formula, metric in official.sought {
     difference = comparer.only_difference(piece.formula, formula) else continue
