@@ -170,6 +170,14 @@ test "a near miss of several metrics gets a note for each" {
     ]
 }
 
+test "one changed constant is noted, even if several filters use it" {
+  formula = "sum(amount where paid_on >= DATE) / count(where seen_on >= DATE)"
+  expect notes(
+    formula.replace("DATE", "'2025'"),
+    "metric recent = {formula.replace("DATE", "'2026'")}",
+  ) == ["recent: it has the constant `'2025'` instead of `'2026'`"]
+}
+
 const whale = "metric whale = spend > 1000 and level >= 10 and not is_test"
 
 test "a metric that is itself a filter has near misses too" {
