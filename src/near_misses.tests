@@ -140,6 +140,33 @@ test "two changes are a near miss only if they're the same change" (seed: u64) {
   }
 }
 
+test "the same change in two places is one, inside a `where` or out of it" (seed: u64) {
+  var rng = random.new(seed)
+  for change in changes() {
+    first = invent_layers(edit rng, rng.below(3), "first")
+    second = invent_layers(edit rng, rng.below(3), "second")
+    shape = samples.pick(edit rng, [
+      "f1(A) / f2(B)",
+      "f1(A) / sum(u where f2(B))",
+      "sum(u where f1(A)) / count(where f2(B))",
+      "sum(f1(A) where f2(B))",
+      "sum(u where f1(A) and f2(B))",
+      "sum(u where f1(A) or f2(B))",
+    ])
+
+    [official, found] = [change.official, change.found].map(idea => {
+      argument = Idea.around(samples.call("h ( _ )"), idea)
+      Idea.atom(
+        shape
+          .replace("(A)", "( {samples.tokens(edit rng, buried(argument, first)).join(" ")} )")
+          .replace("(B)", "( {samples.tokens(edit rng, buried(argument, second)).join(" ")} )")
+      )
+    }) else panic("two formulas")
+
+    expect notes(edit rng, official, found) == [change.explanation]
+  }
+}
+
 fn pair(first: Idea, second: Idea) -> Idea {
   :row(:sum, [
     ("+", :around(samples.call("f1 ( _ )"), first)),
