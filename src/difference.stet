@@ -57,11 +57,22 @@ fn quoted(formulas: Pool, formula: Formula) -> Text { "`{display.text(formulas, 
 
 fn period(window: Text?) -> Text { window.map(text => "`{text}`") else "all time" }
 
-type Distance = same | one(Difference) | far
+// One difference can have several readings, the broadest first. `n > 7` for `n > 5` is a changed
+// filter, and also a changed constant.
+type Distance = same | one(readings: List<Difference>) | far
+
+fn Distance.of(take readings: List<Difference>) -> Distance {
+  if readings.is_empty() { :far } else { :one(readings) }
+}
 
 // A difference that's repeated, as on both sides of a ratio, is still one difference.
 fn Distance.plus(self, other: Distance) -> Distance {
-  if self is :same { other } else if other is :same or other == self { self } else { :far }
+  match (self, other) {
+    (:same, _) => other
+    (_, :same) => self
+    (:one(here), :one(there)) => Distance.of(here.filter(reading => there.has(reading)))
+    else => :far
+  }
 }
 
 // `known` keeps a formula whose aliases share their parts from being walked in full. It grows
@@ -72,7 +83,11 @@ pub fn Comparer.new(formulas: Pool) -> Comparer { Comparer { formulas, known: Ma
 
 // Returns none if the two are the same, or differ in any other way or in more than one.
 pub fn Comparer.only_difference(edit self, found: Formula, official: Formula) -> Difference? {
-  if @distance(found, official) is :one(difference) { difference } else { none }
+  @readings(found, official).first()
+}
+
+fn Comparer.readings(edit self, found: Formula, official: Formula) -> List<Difference> {
+  if @distance(found, official) is :one(readings) { readings } else { [] }
 }
 
 fn Comparer.distance(edit self, found: Formula, official: Formula) -> Distance {
@@ -82,7 +97,7 @@ fn Comparer.distance(edit self, found: Formula, official: Formula) -> Distance {
   formulas = @formulas
   var distance = @between_nodes(formulas.node(found), formulas.node(official))
   if distance is :far and @is_written_constant(found) and @is_written_constant(official) {
-    distance = :one(:constant(found, official))
+    distance = :one([:constant(found, official)])
   }
 
   if distance is :far { distance = @as_filters(found, official) }
@@ -122,14 +137,14 @@ fn Comparer.between_calls(edit self, found: Call, official: Call) -> Distance {
   window: Distance = if found.window == official.window {
     :same
   } else {
-    :one(:window(found.window, official.window))
+    :one([:window(found.window, official.window)])
   }
 
-  arguments.plus(window).plus(between_conditions(:all_of, found.filter, official.filter))
+  arguments.plus(window).plus(@between_conditions(:all_of, found.filter, official.filter))
 }
 
 // Outside a `where`, two filters need something in common, or any two would be one change apart.
-fn Comparer.as_filters(self, found: Formula, official: Formula) -> Distance {
+fn Comparer.as_filters(edit self, found: Formula, official: Formula) -> Distance {
   for formula in [found, official] {
     :chain(chain, _) = @formulas.node(formula) else continue
     if not chain.is_filter() { continue }
@@ -137,12 +152,12 @@ fn Comparer.as_filters(self, found: Formula, official: Formula) -> Distance {
     ours = algebra.own_terms(@formulas, chain, found)
     theirs = algebra.own_terms(@formulas, chain, official)
     if ours.entries.any(entry => theirs.has(entry.formula)) {
-      return between_conditions(chain, ours, theirs)
+      return @between_conditions(chain, ours, theirs)
     }
   }
 
   compared = sides(@formulas.node(found)) else return :far
-  if sides(@formulas.node(official)) == compared { :one(:filter(found, official)) } else { :far }
+  if sides(@formulas.node(official)) == compared { :one([:filter(found, official)]) } else { :far }
 }
 
 // What a comparison compares, whichever way it faces.
@@ -154,15 +169,18 @@ fn sides(comparison: Node) -> List<Formula>? {
   }
 }
 
-fn between_conditions(chain: Chain, found: Bag, official: Bag) -> Distance {
+fn Comparer.between_conditions(edit self, chain: Chain, found: Bag, official: Bag) -> Distance {
   match (found.without(official).entries, official.without(found).entries) {
     ([], []) => :same
-    ([extra], []) if chain is :any_of => :one(:extra_alternative(extra.formula))
-    ([], [missing]) if chain is :any_of => :one(:missing_alternative(missing.formula))
-    ([extra], []) => :one(:extra_filter(extra.formula))
-    ([], [missing]) => :one(:missing_filter(missing.formula))
-    ([extra], [missing]) => :one(:filter(extra.formula, missing.formula))
-    else => :far
+    ([extra], []) if chain is :any_of => :one([:extra_alternative(extra.formula)])
+    ([], [missing]) if chain is :any_of => :one([:missing_alternative(missing.formula)])
+    ([extra], []) => :one([:extra_filter(extra.formula)])
+    ([], [missing]) => :one([:missing_filter(missing.formula)])
+    ([extra], [missing]) => Distance.of(
+      [Difference.filter(extra.formula, missing.formula)]
+        + @readings(extra.formula, missing.formula)
+    )
+    else => @between_bags(found, official)
   }
 }
 
@@ -174,16 +192,13 @@ fn Comparer.between_bags(edit self, found: Bag, official: Bag) -> Distance {
   ours = found.without(official)
   theirs = official.without(found)
   if ours.is_empty() and theirs.only() is some(missing) and @is_written_constant(missing) {
-    return :one(:missing_constant(missing))
+    return :one([:missing_constant(missing)])
   }
 
   if ours.size() != theirs.size() { return :far }
 
-  for difference in @shared_differences(ours.formulas(), theirs.formulas()) {
-    if @corrected(ours, theirs, difference) == theirs { return :one(difference) }
-  }
-
-  :far
+  candidates = @shared_differences(ours.formulas(), theirs.formulas())
+  Distance.of(candidates.filter(difference => @corrected(ours, theirs, difference) == theirs))
 }
 
 // Returns each difference by which every official term is missed by one of those that were found.
@@ -192,12 +207,12 @@ pub fn Comparer.shared_differences(
   edit self,
   found: [Formula],
   official: [Formula],
-) -> Set<Difference> {
-  var common = Set<Difference>()
+) -> List<Difference> {
+  var common = List<Difference>()
   for i, wanted in official {
-    differences = Set.of(found.filter_map(term => @only_difference(term, wanted)))
-    common = if i == 0 { differences } else { common.intersection(differences) }
-    if common.size == 0 { break }
+    differences = Set.of(found.flat_map(term => @readings(term, wanted)))
+    common = if i == 0 { differences.keys() } else { common.filter(each => differences.has(each)) }
+    if common.is_empty() { break }
   }
 
   common
@@ -207,9 +222,8 @@ pub fn Comparer.shared_differences(
 pub fn Comparer.corrected(edit self, found: Bag, official: Bag, difference: Difference) -> Bag {
   entries = found.entries.map(entry => {
     if official.has(entry.formula) { return entry }
-    partner = official.entries.first_where(
-      other => @only_difference(entry.formula, other.formula) == difference
-    )
+    partner =
+      official.entries.first_where(other => @readings(entry.formula, other.formula).has(difference))
     bag.Entry { ..entry, formula: partner?.formula else entry.formula }
   })
 
@@ -247,7 +261,7 @@ fn Comparer.between_divisions(self, found: Node, official: Node) -> Distance {
   for ours in @quotients(found) {
     for theirs in @quotients(official) {
       if Quotient { ..ours, kind: theirs.kind } == theirs {
-        return :one(:division(ours.kind, theirs.kind))
+        return :one([:division(ours.kind, theirs.kind)])
       }
     }
   }

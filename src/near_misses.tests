@@ -151,7 +151,7 @@ test "the same change in two places is one, inside a `where` or out of it" (seed
       "sum(u where f1(A)) / count(where f2(B))",
       "sum(f1(A) where f2(B))",
       "sum(u where f1(A) and f2(B))",
-      "sum(u where f1(A) or f2(B))",
+      "sum(u where (f1(A) or v) and (f2(B) or v))",
     ])
 
     [official, found] = [change.official, change.found].map(idea => {

@@ -220,9 +220,8 @@ fn Search.differences(
 
   // If every term is there, but in groups that don't fit together, any of them may be the one.
   differences = if lacking.is_empty() {
-    Set.of(
-      wanted.terms.formulas().flat_map(term => comparer.shared_differences(spare, [term]).keys())
-    )
+    Set.of(wanted.terms.formulas().flat_map(term => comparer.shared_differences(spare, [term])))
+      .keys()
   } else {
     comparer.shared_differences(spare, lacking.formulas())
   }
