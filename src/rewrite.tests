@@ -178,6 +178,30 @@ test "one changed constant is noted, even if several filters use it" {
   ) == ["recent: it has the constant `'2025'` instead of `'2026'`"]
 }
 
+test "a constant that was left out is noted" {
+  expect notes("sum(cents)", "metric usd = sum(cents / 100)")
+    == ["usd: it lacks the constant `1 / 100`"]
+  expect notes("round(a)", "metric shown = round(a, 2)") == ["shown: it lacks the constant `2`"]
+}
+
+test "a lone term lacks a constant only where it's all of a `show`" {
+  cut = "metric cut = 0.3 * sum(amount)"
+  lacking: List<Text> = ["cut: it lacks the constant `0.3`"]
+  expect notes(each("sum(amount)", "(sum(amount))", "1 let a = sum(amount) show 'y' = a"), cut)
+    == lacking
+  expect notes(each("sum(amount) / x", "1 let a = sum(amount)"), cut) == []
+  expect notes("[total]", "{cut} metric total = sum(amount)") == []
+  expect notes("amount", "metric fee = 0.3 * amount") == []
+}
+
+test "an extra constant is noted only if the metric's name can't go beside it" {
+  extra = "it has the extra constant `0.7`"
+  expect notes(revenue.replace("amount", "0.7 * amount")) == ["revenue: {extra}"]
+  expect notes(each("gross - 0.7 * refunds", "(gross + 0.7) - refunds")) == ["net: {extra}"]
+  expect substituted("gross + 0.7 - refunds") == "[net] + 0.7"
+  expect substituted("0.7 * (gross - refunds)") == "0.7 * ([net])"
+}
+
 const whale = "metric whale = spend > 1000 and level >= 10 and not is_test"
 
 test "a metric that is itself a filter has near misses too" {
