@@ -97,6 +97,29 @@ test "a near miss is also noted when it's scattered through a longer chain" (see
   }
 }
 
+test "a constant is noted wherever it's added or left out" (seed: u64) {
+  var rng = random.new(seed)
+  parts: List<Text> = ["p", "p * q", "p / q", "( p + q )", "SUM ( p )", "- p"]
+  ways: List<(Text, Text, Text)> = [
+    ("h ( _ )", "h ( _ * 5 )|h ( 5 * _ )", "5"),
+    ("h ( _ )", "h ( _ / 5 )", "1 / 5"),
+    ("h ( _ )", "h ( _ + 5 )|h ( 5 + _ )", "5"),
+    ("h ( _ )", "h ( _ - 5 )", "-5"),
+    ("h ( _ )", "h ( _ , 5 )|h ( 5 , _ )", "5"),
+    ("h ( r + _ )", "h ( r + 5 * _ )", "5"),
+    ("h ( r IN ( _ ) )", "h ( r IN ( 5 , _ ) )", "5"),
+  ]
+
+  for (without, with_constant, constant) in ways {
+    part = samples.pick(edit rng, parts)
+    layers = layers_for_a_metric(edit rng)
+    shorter = buried(:atom(without.replace("_", part)), layers)
+    longer = buried(:atom(with_constant.replace("_", part)), layers)
+    expect notes(edit rng, longer, shorter) == ["it lacks the constant `{constant}`"]
+    expect notes(edit rng, shorter, longer) == ["it has the extra constant `{constant}`"]
+  }
+}
+
 fn beside(kind: Binding, idea: Idea, columns: [Text]) -> Idea {
   terms = [Idea.around(samples.call("f ( _ )"), idea)] + columns.map(column => Idea.atom(column))
   :row(kind, terms.map(term => ("{samples.operator(kind, false)}", term)))
