@@ -90,7 +90,7 @@ pub fn Catalog.read_report_into(self, take formulas: Pool, source: Str) -> Repor
   tokens = lexer.tokenize(source)
   pieces = syntax.parse(tokens).map(statement => match statement {
     :alias(definition) => scope.define_alias(definition)
-    :show(definition) => scope.normalize(definition.value)
+    :show(definition) => scope.show(definition)
     :metric(definition) => fail Mistake {
       at: definition.name.span.start,
       message: "`metric` belongs in the catalog",

@@ -1,6 +1,7 @@
 // Finds the one thing that sets a formula apart from a metric, if there's just one.
 import ./algebra
 import ./bag { Bag }
+import ./cover { Part }
 import ./display
 import ./pool { Call, Formula, Node, Pool }
 import ./syntax { Chain }
@@ -12,6 +13,7 @@ pub type Difference =
   | extra_alternative(Formula)  // of an `or`
   | missing_alternative(Formula)
   | filter(Formula, Formula)
+  | extra_constant(Formula)
   | missing_constant(Formula)
   | constant(Formula, Formula)
   | window(Text?, Text?)
@@ -31,6 +33,7 @@ pub fn Difference.explain(self, formulas: Pool) -> Text {
     :missing_alternative(official) => "it lacks the alternative {quoted(formulas, official)}"
     :filter(found, official) =>
       "it filters on {quoted(formulas, found)} instead of {quoted(formulas, official)}"
+    :extra_constant(found) => "it has the extra constant {quoted(formulas, found)}"
     :missing_constant(official) => "it lacks the constant {quoted(formulas, official)}"
     :constant(found, official) =>
       "it has the constant {quoted(formulas, found)} instead of {quoted(formulas, official)}"
@@ -43,7 +46,8 @@ pub fn Difference.explain(self, formulas: Pool) -> Text {
 // How much larger the difference makes the report's formula than the metric's.
 pub fn Difference.growth(self, formulas: Pool) -> Int {
   match self {
-    :extra_filter(found) | :extra_alternative(found) => formulas.size(found)
+    :extra_filter(found) | :extra_alternative(found) | :extra_constant(found) =>
+      formulas.size(found)
     :missing_filter(official) | :missing_alternative(official) | :missing_constant(official) =>
       -formulas.size(official)
     :filter(found, official) | :constant(found, official) =>
@@ -100,7 +104,8 @@ fn Comparer.distance(edit self, found: Formula, official: Formula) -> Distance {
     distance = :one([:constant(found, official)])
   }
 
-  if distance is :far { distance = @as_filters(found, official) }
+  if distance is :far { distance = @as_chains(found, official) }
+  if distance is :far { distance = @as_comparisons(found, official) }
 
   @known[(found, official)] = distance
   distance
@@ -123,11 +128,26 @@ fn Comparer.between_nodes(edit self, found: Node, official: Node) -> Distance {
 }
 
 fn Comparer.between_lists(edit self, found: [Formula], official: [Formula]) -> Distance {
+  if @added_constant(found, official) is some(extra) { return :one([:extra_constant(extra)]) }
+  if @added_constant(official, found) is some(missing) { return :one([:missing_constant(missing)]) }
   if found.size != official.size { return :far }
 
   var distance = Distance.same
   for i in 0..found.size { distance = distance.plus(@distance(found[i], official[i])) }
   distance
+}
+
+// Returns the constant that makes `longer` out of `shorter`, if there's one.
+fn Comparer.added_constant(self, longer: [Formula], shorter: [Formula]) -> Formula? {
+  if longer.size != shorter.size + 1 { return none }
+
+  var at = 0
+  while at < shorter.size and longer[at] == shorter[at] { at += 1 }
+  if longer[at + 1..] == shorter[at..] and @is_written_constant(longer[at]) {
+    longer[at]
+  } else {
+    none
+  }
 }
 
 fn Comparer.between_calls(edit self, found: Call, official: Call) -> Distance {
@@ -143,19 +163,70 @@ fn Comparer.between_calls(edit self, found: Call, official: Call) -> Distance {
   arguments.plus(window).plus(@between_conditions(:all_of, found.filter, official.filter))
 }
 
-// Outside a `where`, two filters need something in common, or any two would be one change apart.
-fn Comparer.as_filters(edit self, found: Formula, official: Formula) -> Distance {
+// A lone term is a chain of one. The two need a term in common, or any two filters outside a
+// `where` would be one change apart.
+fn Comparer.as_chains(edit self, found: Formula, official: Formula) -> Distance {
   for formula in [found, official] {
     :chain(chain, _) = @formulas.node(formula) else continue
-    if not chain.is_filter() { continue }
-
     ours = algebra.own_terms(@formulas, chain, found)
     theirs = algebra.own_terms(@formulas, chain, official)
-    if ours.entries.any(entry => theirs.has(entry.formula)) {
-      return @between_conditions(chain, ours, theirs)
+    if not ours.entries.any(entry => theirs.has(entry.formula)) { continue }
+
+    if chain.is_filter() { return @between_conditions(chain, ours, theirs) }
+    if @constant_on_group(chain, ours, theirs) is some(extra) {
+      return :one([:extra_constant(extra)])
     }
+
+    if @constant_on_group(chain, theirs, ours) is some(missing) {
+      return :one([:missing_constant(missing)])
+    }
+
+    return @by_one_constant(ours, theirs)
   }
 
+  :far
+}
+
+// The two are far apart unless one has just the other's terms and a constant.
+fn Comparer.by_one_constant(self, found: Bag, official: Bag) -> Distance {
+  surplus = found.size() - official.size()
+  if surplus == 1
+      and found.without(official).only() is some(extra)
+      and @is_written_constant(extra) {
+    return :one([:extra_constant(extra)])
+  }
+
+  if surplus == -1
+      and official.without(found).only() is some(missing)
+      and @is_written_constant(missing) {
+    return :one([:missing_constant(missing)])
+  }
+
+  :far
+}
+
+// Returns the 2 that makes `x - 2 * (a + b)` out of `x - a - b`, where the group has dissolved.
+fn Comparer.constant_on_group(self, chain: Chain, grouped: Bag, loose: Bag) -> Formula? {
+  if loose.size() <= grouped.size() { return none }
+
+  term = try grouped.without(loose).only()
+  :chain(:sum | :product, parts) = @formulas.node(term) else return none
+  constant = try parts.formulas().first_where(part => @is_written_constant(part))
+  rest = Part.of(@formulas, parts.without(Bag.single(constant)))
+  group = algebra.own_terms(@formulas, chain, try rest.terms.only())
+  is_same = @signed(group, rest.is_negative) == @signed(loose.without(grouped), false)
+  if is_same { constant } else { none }
+}
+
+// Counts the terms with their signs kept apart, so that they can be negated outside the pool.
+fn Comparer.signed(self, terms: Bag, is_negated: Bool) -> Map<Part, Int> {
+  Map.of(terms.entries, entry => {
+    part = Part.of(@formulas, algebra.own_terms(@formulas, :product, entry.formula))
+    (Part { ..part, is_negative: part.is_negative != is_negated }, entry.count)
+  })
+}
+
+fn Comparer.as_comparisons(self, found: Formula, official: Formula) -> Distance {
   compared = sides(@formulas.node(found)) else return :far
   if sides(@formulas.node(official)) == compared { :one([:filter(found, official)]) } else { :far }
 }
@@ -184,19 +255,14 @@ fn Comparer.between_conditions(edit self, chain: Chain, found: Bag, official: Ba
   }
 }
 
-// Unless just a constant is missing, the terms that the two don't share have to pair off, with the
-// same difference in each pair.
+// Unless a constant is extra or missing, the terms that the two don't share have to pair off, with
+// the same difference in each pair.
 fn Comparer.between_bags(edit self, found: Bag, official: Bag) -> Distance {
   if found == official { return :same }
+  if found.size() != official.size() { return @by_one_constant(found, official) }
 
   ours = found.without(official)
   theirs = official.without(found)
-  if ours.is_empty() and theirs.only() is some(missing) and @is_written_constant(missing) {
-    return :one([:missing_constant(missing)])
-  }
-
-  if ours.size() != theirs.size() { return :far }
-
   candidates = @shared_differences(ours.formulas(), theirs.formulas())
   Distance.of(candidates.filter(difference => @corrected(ours, theirs, difference) == theirs))
 }

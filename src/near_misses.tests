@@ -107,6 +107,9 @@ test "a constant is noted wherever it's added or left out" (seed: u64) {
     ("h ( _ )", "h ( _ - 5 )", "-5"),
     ("h ( _ )", "h ( _ , 5 )|h ( 5 , _ )", "5"),
     ("h ( r + _ )", "h ( r + 5 * _ )", "5"),
+    ("h ( r - _ )", "h ( r - 5 * _ )", "5"),
+    ("h ( r * _ )", "h ( r * ( _ + 5 ) )", "5"),
+    ("h ( r / ( _ ) )", "h ( r / ( _ + 5 ) )", "5"),
     ("h ( r IN ( _ ) )", "h ( r IN ( 5 , _ ) )", "5"),
   ]
 
@@ -178,11 +181,12 @@ test "the same change in two places is one, inside a `where` or out of it" (seed
     ])
 
     [official, found] = [change.official, change.found].map(idea => {
-      argument = Idea.around(samples.call("h ( _ )"), idea)
+      here = Idea.around(samples.call("h1 ( _ )"), idea)
+      there = Idea.around(samples.call("h2 ( _ )"), idea)
       Idea.atom(
         shape
-          .replace("(A)", "( {samples.tokens(edit rng, buried(argument, first)).join(" ")} )")
-          .replace("(B)", "( {samples.tokens(edit rng, buried(argument, second)).join(" ")} )")
+          .replace("(A)", "( {samples.tokens(edit rng, buried(here, first)).join(" ")} )")
+          .replace("(B)", "( {samples.tokens(edit rng, buried(there, second)).join(" ")} )")
       )
     }) else panic("two formulas")
 

@@ -13,7 +13,7 @@ pub type Piece { pub readonly span: Span, pub readonly formula: Formula, pub rea
 pub type Form =
   | reference  // the name of an alias or a metric
   | parentheses(Piece)
-  | filter(Piece)  // all that follows a call's `where`
+  | whole(Piece)  // all that follows a call's `where`, or all of a `show`
   | chain(Chain, List<Term>)
   | other(List<Piece>)
 
@@ -72,7 +72,14 @@ pub fn Scope.define_metric(edit self, definition: Definition) -> Formula {
   formula
 }
 
-pub fn Scope.normalize(edit self, expr: Expr) -> Piece {
+// A lone column isn't a formula that anybody copied, so it isn't marked as a whole one.
+pub fn Scope.show(edit self, definition: Definition) -> Piece {
+  piece = @normalize(definition.value)
+  if @formulas.node(piece.formula) is :column(_) { return piece }
+  Piece { span: piece.span, formula: piece.formula, form: :whole(piece) }
+}
+
+fn Scope.normalize(edit self, expr: Expr) -> Piece {
   @piece(expr) catch TooLarge {} {
     fail Mistake { at: expr.span.start, message: "this formula is too large to expand" }
   }
@@ -165,7 +172,7 @@ fn Scope.call(edit self, span: Span, call: syntax.Call) -> Piece {
   if call.filter is some(written) {
     condition = @piece(written)
     filter = algebra.terms_of(edit @formulas, :all_of, condition.formula)
-    parts.push(Piece { span: condition.span, formula: condition.formula, form: :filter(condition) })
+    parts.push(Piece { span: condition.span, formula: condition.formula, form: :whole(condition) })
   }
 
   normalized = pool.Call { function: call.function, arguments, filter, window: call.window }

@@ -200,6 +200,12 @@ test "an extra constant is noted only if the metric's name can't go beside it" {
   expect notes(each("gross - 0.7 * refunds", "(gross + 0.7) - refunds")) == ["net: {extra}"]
   expect substituted("gross + 0.7 - refunds") == "[net] + 0.7"
   expect substituted("0.7 * (gross - refunds)") == "0.7 * ([net])"
+  expect substituted("-0.7 * -a * b", "metric area = a * b") == "-0.7 * -[area]"
+}
+
+test "an extra constant doesn't make a near miss larger than a copy" {
+  expect substituted("fees + taxes + 2 * rent", "metric fixed = fees + rent")
+    == "[costs] + 2 * rent"
 }
 
 const whale = "metric whale = spend > 1000 and level >= 10 and not is_test"
@@ -223,7 +229,7 @@ test "a changed comparison is noted by itself, and among more conditions" {
   expect notes("count(where 1000 = spend)", "metric big = spend > 1000")
     == ["big: it filters on `spend = 1000` instead of `spend > 1000`"]
   expect notes("region in (1, 2, 3)", "metric eu = region in (1, 2)")
-    == ["eu: it has the constant `(1, 2, 3)` instead of `(1, 2)`"]
+    == ["eu: it has the extra constant `3`"]
   expect notes("count(where level > 10)", "metric big = spend > 1000") == []
 }
 
@@ -233,11 +239,13 @@ test "an `or` may lack an alternative, or have another" {
     == ["both: it has the extra alternative `x`"]
 }
 
-test "a lone condition lacks a filter only where it's all of a `where`" {
+test "a lone condition lacks a filter only where it's all of a `where` or a `show`" {
   lacking: List<Text> = ["is_real: it lacks the filter `not is_test`"]
   expect notes(each("count(where status = 'paid')", "count(where (status = 'paid'))")) == lacking
   expect notes("1 let paid = status = 'paid' show 'y' = count(where paid)") == lacking
-  expect notes(each("status = 'paid'", "count(where status = 'paid' and x and y)")) == []
+  expect notes("status = 'paid'") == lacking
+  expect notes(each("1 let paid = status = 'paid'", "count(where status = 'paid' and x and y)"))
+    == []
   expect substituted("count(where status = 'paid')", "metric paid = status = 'paid'")
     == "count(where [paid])"
   expect notes("count(where [paid])", "metric paid = status = 'paid'") == []

@@ -24,41 +24,39 @@ pub fn find(official: Catalog, report: Report) -> List<Finding> {
 
 type Search { official: read Catalog, formulas: read Pool, findings: List<Finding> = [] }
 
-fn Search.visit(edit self, piece: Piece, is_whole_filter: Bool = false) {
+fn Search.visit(edit self, piece: Piece, stands_alone: Bool = false) {
   match piece.form {
     // An alias is dealt with where it's defined, but it's only here that it's known to stand alone.
-    :reference => if is_whole_filter and not @official.sought.has(piece.formula) {
-      _ = @note_near_misses(piece, is_whole_filter)
+    :reference => if stands_alone and not @official.sought.has(piece.formula) {
+      _ = @note_near_misses(piece, stands_alone)
     }
-    :parentheses(inner) => @visit(inner, is_whole_filter)  // They belong to the surrounding text.
-    :filter(condition) => @visit(condition, is_whole_filter: true)
-    :chain(chain, terms) => if not @match_whole(piece, is_whole_filter) {
-      @visit_chain(chain, terms)
-    }
-    :other(parts) => if not @match_whole(piece, is_whole_filter) {
+    :parentheses(inner) => @visit(inner, stands_alone)  // They belong to the surrounding text.
+    :whole(inner) => @visit(inner, stands_alone: true)
+    :chain(chain, terms) => if not @match_whole(piece, stands_alone) { @visit_chain(chain, terms) }
+    :other(parts) => if not @match_whole(piece, stands_alone) {
       for part in parts { @visit(part) }
     }
   }
 }
 
 // Returns whether the piece is a copy of a metric, or else a near miss of any.
-fn Search.match_whole(edit self, piece: Piece, is_whole_filter: Bool) -> Bool {
+fn Search.match_whole(edit self, piece: Piece, stands_alone: Bool) -> Bool {
   official = @official
-  metric = official.sought.get(piece.formula) else return @note_near_misses(piece, is_whole_filter)
+  metric = official.sought.get(piece.formula) else return @note_near_misses(piece, stands_alone)
   change = Edit { span: piece.span, text: "[{metric}]" }
   @findings.push(Finding { at: piece.span.start, metric, verdict: :exact([change]) })
   true
 }
 
 // Returns whether there was any.
-fn Search.note_near_misses(edit self, piece: Piece, is_whole_filter: Bool) -> Bool {
+fn Search.note_near_misses(edit self, piece: Piece, stands_alone: Bool) -> Bool {
   official = @official
   if official.negations.has(piece.formula) { return false }  // It's a copy, with a minus sign.
 
   var comparer = Comparer.new(@formulas), is_near = false
   for formula, metric in official.sought {
     difference = comparer.only_difference(piece.formula, formula) else continue
-    if not @is_near_miss(piece, formula, is_whole_filter) { continue }
+    if not @is_near_miss(piece, formula, stands_alone) { continue }
 
     @note(piece.span.start, metric, difference)
     is_near = true
@@ -68,21 +66,21 @@ fn Search.note_near_misses(edit self, piece: Piece, is_whole_filter: Bool) -> Bo
 }
 
 // Whether a piece that has one difference from a metric is to be left with a note.
-fn Search.is_near_miss(self, piece: Piece, metric: Formula, is_whole_filter: Bool) -> Bool {
-  // One condition lacks nothing where it may just be a building block.
-  if @formulas.node(metric) is :chain(_, terms) and terms.has(piece.formula) {
-    return is_whole_filter
-  }
+fn Search.is_near_miss(self, piece: Piece, metric: Formula, stands_alone: Bool) -> Bool {
+  // One term lacks nothing where it may just be a building block.
+  if @formulas.node(metric) is :chain(_, terms) and terms.has(piece.formula) { return stands_alone }
 
   piece.form is not :reference and not @builds_on(piece, metric)
 }
 
-// Whether the piece is the metric with another condition, and so can be written `[metric] and x`.
+// Whether the piece can be written with the metric's name, as `[metric] and x` or `2 * [metric]`.
 fn Search.builds_on(self, piece: Piece, metric: Formula) -> Bool {
   :chain(chain, terms) = piece.form else return false
   wanted = Part.of(@formulas, algebra.own_terms(@formulas, chain, metric))
   terms.any(term => term.adds.has_all(wanted.terms))
-    or cover.find(chain, wanted, @offers(terms)) is not none
+    or [false, true].any(
+      is_negative => cover.find(chain, Part { ..wanted, is_negative }, @offers(terms)) is not none
+    )
 }
 
 fn Search.offers(self, terms: [Term]) -> List<Offer> {
@@ -248,6 +246,10 @@ fn Search.cover(
   var selected =
     free.filter(offer => positions.has(offer.position)).flat_map(offer => offer.part.terms.entries)
   if pattern.chain.is_filter() { selected = Set.of(selected).keys() }
+
+  // An extra constant doesn't help a near miss to take a term from a copy.
+  if difference is some(:extra_constant(_)) { selected = pattern.part.terms.entries }
+
   size = selected.sum(entry => i128(@formulas.size(entry.formula)) * entry.count)
   Selection { pattern, positions, size, difference }
 }
