@@ -208,6 +208,16 @@ test "an extra constant doesn't make a near miss larger than a copy" {
     == "[costs] + 2 * rent"
 }
 
+test "a changed constant among more terms is noted, even if the metric has that constant too" {
+  expect notes("x * minutes / 60 / 60", "metric days = minutes / 60 / 24")
+    == ["days: it has the constant `60` instead of `24`"]
+}
+
+test "a changed constant among more terms is noted, even if it's in a group" {
+  expect notes("x * (minutes / 30) / 24", "metric days = minutes / 60 / 24")
+    == ["days: it has the constant `30` instead of `60`"]
+}
+
 const whale = "metric whale = spend > 1000 and level >= 10 and not is_test"
 
 test "a metric that is itself a filter has near misses too" {
