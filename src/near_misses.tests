@@ -97,6 +97,29 @@ test "a near miss is also noted when it's scattered through a longer chain" (see
   }
 }
 
+test "one changed term is noted, however the terms repeat, are grouped or have company" (
+  seed: u64,
+) {
+  var rng = random.new(seed)
+  for operator in [" + ", " * "] {
+    numbers = List.filled_by(rng.between(2, 5), _ => rng.below(3))
+    changed = (numbers[0] + rng.between(1, 2)) % 3
+    official = numbers.map(n => "f ( {n} )").join(operator)
+
+    var terms = ([changed] + numbers[1..]).map(n => "f ( {n} )")
+    while terms.size > 2 and rng.chance(0.5) {
+      rng.shuffle(edit terms)
+      group = terms.split_off(terms.size - 2).join(operator)
+      terms.push("( {group} )")
+    }
+
+    for n in 0..rng.below(3) { terms.push("x{n}") }
+    rng.shuffle(edit terms)
+    expect notes(edit rng, :atom(official), :atom(terms.join(operator)))
+      == ["it has the constant `{changed}` instead of `{numbers[0]}`"]
+  }
+}
+
 test "a constant is noted wherever it's added or left out" (seed: u64) {
   var rng = random.new(seed)
   parts: List<Text> = ["p", "p * q", "p / q", "( p + q )", "SUM ( p )", "- p"]
