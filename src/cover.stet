@@ -20,15 +20,12 @@ pub fn Part.of(formulas: Pool, signed: Bag) -> Part {
 // `position` is the term's place in its chain.
 pub data Offer { position: Size, part: Part }
 
-// Whether the offer has some of the wanted terms, but not all, and no others.
-pub fn Offer.is_part_of(self, wanted: Part) -> Bool {
-  wanted.terms.has_all(@part.terms) and @part.terms != wanted.terms
-}
-
 // Returns the sorted positions of two or more offers that add up to `wanted`. It prefers small
 // offers, and then early ones.
 pub fn find(chain: Chain, wanted: Part, offers: [Offer]) -> List<Size>? {
-  var usable = offers.filter(offer => offer.is_part_of(wanted))
+  var usable = offers.filter(
+    offer => wanted.terms.has_all(offer.part.terms) and offer.part.terms != wanted.terms
+  )
   has_every_term =
     wanted.terms.entries.all(entry => usable.any(offer => offer.part.terms.has(entry.formula)))
   if not has_every_term

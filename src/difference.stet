@@ -264,7 +264,9 @@ fn Comparer.between_bags(edit self, found: Bag, official: Bag) -> Distance {
   ours = found.without(official)
   theirs = official.without(found)
   candidates = @shared_differences(ours.formulas(), theirs.formulas())
-  Distance.of(candidates.filter(difference => @corrected(ours, theirs, difference) == theirs))
+  Distance.of(
+    candidates.filter(difference => @corrected(ours, Bag.empty(), theirs, difference) == theirs)
+  )
 }
 
 // Returns each difference by which every official term is missed by one of those that were found.
@@ -284,16 +286,23 @@ pub fn Comparer.shared_differences(
   common
 }
 
-// Swaps each term for an official one that it differs from by just `difference`, if there's one.
-pub fn Comparer.corrected(edit self, found: Bag, official: Bag, difference: Difference) -> Bag {
-  entries = found.entries.map(entry => {
-    if official.has(entry.formula) { return entry }
+// Keeps the terms that are `needed`. Swaps each other one for an official term that it differs
+// from by just `difference`, if there's one.
+pub fn Comparer.corrected(
+  edit self,
+  found: Bag,
+  needed: Bag,
+  official: Bag,
+  difference: Difference,
+) -> Bag {
+  spare = found.without(needed)
+  swapped = spare.entries.map(entry => {
     partner =
       official.entries.first_where(other => @readings(entry.formula, other.formula).has(difference))
     bag.Entry { ..entry, formula: partner?.formula else entry.formula }
   })
 
-  Bag.of_entries(entries) catch pool.TooLarge {} {
+  Bag.of_entries(swapped + found.without(spare).entries) catch pool.TooLarge {} {
     panic("the pool has already counted these terms")
   }
 }

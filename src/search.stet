@@ -9,6 +9,7 @@ import ./lexer { Span }
 import ./normalize { Piece, Term }
 import ./pool { Formula, Pool }
 import ./syntax { Chain }
+import ./bag { Bag }
 
 // `at` is the byte where the formula starts.
 pub data Finding { at: Size, metric: Text, verdict: Verdict }
@@ -183,14 +184,15 @@ fn Search.choose(self, chain: Chain, offers: [Offer]) -> Round {
 fn Search.select(self, pattern: Pattern, term_count: Size, free: [Offer]) -> Selection? {
   if @cover(pattern, term_count, free, free, none) is some(exact) { return exact }
 
+  wanted = pattern.part.terms
   var comparer = Comparer.new(@formulas)
-  for difference in @differences(edit comparer, pattern.part, free) {
-    corrected = free.map(offer => Offer {
-      position: offer.position,
-      part: Part {
-        ..offer.part,
-        terms: comparer.corrected(offer.part.terms, pattern.part.terms, difference),
-      },
+  for difference in @differences(edit comparer, wanted, free) {
+    // In `a / 60 / 60` for `a / 60 / 24`, the first 60 is needed and the second is corrected.
+    var needed = wanted
+    corrected = free.map(offer => {
+      terms = comparer.corrected(offer.part.terms, needed, wanted, difference)
+      if terms != wanted and needed.has_all(terms) { needed = needed.without(terms) }
+      Offer { position: offer.position, part: Part { terms, is_negative: offer.part.is_negative } }
     })
 
     if @cover(pattern, term_count, free, corrected, difference) is some(near) { return near }
@@ -205,23 +207,24 @@ fn Search.select(self, pattern: Pattern, term_count: Size, free: [Offer]) -> Sel
 fn Search.differences(
   self,
   edit comparer: Comparer,
-  wanted: Part,
+  wanted: Bag,
   free: [Offer],
 ) -> List<Difference> {
-  var lacking = wanted.terms
+  var supply = Map<Formula, i128>()
+  length = wanted.size()
   for offer in free {
-    if offer.is_part_of(wanted) { lacking = lacking.without(offer.part.terms) }
+    if offer.part.terms.size() >= length { continue }
+    for entry in offer.part.terms.entries { supply.get_or_insert(entry.formula, 0) += entry.count }
   }
 
-  spare =
-    free.flat_map(offer => offer.part.terms.formulas()).filter(term => not wanted.terms.has(term))
+  spare = supply.keys().filter(term => supply[term] > wanted.count(term))
+  lacking = wanted.formulas().filter(term => (supply.get(term) else 0) < wanted.count(term))
 
   // If every term is there, but in groups that don't fit together, any of them may be the one.
   differences = if lacking.is_empty() {
-    Set.of(wanted.terms.formulas().flat_map(term => comparer.shared_differences(spare, [term])))
-      .keys()
+    Set.of(wanted.formulas().flat_map(term => comparer.shared_differences(spare, [term]))).keys()
   } else {
-    comparer.shared_differences(spare, lacking.formulas())
+    comparer.shared_differences(spare, lacking)
   }
 
   ranked = differences.map(each => (-each.growth(@formulas), each.explain(@formulas), each))
