@@ -52,3 +52,9 @@ test "anything more, or anything else, isn't near" {
   expect explained("100 * a", "-a") is none
   expect explained("div(b, a)", "a / b") is none
 }
+
+test "a note on a long filter leaves out what the two share" {
+  countries = List.filled_by(40, n => "'C{n}'").join(", ")
+  expect explained("sum(a where c in ({countries}))", "sum(a where c in ({countries}, 'NZ'))")
+    == "it filters on `c in (…)` instead of `c in ('NZ', …)`"
+}
