@@ -58,3 +58,38 @@ test "a note on a long filter leaves out what the two share" {
   expect explained("sum(a where c in ({countries}))", "sum(a where c in ({countries}, 'NZ'))")
     == "it filters on `c in (…)` instead of `c in ('NZ', …)`"
 }
+
+test "a note shows what differs, wherever that is in a long formula" {
+  (shape, separator) = each(
+    ("c in (_)", ", "),
+    ("_", " or "),
+    ("_ > 0", " + "),
+    ("_ > 0", " * "),
+    ("_ > 0", " / "),
+    ("g(_) is null", ", "),
+  )
+  use = each("_", "count(where _)").replace("_", shape)
+  items = List.filled_by(100, n => "f({n})")
+  at = each(0, 50, 99)
+  [found, official] = ["777", "888"].map(number => {
+    var changed = copy items
+    changed[at] = "f({number})"
+    use.replace("_", changed.join(separator))
+  }) else panic("two formulas")
+
+  expect explained(found, official) is some(note) and note.contains("777") and note.contains("888")
+}
+
+test "a note shows what differs, even if it comes after a long part" {
+  long = each(List.filled_by(100, n => "c{n}").join(" + "), "'{"x".repeat(300)}'")
+  (found, official) = each(
+    ("< z", "<= z"),
+    ("= z", "!= z"),
+    ("is null", "in (z)"),
+    ("over this day", "over this week"),
+  )
+  note = explained("count(where g(f({long}) {found}))", "count(where g(f({long}) {official}))")
+  [ours, theirs] =
+    [found, official].map(ending => ending.trim_suffix(" z")) else panic("two endings")
+  expect note is some(text) and text.contains(ours) and text.contains(theirs)
+}
