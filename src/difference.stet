@@ -31,12 +31,10 @@ pub fn Difference.explain(self, formulas: Pool) -> Text {
     :missing_filter(official) => "it lacks the filter {quoted(formulas, official)}"
     :extra_alternative(found) => "it has the extra alternative {quoted(formulas, found)}"
     :missing_alternative(official) => "it lacks the alternative {quoted(formulas, official)}"
-    :filter(found, official) =>
-      "it filters on {quoted(formulas, found)} instead of {quoted(formulas, official)}"
+    :filter(found, official) => "it filters on {instead(formulas, found, official)}"
     :extra_constant(found) => "it has the extra constant {quoted(formulas, found)}"
     :missing_constant(official) => "it lacks the constant {quoted(formulas, official)}"
-    :constant(found, official) =>
-      "it has the constant {quoted(formulas, found)} instead of {quoted(formulas, official)}"
+    :constant(found, official) => "it has the constant {instead(formulas, found, official)}"
     :window(found, official) => "it covers {period(found)} instead of {period(official)}"
     :division(found, official) =>
       "it divides with `{found.spelling}` instead of `{official.spelling}`"
@@ -58,6 +56,11 @@ pub fn Difference.growth(self, formulas: Pool) -> Int {
 }
 
 fn quoted(formulas: Pool, formula: Formula) -> Text { "`{display.text(formulas, formula)}`" }
+
+fn instead(formulas: Pool, found: Formula, official: Formula) -> Text {
+  (ours, theirs) = display.contrast(formulas, found, official)
+  "`{ours}` instead of `{theirs}`"
+}
 
 fn period(window: Text?) -> Text { window.map(text => "`{text}`") else "all time" }
 

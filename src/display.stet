@@ -5,10 +5,49 @@ import ./pool { Formula, Node, Pool }
 // An expanded alias can be far longer than its report, so a note only quotes the start of one.
 const max_bytes = 200
 
+// What sets two formulas apart gets more room, since it's what the note is for.
+const max_contrast_bytes = 2000
+
 pub fn text(formulas: Pool, formula: Formula) -> Text {
-  var writer = Writer { formulas }
+  written(Writer { formulas, limit: max_bytes }, formula)
+}
+
+// Writes two formulas that differ. If either is long, `…` stands for the parts that they share.
+pub fn contrast(formulas: Pool, first: Formula, second: Formula) -> (Text, Text) {
+  plain = (text(formulas, first), text(formulas, second))
+  if plain.0.size < max_bytes and plain.1.size < max_bytes { return plain }
+
+  writer = Writer {
+    formulas,
+    limit: max_contrast_bytes,
+    omitted: shared_parts(formulas, first, second),
+  }
+
+  (written(writer, first), written(writer, second))
+}
+
+// Follows the two inward for as long as they differ in just one part.
+fn shared_parts(formulas: Pool, first: Formula, second: Formula) -> Set<Formula> {
+  var common = Set<Formula>(), left = first, right = second
+  loop {
+    ours = formulas.parts(left)
+    theirs = formulas.parts(right)
+    only_ours = ours.without(theirs)
+    only_theirs = theirs.without(ours)
+
+    // A sign stays, and so does a short operand, such as the `c` of `c in (…)`.
+    smallest = if ours.size() > 2 { 1 } else { 2 }
+    common.extend(ours.formulas().filter(part => formulas.size(part) >= smallest))
+    for part in only_ours.formulas() + only_theirs.formulas() { _ = common.swap_remove(part) }
+
+    left = only_ours.only() else return common
+    right = only_theirs.only() else return common
+  }
+}
+
+fn written(take writer: Writer, formula: Formula) -> Text {
   writer.write(formula, :anything)
-  if writer.is_full() { "{writer.output.first_bytes(max_bytes)}…" } else { writer.output }
+  if writer.is_full() { "{writer.output.first_bytes(writer.limit)}…" } else { writer.output }
 }
 
 // From the loosest to the tightest.
@@ -27,13 +66,14 @@ fn binding(node: Node) -> Binding {
   }
 }
 
-type Writer { formulas: read Pool, output: Text = "" }
+type Writer { formulas: read Pool, limit: Size, omitted: Set<Formula> = Set(), output: Text = "" }
 
-fn Writer.is_full(self) -> Bool { @output.size > max_bytes }
+fn Writer.is_full(self) -> Bool { @output.size > @limit }
 
 // Adds parentheses unless the formula binds more tightly than what it's inside.
 fn Writer.write(edit self, formula: Formula, inside: Binding) {
   if @is_full() { return }
+  if @omitted.has(formula) { return @output.add("…") }
 
   formulas = @formulas
   node = formulas.node(formula)
@@ -84,11 +124,18 @@ fn Writer.write_terms(edit self, terms: Bag, separator: Str, inside: Binding) {
   @write_list(@listed(terms), separator, inside)
 }
 
-// Lists the terms with the constants last, and leaves out repeats that couldn't fit.
+// Lists the terms with the constants last, and leaves out repeats that couldn't fit. One omitted
+// term at the end stands for them all.
 fn Writer.listed(self, terms: Bag) -> List<Formula> {
-  terms.entries
-    .flat_map(entry => List.filled(min(entry.count, max_bytes), entry.formula))
+  var shown = terms.entries
+    .filter(entry => not @omitted.has(entry.formula))
+    .flat_map(entry => List.filled(min(entry.count, @limit), entry.formula))
     .sorted_by(formula => @formulas.is_constant(formula))
+  if terms.entries.first_where(entry => @omitted.has(entry.formula)) is some(rest) {
+    shown.push(rest.formula)
+  }
+
+  shown
 }
 
 fn Writer.write_product(edit self, factors: Bag) {
@@ -96,7 +143,7 @@ fn Writer.write_product(edit self, factors: Bag) {
   for factor in @listed(factors) {
     match @formulas.node(factor) {
       :minus_sign => sign = "-"
-      :ordered(:reciprocal, [divisor]) => below.push(divisor)
+      :ordered(:reciprocal, [divisor]) if not @omitted.has(factor) => below.push(divisor)
       else => above.push(factor)
     }
   }

@@ -61,6 +61,13 @@ pub fn Pool.size(self, formula: Formula) -> Int { @stored[formula].size }
 // Whether the formula has no column and no call in it.
 pub fn Pool.is_constant(self, formula: Formula) -> Bool { @stored[formula].is_constant }
 
+// The formula's own terms, operands, arguments or conditions.
+pub fn Pool.parts(self, formula: Formula) -> Bag {
+  Bag.of_entries(@node(formula).children()) catch TooLarge {} {
+    panic("the pool has already counted these parts")
+  }
+}
+
 fn Pool.size_of(self, node: Node) -> Int {
   var size = if node is :literal(_) | :column(_) | :call(_) { 1 } else { 0 }
   for child in node.children() {
