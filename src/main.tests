@@ -65,6 +65,13 @@ test "a dry run prints a diff, and writes nothing" with scenarios {
   })
 }
 
+test "a report can't clear the screen through its diff" with scenarios {
+  with_tool(() => {
+    write_file("a", "show 'x' =\ttaxes + fees # \u{1b}[2J\r\n")
+    expect run_command("-c metrics -n a").stdout.contains("+show 'x' =\t[costs] # \u{fffd}[2J\r\n")
+  })
+}
+
 test "a folder is searched for reports that aren't hidden" with scenarios {
   with_tool(() => {
     stdout = """
