@@ -72,6 +72,23 @@ test "a report can't clear the screen through its diff" with scenarios {
   })
 }
 
+test "no control character in a report or its name is printed, or lost" with scenarios {
+  with_tool(() => {
+    odd = each("\u{7}", "\u{8}", "\u{1b}", "\u{7f}", "\u{9b}", "\u{202e}")
+    report = "title '{odd}' # {odd}\rshow '{odd}' = fees + taxes\nshow 'y' = '{odd}' * gross\n"
+    write_file("all/{odd}.report", report)
+    write_file("all/broken{odd}.report", odd)
+    for arguments in ["-c metrics -n all", "-c metrics all"] {
+      result = run_command(arguments)
+      printed = result.stdout + result.stderr
+      expect printed.contains("almost [cut]") and printed.contains("unexpected character")
+      expect not printed.contains(odd) and not printed.has('\r')
+    }
+
+    expect read_file("all/{odd}.report") == report.replace("fees + taxes", "[costs]")
+  })
+}
+
 test "a folder is searched for reports that aren't hidden" with scenarios {
   with_tool(() => {
     stdout = """
