@@ -147,8 +147,18 @@ fn print_findings(name: Str, source: Str, rewritten: Rewritten, edit tally: Tall
 
 fn print_diff(name: Str, before: Str, after: Str) {
   shown = printf.replace_control_chars(name)
-  hunks = diff.unified(before, after, 1).utf8_lossy()
+  hunks = safe_to_show(diff.unified(before, after, 1).utf8_lossy())
   Console.print("--- {shown}\n+++ {shown}\n{hunks}")
+}
+
+// Replaces the control characters, apart from tabs and the ends of lines.
+fn safe_to_show(text: Str) -> Text {
+  lines = text.split('\n').map(line => {
+    columns = line.trim_suffix("\r").split('\t').map(column => printf.replace_control_chars(column))
+    columns.join("\t") + if line.ends_with("\r") { "\r" } else { "" }
+  })
+
+  lines.join("\n")
 }
 
 fn at_place(name: Str, position: scan.Position, message: Str) -> Text {
