@@ -63,6 +63,11 @@ test "the final check rejects a wrong name, a lost formula and broken text" {
   expect not means_the_same(official, before, each("show 'x' = [net]", "", "show 'x' = [costs] +"))
 }
 
+test "the final check looks at every `let` and `show`" {
+  before = "let a = f(1) show 'b' = f(2) let c = f(3) show 'd' = f(4)"
+  expect not means_the_same(catalog.parse(metrics), before, before.replace("{each(1..=4)}", "5"))
+}
+
 test "a copy is found among the other terms of a chain" {
   expect substituted("100 * {revenue} / {players}") == "100 * [revenue_per_player]"
   expect substituted("gross  +  tips - refunds + x") == "[net]  +  tips + x"
