@@ -7,12 +7,23 @@ import ./syntax { Chain }
 // Returns what the formula contributes to a chain of this kind. `b + c` gives a sum two terms, and
 // so does `-(b + c)`, but it gives a product just one.
 pub fn terms_of(edit formulas: Pool, chain: Chain, formula: Formula) -> Bag {
+  claim if succeeds and chain is :all_of { are_conditions_of(result, formulas, formula) }
+
   if chain is :sum and is_negated(edit formulas, formula) {
     positive = negate(edit formulas, formula)
     return negate_each(edit formulas, own_terms(formulas, chain, positive))
   }
 
   own_terms(formulas, chain, formula)
+}
+
+// The conditions are all those of an `and`, or else just the filter itself.
+pub spec fn are_conditions_of(conditions: Bag, formulas: Pool, filter: Formula) -> Bool {
+  node = formulas.find(filter) else return false
+  match node {
+    :chain(:all_of, all) => conditions == all
+    else => conditions.entries == [Entry { formula: filter, count: 1 }]
+  }
 }
 
 // Joins terms that came from `terms_of`.

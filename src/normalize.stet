@@ -166,6 +166,18 @@ fn Scope.call(edit self, span: Span, call: syntax.Call) -> Piece {
       and stored.window == call.window
   }
 
+  // A call keeps each condition of its `where`, and gains none.
+  claim if succeeds and @formulas.find(result.formula) is some(:call(stored)) {
+    if call.filter is some(written) {
+      result.form is :other(pieces)
+        and pieces.last() is some(last)
+        and last.span == written.span
+        and algebra.are_conditions_of(stored.filter, @formulas, last.formula)
+    } else {
+      stored.filter.entries.size == 0
+    }
+  }
+
   var parts = call.arguments.map(argument => @piece(argument))
   arguments = parts.map(part => part.formula)
   var filter = Bag.empty()
