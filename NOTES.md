@@ -8,12 +8,21 @@
   into the report, since the text around a replacement has to stay exact.
 - **Is an exact copy inside a near miss replaced?** No. SPEC.md says that the formula is left, so
   all of it stays as it was written until someone has settled the difference.
-- **Is a metric with something added a near miss?** Not if its name fits in, so the result is
-  `[whale] and x` or `100 * [revenue]`. If parentheses or an alias keep a filter metric's name from
-  fitting, the extra condition gets a note.
-- **Is one term of a two-term metric a near miss?** Only if it's a condition that is all of a
-  `where`. Otherwise each `[revenue]` would be almost `0.3 * [revenue]`, and each `let paid = …`
-  almost the filter that it's a part of.
+- **Is a metric with a filter or a constant added a near miss?** Not if its name fits in, so the
+  result is `[whale] and x` or `100 * [revenue]`, with no note. Otherwise it's left with a note, as
+  `sum(0.7 * amount)` and `(100 * [revenue]) / [players]` are. The alternative is to note them all,
+  which would flag each report that narrows or scales a metric.
+- **Is one term of a two-term metric a near miss?** Only if it's all of a `where`, or is all of a
+  `show` and isn't a lone column. Otherwise each `let paid = …` would be almost the filter that it's
+  a part of. A term that is itself a metric never is.
+- **Should a near miss take terms from an exact copy?** It does if it's larger. With the metrics
+  `0.3 * gross` and `0.05 * gross`, `0.3 * gross * (1 - 0.2)` is left as almost the second. The
+  alternative is that a copy always wins, and the near miss gets no note.
+- **Is `a / (b * c)` a copy of `a / b / c`?** No, since SPEC.md only asks for the order of terms.
+  Nor is `a / -b` one of `-a / b`, or a whole `-(a + b)` one of `-a - b`. They get no note either.
+- **Is a factor's sign part of its constant?** No, it belongs to the whole product. So
+  `sum(a * -3)` gets no note for `sum(a * 2)`, and nor does `sum(a * -2)`. `a * 3` is almost the
+  negation of `a * -2`, and its note says `3` instead of `2`.
 
 ## Rules that must always hold
 
@@ -36,7 +45,8 @@
 - Parentheses around a copy stay, and so does an alias that's no longer used.
 - A comment inside a replaced formula is kept after the name.
 - The largest match has the most columns, constants and calls once it's expanded. In a tie, a copy
-  beats a near miss, a plain copy beats a negated one, and then the first in the catalog wins.
+  beats a near miss, a plain copy beats a negated one, and then the first in the catalog wins. An
+  extra constant doesn't count toward a near miss's size.
 - If different terms of one chain could each make a near miss of a metric, the one with the largest
   differing part is noted, and then the one whose note comes first in the alphabet. If it's
   only once a copy has its name that other terms make a near miss with it, the name stays.
@@ -44,14 +54,22 @@
   division is only noted for a whole sum, product or call, and not for some of a longer one's terms.
 - A metric that is a filter has near misses wherever a filter can stand. The two need a condition in
   common, or must compare the same things, as `spend >= 1000` and `spend > 1000` do. A missing or
-  wholly different condition is only noted for a whole `and` or `or`.
+  wholly different condition is only noted for a whole `and` or `or`. By itself, `is not null` isn't
+  almost `is null`, and `not in` or `=` isn't almost `in`.
+- A note quotes at most 200 bytes of a formula. Where it sets two long ones side by side, `…` stands
+  for what they share, and the rest gets up to 2,000.
+- Control characters are printed as U+FFFD, apart from a diff's tabs and line ends.
 - A metric that's only constants, or a lone column, can be named but is never substituted.
 - Arithmetic is taken to be exact, so `1` is `1.0`, and floating-point rounding is ignored.
 - A metric or an alias is defined once, above its uses. In `let a = a * 2`, the second is a column.
-- Names are ASCII letters, digits, `_` and `.`. Files are UTF-8.
+- Names are ASCII letters, digits, `_` and `.`. Files are UTF-8. A keyword, such as `title`, can't
+  be a column's name.
 - A formula is refused if it's nested about 150 deep, or expands to more than 2^63 parts.
 - In a folder, hidden names and symbolic links are passed over. If part of it can't be listed, none
   of it is done.
 - A report that someone edits during a run is refused, unless the edit comes in the instant between
   the last look and the save.
-- Lines and columns refer to the report as it was before the run.
+- A report is saved as a new file with the old one's mode. So a read-only report is changed too, and
+  another hard link to it keeps the old text.
+- Lines and columns refer to the report as it was before the run. A byte-order mark counts as a
+  column, and a CR without an LF doesn't count as a new line.

@@ -53,12 +53,13 @@ These don't matter: the order and grouping of terms, factors, conditions and `in
 the case of keywords and function names.
 
 Everything else does. Nothing is cancelled, multiplied out or worked out, and `last 7 days` isn't
-`last 1 week`.
+`last 1 week`. A divisor is never taken apart, so `a / (b * c)` isn't `a / b / c`, and `-(a + b)` is
+`-a - b` only among the terms of a longer sum.
 
 A **near miss** differs from a metric by one filter (extra, missing or changed), one constant
-(missing or changed), its time window or its kind of division. The same difference in several
+(extra, missing or changed), its time window or its kind of division. The same difference in several
 places, as on both sides of a ratio, counts as one. A metric that is itself a filter has near misses
-too.
+too. If the name fits beside what's extra, as in `100 * [revenue]`, you get the name and no note.
 
 ## How far you can trust it
 
@@ -66,17 +67,19 @@ too.
 - A dry run writes no file.
 - The only write is to replace a whole file with the rewrite of the bytes that were read from that
   same file, so a report with a mistake is never saved. The replacing itself is the library's.
-- The new text has every byte outside the edits, in order. In place of the edits it has their texts,
-  and the comments inside them, less any blanks after the last. A space may stand in for a deletion.
-  That this step is handed the right edits and all of the comments is only tested.
+- The new text has every byte outside the edits, in order. All that it adds is their texts, in
+  order, and the comments inside them, less any blanks after the last. A space may stand in for a
+  deletion. That this step is handed the right edits and all of the comments, that each text lands in
+  its own edit's place, and that a kept comment still ends its line, are only tested.
 - A parsed formula's span runs from its first token to its last. The edits for a copy among other
   terms stay inside that sum, product or filter, and touch no other term or its operator. Where a
   token or a comment begins and ends, and the edit for a whole copy, are only tested.
 - A comparison, `is null`, `is not null`, `in` or `not in` holds for the same rows once it's
-  normalized, with nulls as in SQL, given its operands' values. A call keeps its function and its
-  window. These start from the parsed formula, so reading operators and windows is only tested.
+  normalized, with nulls as in SQL, given its operands' values. A call keeps its function, its window
+  and each condition of its normalized filter. Reading operators and windows, and passing a
+  comparison its operands in the order that they were written, are only tested.
 - Sorting terms, and putting groups of them together, loses and repeats none. The rules for signs,
-  division, `and`, `or`, `not` and a call's arguments and filter are only tested.
+  division, `and`, `or`, `not` and a call's arguments are only tested, as is expanding names.
 - Formulas are compared by number, and two different normalized formulas never get the same one.
 
 **Checked on every run.** Before a report is saved, its new text is parsed and expanded again, and
@@ -93,4 +96,6 @@ those.
 - That the right bytes are replaced, on generated reports whose every byte is known in advance.
 - The notes on near misses, by making each kind of change inside generated metrics.
 - That a second run changes nothing.
+- That metrics with hundreds of terms take seconds at most. Fitting groups of terms together can
+  still take exponential time, as with a 33-term metric and a sum of all its pairs in parentheses.
 - That a crash, a power cut or a failing disk leaves a report either old or new.

@@ -56,7 +56,7 @@ fn changes() -> List<Change> {
   rows.map(((official, found, what)) => Change { official, found, explanation: "it {what}" })
 }
 
-// Whatever differs inside a `where` is called a changed filter, so the changes bring their own.
+// A change in one place inside a `where` is called a changed filter, so changes bring their own.
 fn layers_for_a_metric(edit rng: Rng) -> List<Layer> {
   invent_layers(edit rng, rng.below(4), "inner")
     .filter(layer => not (layer is :wrapped(wrapper) and wrapper.spellings.contains("WHERE")))

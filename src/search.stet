@@ -1,6 +1,7 @@
 // Finds the copies and near misses of metrics in a report. It works from the outside in, and
 // doesn't look inside what it has found, so where matches nest the largest wins.
 import ./algebra
+import ./bag { Bag }
 import ./catalog { Catalog, Pattern, Report }
 import ./cover { Offer, Part }
 import ./difference { Comparer, Difference }
@@ -9,7 +10,6 @@ import ./lexer { Span }
 import ./normalize { Piece, Term }
 import ./pool { Formula, Pool }
 import ./syntax { Chain }
-import ./bag { Bag }
 
 // `at` is the byte where the formula starts.
 pub data Finding { at: Size, metric: Text, verdict: Verdict }
