@@ -193,3 +193,51 @@ test "two runs at once leave the report as one would" with scenarios {
     expect read_file("a") == named
   })
 }
+
+// Runs the command on this catalog and this report, whose name is `a`.
+fn run_on(metrics: Str, report: Str) -> CommandResult {
+  write_file("metrics", metrics)
+  write_file("a", report)
+  run_command("-c metrics a")
+}
+
+test "a column may be named `title`" with scenarios {
+  with_tool(() => {
+    metrics = """
+      metric moonfall_sales = sum(amount where title = 'Moonfall')
+      metric games = count_distinct(title)
+      """
+    report = """
+      let game = title
+      title "Games"
+      show "Moonfall" = sum(amount where 'Moonfall' = title)
+      show "Starfall" = sum(amount where title = 'Starfall')
+      show "Count" = count_distinct(game)
+      """
+    stdout = """
+      a:3:19: replaced with [moonfall_sales]
+      a:4:19: note: this is almost [moonfall_sales], but it filters on `title = 'Starfall'` instead of `title = 'Moonfall'`
+      a:5:16: replaced with [games]
+      2 replacements and 1 note in 1 report
+
+      """
+    expect run_on(metrics, report) == CommandResult { stdout }
+    expect read_file("a")
+      == report
+        .replace("sum(amount where 'Moonfall' = title)", "[moonfall_sales]")
+        .replace("count_distinct(game)", "[games]")
+  })
+}
+
+test "a title doesn't finish the formula above it" with scenarios {
+  with_tool(() => {
+    report = "show 'Unfinished' = count_distinct(player_id) +\ntitle 'Games'\n"
+    expect run_on("metric players = count_distinct(player_id)", report) == CommandResult {
+      exit_code: 1,
+      stdout: "0 replacements and 0 notes in 0 reports\n",
+      stderr: "submetric: a:2:1: expected a formula\n",
+    }
+
+    expect read_file("a") == report
+  })
+}
