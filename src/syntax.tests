@@ -61,3 +61,55 @@ test "endless nesting is a mistake, and doesn't overflow the stack" {
     ..,
   }
 }
+
+// README.md lists these.
+const reserved = "let show metric where over and or not in is true false null"
+
+test "each word of the language is a name like any other, unless it's reserved" {
+  words = "{reserved} title titles last this day days month sum div safe_divide".words().list()
+  word = words[each(0..words.size)]
+  name = each("{word}", word.upper_ascii())
+  uses: List<Text> = [
+    "_",
+    "-_",
+    "(_)",
+    "a * _",
+    "_ - a",
+    "_ = 'a'",
+    "'a' = _",
+    "not _",
+    "_ or a and _",
+    "_ is null",
+    "_ not in ('a', _)",
+    "_('a')",
+    "f(_, 'a', _ where _ over this day)",
+  ]
+
+  for use in uses {
+    for next in ["", "title 'T'", "TITLE # of the report\n\"T\"", "let b = _", "show 'b' = _"] {
+      for keyword in ["let", "metric"] {
+        source = "title 'T' {keyword} _ = {use}\n{next}"
+        if reserved.words().has(word) {
+          expect parsed(source.replace("_", name)) fails Mistake { message: "expected a name", .. }
+        } else {
+          expect outlines(source.replace("_", name)).lower_ascii()
+            == outlines(source.replace("_", "zz")).replace("zz", word)
+        }
+      }
+    }
+  }
+}
+
+fn outlines(source: Str) -> Text {
+  lines = parsed(source).map(statement => match statement {
+    :alias(each) | :metric(each) | :show(each) => "{each.name.text} = {each.value.outline()}"
+  })
+
+  lines.join("\n")
+}
+
+test "`title` before quoted text is never a name" {
+  start = each("let ", "metric ", "let a = ", "let a = -", "let a = b and ", "let a = f(where ")
+  title = each("title 'T'", "Title\"T\"", "title # of the report\n'T'")
+  expect parsed("{start}{title}") fails Mistake { at: start.size, .. }
+}
