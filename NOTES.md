@@ -62,8 +62,7 @@
 - A metric that's only constants, or a lone column, can be named but is never substituted.
 - Arithmetic is taken to be exact, so `1` is `1.0`, and floating-point rounding is ignored.
 - A metric or an alias is defined once, above its uses. In `let a = a * 2`, the second is a column.
-- Names are ASCII letters, digits, `_` and `.`. Files are UTF-8. A keyword, such as `title`, can't
-  be a column's name.
+- Names are ASCII letters, digits, `_` and `.`. Files are UTF-8.
 - A formula is refused if it's nested about 150 deep, or expands to more than 2^63 parts.
 - In a folder, hidden names and symbolic links are passed over. If part of it can't be listed, none
   of it is done.

@@ -46,6 +46,10 @@ A catalog has `metric` and `let` statements, and a report has `title`, `let` and
 
 A statement may take several lines, and `#` starts a comment.
 
+These words are reserved, in any case, and can't be names: `let`, `show`, `metric`, `where`, `over`,
+`and`, `or`, `not`, `in`, `is`, `true`, `false` and `null`. `title` begins a statement only where
+quoted text comes next, and anywhere else it's an ordinary name.
+
 ## What counts as the same formula
 
 These don't matter: the order and grouping of terms, factors, conditions and `in` lists, so that

@@ -59,7 +59,7 @@ pub type Operation =
 pub data Call { function: Text, arguments: List<Expr>, filter: Expr?, window: Text? }
 
 const keywords: List<Text> = [
-  "let", "show", "metric", "title", "where", "over", "and", "or", "not", "in", "is",
+  "let", "show", "metric", "where", "over", "and", "or", "not", "in", "is",
 ]
 
 const time_units: List<Text> = ["minute", "hour", "day", "week", "month", "quarter", "year"]
@@ -284,6 +284,11 @@ fn Parser.is_at(self, text: Str) -> Bool {
 
 fn Parser.is_at_literal_word(self) -> Bool { @is_at("true") or @is_at("false") or @is_at("null") }
 
+// Anywhere else, `title` is an ordinary name.
+fn Parser.is_at_title_statement(self) -> Bool {
+  @is_at("title") and @tokens[@position + 1].kind is :string
+}
+
 fn Parser.eat(edit self, text: Str) -> Bool {
   if not @is_at(text) { return false }
   @position += 1
@@ -296,7 +301,7 @@ fn Parser.expect_text(edit self, text: Str) {
 
 fn Parser.expect_kind(edit self, kind: lexer.Kind, what: Str) -> Token {
   is_reserved = @is_at_literal_word() or keywords.any(keyword => @is_at(keyword))
-  if @peek().kind != kind or is_reserved { fail @expected(what) }
+  if @peek().kind != kind or is_reserved or @is_at_title_statement() { fail @expected(what) }
   @advance()
 }
 
