@@ -1,4 +1,5 @@
 // These tests run the real main on a simulated machine.
+import file_details
 import sim
 import server/scenarios { CommandResult, check_all_or_nothing, read_file, run_command, write_file }
 
@@ -127,6 +128,33 @@ test "a bad report is left alone, and the others are still done" with scenarios 
     result = run_command("-c metrics broken gone binary metrics a")
     expect result.exit_code == 1 and result.stderr == stderr
     expect read_file("broken") == "{copied}show 'x' = (1\n" and read_file("a") == named
+  })
+}
+
+fn set_mode(path: Path, mode: Int) {
+  scenarios.main_host().edit_disk(disk => {
+    with Fs, Disk, FileInfo, FileControl = edit disk {
+      file_details.chmod(path, mode) catch e { panic("{e}") }
+    }
+  })
+}
+
+// The system lets root write a file whatever its mode.
+fn set_root(is_root: Bool) {
+  scenarios.main_host().edit_disk(disk => { disk.ignores_modes = is_root })
+}
+
+test "a read-only report is left alone, and the others are still done" with scenarios {
+  with_tool(() => {
+    set_root(true)
+    set_mode("a", 0o444)
+    expect run_command("-c metrics a all/b.report") == CommandResult {
+      exit_code: 1,
+      stdout: "all/b.report:2:16: replaced with [costs]\n1 replacement and 0 notes in 1 report\n",
+      stderr: "submetric: a: it's read-only, so it wasn't changed\n",
+    }
+
+    expect read_file("a") == copied and read_file("all/b.report") == named
   })
 }
 
