@@ -2,6 +2,7 @@
 import cli
 import diff
 import file_changes
+import file_details
 import io
 import printf
 import scan
@@ -45,6 +46,15 @@ claim before file_changes.Snapshot.replace_if_unchanged(seen, path, text, _) {
     and seen.bytes is some(bytes)
     and bytes == source.bytes
     and text == checked.text.bytes
+}
+
+// A file isn't replaced if its mode, just before, let nobody write it. For a link, that's the mode
+// of the file that it leads to.
+claim before file_changes.Snapshot.replace_if_unchanged(_, path, _, _) inside save {
+  last file_details.metadata(looked_at, follows_links) returned found
+    and identical(looked_at, path)
+    and follows_links
+    and (if found is some(details) { (details.mode & 0o222) != 0 })
 }
 
 fn main() -> u8 {

@@ -158,6 +158,32 @@ test "a read-only report is left alone, and the others are still done" with scen
   })
 }
 
+test "a report is changed just if its mode lets someone write it" with scenarios {
+  with_tool(() => {
+    writers = each(0, 0o200) | each(0, 0o020) | each(0, 0o002)
+    set_root(writers != 0 or each(true, false))
+    set_mode("all/eu/c.report", each(0o400, 0o444, 0o555) | writers)
+    result = run_command("-c metrics {each("all", "all/eu/c.report")}")
+    if writers == 0 {
+      expect result.stderr == "submetric: all/eu/c.report: it's read-only, so it wasn't changed\n"
+      expect result.exit_code == 1 and read_file("all/eu/c.report") == copied
+    } else {
+      expect result.exit_code == 0 and read_file("all/eu/c.report") == named
+    }
+  })
+}
+
+test "being read-only makes no difference where nothing would be saved" with scenarios {
+  with_tool(() => {
+    (report, arguments) = each((copied, "-n a"), (named, "a"), ("show 'x' = gross * 2", "a"))
+    write_file("a", report)
+    as_writable = run_command("-c metrics {arguments}")
+    set_mode("a", 0o444)
+    expect run_command("-c metrics {arguments}") == as_writable
+    expect as_writable.exit_code == 0 and read_file("a") == report
+  })
+}
+
 test "nothing is done without a good catalog and a report" with scenarios {
   with_tool(() => {
     expect run_command("-c all/b.report a") == CommandResult {

@@ -27,3 +27,14 @@ code=0
 "$PROGRAM" --catalog metrics missing > out 2> err || code=$?
 test "$code" = 1
 grep -qxF 'submetric: missing: no such file or folder' err
+
+# A read-only report is left, whoever runs this, even if it's named by a link that anyone may write.
+echo 'show "x" = fees + taxes' > elsewhere/b.report
+chmod 444 elsewhere/b.report
+for name in elsewhere/b.report reports/link.report; do
+  code=0
+  "$PROGRAM" --catalog metrics "$name" > out 2> err || code=$?
+  test "$code" = 1
+  grep -q "^submetric: $name: .*read-only" err
+  grep -qF 'fees + taxes' elsewhere/b.report
+done
