@@ -34,6 +34,7 @@
 5. A formula that's one filter or constant away from a metric is left, and I'm told what differs.
 6. A report is never half written. A dry run, or a mistake in the report, leaves it untouched.
 7. A second run changes nothing.
+8. A read-only report is never changed.
 
 ## Other rules
 
@@ -66,9 +67,9 @@
 - A formula is refused if it's nested about 150 deep, or expands to more than 2^63 parts.
 - In a folder, hidden names and symbolic links are passed over. If part of it can't be listed, none
   of it is done.
-- A report that someone edits during a run is refused, unless the edit comes in the instant between
-  the last look and the save.
-- A report is saved as a new file with the old one's mode. So a read-only report is changed too, and
-  another hard link to it keeps the old text.
+- A report that someone edits or makes read-only during a run is refused, unless that comes in the
+  instant between the last look and the save.
+- A report that couldn't be saved has none of its findings printed or counted.
+- A report is saved as a new file with the old one's mode, so another hard link keeps the old text.
 - Lines and columns refer to the report as it was before the run. A byte-order mark counts as a
   column, and a CR without an LF doesn't count as a new line.

@@ -21,6 +21,9 @@ That prints these findings, and then the changes as a diff:
 search for `*.report`. The exit code is 0 if all went well, notes or not. It's 1 if a report couldn't
 be read, parsed or saved (the others are still done), and 2 for a bad catalog or command line.
 
+To freeze a report, make it read-only (`chmod a-w`). It's then never changed, even by root. If it
+needs a change, it counts as a report that couldn't be saved, except in a dry run.
+
 ## The files
 
 A catalog has `metric` and `let` statements, and a report has `title`, `let` and `show`.
@@ -71,6 +74,8 @@ too. If the name fits beside what's extra, as in `100 * [revenue]`, you get the 
 - A dry run writes no file.
 - The only write is to replace a whole file with the rewrite of the bytes that were read from that
   same file, so a report with a mistake is never saved. The replacing itself is the library's.
+- A file isn't replaced if its mode, read just before the save, lets nobody write it. That the other
+  reports are saved is only tested.
 - The new text has every byte outside the edits, in order. All that it adds is their texts, in
   order, and the comments inside them, less any blanks after the last. A space may stand in for a
   deletion. That this step is handed the right edits and all of the comments, that each text lands in

@@ -27,6 +27,8 @@ Options is cli.Cli {
 const some_report_failed: u8 = 1
 const cannot_start: u8 = 2
 
+const write_bits = 0o222  // for the owner, the group and others
+
 // Why a file couldn't be dealt with. The message names the file.
 data Trouble { message: Text }
 
@@ -131,8 +133,14 @@ fn process(official: Catalog, file: NamedFile, is_dry_run: Bool, edit tally: Tal
   if has_changed and is_dry_run { print_diff(file.name, source, rewritten.text) }
 }
 
-// Fails if someone has edited the report since it was read.
+// Fails if the report is read-only, or if someone has edited it since it was read.
 fn save(file: NamedFile, snapshot: file_changes.Snapshot, text: Str) {
+  // This can't be left to the system, which lets root write any file.
+  found = file_details.metadata(file.path, follow: true) catch e { fail file_trouble(file.name, e) }
+  if found is some(details) and (details.mode & write_bits) == 0 {
+    fail Trouble { message: "{file.name}: it's read-only, so it wasn't changed" }
+  }
+
   snapshot.replace_if_unchanged(file.path, text) catch e { fail file_trouble(file.name, e) }
 }
 
