@@ -295,3 +295,26 @@ test "a title doesn't finish the formula above it" with scenarios {
     expect read_file("a") == report
   })
 }
+
+test "a near miss takes no terms from a copy, unless it holds all of it" with scenarios {
+  with_tool(() => {
+    metrics = """
+      metric store_fee = 0.3 * sum(gross)
+      metric royalty = 0.05 * sum(gross)
+      metric costs = sum(fees) + sum(taxes)
+      metric padded = sum(fees) + sum(taxes) + 500
+      """
+    report = """
+      show "Fee after tax" = 0.3 * sum(gross) * (1 - 0.2)
+      show "Padded" = sum(taxes) + sum(fees) + 600
+      """
+    note = "a:2:17: note: this is almost [padded], but it has the constant `600` instead of `500`"
+    expect run_on(metrics, report) == CommandResult {
+      stdout: "a:1:24: replaced with [store_fee]\n{note}\n1 replacement and 1 note in 1 report\n",
+    }
+
+    expect run_command("-c metrics a")
+      == CommandResult { stdout: "{note}\n0 replacements and 1 note in 1 report\n" }
+    expect read_file("a") == report.replace("0.3 * sum(gross)", "[store_fee]")
+  })
+}
