@@ -15,9 +15,6 @@
 - **Is one term of a two-term metric a near miss?** Only if it's all of a `where`, or is all of a
   `show` and isn't a lone column. Otherwise each `let paid = …` would be almost the filter that it's
   a part of. A term that is itself a metric never is.
-- **Should a near miss take terms from an exact copy?** It does if it's larger. With the metrics
-  `0.3 * gross` and `0.05 * gross`, `0.3 * gross * (1 - 0.2)` is left as almost the second. The
-  alternative is that a copy always wins, and the near miss gets no note.
 - **Is `a / (b * c)` a copy of `a / b / c`?** No, since SPEC.md only asks for the order of terms.
   Nor is `a / -b` one of `-a / b`, or a whole `-(a + b)` one of `-a - b`. They get no note either.
 - **Is a factor's sign part of its constant?** No, it belongs to the whole product. So
@@ -35,6 +32,8 @@
 6. A report is never half written. A dry run, or a mistake in the report, leaves it untouched.
 7. A second run changes nothing.
 8. A read-only report is never changed.
+9. A copy loses its name only to a match at least as large, and never to a near miss that holds just
+   a part of it.
 
 ## Other rules
 
@@ -48,6 +47,8 @@
 - The largest match has the most columns, constants and calls once it's expanded. In a tie, a copy
   beats a near miss, a plain copy beats a negated one, and then the first in the catalog wins. An
   extra constant doesn't count toward a near miss's size.
+- Where terms repeat, a spare one doesn't take a copy out of a near miss that holds all of it. So
+  `fees + taxes + fees + 600` is left as almost `[costs] + 500`.
 - If different terms of one chain could each make a near miss of a metric, the one with the largest
   differing part is noted, and then the one whose note comes first in the alphabet. If it's
   only once a copy has its name that other terms make a near miss with it, the name stays.

@@ -41,6 +41,27 @@ pub fn find(chain: Chain, wanted: Part, offers: [Offer]) -> List<Size>? {
   if attempt.complete(wanted) { attempt.chosen.map(offer => offer.position).sorted() } else { none }
 }
 
+// Returns the offers that remain once `wanted` has been taken from them as often as it's found.
+pub fn left_over(chain: Chain, wanted: Part, offers: [Offer]) -> List<Offer> {
+  var rest = copy offers
+  while find(chain, wanted, rest) is some(positions) {
+    // All that are written alike go at once, so that a long chain isn't searched again for each.
+    var supply = Map<Part, Int>(), needed = Map<Part, Int>(), seen = Map<Part, Int>()
+    for offer in rest {
+      supply.increment(offer.part)
+      if positions.has(offer.position) { needed.increment(offer.part) }
+    }
+
+    times = needed.map((part, count) => supply[part] / count).min() else panic("offers were found")
+    rest.retain(offer => {
+      seen.increment(offer.part)
+      seen[offer.part] > times * (needed.get(offer.part) else 0)
+    })
+  }
+
+  rest
+}
+
 // Offers may overlap in a filter, where a repeated condition counts once.
 type Attempt {
   offers: [Offer],

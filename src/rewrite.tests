@@ -322,6 +322,44 @@ test "a copy that a near miss lets go of is replaced in the same run" {
   expect once == "f(1) * [big] * h * [small] * 8" and substituted(once, more) == once
 }
 
+const padded = "metric padded = [costs] + 5"
+const seven: List<Text> = ["padded: it has the constant `7` instead of `5`"]
+
+test "a spare term doesn't take a copy out of a near miss that holds all of it" {
+  expect notes(each("fees + taxes + fees + 7", "taxes + 7 + taxes + fees"), padded) == seven
+}
+
+test "a near miss that holds one copy can't have part of a second" {
+  expect substituted("fees + fees + taxes + taxes + 7", "metric near = [costs] + fees + 5")
+    == "[costs] + [costs] + 7"
+}
+
+test "a near miss can't have part of a copy that's written with a group" {
+  more = "metric three = a + b + c  metric near = a + b + 5"
+  expect substituted("a + b + c + (a + b) + c + 7 * 7", more) == "[three] + [three] + 7 * 7"
+}
+
+test "a near miss can have a repeated term only if the copies don't need it" {
+  more = "metric fixed = fees + rent  metric near = fees + a + 5"
+  expect substituted("fees + taxes + fees + a + 7", more) == "fees + [costs] + a + 7"
+  expect substituted("fees + taxes + fees + rent + a + 7", more) == "[costs] + [fixed] + a + 7"
+}
+
+test "a near miss that can do without a copy's term still holds its own copy" {
+  expect substituted("fees + taxes + 6 + rent + 7", "{padded} metric fixed = rent + 6")
+    == "fees + taxes + [fixed] + 7"
+}
+
+test "a copy that loses to another copy isn't in a near miss's way" {
+  more = "{padded} metric other = a + b  metric loser = a + 7"
+  expect substituted("fees + taxes + 7 + a + b", more) == "fees + taxes + 7 + [other]"
+}
+
+test "two near misses can't share out a copy" {
+  more = "{padded} metric other = a + b  metric between = a + taxes  metric near = a + b + f(1)"
+  expect substituted("fees + taxes + 7 + a + b + f(2)", more) == "[costs] + 7 + a + b + f(2)"
+}
+
 test "removing a term doesn't join the words on either side of it" {
   expect substituted("not is_test and x and status='paid'or y") == "[is_real] and x or y"
 }

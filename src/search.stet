@@ -147,42 +147,75 @@ fn put_in(found: Selection, edit offers: List<Offer>, edit copies: List<Selectio
   copies.push(Selection { ..found, positions: positions.sorted() })
 }
 
-// `had_near_miss` is true even if it lost its terms to a copy.
 data Round {
+  term_count: Size,
+  copied: List<Pattern>,  // those that had a copy at the start, in order of precedence
   free: List<Offer>,
+  held: List<List<Offer>> = [],  // the terms that each near miss has taken
   copies: List<Selection> = [],
   near_misses: List<Selection> = [],
-  had_near_miss: Bool = false,
+  had_near_miss: Bool = false,  // even one that lost its terms to a copy
 }
 
 // Takes the largest selection until there's none.
 fn Search.choose(self, chain: Chain, offers: [Offer]) -> Round {
-  var round = Round { free: copy offers }
-  var selections = @official.patterns.filter_map(pattern => if pattern.chain == chain {
-    @select(pattern, offers.size, round.free)
+  patterns = @official.patterns
+  copied = patterns
+    .filter_map(pattern => if pattern.chain == chain {
+      @cover(pattern, offers.size, offers, offers, none)
+    } else {
+      none
+    })
+    .sorted_by(exact => exact.precedence())
+    .map(exact => exact.pattern)
+
+  var round = Round { term_count: offers.size, copied, free: copy offers }
+  var selections = patterns.filter_map(pattern => if pattern.chain == chain {
+    @select(pattern, edit round)
   } else {
     none
   })
 
   while selections.min_by(selection => selection.precedence()) is some(best) {
-    near_misses = selections.filter(selection => selection.difference is not none)
-    if not near_misses.is_empty() { round.had_near_miss = true }
     if best.difference is none {
       round.copies.push(best)
     } else {
-      round.near_misses.append(near_misses.filter(rival => rival.positions == best.positions))
+      round.held.push(round.free.filter(offer => best.positions.has(offer.position)))
+      round.near_misses.append(
+        selections.filter(
+          rival => rival.difference is not none and rival.positions == best.positions
+        )
+      )
     }
 
     round.free.retain(offer => not best.positions.has(offer.position))
-    selections = selections.filter_map(earlier => @select(earlier.pattern, offers.size, round.free))
+    selections = selections.filter_map(earlier => @select(earlier.pattern, edit round))
   }
 
   round
 }
 
+// Whether a copy needs both some of the near miss's terms and some others. Where terms repeat, that
+// leaves out the copies that can do with just one or the other.
+fn Round.would_split_a_copy(self, near: Selection) -> Bool {
+  held = @held + [@free.filter(offer => near.positions.has(offer.position))]
+  var others = @free.filter(offer => not near.positions.has(offer.position))
+  for pattern in @copied {
+    // A copy among the others gets its name, so later patterns can't have its terms. One that's
+    // held doesn't.
+    others = cover.left_over(pattern.chain, pattern.part, others)
+    var loose = held.flat_map(offers => cover.left_over(pattern.chain, pattern.part, offers))
+    loose.extend(others)
+    if cover.find(pattern.chain, pattern.part, loose) is not none { return true }
+  }
+
+  false
+}
+
 // Looks for an exact copy among the free terms, and then for one with each likely difference.
-fn Search.select(self, pattern: Pattern, term_count: Size, free: [Offer]) -> Selection? {
-  if @cover(pattern, term_count, free, free, none) is some(exact) { return exact }
+fn Search.select(self, pattern: Pattern, edit round: Round) -> Selection? {
+  free = round.free
+  if @cover(pattern, round.term_count, free, free, none) is some(exact) { return exact }
 
   wanted = pattern.part.terms
   var comparer = Comparer.new(@formulas)
@@ -195,7 +228,9 @@ fn Search.select(self, pattern: Pattern, term_count: Size, free: [Offer]) -> Sel
       Offer { position: offer.position, part: Part { terms, is_negative: offer.part.is_negative } }
     })
 
-    if @cover(pattern, term_count, free, corrected, difference) is some(near) { return near }
+    near = @cover(pattern, round.term_count, free, corrected, difference) else continue
+    round.had_near_miss = true
+    if not round.would_split_a_copy(near) { return near }
   }
 
   none
