@@ -318,3 +318,45 @@ test "a near miss takes no terms from a copy, unless it holds all of it" with sc
     expect read_file("a") == report.replace("0.3 * sum(gross)", "[store_fee]")
   })
 }
+
+const ratios = """
+  metric players = count_distinct(player_id)
+  metric payers = count_distinct(payer_id)
+  metric conversion = safe_divide([payers], [players])
+  metric hours = div(sum(minutes), 60)
+  """
+
+test "a percentage doesn't hide the wrong kind of division" with scenarios {
+  with_tool(() => {
+    report = """
+      show "Conversion %" = 100 * count_distinct(payer_id) / count_distinct(player_id)
+      show "Again" = [payers] * 100 / [players]
+      show "Upside down" = 100 * count_distinct(player_id) / count_distinct(payer_id)
+      show "Weighted hours" = weight * sum(minutes) / 60
+      """
+    stdout = """
+      a:1:29: note: this is almost [conversion], but it divides with `/` instead of `safe_divide`
+      a:2:16: note: this is almost [conversion], but it divides with `/` instead of `safe_divide`
+      a:3:28: replaced with [players]
+      a:3:56: replaced with [payers]
+      a:4:34: note: this is almost [hours], but it divides with `/` instead of `div`
+      2 replacements and 3 notes in 1 report
+
+      """
+    expect run_on(ratios, report) == CommandResult { stdout }
+    expect read_file("a") == report.replace(
+      "count_distinct(player_id) / count_distinct(payer_id)",
+      "[players] / [payers]",
+    )
+  })
+}
+
+test "a copy in a percentage isn't a near miss of another kind of division" with scenarios {
+  with_tool(() => {
+    report = `show "Share %" = 100 * count_distinct(payer_id) / count_distinct(player_id)`
+    stdout = "a:1:24: replaced with [payer_share]\n1 replacement and 0 notes in 1 report\n"
+    expect run_on("{ratios} metric payer_share = [payers] / [players]", report)
+      == CommandResult { stdout }
+    expect read_file("a") == `show "Share %" = 100 * [payer_share]`
+  })
+}
