@@ -4,6 +4,7 @@ import ./catalog
 import ./reference
 import ./rewrite
 import ./samples { Binding, Idea, Layer, buried, invent_layers, typed }
+import ./search { Finding }
 
 data Change { official: Idea, found: Idea, explanation: Text }
 
@@ -222,4 +223,63 @@ fn pair(first: Idea, second: Idea) -> Idea {
     ("+", :around(samples.call("f1 ( _ )"), first)),
     ("+", :around(samples.call("f2 ( _ )"), second)),
   ])
+}
+
+// A factor of a product with its operator, and whether it's part of the near miss.
+data Factor { operator: Text, text: Text, is_near: Bool }
+
+fn factors(spelled: Str, is_near: Bool) -> List<Factor> {
+  spelled.words().map(word => Factor { operator: word[..1], text: word[1..], is_near })
+}
+
+// Types the factors in any order, and says where the first of the near miss's starts.
+fn typed_product(edit rng: Rng, take all: List<Factor>) -> (Text, Size) {
+  rng.shuffle(edit all)
+  while all[0].operator == "/" { rng.shuffle(edit all) }
+  var text = "", starts = List<Size>()
+  for i, factor in all {
+    if i > 0 { text.add(" {factor.operator} ") }
+    if factor.is_near { starts.push(text.size) }
+    text.add(factor.text)
+  }
+
+  (text, starts[0])
+}
+
+test "factors that divide differently get the same note alone and among others" (seed: u64) {
+  var rng = random.new(seed)
+  kinds: List<Text> = ["/", "div", "safe_divide"]
+  for ours in kinds {
+    for theirs in kinds.filter(kind => kind != ours) {
+      dividend = samples.pick(edit rng, [
+        "p", "-p", "1 /r", "p *r", "p *p", "p /r", "p /q", "(p*r)", "(p+r)", "-p *-r",
+      ])
+      divisor = samples.pick(edit rng, ["q", "-q", "60", "(q*s)", "sum(q)"])
+      shared_factors = samples.pick(edit rng, ["", "", "*100", "*p", "/q", "*k /24", "*div(k,m)"])
+      [found, official] = [ours, theirs].map(kind => {
+        quotient = if kind == "/" {
+          "*{dividend} /{divisor}"
+        } else {
+          "*{kind}({dividend.replace(" ", "")},{divisor})"
+        }
+
+        factors("{quotient} {shared_factors}", is_near: true)
+      }) else panic("two formulas")
+
+      metrics = catalog.parse("metric m = {typed_product(edit rng, official).0}")
+      for others in ["", "*7", "/7", "*x", "*-x", "*7 /y *(x+y)", "*div(x,y) /x"] {
+        (formula, start) = typed_product(edit rng, factors(others, is_near: false) + found)
+        source = "show 'x' = {formula}"
+        rewritten = rewrite.rewrite(metrics, source)
+        expect rewritten.text == source
+        expect rewritten.findings == [
+          Finding {
+            at: source.size - formula.size + start,
+            metric: "m",
+            verdict: :near("it divides with `{ours}` instead of `{theirs}`"),
+          },
+        ]
+      }
+    }
+  }
 }
