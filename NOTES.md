@@ -52,8 +52,11 @@
 - If different terms of one chain could each make a near miss of a metric, the one with the largest
   differing part is noted, and then the one whose note comes first in the alphabet. If it's
   only once a copy has its name that other terms make a near miss with it, the name stays.
-- A near miss of several metrics gets a note for each. A missing constant or another kind of
-  division is only noted for a whole sum, product or call, and not for some of a longer one's terms.
+- A near miss of several metrics gets a note for each. A missing constant is only noted for a whole
+  sum, product or call, and not for some of a longer one's terms.
+- A note on some of a chain's terms points at the first of them.
+- Factors that get no note by themselves get none in a longer product. So `100 * -a / b` isn't almost
+  `safe_divide(a, b)`, and nor is `(100 * a) / b`, whose parentheses aren't split up.
 - A metric that is a filter has near misses wherever a filter can stand. The two need a condition in
   common, or must compare the same things, as `spend >= 1000` and `spend > 1000` do. A missing or
   wholly different condition is only noted for a whole `and` or `or`. By itself, `is not null` isn't

@@ -68,6 +68,9 @@ A **near miss** differs from a metric by one filter (extra, missing or changed),
 places, as on both sides of a ratio, counts as one. A metric that is itself a filter has near misses
 too. If the name fits beside what's extra, as in `100 * [revenue]`, you get the name and no note.
 
+Another kind of division is also noted among the factors of a longer product, so `100 * a / b` is
+almost `safe_divide(a, b)`.
+
 Where a copy and a near miss share terms of one sum, product, `and` or `or`, and the copy has a term
 that the near miss doesn't, the copy wins. A near miss that holds all of a smaller copy is left whole.
 

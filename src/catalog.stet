@@ -1,6 +1,7 @@
 // The official metrics, and reports as they read in the light of them.
 import ./algebra
 import ./cover { Part }
+import ./difference
 import ./lexer { Mistake, Span }
 import ./normalize { Piece, Scope }
 import ./pool { Formula, Pool }
@@ -54,6 +55,11 @@ pub fn parse(source: Str) -> Catalog {
 }
 
 fn patterns_of(edit formulas: Pool, metric: Str, official: Formula) -> List<Pattern> {
+  // `div(a, b)` is just one factor, but its near miss `a / b` is several.
+  if formulas.node(official) is :call(call) and difference.division_in(call) is not none {
+    return [Pattern { metric, is_negated: false, chain: :product, part: Part.single(official) }]
+  }
+
   :chain(own, _) = formulas.node(official) else return []
   var patterns = patterns_in(edit formulas, own, metric, official)
 

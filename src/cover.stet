@@ -1,7 +1,7 @@
 // Picks some of a chain's terms that together are exactly a metric's. One written term can offer
 // several, as an alias for a sum does, so a first guess may have to be taken back.
 import ./bag { Bag }
-import ./pool { Pool }
+import ./pool { Formula, Pool }
 import ./syntax { Chain }
 
 // Some terms of a chain. A product's minus sign is kept apart, since two of them cancel.
@@ -15,6 +15,22 @@ pub fn Part.of(formulas: Pool, signed: Bag) -> Part {
   })
 
   Part { terms, is_negative: terms != signed }
+}
+
+pub fn Part.single(factor: Formula) -> Part {
+  Part { terms: Bag.single(factor), is_negative: false }
+}
+
+pub fn Part.times(self, other: Part) -> Part {
+  terms = Bag.union([@terms, other.terms]) catch pool.TooLarge {} {
+    panic("the pool has already counted these factors")
+  }
+
+  Part { terms, is_negative: @is_negative != other.is_negative }
+}
+
+pub fn Part.without(self, other: Part) -> Part {
+  Part { terms: @terms.without(other.terms), is_negative: @is_negative != other.is_negative }
 }
 
 // `position` is the term's place in its chain.
@@ -87,8 +103,7 @@ fn Attempt.complete(edit self, missing: Part) -> Bool {
     if not fits or @chosen.has(offer) { continue }
 
     @chosen.push(offer)
-    is_negative = missing.is_negative != offer.part.is_negative
-    if @complete(Part { terms: missing.terms.without(terms), is_negative }) { return true }
+    if @complete(missing.without(offer.part)) { return true }
     _ = @chosen.pop()
   }
 

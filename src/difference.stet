@@ -1,7 +1,7 @@
 // Finds the one thing that sets a formula apart from a metric, if there's just one.
 import ./algebra
 import ./bag { Bag }
-import ./cover { Part }
+import ./cover { Offer, Part }
 import ./display
 import ./pool { Call, Formula, Node, Pool }
 import ./syntax { Chain }
@@ -364,7 +364,43 @@ fn Comparer.quotients(self, node: Node) -> List<Quotient> {
   }
 }
 
-fn division_in(call: Call) -> Division? {
+// A metric's factors, with one of its quotients written as `/` in place of a call, or the reverse.
+pub data Redivided { part: Part, difference: Difference }
+
+// Returns each such product that the offers might have. `corrected` can't find these, since it
+// swaps one factor for another, and `a / b` is two where `div(a, b)` is one.
+pub fn Comparer.redivided(self, official: Part, offers: [Offer]) -> List<Redivided> {
+  var ways = List<Redivided>()
+  for entry in official.terms.entries {
+    (kind, factors) = @with_slash(entry.formula) else continue
+    part = official.without(Part.single(entry.formula)).times(factors)
+    ways.push(Redivided { part, difference: :division(:exact, kind) })
+  }
+
+  for offer in offers {
+    for entry in offer.part.terms.entries {
+      (kind, factors) = @with_slash(entry.formula) else continue
+      if not official.terms.has_all(factors.terms) { continue }
+
+      part = official.without(factors).times(Part.single(entry.formula))
+      ways.push_unique(Redivided { part, difference: :division(kind, :exact) })
+    }
+  }
+
+  ways
+}
+
+// For a call that divides, returns its kind and the factors that it would have with `/`. If nothing
+// is divided by its divisor in that way, no product has those, and it returns none.
+fn Comparer.with_slash(self, factor: Formula) -> (Division, Part)? {
+  :call(call) = @formulas.node(factor) else return none
+  kind = try division_in(call)
+  reciprocal = try @formulas.look_up(:ordered(:reciprocal, [call.arguments[1]]))
+  dividend = Part.of(@formulas, algebra.own_terms(@formulas, :product, call.arguments[0]))
+  (kind, dividend.times(Part.single(reciprocal)))
+}
+
+pub fn division_in(call: Call) -> Division? {
   if call.arguments.size != 2 or call.window is not none or not call.filter.is_empty() {
     return none
   }

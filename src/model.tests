@@ -94,6 +94,49 @@ test "where copies and near misses compete for terms, a second run changes nothi
   }
 }
 
+// A product whose factors often make a quotient of some kind.
+fn crowded_product(edit rng: Rng, size: Size) -> Text {
+  factors: List<Text> = [
+    "a",
+    "b",
+    "-a",
+    "2",
+    "3",
+    "(a * 2)",
+    "(a / b)",
+    "div(a, b)",
+    "div(b, 2)",
+    "div(-a, b)",
+    "safe_divide(a, b)",
+    "safe_divide(a * 2, b)",
+  ]
+  var text = pick(edit rng, factors)
+  for _ in 1..size {
+    text.add(
+      if rng.chance(0.4) {
+        " / {pick(edit rng, ["b", "2"])}"
+      } else {
+        " * {pick(edit rng, factors)}"
+      }
+    )
+  }
+
+  text
+}
+
+test "where kinds of division compete, values stay and a second run changes nothing" (seed: u64) {
+  var rng = random.new(seed), metrics = "", report = ""
+  for n in 0..6 {
+    metrics.add("metric m{n} = {crowded_product(edit rng, 1 + n % 3)}\n")
+  }
+
+  for size in 2..10 { report.add("show 'y' = {crowded_product(edit rng, size)}\n") }
+
+  after = rewritten(metrics, report).text
+  expect reference.values(metrics + after) == reference.values(metrics + report)
+  expect rewritten(metrics, after).text == after
+}
+
 test "a retyped metric becomes one name, whatever is inside it" (seed: u64) {
   var rng = random.new(seed)
   Sample { metrics, ideas, .. } = sample(edit rng)

@@ -55,6 +55,9 @@ pub fn Pool.add(edit self, node: Node) -> Formula {
 
 pub fn Pool.node(self, formula: Formula) -> read Node { @stored[formula].node }
 
+// Returns none if no formula so far has this node in it.
+pub fn Pool.look_up(self, node: Node) -> Formula? { @numbers.get(node) }
+
 // The number of columns, constants and calls in the formula when it's written out in full.
 pub fn Pool.size(self, formula: Formula) -> Int { @stored[formula].size }
 

@@ -164,6 +164,38 @@ test "another time window or kind of division is never a match" {
     == ["revenue_per_player: it divides with `{division}` instead of `/`"]
 }
 
+const rate = "metric rate = safe_divide(a, b)"
+
+test "factors that get no note by themselves get none in a longer product" {
+  formula = each(
+    "100 * b / a",
+    "100 * a * b",
+    "100 / a / b",
+    "100 * a / (b * c)",
+    "100 * a / -b",
+    "100 * -a / b",
+    "(100 * a) / b",
+  )
+  expect notes(formula, rate) == []
+}
+
+test "each quotient in a product is noted, for each metric that it misses" {
+  more = "{rate} metric whole = div(a, b) metric other = div(c, d)"
+  expect notes("100 * a * c / d / b", more) == [
+    "rate: it divides with `/` instead of `safe_divide`",
+    "whole: it divides with `/` instead of `div`",
+    "other: it divides with `/` instead of `div`",
+  ]
+}
+
+test "a quotient in a product competes for its factors like any near miss" {
+  expect substituted("100 * a / b", "{rate} metric scaled = 100 * a") == "[scaled] / b"
+  expect notes("100 * a * c / b", "metric each = div(a * c, b) metric area = a * c")
+    == ["each: it divides with `/` instead of `div`"]
+  expect notes("x * 100 * a / b", "{rate} metric percent = 100 * [rate]")
+    == ["percent: it divides with `/` instead of `safe_divide`"]
+}
+
 test "a near miss of several metrics gets a note for each" {
   expect notes(
     "0.2 * gross{each("", " * x")}",

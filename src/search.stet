@@ -162,7 +162,7 @@ fn Search.choose(self, chain: Chain, offers: [Offer]) -> Round {
   patterns = @official.patterns
   copied = patterns
     .filter_map(pattern => if pattern.chain == chain {
-      @cover(pattern, offers.size, offers, offers, none)
+      @select_copy(pattern, offers.size, offers)
     } else {
       none
     })
@@ -215,11 +215,12 @@ fn Round.would_split_a_copy(self, near: Selection) -> Bool {
 // Looks for an exact copy among the free terms, and then for one with each likely difference.
 fn Search.select(self, pattern: Pattern, edit round: Round) -> Selection? {
   free = round.free
-  if @cover(pattern, round.term_count, free, free, none) is some(exact) { return exact }
+  if @select_copy(pattern, round.term_count, free) is some(exact) { return exact }
 
   wanted = pattern.part.terms
   var comparer = Comparer.new(@formulas)
-  for difference in @differences(edit comparer, wanted, free) {
+  quotients = other_quotients(comparer, pattern, free)
+  for difference in @differences(edit comparer, wanted, free, quotients) {
     // In `a / 60 / 60` for `a / 60 / 24`, the first 60 is needed and the second is corrected.
     var needed = wanted
     corrected = free.map(offer => {
@@ -228,12 +229,37 @@ fn Search.select(self, pattern: Pattern, edit round: Round) -> Selection? {
       Offer { position: offer.position, part: Part { terms, is_negative: offer.part.is_negative } }
     })
 
-    near = @cover(pattern, round.term_count, free, corrected, difference) else continue
-    round.had_near_miss = true
-    if not round.would_split_a_copy(near) { return near }
+    var found = quotients.filter(each => each.difference == difference).map(each => each.positions)
+    if cover.find(pattern.chain, pattern.part, corrected) is some(swapped) {
+      found.insert(0, swapped)
+    }
+
+    for positions in found {
+      near = @selection(pattern, round.term_count, free, positions, difference) else continue
+      round.had_near_miss = true
+      if not round.would_split_a_copy(near) { return near }
+    }
   }
 
   none
+}
+
+fn Search.select_copy(self, pattern: Pattern, term_count: Size, free: [Offer]) -> Selection? {
+  positions = try cover.find(pattern.chain, pattern.part, free)
+  @selection(pattern, term_count, free, positions, none)
+}
+
+// Some of a product's factors that would match a pattern, but for the kind of division.
+data Quotient { positions: List<Size>, difference: Difference }
+
+fn other_quotients(comparer: Comparer, pattern: Pattern, free: [Offer]) -> List<Quotient> {
+  // By itself, `-a / b` isn't a near miss of `div(a, b)`, so it isn't among more factors either.
+  if pattern.chain is not :product or pattern.is_negated { return [] }
+
+  comparer.redivided(pattern.part, free).filter_map(way => {
+    positions = try cover.find(:product, way.part, free)
+    Quotient { positions, difference: way.difference }
+  })
 }
 
 // Returns each difference that may be all that keeps the free terms from matching, the largest
@@ -244,6 +270,7 @@ fn Search.differences(
   edit comparer: Comparer,
   wanted: Bag,
   free: [Offer],
+  quotients: [Quotient],
 ) -> List<Difference> {
   var supply = Map<Formula, i128>()
   length = wanted.size()
@@ -256,27 +283,27 @@ fn Search.differences(
   lacking = wanted.formulas().filter(term => (supply.get(term) else 0) < wanted.count(term))
 
   // If every term is there, but in groups that don't fit together, any of them may be the one.
-  differences = if lacking.is_empty() {
+  var differences = if lacking.is_empty() {
     Set.of(wanted.formulas().flat_map(term => comparer.shared_differences(spare, [term]))).keys()
   } else {
     comparer.shared_differences(spare, lacking)
   }
 
+  for quotient in quotients { differences.push_unique(quotient.difference) }
+
   ranked = differences.map(each => (-each.growth(@formulas), each.explain(@formulas), each))
   ranked.sorted_by(each => (each.0, each.1[..])).map(each => each.2)
 }
 
-// `free` has the terms as they're written, and `offers` has them as they would be if corrected.
-fn Search.cover(
+// Measures the terms at these positions, as they're written.
+fn Search.selection(
   self,
   pattern: Pattern,
   term_count: Size,
   free: [Offer],
-  offers: [Offer],
+  take positions: List<Size>,
   difference: Difference?,
 ) -> Selection? {
-  positions = try cover.find(pattern.chain, pattern.part, offers)
-
   // `x - a + b` is `x - [m]`, but `b - a` by itself is a formula of its own, and not `-[m]`. A
   // whole sum that does match has been dealt with already.
   if pattern.chain is :sum and positions.size == term_count { return none }
