@@ -36,18 +36,20 @@ pub fn Part.without(self, other: Part) -> Part {
 // `position` is the term's place in its chain.
 pub data Offer { position: Size, part: Part }
 
+fn Offer.is_part_of(self, wanted: Part) -> Bool {
+  wanted.terms.has_all(@part.terms) and @part.terms != wanted.terms
+}
+
 // Returns the sorted positions of two or more offers that add up to `wanted`. It prefers small
 // offers, and then early ones.
 pub fn find(chain: Chain, wanted: Part, offers: [Offer]) -> List<Size>? {
-  var usable = offers.filter(
-    offer => wanted.terms.has_all(offer.part.terms) and offer.part.terms != wanted.terms
+  has_every_term = wanted.terms.entries.all(
+    entry => offers.any(offer => offer.part.terms.has(entry.formula) and offer.is_part_of(wanted))
   )
-  has_every_term =
-    wanted.terms.entries.all(entry => usable.any(offer => offer.part.terms.has(entry.formula)))
-  if not has_every_term
-      or (wanted.is_negative and not usable.any(offer => offer.part.is_negative)) {
-    return none
-  }
+  if not has_every_term { return none }
+
+  var usable = offers.filter(offer => offer.is_part_of(wanted))
+  if wanted.is_negative and not usable.any(offer => offer.part.is_negative) { return none }
 
   // A name that an earlier run put in then ranks after the terms that it replaced, so it can't
   // change which terms are picked.
