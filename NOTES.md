@@ -2,24 +2,11 @@
 
 ## Open questions
 
-- **What do reports and the catalog look like?** SPEC.md gives no format, so README.md defines a
-  small one that's close to SQL. Reports in another format need another lexer and parser.
-- **Where does a near miss's note go?** It's printed, with its line and column, and isn't written
-  into the report, since the text around a replacement has to stay exact.
-- **Is an exact copy inside a near miss replaced?** No. SPEC.md says that the formula is left, so
-  all of it stays as it was written until someone has settled the difference.
-- **Is a metric with a filter or a constant added a near miss?** Not if its name fits in, so the
-  result is `[whale] and x` or `100 * [revenue]`, with no note. Otherwise it's left with a note, as
-  `sum(0.7 * amount)` and `(100 * [revenue]) / [players]` are. The alternative is to note them all,
-  which would flag each report that narrows or scales a metric.
-- **Is one term of a two-term metric a near miss?** Only if it's all of a `where`, or is all of a
-  `show` and isn't a lone column. Otherwise each `let paid = …` would be almost the filter that it's
-  a part of. A term that is itself a metric never is.
-- **Is `a / (b * c)` a copy of `a / b / c`?** No, since SPEC.md only asks for the order of terms.
-  Nor is `a / -b` one of `-a / b`, or a whole `-(a + b)` one of `-a - b`. They get no note either.
-- **Is a factor's sign part of its constant?** No, it belongs to the whole product. So
-  `sum(a * -3)` gets no note for `sum(a * 2)`, and nor does `sum(a * -2)`. `a * 3` is almost the
-  negation of `a * -2`, and its note says `3` instead of `2`.
+- **Should a wrong kind of division be noted even where another near miss has one of its factors?**
+  It competes like any near miss, by size and then by the catalog's order. With the metrics
+  `0.02 * minutes` and then `div(minutes, 60)`, `100 * minutes / 60` is only noted for the first.
+- **Should `100 * -a / b` or `(100 * a) / b` be almost `safe_divide(a, b)`?** They get no note, since
+  `-a / b` gets none by itself, and parentheses are never split up.
 
 ## Rules that must always hold
 
@@ -37,6 +24,19 @@
 
 ## Other rules
 
+- Reports and the catalog are in the format that README.md defines.
+- A near miss's note is printed, with its line and column. It's never written into the report.
+- A copy inside a near miss isn't replaced. All of the near miss stays as it was written.
+- A metric with a filter or a constant added isn't a near miss of that metric if its name fits in, as
+  in `[whale] and x`. Otherwise it's left with a note, as `sum(0.7 * amount)` and
+  `(100 * [revenue]) / [players]` are.
+- One term of a two-term metric is a near miss only if it's all of a `where`, or is all of a `show`
+  and isn't a lone column. A term that is itself a metric never is.
+- `a / (b * c)` is neither a copy nor a near miss of `a / b / c`. Nor is `a / -b` of `-a / b`, or a
+  whole `-(a + b)` of `-a - b`.
+- A factor's sign belongs to the whole product, and not to its constant. So `sum(a * -3)` gets no
+  note for `sum(a * 2)`, and nor does `sum(a * -2)`. `a * 3` is almost the negation of `a * -2`, and
+  its note says `3` instead of `2`.
 - A copy may be scattered among other terms of one sum, product, `and` or `or`. The name takes the
   place of its first term. If all its signs are flipped, `x - fees - taxes` becomes `x - [costs]`.
 - A whole sum isn't a copy of its negation, so `-fees - taxes` stays, even if `-(fees + taxes)` is a
@@ -45,18 +45,17 @@
 - Parentheses around a copy stay, and so does an alias that's no longer used.
 - A comment inside a replaced formula is kept after the name.
 - The largest match has the most columns, constants and calls once it's expanded. In a tie, a copy
-  beats a near miss, a plain copy beats a negated one, and then the first in the catalog wins. An
-  extra constant doesn't count toward a near miss's size.
+  beats a near miss, a plain copy beats a negated one, and then the first in the catalog wins. Where
+  matches compete for a chain's terms, an extra constant doesn't count toward a near miss's size.
 - Where terms repeat, a spare one doesn't take a copy out of a near miss that holds all of it. So
   `fees + taxes + fees + 600` is left as almost `[costs] + 500`.
 - If different terms of one chain could each make a near miss of a metric, the one with the largest
-  differing part is noted, and then the one whose note comes first in the alphabet. If it's
-  only once a copy has its name that other terms make a near miss with it, the name stays.
+  differing part is noted, and then the one whose note comes first in the alphabet. One that would
+  take part of a copy is passed over. If it's only once a copy has its name that other terms make a
+  near miss with it, the name stays.
 - A near miss of several metrics gets a note for each. A missing constant is only noted for a whole
   sum, product or call, and not for some of a longer one's terms.
 - A note on some of a chain's terms points at the first of them.
-- Factors that get no note by themselves get none in a longer product. So `100 * -a / b` isn't almost
-  `safe_divide(a, b)`, and nor is `(100 * a) / b`, whose parentheses aren't split up.
 - A metric that is a filter has near misses wherever a filter can stand. The two need a condition in
   common, or must compare the same things, as `spend >= 1000` and `spend > 1000` do. A missing or
   wholly different condition is only noted for a whole `and` or `or`. By itself, `is not null` isn't

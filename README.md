@@ -66,13 +66,15 @@ Everything else does. Nothing is cancelled, multiplied out or worked out, and `l
 A **near miss** differs from a metric by one filter (extra, missing or changed), one constant
 (extra, missing or changed), its time window or its kind of division. The same difference in several
 places, as on both sides of a ratio, counts as one. A metric that is itself a filter has near misses
-too. If the name fits beside what's extra, as in `100 * [revenue]`, you get the name and no note.
+too. If the name fits beside what's extra, as in `100 * [revenue_per_player]`, you get the name and
+no note. But it may then be a near miss of another metric: with the example catalog,
+`100 * [revenue]` is almost [store_fee].
 
 Another kind of division is also noted among the factors of a longer product, so `100 * a / b` is
 almost `safe_divide(a, b)`.
 
 Where a copy and a near miss share terms of one sum, product, `and` or `or`, and the copy has a term
-that the near miss doesn't, the copy wins. A near miss that holds all of a smaller copy is left whole.
+that the near miss doesn't, the copy wins. A near miss that holds all of a smaller copy still wins.
 
 ## How far you can trust it
 
@@ -108,6 +110,8 @@ those.
   windows and kinds of division are also tried against each other, in every pair.
 - That no copy is missed and the largest wins. Chains of up to seven terms are compared with a model
   that tries every set of terms.
+- That no near miss takes part of a copy, on generated chains where the two overlap. Chains that
+  repeat a term only have examples.
 - That the right bytes are replaced, on generated reports whose every byte is known in advance.
 - The notes on near misses, by making each kind of change inside generated metrics.
 - That a second run changes nothing.
