@@ -4,7 +4,7 @@
 
 - **Should a wrong kind of division be noted even where another near miss has one of its factors?**
   It competes like any near miss, by size and then by the catalog's order. With the metrics
-  `0.02 * minutes` and then `div(minutes, 60)`, `100 * minutes / 60` is only noted for the first.
+  `0.3 * gross` and then `div(gross, days)`, `100 * gross / days` is only noted for the first.
 - **Should `100 * -a / b` or `(100 * a) / b` be almost `safe_divide(a, b)`?** They get no note, since
   `-a / b` gets none by itself, and parentheses are never split up.
 
