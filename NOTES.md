@@ -2,11 +2,11 @@
 
 ## Open questions
 
-- **Should a wrong kind of division be noted even where another near miss has one of its factors?**
-  It competes like any near miss, by size and then by the catalog's order. With the metrics
-  `0.3 * gross` and then `div(gross, days)`, `100 * gross / days` is only noted for the first.
-- **Should `100 * -a / b` or `(100 * a) / b` be almost `safe_divide(a, b)`?** They get no note, since
-  `-a / b` gets none by itself, and parentheses are never split up.
+- **Should an accepted formula be listed where it hides no note?** It's listed wherever it's
+  recognized, so `unused` means that no report has it in the open, and not that it hides nothing.
+- **Should accepting a metric's negation, such as `-[revenue]`, make a bad catalog?** It doesn't.
+  Nor does accepting a metric that's only constants or a lone column, since those have no copies and
+  a note on one has to be acceptable.
 
 ## Rules that must always hold
 
@@ -15,18 +15,22 @@
 2. A formula with a different filter, time window, kind of division or constant is never replaced.
 3. Where matches nest, I get the largest one.
 4. Everything around a replacement stays exact, byte for byte, and none of my comments is lost.
-5. A formula that's one filter or constant away from a metric is left, and I'm told what differs.
+5. A formula that's one filter or constant away from a metric is left, and I'm told what differs,
+   unless I've accepted it.
 6. A report is never half written. A dry run, or a mistake in the report, leaves it untouched.
 7. A second run changes nothing.
 8. A read-only report is never changed.
 9. A copy loses its name only to a match at least as large, and never to a near miss that holds just
    a part of it.
+10. Accepting hides only what I accepted: a near miss that reaches outside it, or is in a report that
+    it doesn't cover, is still noted.
+11. A check writes nothing, and exits 0 only if a real run would change nothing and note nothing.
 
 ## Other rules
 
 - Reports and the catalog are in the format that README.md defines.
 - A near miss's note is printed, with its line and column. It's never written into the report.
-- A copy inside a near miss isn't replaced. All of the near miss stays as it was written.
+- A copy inside a noted near miss isn't replaced. All of the near miss stays as it was written.
 - A metric with a filter or a constant added isn't a near miss of that metric if its name fits in, as
   in `[whale] and x`. Otherwise it's left with a note, as `sum(0.7 * amount)` and
   `(100 * [revenue]) / [players]` are.
@@ -55,11 +59,24 @@
   near miss with it, the name stays.
 - A near miss of several metrics gets a note for each. A missing constant is only noted for a whole
   sum, product or call, and not for some of a longer one's terms.
+- A wrong kind of division competes like any near miss, by size and then by the catalog's order.
+  With `0.3 * gross` and then `div(gross, days)`, `100 * gross / days` is only noted for the first.
+- `-a / b`, `100 * -a / b` and `(100 * a) / b` aren't almost `safe_divide(a, b)`.
 - A note on some of a chain's terms points at the first of them.
 - A metric that is a filter has near misses wherever a filter can stand. The two need a condition in
   common, or must compare the same things, as `spend >= 1000` and `spend > 1000` do. A missing or
   wholly different condition is only noted for a whole `and` or `or`. By itself, `is not null` isn't
   almost `is null`, and `not in` or `=` isn't almost `in`.
+- An accepted formula is recognized with its signs flipped wherever a copy would be, as in
+  `-0.25 * [revenue]` and `x - fees - taxes - 600`. A minus sign outside parentheses isn't part of it.
+- Different accepted formulas may share terms, and then each applies. One that only overlaps a noted
+  near miss still applies, and is listed. Lines for one place are in the catalog's order.
+- Only a copy that gets its name takes terms from an accepted formula. One that loses to another
+  copy, or is held by a noted near miss, doesn't.
+- Where terms repeat, a spare one doesn't take a near miss out of an accepted formula. With
+  `0.25 * gross * x` accepted, `0.25 * gross * x * gross` gets no note, but a whole second
+  `0.25 * gross` does.
+- A report with several titles is covered by an `accept` that names any of them.
 - A note quotes at most 200 bytes of a formula. Where it sets two long ones side by side, `…` stands
   for what they share, and the rest gets up to 2,000.
 - Control characters are printed as U+FFFD, apart from a diff's tabs and line ends.
@@ -72,7 +89,8 @@
   of it is done.
 - A report that someone edits or makes read-only during a run is refused, unless that comes in the
   instant between the last look and the save.
-- A report that couldn't be saved has none of its findings printed or counted.
+- A report that couldn't be saved has none of its findings printed or counted, so an `accept` that
+  applies only there is listed as unused.
 - A report is saved as a new file with the old one's mode, so another hard link keeps the old text.
 - Lines and columns refer to the report as it was before the run. A byte-order mark counts as a
   column, and a CR without an LF doesn't count as a new line.
