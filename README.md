@@ -21,8 +21,11 @@ That prints these findings, and then the changes as a diff:
 search for `*.report`. The exit code is 0 if all went well, notes or not. It's 1 if a report couldn't
 be read, parsed or saved (the others are still done), and 2 for a bad catalog or command line.
 
+`--check` is for a nightly job. It prints the findings and writes nothing, and `--dry-run` adds the
+diff to that. It exits with 3 if there's any replacement or note, unless 1 or 2 applies.
+
 To freeze a report, make it read-only (`chmod a-w`). It's then never changed, even by root. If it
-needs a change, it counts as a report that couldn't be saved, except in a dry run.
+needs a change, it counts as a report that couldn't be saved, except in a dry run or a check.
 
 ## The files
 

@@ -1,4 +1,4 @@
-// submetric --catalog FILE [--dry-run] REPORT...
+// submetric --catalog FILE [--dry-run] [--check] REPORT...
 import cli
 import diff
 import file_changes
@@ -15,17 +15,19 @@ import ./rewrite { Rewritten }
 data Options {
   catalog: cli.File,  // the file of official metrics
   dry_run: Bool,      // print the changes as a diff, and write nothing
+  check: Bool,        // write nothing, and exit with 3 if there's any replacement or note
   reports: Reports,   // a report, or a folder to search for *.report files
 }
 
 type Reports = List<cli.File> where it.size > 0
 
 Options is cli.Cli {
-  catalog as "-c --catalog FILE", dry_run as "-n --dry-run", reports as "REPORT"
+  catalog as "-c --catalog FILE", dry_run as "-n --dry-run", check as "--check", reports as "REPORT"
 }
 
 const some_report_failed: u8 = 1
 const cannot_start: u8 = 2
+const check_found_something: u8 = 3
 
 const write_bits = 0o222  // for the owner, the group and others
 
@@ -66,7 +68,7 @@ fn main() -> u8 {
 
 fn run(options: Options) -> u8 {
   claim never uses files except [files.read, save]
-  claim if options.dry_run { save never called }
+  claim if options.dry_run or options.check { save never called }
 
   official = read_catalog(options.catalog) catch trouble { return complain(cannot_start, trouble) }
   var tally = Tally {}
@@ -77,16 +79,23 @@ fn run(options: Options) -> u8 {
     }
 
     for file in files {
-      process(official, file, options.dry_run, edit tally) catch trouble {
-        tally.add_trouble(trouble)
-      }
+      process(official, file, options, edit tally) catch trouble { tally.add_trouble(trouble) }
     }
   }
 
-  Console.print(
-    tally.summary() + if options.dry_run { " (dry run: nothing was written)" } else { "" }
-  )
-  if tally.has_failed { some_report_failed } else { 0 }
+  Console.print(tally.summary() + summary_ending(options.check, options.dry_run))
+  if tally.has_failed { return some_report_failed }
+  if options.check and (tally.replacements > 0 or tally.notes > 0) {
+    check_found_something
+  } else {
+    0
+  }
+}
+
+table summary_ending(is_check: Bool, is_dry_run: Bool) -> Str {
+  true  | _     => " (check: nothing was written)"
+  false | true  => " (dry run: nothing was written)"
+  false | false => ""
 }
 
 fn read_catalog(file: cli.File) -> Catalog {
@@ -114,7 +123,7 @@ fn reports_in(operand: cli.File) -> List<NamedFile> {
 
 fn is_hidden(path: Str) -> Bool { path.split('/').any(name => name.starts_with(".")) }
 
-fn process(official: Catalog, file: NamedFile, is_dry_run: Bool, edit tally: Tally) {
+fn process(official: Catalog, file: NamedFile, options: Options, edit tally: Tally) {
   // It's this report that's saved, and it was rewritten with this catalog.
   claim before save(saved, _, _) { identical(saved, file) }
   claim before rewrite.rewrite(used, _) { identical(used, official) }
@@ -127,10 +136,12 @@ fn process(official: Catalog, file: NamedFile, is_dry_run: Bool, edit tally: Tal
   }
 
   has_changed = rewritten.text != source
-  if has_changed and not is_dry_run { save(file, snapshot, rewritten.text) }
+  if has_changed and not options.dry_run and not options.check {
+    save(file, snapshot, rewritten.text)
+  }
 
   print_findings(file.name, source, rewritten, edit tally)
-  if has_changed and is_dry_run { print_diff(file.name, source, rewritten.text) }
+  if has_changed and options.dry_run { print_diff(file.name, source, rewritten.text) }
 }
 
 // Fails if the report is read-only, or if someone has edited it since it was read.

@@ -360,3 +360,36 @@ test "a copy in a percentage isn't a near miss of another kind of division" with
     expect read_file("a") == `show "Share %" = 100 * [payer_share]`
   })
 }
+
+const checked = " (check: nothing was written)\n"
+
+test "a check writes nothing, and exits with 3 just if a real run finds something" with scenarios {
+  with_tool(() => {
+    (report, exit_code) = each((named, u8(0)), (copied, u8(3)), ("show 'x' = gross * 2", u8(3)))
+    write_file("a", report)
+    write_file("b", named)
+    reports = each("a b", "b a")
+    set_mode("a", each(0o644, 0o444))
+    result = run_command("-c metrics --check {reports}")
+    expect read_file("a") == report
+
+    set_mode("a", 0o644)
+    real = run_command("-c metrics {reports}")
+    expect result == CommandResult { exit_code, stdout: real.stdout.trim_end() + checked }
+  })
+}
+
+test "a dry run only adds its diff to a check" with scenarios {
+  with_tool(() => {
+    stdout = run_command("-c metrics --dry-run a").stdout.replace("dry run:", "check:")
+    expect run_command("-c metrics --check --dry-run a") == CommandResult { exit_code: 3, stdout }
+    expect read_file("a") == copied
+  })
+}
+
+test "a bad report or catalog outranks what a check finds" with scenarios {
+  with_tool(() => {
+    expect run_command("-c metrics --check {each("a gone", "gone a", "gone")}").exit_code == 1
+    expect run_command("-c a --check a").exit_code == 2
+  })
+}
