@@ -10,6 +10,9 @@ import ./syntax { Chain }
 // The terms of a metric, or of its negation, as they would appear among others in a longer chain.
 pub data Pattern { metric: Text, is_negated: Bool, chain: Chain, part: Part }
 
+// An `accept` statement, which starts at the byte `at`. With no titles, it covers every report.
+pub data Acceptance { at: Size, reason: Text, titles: List<Text>, formula: Formula }
+
 // `sought` names the formulas whose copies are looked for, in the catalog's order. `negations` has
 // the products that are one of those with the other sign, and so can be written `-[name]`.
 pub type Catalog {
@@ -17,15 +20,22 @@ pub type Catalog {
   pub readonly sought: Map<Formula, Text>,
   pub readonly negations: Set<Formula>,
   pub readonly patterns: List<Pattern>,
+  pub readonly acceptances: List<Acceptance>,
 }
 
 // `pieces` has the whole formula of each `let` and `show`. `formulas` has the catalog's as well.
-pub data Report { formulas: Pool, pieces: List<Piece>, commented_gaps: List<Span> }
+pub data Report {
+  formulas: Pool,
+  titles: List<Text>,
+  pieces: List<Piece>,
+  commented_gaps: List<Span>,
+}
 
 pub fn parse(source: Str) -> Catalog {
-  var scope = Scope.new(), sought = Map<Formula, Text>()
+  var scope = Scope.new(), sought = Map<Formula, Text>(), acceptances = List<Acceptance>()
   for statement in syntax.parse(lexer.tokenize(source)) {
     match statement {
+      :title(_) => {}
       :alias(definition) => _ = scope.define_alias(definition)
       :metric(definition) => {
         formula = scope.define_metric(definition)
@@ -33,10 +43,27 @@ pub fn parse(source: Str) -> Catalog {
           sought[formula] = definition.name.text
         }
       }
+      :accept(written) => {
+        formula = scope.normalize(written.value).formula
+        acceptances.push(Acceptance {
+          at: written.at,
+          reason: written.reason,
+          titles: written.titles,
+          formula,
+        })
+      }
       :show(definition) => fail Mistake {
         at: definition.name.span.start,
         message: "`show` belongs in a report",
       }
+    }
+  }
+
+  for acceptance in acceptances {
+    metric = sought.get(acceptance.formula) else continue
+    fail Mistake {
+      at: acceptance.at,
+      message: "this is a copy of [{metric}], so it can't be accepted",
     }
   }
 
@@ -51,7 +78,7 @@ pub fn parse(source: Str) -> Catalog {
     }
   }
 
-  Catalog { scope, sought, negations, patterns }
+  Catalog { scope, sought, negations, patterns, acceptances }
 }
 
 fn patterns_of(edit formulas: Pool, metric: Str, official: Formula) -> List<Pattern> {
@@ -94,14 +121,27 @@ pub fn Catalog.read_report(self, source: Str) -> Report {
 pub fn Catalog.read_report_into(self, take formulas: Pool, source: Str) -> Report {
   var scope = @scope.for_another_file(formulas)
   tokens = lexer.tokenize(source)
-  pieces = syntax.parse(tokens).map(statement => match statement {
-    :alias(definition) => scope.define_alias(definition)
-    :show(definition) => scope.show(definition)
-    :metric(definition) => fail Mistake {
-      at: definition.name.span.start,
-      message: "`metric` belongs in the catalog",
+  var titles = List<Text>(), pieces = List<Piece>()
+  for statement in syntax.parse(tokens) {
+    match statement {
+      :title(title) => titles.push(title)
+      :alias(definition) => pieces.push(scope.define_alias(definition))
+      :show(definition) => pieces.push(scope.show(definition))
+      :metric(definition) => fail Mistake {
+        at: definition.name.span.start,
+        message: "`metric` belongs in the catalog",
+      }
+      :accept(written) => fail Mistake {
+        at: written.at,
+        message: "`accept` belongs in the catalog",
+      }
     }
-  })
+  }
 
-  Report { formulas: scope.formulas, pieces, commented_gaps: lexer.commented_gaps(source, tokens) }
+  Report {
+    formulas: scope.formulas,
+    titles,
+    pieces,
+    commented_gaps: lexer.commented_gaps(source, tokens),
+  }
 }

@@ -107,3 +107,31 @@ test "aliases that keep doubling are cheap, until they can't be counted" {
     ..,
   }
 }
+
+test "an accepted formula sees the names above it, and belongs in the catalog" {
+  catalog = parse("let a = f(1) metric m = g(1) accept 'r' = a + [m]")
+  expect catalog.acceptances[0].formula
+    == catalog.read_report("let b = g(1) + f(1)").pieces[0].formula
+  expect parse("accept 'r' = 2 * [m] metric m = f()") fails Mistake { at: 17, .. }
+  expect parse("accept 'r' = 2 * a let a = f()") fails Mistake { at: 23, .. }
+  expect catalog.read_report("let a = 1 accept 'r' = a") fails Mistake {
+    at: 10,
+    message: "`accept` belongs in the catalog",
+  }
+}
+
+test "a copy of a metric can't be accepted, wherever the metric is defined" {
+  metric = "metric costs = fees + taxes\n"
+  statement = "accept 'r' {each("", "in 'QA'")} =\n{each("taxes + fees", "(fees + taxes)")}\n"
+  message = "this is a copy of [costs], so it can't be accepted"
+  expect parse(statement + metric) fails Mistake { at: 0, message }
+  expect parse(metric + each(statement, "accept 'r' = [costs]")) fails Mistake {
+    at: metric.size,
+    message,
+  }
+}
+
+test "a metric that has no copies may be accepted, and so may a negation" {
+  metrics = "metric flag = is_test metric rate = 0.3 metric area = a * b"
+  expect parse("{metrics} accept 'r' = {each("is_test", "0.3", "-[area]")}").acceptances.size == 1
+}

@@ -12,6 +12,9 @@ pub type Kind = word | number | string | metric | symbol | end
 // and 'paid'. A metric's is its name without the brackets.
 pub data Token { kind: Kind, text: Text, span: Span }
 
+// What a string says, without its quotes.
+pub fn Token.contents(self) -> Text { @text[1..@text.size - 1].replace("''", "'") }
+
 const byte_order_mark = "\u{feff}"
 const blanks = ascii_set(" \t\r\n")
 const line_breaks = ascii_set("\r\n")

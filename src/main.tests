@@ -393,3 +393,40 @@ test "a bad report or catalog outranks what a check finds" with scenarios {
     expect run_command("-c a --check a").exit_code == 2
   })
 }
+
+const store = """
+  let real = status = 'paid' and not is_test
+  metric revenue = sum(amount where real over last 30 days)
+  metric players = count_distinct(player_id over last 30 days)
+  metric arpu = [revenue] / [players]
+  metric store_fee = 0.3 * [revenue]
+
+  """
+
+const steam = "accept \"Steam takes 25%\" = 0.25 * [revenue]\n"
+const revenue = "sum(amount where not is_test and status = 'paid' over last 30 days)"
+
+test "accepting a copy of a metric makes a bad catalog" with scenarios {
+  with_tool(() => {
+    report = "show \"Sales\" = {revenue}\n"
+    expect run_on("{store}{steam}metric steam_fee = [revenue] * .25\n", report) == CommandResult {
+      exit_code: 2,
+      stderr: "submetric: metrics:6:1: this is a copy of [steam_fee], so it can't be accepted\n",
+    }
+
+    expect read_file("a") == report
+  })
+}
+
+test "`accept` is a mistake in a report, and may be a column" with scenarios {
+  with_tool(() => {
+    write_file("metrics", "metric accepted_offers = sum(accept)\n")
+    write_file("a", "accept \"Mine\" = sum(accept where vip)\n")
+    write_file("b", "show \"Offers\" = sum(accept)\n")
+    expect run_command("-c metrics --check a b") == CommandResult {
+      exit_code: 1,
+      stdout: "b:1:17: replaced with [accepted_offers]\n1 replacement and 0 notes in 1 report{checked}",
+      stderr: "submetric: a:1:1: `accept` belongs in the catalog\n",
+    }
+  })
+}

@@ -79,7 +79,7 @@ pub fn Scope.show(edit self, definition: Definition) -> Piece {
   Piece { span: piece.span, formula: piece.formula, form: :whole(piece) }
 }
 
-fn Scope.normalize(edit self, expr: Expr) -> Piece {
+pub fn Scope.normalize(edit self, expr: Expr) -> Piece {
   @piece(expr) catch TooLarge {} {
     fail Mistake { at: expr.span.start, message: "this formula is too large to expand" }
   }

@@ -1,10 +1,18 @@
 // Parses a report or a catalog into trees that follow the text as it was written.
 import ./lexer { Mistake, Span, Token }
 
-pub type Statement = alias(Definition) | metric(Definition) | show(Definition)
+pub type Statement =
+  | title(Text)
+  | alias(Definition)
+  | metric(Definition)
+  | show(Definition)
+  | accept(Accept)
 
 // For `show`, the name is the label.
 pub data Definition { name: Token, value: Expr }
+
+// `at` is the byte where the statement starts. Without `in`, it has no titles.
+pub data Accept { at: Size, reason: Text, titles: List<Text>, value: Expr }
 
 pub type Expr { pub readonly span: Span, pub readonly shape: Shape }
   claim if @shape is :chain(_, terms) { is_in_order(terms) }
@@ -97,7 +105,9 @@ fn Parser.statements(edit self) -> List<Statement> {
   var statements = List<Statement>()
   while @peek().kind is not :end {
     if @eat("title") {
-      _ = @expect_kind(:string, "a title in quotes")
+      statements.push(:title(@title()))
+    } else if @is_before_string("accept") {
+      statements.push(:accept(@accept()))
     } else if @eat("let") {
       statements.push(:alias(@definition(:word, "a name")))
     } else if @eat("metric") {
@@ -116,6 +126,21 @@ fn Parser.definition(edit self, name_kind: lexer.Kind, what: Str) -> Definition 
   name = @expect_kind(name_kind, what)
   @expect_text("=")
   Definition { name, value: @chain(:any_of) }
+}
+
+fn Parser.title(edit self) -> Text { @expect_kind(:string, "a title in quotes").contents() }
+
+fn Parser.accept(edit self) -> Accept {
+  at = @advance().span.start
+  reason = @advance().contents()
+  var titles = List<Text>()
+  if @eat("in") {
+    titles.push(@title())
+    while @eat(",") { titles.push(@title()) }
+  }
+
+  @expect_text("=")
+  Accept { at, reason, titles, value: @chain(:any_of) }
 }
 
 // A lone term is returned as it is.
@@ -284,9 +309,9 @@ fn Parser.is_at(self, text: Str) -> Bool {
 
 fn Parser.is_at_literal_word(self) -> Bool { @is_at("true") or @is_at("false") or @is_at("null") }
 
-// Anywhere else, `title` is an ordinary name.
-fn Parser.is_at_title_statement(self) -> Bool {
-  @is_at("title") and @tokens[@position + 1].kind is :string
+// That's where `title` and `accept` begin statements. Anywhere else, they're ordinary names.
+fn Parser.is_before_string(self, word: Str) -> Bool {
+  @is_at(word) and @tokens[@position + 1].kind is :string
 }
 
 fn Parser.eat(edit self, text: Str) -> Bool {
@@ -301,7 +326,8 @@ fn Parser.expect_text(edit self, text: Str) {
 
 fn Parser.expect_kind(edit self, kind: lexer.Kind, what: Str) -> Token {
   is_reserved = @is_at_literal_word() or keywords.any(keyword => @is_at(keyword))
-  if @peek().kind != kind or is_reserved or @is_at_title_statement() { fail @expected(what) }
+  begins_statement = @is_before_string("title") or @is_before_string("accept")
+  if @peek().kind != kind or is_reserved or begins_statement { fail @expected(what) }
   @advance()
 }
 

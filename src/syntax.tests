@@ -38,8 +38,9 @@ test "a call may have arguments, a filter and a time window" {
 }
 
 test "a statement runs until the next one begins" {
-  [:alias(first), :show(second)] =
-    parsed("title 'T'\nlet a = 1\n  + 2 # sum\nshow 'A' = a") else panic("expected two statements")
+  [:title("T"), :alias(first), :show(second)] = parsed(
+    "title 'T'\nlet a = 1\n  + 2 # sum\nshow 'A' = a"
+  ) else panic("expected three statements")
   expect first.value.span == Span { start: 18, end: 25 }
   expect second.name.text == "'A'"
 }
@@ -66,7 +67,8 @@ test "endless nesting is a mistake, and doesn't overflow the stack" {
 const reserved = "let show metric where over and or not in is true false null"
 
 test "each word of the language is a name like any other, unless it's reserved" {
-  words = "{reserved} title titles last this day days month sum div safe_divide".words().list()
+  words =
+    "{reserved} title titles accept last this day days month sum div safe_divide".words().list()
   word = words[each(0..words.size)]
   name = each("{word}", word.upper_ascii())
   uses: List<Text> = [
@@ -86,7 +88,14 @@ test "each word of the language is a name like any other, unless it's reserved" 
   ]
 
   for use in uses {
-    for next in ["", "title 'T'", "TITLE # of the report\n\"T\"", "let b = _", "show 'b' = _"] {
+    for next in [
+      "",
+      "title 'T'",
+      "TITLE # of the report\n\"T\"",
+      "let b = _",
+      "show 'b' = _",
+      "accept 'r' = _",
+    ] {
       for keyword in ["let", "metric"] {
         source = "title 'T' {keyword} _ = {use}\n{next}"
         if reserved.words().has(word) {
@@ -103,13 +112,38 @@ test "each word of the language is a name like any other, unless it's reserved" 
 fn outlines(source: Str) -> Text {
   lines = parsed(source).map(statement => match statement {
     :alias(each) | :metric(each) | :show(each) => "{each.name.text} = {each.value.outline()}"
+    :title(_) => "a heading"
+    :accept(each) => "{each.reason} = {each.value.outline()}"
   })
 
   lines.join("\n")
 }
 
-test "`title` before quoted text is never a name" {
+test "`title` or `accept` before quoted text is never a name" {
   start = each("let ", "metric ", "let a = ", "let a = -", "let a = b and ", "let a = f(where ")
-  title = each("title 'T'", "Title\"T\"", "title # of the report\n'T'")
-  expect parsed("{start}{title}") fails Mistake { at: start.size, .. }
+  statement = each(
+    "title 'T'",
+    "Title\"T\"",
+    "title # of the report\n'T'",
+    "accept 'r' = 1",
+    "ACCEPT\n\"r\" = 1",
+  )
+  expect parsed("{start}{statement}") fails Mistake { at: start.size, .. }
+}
+
+test "an `accept` has a reason, any titles and a formula" {
+  [:accept(first), :accept(second)] = parsed(
+    `accept "It's 25%" = a * 2 Accept '' IN 'QA', "a ""b""" = a in (1)`
+  ) else panic("expected two statements")
+  expect first.at == 0 and first.reason == "It's 25%" and first.titles == []
+  expect first.value.outline() == "product(a 2)"
+  expect second.at == 26 and second.reason == "" and second.titles == ["QA", `a "b"`]
+  expect second.value.outline() == "is_in(a 1)"
+}
+
+test "an unfinished `accept` is a mistake" {
+  expect parsed("accept 'r' a") fails Mistake { at: 11, message: "expected `=`" }
+  expect parsed("accept 'r' in = a") fails Mistake { at: 14, message: "expected a title in quotes" }
+  expect parsed("accept 'r' in 'a', = a") fails Mistake { at: 19, .. }
+  expect parsed(each("accept", "accept = a", "accept r = a")) fails Mistake { at: 0, .. }
 }
