@@ -430,3 +430,24 @@ test "`accept` is a mistake in a report, and may be a column" with scenarios {
     }
   })
 }
+
+const qa = `accept "QA counts test buys" in "QA", "Load test" = sum(amount where status = 'paid' over last 30 days)`
+
+test "an acceptance with titles leaves the other reports their notes" with scenarios {
+  with_tool(() => {
+    sales = "show \"Sales\" = sum(amount where status = 'paid' over last 30 days)\n"
+    write_file("metrics", store + qa)
+    write_file("a", "title 'Load test'\n{sales}")
+    write_file("b", "title \"qa\"\n{sales}")
+    write_file("c", sales)
+    write_file("d", "{sales}title \"QA\"\n")
+    note = "note: this is almost [revenue], but it lacks the filter `not is_test`"
+    expect run_command("-c metrics --check a b c d") == CommandResult {
+      exit_code: 3,
+      stdout: "b:2:16: {note}\nc:1:16: {note}\n0 replacements and 2 notes in 4 reports{checked}",
+    }
+
+    expect run_command("-c metrics --check a d")
+      == CommandResult { stdout: "0 replacements and 0 notes in 2 reports{checked}" }
+  })
+}

@@ -1,5 +1,7 @@
 // Finds the copies and near misses of metrics in a report. It works from the outside in, and
-// doesn't look inside what it has found, so where matches nest the largest wins.
+// doesn't look inside what it has found, so where matches nest the largest wins. It does look
+// inside an accepted formula, but only for copies.
+import ./accepted { Accepted }
 import ./algebra
 import ./bag { Bag }
 import ./catalog { Catalog, Pattern, Report }
@@ -18,32 +20,43 @@ pub type Verdict = exact(List<Edit>) | near(explanation: Text)
 
 // Returns the findings in the order of the text.
 pub fn find(official: Catalog, report: Report) -> List<Finding> {
-  var search = Search { official, formulas: report.formulas }
-  for piece in report.pieces { search.visit(piece) }
+  accepted = Accepted.new(official.acceptances, report.titles)
+  var search = Search { official, accepted, formulas: report.formulas }
+  for piece in report.pieces { search.visit(piece, is_in_accepted: false) }
   search.findings.sorted_by(finding => finding.at)
 }
 
-type Search { official: read Catalog, formulas: read Pool, findings: List<Finding> = [] }
+type Search {
+  official: read Catalog,
+  accepted: Accepted,
+  formulas: read Pool,
+  findings: List<Finding> = [],
+}
 
-fn Search.visit(edit self, piece: Piece, stands_alone: Bool = false) {
+fn Search.visit(edit self, piece: Piece, is_in_accepted: Bool, stands_alone: Bool = false) {
+  is_accepted = is_in_accepted or @accepted.statement_for(piece) is not none
   match piece.form {
     // An alias is dealt with where it's defined, but it's only here that it's known to stand alone.
-    :reference => if stands_alone and not @official.sought.has(piece.formula) {
+    :reference => if stands_alone and not is_accepted and not @official.sought.has(piece.formula) {
       _ = @note_near_misses(piece, stands_alone)
     }
-    :parentheses(inner) => @visit(inner, stands_alone)  // They belong to the surrounding text.
-    :whole(inner) => @visit(inner, stands_alone: true)
-    :chain(chain, terms) => if not @match_whole(piece, stands_alone) { @visit_chain(chain, terms) }
-    :other(parts) => if not @match_whole(piece, stands_alone) {
-      for part in parts { @visit(part) }
+    // They belong to the surrounding text.
+    :parentheses(inner) => @visit(inner, is_in_accepted, stands_alone)
+    :whole(inner) => @visit(inner, is_in_accepted, stands_alone: true)
+    :chain(chain, terms) => if not @match_whole(piece, is_accepted, stands_alone) {
+      @visit_chain(chain, terms, is_accepted)
+    }
+    :other(parts) => if not @match_whole(piece, is_accepted, stands_alone) {
+      for part in parts { @visit(part, is_accepted) }
     }
   }
 }
 
-// Returns whether the piece is a copy of a metric, or else a near miss of any.
-fn Search.match_whole(edit self, piece: Piece, stands_alone: Bool) -> Bool {
+// Returns whether the piece is a copy of a metric, or else gets a note.
+fn Search.match_whole(edit self, piece: Piece, is_accepted: Bool, stands_alone: Bool) -> Bool {
   official = @official
-  metric = official.sought.get(piece.formula) else return @note_near_misses(piece, stands_alone)
+  metric = official.sought.get(piece.formula)
+    else return not is_accepted and @note_near_misses(piece, stands_alone)
   change = Edit { span: piece.span, text: "[{metric}]" }
   @findings.push(Finding { at: piece.span.start, metric, verdict: :exact([change]) })
   true
@@ -99,18 +112,18 @@ fn Search.note(edit self, at: Size, metric: Str, difference: Difference) {
 data Selection { pattern: Pattern, positions: List<Size>, size: i128, difference: Difference? }
 
 // Replaces the copies among a chain's terms, notes its near misses, and looks inside the rest.
-fn Search.visit_chain(edit self, chain: Chain, terms: [Term]) {
+fn Search.visit_chain(edit self, chain: Chain, terms: [Term], is_accepted: Bool) {
   proved require normalize.is_in_order(terms)
 
   var offers = @offers(terms), copies = List<Selection>()
-  var round = @choose(chain, offers)
+  var round = @choose(chain, offers, is_accepted)
 
   // Once the names are in, a near miss may take other terms and let go of a copy. So the choice is
   // made again until it has no more copies, and a second run finds none.
   while not round.copies.is_empty() {
     for found in round.copies { put_in(found, edit offers, edit copies) }
     if not round.had_near_miss { break }
-    round = @choose(chain, offers)
+    round = @choose(chain, offers, is_accepted)
   }
 
   for found in copies {
@@ -130,7 +143,7 @@ fn Search.visit_chain(edit self, chain: Chain, terms: [Term]) {
 
   named = Set.of(copies.map(found => found.positions[0]))
   for offer in round.free {
-    if not named.has(offer.position) { @visit(terms[offer.position].piece) }
+    if not named.has(offer.position) { @visit(terms[offer.position].piece, is_accepted) }
   }
 }
 
@@ -149,6 +162,7 @@ fn put_in(found: Selection, edit offers: List<Offer>, edit copies: List<Selectio
 
 data Round {
   term_count: Size,
+  is_accepted: Bool,      // all of the chain
   copied: List<Pattern>,  // those that had a copy at the start, in order of precedence
   free: List<Offer>,
   held: List<List<Offer>> = [],  // the terms that each near miss has taken
@@ -158,7 +172,7 @@ data Round {
 }
 
 // Takes the largest selection until there's none.
-fn Search.choose(self, chain: Chain, offers: [Offer]) -> Round {
+fn Search.choose(self, chain: Chain, offers: [Offer], is_accepted: Bool) -> Round {
   patterns = @official.patterns
   copied = patterns
     .filter_map(pattern => if pattern.chain == chain {
@@ -169,7 +183,7 @@ fn Search.choose(self, chain: Chain, offers: [Offer]) -> Round {
     .sorted_by(exact => exact.precedence())
     .map(exact => exact.pattern)
 
-  var round = Round { term_count: offers.size, copied, free: copy offers }
+  var round = Round { term_count: offers.size, is_accepted, copied, free: copy offers }
   var selections = patterns.filter_map(pattern => if pattern.chain == chain {
     @select(pattern, edit round)
   } else {
@@ -216,6 +230,7 @@ fn Round.would_split_a_copy(self, near: Selection) -> Bool {
 fn Search.select(self, pattern: Pattern, edit round: Round) -> Selection? {
   free = round.free
   if @select_copy(pattern, round.term_count, free) is some(exact) { return exact }
+  if round.is_accepted { return none }
 
   wanted = pattern.part.terms
   var comparer = Comparer.new(@formulas)

@@ -1,0 +1,84 @@
+import ./rewrite
+
+const metrics = """
+  metric is_real = status = 'paid' and not is_test
+  metric revenue = sum(amount where [is_real])
+  metric players = count(player)
+  metric arpu = [revenue] / [players]
+  metric store_fee = 0.3 * [revenue]
+  metric costs = fees + taxes
+  metric padded = [costs] + 500
+  """
+
+const revenue = "sum(amount where not is_test and status = 'paid')"
+const eu_revenue = "sum(amount where [is_real] and region = 'EU')"
+const eu_players = "count(player where region = 'EU')"
+
+// Returns the new report, and then the metric of each note, as in "let a = 2 * [revenue]
+// ~store_fee".
+fn outcome_of(statements: Str, report: Str) -> Text {
+  official = catalog.parse("{metrics} {statements}")
+  once = rewrite.rewrite(official, report)
+  expect rewrite.rewrite(official, once.text).text == once.text
+  notes = once.findings.filter(finding => finding.verdict is :near(_))
+  once.text + notes.map(note => " ~{note.metric}").join("")
+}
+
+// The same for a report that shows one formula.
+fn outcome(statements: Str, formula: Str) -> Text {
+  outcome_of(statements, "show 'x' = {formula}").trim_prefix("show 'x' = ")
+}
+
+const steam = "accept 'Steam' = 0.25 * [revenue]"
+
+test "an accepted near miss gets no note, and the copies inside it get their names" {
+  use = each("_", "(_)", "1 + f(_)")
+  expect outcome("", use.replace("_", "{revenue} * .25"))
+    == use.replace("_", "{revenue} * .25") + " ~store_fee"
+  expect outcome(steam, use.replace("_", "{revenue} * .25")) == use.replace("_", "[revenue] * .25")
+  expect outcome("accept 'r' = [costs] + 600", "taxes + 600 + fees") == "[costs] + 600"
+}
+
+test "the largest copy inside an accepted formula wins" {
+  expect outcome("accept 'r' = 7 * [arpu]", "{revenue} * 7 / count(player)") == "[arpu] * 7"
+}
+
+test "a near miss that lies within an accepted formula gets no note" {
+  expect outcome("accept 'r' = f(2 * [revenue])", "f(2 * {revenue})") == "f(2 * [revenue])"
+  expect outcome("accept 'r' = 2 * x * [revenue]", "2 * x * {revenue}") == "2 * x * [revenue]"
+  expect outcome("accept 'r' = f(2 * [revenue])", "g(2 * [revenue])")
+    == "g(2 * [revenue]) ~store_fee"
+}
+
+test "an accepted formula has no near misses of its own" {
+  expect outcome(steam, "0.26 * {revenue}") == "0.26 * {revenue} ~store_fee"
+  expect outcome("accept 'r' = f(1)", "f(2)") == "f(2)"
+}
+
+test "a near miss that contains an accepted formula is still noted" {
+  formula = "{each("", "100 * ")}{eu_revenue} / count(player)"
+  expect outcome("accept 'EU' = {eu_revenue}", formula) == "{formula} ~arpu"
+}
+
+test "a `let` is judged by its own formula" {
+  report = "let eu = {eu_revenue} show 'x' = eu / {eu_players}"
+  expect outcome_of("accept 'r' = {eu_revenue} / {eu_players}", report) == "{report} ~revenue"
+  expect outcome_of("accept 'r' = {eu_revenue}", report) == "{report} ~arpu"
+}
+
+test "a note on a lone column or an alias can be accepted" {
+  whale = "metric whale = is_vip and level > 9"
+  report = each("show 'x' = f(where is_vip)", "let vip = is_vip show 'x' = f(where vip)")
+  expect outcome_of(whale, report) == "{report} ~whale"
+  expect outcome_of("{whale} accept 'r' = {each("is_vip", "f(where is_vip)")}", report) == report
+}
+
+test "`in` covers just the reports that have one of its titles" {
+  statement = `accept 'r' in "QA", 'Bob''s' = 2 * [revenue]`
+  covered = each("title 'QA'", `title "Bob's"`, "title 'A' title 'QA' title 'B'")
+  other = each("", "title 'qa'", "title 'QA '", "title ''", "show 'QA' = 1", "title 'r'")
+  report = each("_ let a = 2 * [revenue]", "let a = 2 * [revenue] _")
+  expect outcome_of(statement, report.replace("_", covered)) == report.replace("_", covered)
+  expect outcome_of(statement, report.replace("_", other))
+    == report.replace("_", other) + " ~store_fee"
+}
