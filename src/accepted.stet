@@ -1,25 +1,135 @@
 // The catalog's `accept` statements, as they apply to one report.
-import ./catalog { Acceptance }
+import ./bag { Bag }
+import ./catalog { Acceptance, Pattern, Report }
+import ./cover { Offer, Part }
 import ./normalize { Piece }
 import ./pool { Formula }
+import ./syntax { Chain }
 
-// `statements` has the number of the first one that accepts each formula in this report.
-pub type Accepted { statements: Map<Formula, Size> }
+// Each number is that of the first statement that accepts the formula in this report. The patterns
+// are in order of precedence.
+pub type Accepted {
+  statements: Map<Formula, Size> = Map(),
+  negations: Map<Formula, Size> = Map(),
+  patterns: List<(Size, Pattern)> = [],
+}
 
-pub fn Accepted.new(acceptances: [Acceptance], titles: [Text]) -> Accepted {
-  var statements = Map<Formula, Size>()
+pub fn Accepted.new(acceptances: [Acceptance], report: Report) -> Accepted {
+  var accepted = Accepted {}
   for number, acceptance in acceptances {
-    if covers(acceptance, titles) and not statements.has(acceptance.formula) {
-      statements[acceptance.formula] = number
+    if not covers(acceptance, report.titles) or accepted.statements.has(acceptance.formula) {
+      continue
     }
+
+    accepted.statements[acceptance.formula] = number
+    accepted.negations[acceptance.negation] = number
+    for pattern in acceptance.patterns { accepted.patterns.push((number, pattern)) }
   }
 
-  Accepted { statements }
+  accepted.patterns.sort_by(
+    ((number, pattern)) => (-report.formulas.size(acceptances[number].formula), pattern.is_negated)
+  )
+  accepted
 }
 
 fn covers(acceptance: Acceptance, titles: [Text]) -> Bool {
   acceptance.titles.is_empty() or titles.any(title => acceptance.titles.has(title))
 }
 
-// Returns the number of the statement that accepts all of the piece, if there's one.
-pub fn Accepted.statement_for(self, piece: Piece) -> Size? { @statements.get(piece.formula) }
+// Returns the number of the statement that accepts all of the piece, if there's one. As with a
+// copy, a product's factors count with either sign.
+pub fn Accepted.statement_for(self, piece: Piece) -> Size? {
+  if @statements.get(piece.formula) is some(number) { return number }
+  if piece.form is :chain(:product, _) { @negations.get(piece.formula) } else { none }
+}
+
+// Some of a chain's terms that make up an accepted formula.
+pub data Place { statement: Size, positions: List<Size>, terms: Bag }
+
+// Returns the places among the offers, the largest first. Those of different formulas may share
+// terms, but only where no others will do.
+pub fn Accepted.places(self, chain: Chain, offers: [Offer]) -> List<Place> {
+  var places = List<Place>(), taken = Set<Size>()
+  for (statement, pattern) in @patterns {
+    if pattern.chain != chain or cover.find(chain, pattern.part, offers) is none { continue }
+
+    // Groups go first, so that a place doesn't move to other terms once its copies have names.
+    var rest = offers.sorted_by(offer => (taken.has(offer.position), -offer.part.terms.size()))
+    while cover.find(chain, pattern.part, rest, keeps_order: true) is some(positions) {
+      // A whole sum isn't a copy of its negation, so it isn't accepted as one.
+      if chain is :sum and positions.size == offers.size { break }
+
+      rest.retain(offer => not positions.has(offer.position))
+      taken.extend(positions)
+      places.push(Place { statement, positions, terms: pattern.part.terms })
+    }
+  }
+
+  places
+}
+
+// Leaves out each place that lies within an earlier one.
+pub fn outermost(places: [Place]) -> List<Place> {
+  var kept = List<Place>()
+  for place in places {
+    if not kept.any(outer => outer.holds(place.positions, place.terms)) { kept.push(place) }
+  }
+
+  kept
+}
+
+// Whether the terms at these positions lie within the place. Where terms repeat, some of them may
+// be spare ones that are equal to its own.
+fn Place.holds(self, positions: [Size], terms: Bag) -> Bool {
+  @terms.has_all(terms) and @overlaps(positions)
+}
+
+fn Place.overlaps(self, positions: [Size]) -> Bool {
+  positions.any(position => @positions.has(position))
+}
+
+// Whether a copy at these positions has some of the place's terms and others too.
+pub fn Place.is_split_by(self, positions: [Size]) -> Bool {
+  @overlaps(positions) and not positions.all(position => @positions.has(position))
+}
+
+// Finds a near miss that no place holds: offers that add up to `wanted` once they're `corrected`.
+pub fn find_unaccepted(
+  places: [Place],
+  chain: Chain,
+  wanted: Part,
+  offers: [Offer],
+  corrected: fn([Offer]) -> List<Offer>,
+) -> List<Size>? {
+  supplied = corrected(offers)
+  positions = try cover.find(chain, wanted, supplied)
+  found = offers.filter(offer => positions.has(offer.position))
+  terms = terms_in(chain, found)
+  if not places.any(place => place.holds(positions, terms)) { return positions }
+
+  usable = supplied.filter(offer => offer.is_part_of(wanted))
+  if places.any(place => usable.all(offer => place.positions.has(offer.position))) { return none }
+
+  // Another has to have the same terms somewhere else, or fewer of one of them.
+  inside =
+    Set.of(places.filter(place => place.terms.has_all(terms)).flat_map(place => place.positions))
+  elsewhere = offers.filter(offer => not inside.has(offer.position))
+  if find_unaccepted(places, chain, wanted, elsewhere, corrected) is some(other) { return other }
+
+  for dropped in found {
+    fewer = offers.filter(
+      offer => offer.part != dropped.part or (offer != dropped and positions.has(offer.position))
+    )
+    if find_unaccepted(places, chain, wanted, fewer, corrected) is some(other) { return other }
+  }
+
+  none
+}
+
+fn terms_in(chain: Chain, offers: [Offer]) -> Bag {
+  terms = Bag.union(offers.map(offer => offer.part.terms)) catch pool.TooLarge {} {
+    panic("the pool has already counted these terms")
+  }
+
+  if chain.is_filter() { terms.distinct() } else { terms }
+}

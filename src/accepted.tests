@@ -82,3 +82,79 @@ test "`in` covers just the reports that have one of its titles" {
   expect outcome_of(statement, report.replace("_", other))
     == report.replace("_", other) + " ~store_fee"
 }
+
+const padding = "accept 'Padding' = [costs] + 600"
+
+test "an accepted formula is recognized among other terms, and through groups of them" {
+  expect outcome(steam, "0.25 * x * {revenue}") == "0.25 * x * [revenue]"
+  expect outcome(padding, "600 + fees + x + taxes") == "600 + [costs] + x"
+  expect outcome(padding, "x + (fees + taxes) + 600") == "x + ([costs]) + 600"
+  expect outcome(
+    "accept 'r' = status = 'sent' and not is_test",
+    "x and not is_test and status = 'sent'",
+  ) == "x and not is_test and status = 'sent'"
+  expect outcome("metric rate = div(a, b) accept 'r' = a / b", "100 * a / b") == "100 * a / b"
+}
+
+test "an accepted formula's signs may be flipped just where a copy's may" {
+  refund = each("", "metric refund = -0.3 * [revenue]")
+  expect outcome("{steam} {refund}", "-0.25 * {revenue}") == "-0.25 * [revenue]"
+  expect outcome(steam, "-0.25 * x * {revenue}") == "-0.25 * x * [revenue]"
+  expect outcome(padding, "x - fees - taxes - 600") == "x - [costs] - 600"
+  expect outcome("accept 'r' = a + f(2) metric m = f(1)", "-a - f(2)") == "-a - f(2) ~m"
+  expect outcome("accept 'r' = f(2) metric m = -f(1)", "-f(2)") == "-f(2) ~m"
+}
+
+test "only the accepted formula's own terms lose the notes inside them" {
+  statement = "accept 'r' = a + {eu_revenue}"
+  formula = "a + x + {eu_revenue}"
+  expect outcome(statement, formula) == formula
+  expect outcome(statement, "{formula} + {eu_players}") == "{formula} + {eu_players} ~players"
+}
+
+test "a near miss that overlaps an accepted formula is still noted, and left whole" {
+  expect outcome(steam, "0.25 * {revenue} * 100") == "0.25 * {revenue} * 100 ~store_fee"
+  expect outcome(padding, "fees + taxes + 600 + 700") == "fees + taxes + 600 + 700 ~padded"
+}
+
+test "a near miss isn't hidden by an accepted one that has the same difference" {
+  statement = "accept 'r' = {eu_revenue} / {eu_players}"
+  formula = "{eu_revenue} / {eu_players} {each("/ [players]", "* [revenue]")}"
+  expect outcome(statement, formula) == "{formula} ~arpu"
+  expect outcome(
+    "metric m = f(1) * f(1) * a accept 'r' = f(1) * f(2) * a",
+    "f(1) * f(2) * a * f(2)",
+  ) == "f(1) * f(2) * a * f(2) ~m"
+}
+
+test "accepted formulas may share terms" {
+  statements = "{steam} accept 'Daily' = [revenue] / 30"
+  expect outcome(statements, "0.25 * {revenue} / 30") == "0.25 * [revenue] / 30"
+}
+
+test "a copy that needs some of an accepted formula's terms wins, and it no longer applies" {
+  expect outcome(steam, "0.25 * {revenue} / count(player)") == "0.25 * [arpu]"
+  statements = "metric both = a + b accept 'r' = [costs] + 600 + a"
+  formula = "fees + taxes + 600 + a + b"
+  expect outcome(statements, formula) == "fees + taxes + 600 + [both] ~padded"
+  expect outcome("{statements} {padding}", formula) == "[costs] + 600 + [both]"
+  expect outcome("metric both = a + b accept 'r' = a + {eu_players}", "a + b + {eu_players}")
+    == "[both] + {eu_players} ~players"
+}
+
+test "a copy that loses to another, or can do with a spare term, leaves the acceptance" {
+  expect outcome("{padding} metric other = taxes + a", "fees + taxes + 600 + a")
+    == "[costs] + 600 + a"
+  expect outcome(steam, "0.25 * {revenue} * {revenue} / count(player)")
+    == "0.25 * [arpu] * [revenue]"
+}
+
+test "where terms repeat, each whole repeat is judged by itself" {
+  longer = "accept 'r' = [costs] + 600 + a"
+  twice = "fees + taxes + 600 + a + fees + taxes + 600"
+  expect outcome(padding, twice) == "[costs] + 600 + a + [costs] + 600"
+  expect outcome(longer, twice) == "[costs] + 600 + a + fees + taxes + 600 ~padded"
+  expect outcome(longer, "fees + taxes + 600 + a + 600") == "[costs] + 600 + a + 600"
+  expect outcome("metric days = m / 60 / 24 accept 'r' = m / 60", "x * m / 60 / 60")
+    == "x * m / 60 / 60 ~days"
+}

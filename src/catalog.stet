@@ -10,8 +10,16 @@ import ./syntax { Chain }
 // The terms of a metric, or of its negation, as they would appear among others in a longer chain.
 pub data Pattern { metric: Text, is_negated: Bool, chain: Chain, part: Part }
 
-// An `accept` statement, which starts at the byte `at`. With no titles, it covers every report.
-pub data Acceptance { at: Size, reason: Text, titles: List<Text>, formula: Formula }
+// An `accept` statement, which starts at the byte `at`. With no titles, it covers every report. Its
+// patterns name no metric.
+pub data Acceptance {
+  at: Size,
+  reason: Text,
+  titles: List<Text>,
+  formula: Formula,
+  negation: Formula,
+  patterns: List<Pattern>,
+}
 
 // `sought` names the formulas whose copies are looked for, in the catalog's order. `negations` has
 // the products that are one of those with the other sign, and so can be written `-[name]`.
@@ -32,7 +40,7 @@ pub data Report {
 }
 
 pub fn parse(source: Str) -> Catalog {
-  var scope = Scope.new(), sought = Map<Formula, Text>(), acceptances = List<Acceptance>()
+  var scope = Scope.new(), sought = Map<Formula, Text>(), accepts = List<(syntax.Accept, Formula)>()
   for statement in syntax.parse(lexer.tokenize(source)) {
     match statement {
       :title(_) => {}
@@ -43,27 +51,11 @@ pub fn parse(source: Str) -> Catalog {
           sought[formula] = definition.name.text
         }
       }
-      :accept(written) => {
-        formula = scope.normalize(written.value).formula
-        acceptances.push(Acceptance {
-          at: written.at,
-          reason: written.reason,
-          titles: written.titles,
-          formula,
-        })
-      }
+      :accept(written) => accepts.push((written, scope.normalize(written.value).formula))
       :show(definition) => fail Mistake {
         at: definition.name.span.start,
         message: "`show` belongs in a report",
       }
-    }
-  }
-
-  for acceptance in acceptances {
-    metric = sought.get(acceptance.formula) else continue
-    fail Mistake {
-      at: acceptance.at,
-      message: "this is a copy of [{metric}], so it can't be accepted",
     }
   }
 
@@ -78,7 +70,33 @@ pub fn parse(source: Str) -> Catalog {
     }
   }
 
+  acceptances = accepts.map(((written, formula)) => {
+    if sought.get(formula) is some(metric) {
+      fail Mistake {
+        at: written.at,
+        message: "this is a copy of [{metric}], so it can't be accepted",
+      }
+    }
+
+    acceptance(edit scope.formulas, written, formula) catch pool.TooLarge {} {
+      panic("a negation is no larger than its formula")
+    }
+  })
+
   Catalog { scope, sought, negations, patterns, acceptances }
+}
+
+fn acceptance(edit formulas: Pool, written: syntax.Accept, formula: Formula) -> Acceptance {
+  negation = algebra.negate(edit formulas, formula)
+  patterns = patterns_of(edit formulas, "", formula)
+  Acceptance {
+    at: written.at,
+    reason: written.reason,
+    titles: written.titles,
+    formula,
+    negation,
+    patterns,
+  }
 }
 
 fn patterns_of(edit formulas: Pool, metric: Str, official: Formula) -> List<Pattern> {

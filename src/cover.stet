@@ -36,13 +36,13 @@ pub fn Part.without(self, other: Part) -> Part {
 // `position` is the term's place in its chain.
 pub data Offer { position: Size, part: Part }
 
-fn Offer.is_part_of(self, wanted: Part) -> Bool {
+pub fn Offer.is_part_of(self, wanted: Part) -> Bool {
   wanted.terms.has_all(@part.terms) and @part.terms != wanted.terms
 }
 
 // Returns the sorted positions of two or more offers that add up to `wanted`. It prefers small
-// offers, and then early ones.
-pub fn find(chain: Chain, wanted: Part, offers: [Offer]) -> List<Size>? {
+// offers, unless it `keeps_order`, and then early ones.
+pub fn find(chain: Chain, wanted: Part, offers: [Offer], keeps_order: Bool = false) -> List<Size>? {
   has_every_term = wanted.terms.entries.all(
     entry => offers.any(offer => offer.part.terms.has(entry.formula) and offer.is_part_of(wanted))
   )
@@ -53,7 +53,7 @@ pub fn find(chain: Chain, wanted: Part, offers: [Offer]) -> List<Size>? {
 
   // A name that an earlier run put in then ranks after the terms that it replaced, so it can't
   // change which terms are picked.
-  usable.sort_by(offer => offer.part.terms.size())
+  if not keeps_order { usable.sort_by(offer => offer.part.terms.size()) }
 
   var attempt = Attempt { offers: usable, may_overlap: chain.is_filter() }
   if attempt.complete(wanted) { attempt.chosen.map(offer => offer.position).sorted() } else { none }

@@ -451,3 +451,52 @@ test "an acceptance with titles leaves the other reports their notes" with scena
       == CommandResult { stdout: "0 replacements and 0 notes in 2 reports{checked}" }
   })
 }
+
+const players = "count_distinct(player_id over last 30 days)"
+
+const steam_report = """
+  show "Steam" = {revenue} * .25
+  show "Typo" = {revenue} * 0.26
+  show "Weighted" = weight * 0.25 * {revenue}
+  show "Each" = 0.25 * {revenue} / {players}
+
+  """
+
+const typo =
+  "a:2:15: note: this is almost [store_fee], but it has the constant `0.26` instead of `0.3`"
+
+test "Steam's cut is accepted, alone or among other factors, and a typo isn't" with scenarios {
+  with_tool(() => {
+    stdout = """
+      a:1:16: replaced with [revenue]
+      {typo}
+      a:3:35: replaced with [revenue]
+      a:4:22: replaced with [arpu]
+      3 replacements and 1 note in 1 report
+
+      """
+    expect run_on(store + steam + qa, steam_report) == CommandResult { stdout }
+    expect read_file("a") == """
+      show "Steam" = [revenue] * .25
+      show "Typo" = {revenue} * 0.26
+      show "Weighted" = weight * 0.25 * [revenue]
+      show "Each" = 0.25 * [arpu]
+
+      """
+  })
+}
+
+test "accepting a day's share doesn't excuse another constant beside it" with scenarios {
+  with_tool(() => {
+    report = "show \"Weekly\" = 7 * {revenue} / 30\nshow \"Daily\" = {revenue} / 30\n"
+    write_file("metrics", "{store}accept \"A day's share\" = [revenue] / 30\n")
+    write_file("a", report)
+    stdout = """
+      a:1:17: note: this is almost [store_fee], but it has the constant `7` instead of `0.3`
+      a:2:16: replaced with [revenue]
+      1 replacement and 1 note in 1 report{checked}
+      """
+    expect run_command("-c metrics --check a") == CommandResult { exit_code: 3, stdout }
+    expect read_file("a") == report
+  })
+}

@@ -1,7 +1,7 @@
 // Finds the copies and near misses of metrics in a report. It works from the outside in, and
 // doesn't look inside what it has found, so where matches nest the largest wins. It does look
 // inside an accepted formula, but only for copies.
-import ./accepted { Accepted }
+import ./accepted { Accepted, Place }
 import ./algebra
 import ./bag { Bag }
 import ./catalog { Catalog, Pattern, Report }
@@ -20,21 +20,21 @@ pub type Verdict = exact(List<Edit>) | near(explanation: Text)
 
 // Returns the findings in the order of the text.
 pub fn find(official: Catalog, report: Report) -> List<Finding> {
-  accepted = Accepted.new(official.acceptances, report.titles)
-  var search = Search { official, accepted, formulas: report.formulas }
+  acceptances = Accepted.new(official.acceptances, report)
+  var search = Search { official, acceptances, formulas: report.formulas }
   for piece in report.pieces { search.visit(piece, is_in_accepted: false) }
   search.findings.sorted_by(finding => finding.at)
 }
 
 type Search {
   official: read Catalog,
-  accepted: Accepted,
+  acceptances: Accepted,
   formulas: read Pool,
   findings: List<Finding> = [],
 }
 
 fn Search.visit(edit self, piece: Piece, is_in_accepted: Bool, stands_alone: Bool = false) {
-  is_accepted = is_in_accepted or @accepted.statement_for(piece) is not none
+  is_accepted = is_in_accepted or @acceptances.statement_for(piece) is not none
   match piece.form {
     // An alias is dealt with where it's defined, but it's only here that it's known to stand alone.
     :reference => if stands_alone and not is_accepted and not @official.sought.has(piece.formula) {
@@ -118,11 +118,12 @@ fn Search.visit_chain(edit self, chain: Chain, terms: [Term], is_accepted: Bool)
   var offers = @offers(terms), copies = List<Selection>()
   var round = @choose(chain, offers, is_accepted)
 
-  // Once the names are in, a near miss may take other terms and let go of a copy. So the choice is
-  // made again until it has no more copies, and a second run finds none.
+  // Once the names are in, a near miss may take other terms and let go of a copy, and so may an
+  // accepted formula. So the choice is made again until it has no more copies, and a second run
+  // finds none.
   while not round.copies.is_empty() {
     for found in round.copies { put_in(found, edit offers, edit copies) }
-    if not round.had_near_miss { break }
+    if not round.had_near_miss and not round.had_place { break }
     round = @choose(chain, offers, is_accepted)
   }
 
@@ -142,8 +143,10 @@ fn Search.visit_chain(edit self, chain: Chain, terms: [Term], is_accepted: Bool)
   }
 
   named = Set.of(copies.map(found => found.positions[0]))
+  in_places = Set.of(round.places.flat_map(place => place.positions))
   for offer in round.free {
-    if not named.has(offer.position) { @visit(terms[offer.position].piece, is_accepted) }
+    if named.has(offer.position) { continue }
+    @visit(terms[offer.position].piece, is_accepted or in_places.has(offer.position))
   }
 }
 
@@ -163,16 +166,38 @@ fn put_in(found: Selection, edit offers: List<Offer>, edit copies: List<Selectio
 data Round {
   term_count: Size,
   is_accepted: Bool,      // all of the chain
+  places: List<Place>,    // or some of its terms
   copied: List<Pattern>,  // those that had a copy at the start, in order of precedence
   free: List<Offer>,
   held: List<List<Offer>> = [],  // the terms that each near miss has taken
   copies: List<Selection> = [],
   near_misses: List<Selection> = [],
   had_near_miss: Bool = false,  // even one that lost its terms to a copy
+  had_place: Bool = false,      // likewise
 }
 
-// Takes the largest selection until there's none.
+// An acceptance doesn't apply where a copy splits it. Its near misses then hold their terms after
+// all, so the choice is made again without it.
 fn Search.choose(self, chain: Chain, offers: [Offer], is_accepted: Bool) -> Round {
+  var places: List<Place> = if is_accepted { [] } else { @acceptances.places(chain, offers) }
+  had_place = not places.is_empty()
+  loop {
+    round = @choose_around(accepted.outermost(places), chain, offers, is_accepted)
+    intact =
+      places.filter(place => not round.copies.any(found => place.is_split_by(found.positions)))
+    if intact.size == places.size { return Round { ..round, had_place } }
+    places = intact
+  }
+}
+
+// Takes the largest selection until there's none, apart from the near misses within the places.
+fn Search.choose_around(
+  self,
+  take places: List<Place>,
+  chain: Chain,
+  offers: [Offer],
+  is_accepted: Bool,
+) -> Round {
   patterns = @official.patterns
   copied = patterns
     .filter_map(pattern => if pattern.chain == chain {
@@ -183,7 +208,7 @@ fn Search.choose(self, chain: Chain, offers: [Offer], is_accepted: Bool) -> Roun
     .sorted_by(exact => exact.precedence())
     .map(exact => exact.pattern)
 
-  var round = Round { term_count: offers.size, is_accepted, copied, free: copy offers }
+  var round = Round { term_count: offers.size, is_accepted, places, copied, free: copy offers }
   var selections = patterns.filter_map(pattern => if pattern.chain == chain {
     @select(pattern, edit round)
   } else {
@@ -234,20 +259,17 @@ fn Search.select(self, pattern: Pattern, edit round: Round) -> Selection? {
 
   wanted = pattern.part.terms
   var comparer = Comparer.new(@formulas)
-  quotients = other_quotients(comparer, pattern, free)
+  quotients = other_quotients(comparer, pattern, round)
   for difference in @differences(edit comparer, wanted, free, quotients) {
-    // In `a / 60 / 60` for `a / 60 / 24`, the first 60 is needed and the second is corrected.
-    var needed = wanted
-    corrected = free.map(offer => {
-      terms = comparer.corrected(offer.part.terms, needed, wanted, difference)
-      if terms != wanted and needed.has_all(terms) { needed = needed.without(terms) }
-      Offer { position: offer.position, part: Part { terms, is_negative: offer.part.is_negative } }
-    })
-
     var found = quotients.filter(each => each.difference == difference).map(each => each.positions)
-    if cover.find(pattern.chain, pattern.part, corrected) is some(swapped) {
-      found.insert(0, swapped)
-    }
+    swapped = accepted.find_unaccepted(
+      round.places,
+      pattern.chain,
+      pattern.part,
+      free,
+      offers => corrected(edit comparer, offers, wanted, difference),
+    )
+    if swapped is some(positions) { found.insert(0, positions) }
 
     for positions in found {
       near = @selection(pattern, round.term_count, free, positions, difference) else continue
@@ -259,6 +281,22 @@ fn Search.select(self, pattern: Pattern, edit round: Round) -> Selection? {
   none
 }
 
+// Returns the offers as they'd be without the difference.
+fn corrected(
+  edit comparer: Comparer,
+  offers: [Offer],
+  wanted: Bag,
+  difference: Difference,
+) -> List<Offer> {
+  // In `a / 60 / 60` for `a / 60 / 24`, the first 60 is needed and the second is corrected.
+  var needed = wanted
+  offers.map(offer => {
+    terms = comparer.corrected(offer.part.terms, needed, wanted, difference)
+    if terms != wanted and needed.has_all(terms) { needed = needed.without(terms) }
+    Offer { position: offer.position, part: Part { terms, is_negative: offer.part.is_negative } }
+  })
+}
+
 fn Search.select_copy(self, pattern: Pattern, term_count: Size, free: [Offer]) -> Selection? {
   positions = try cover.find(pattern.chain, pattern.part, free)
   @selection(pattern, term_count, free, positions, none)
@@ -267,12 +305,18 @@ fn Search.select_copy(self, pattern: Pattern, term_count: Size, free: [Offer]) -
 // Some of a product's factors that would match a pattern, but for the kind of division.
 data Quotient { positions: List<Size>, difference: Difference }
 
-fn other_quotients(comparer: Comparer, pattern: Pattern, free: [Offer]) -> List<Quotient> {
+fn other_quotients(comparer: Comparer, pattern: Pattern, round: Round) -> List<Quotient> {
   // By itself, `-a / b` isn't a near miss of `div(a, b)`, so it isn't among more factors either.
   if pattern.chain is not :product or pattern.is_negated { return [] }
 
-  comparer.redivided(pattern.part, free).filter_map(way => {
-    positions = try cover.find(:product, way.part, free)
+  comparer.redivided(pattern.part, round.free).filter_map(way => {
+    positions = try accepted.find_unaccepted(
+      round.places,
+      :product,
+      way.part,
+      round.free,
+      offers => copy offers,
+    )
     Quotient { positions, difference: way.difference }
   })
 }
