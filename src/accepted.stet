@@ -88,6 +88,10 @@ fn Place.overlaps(self, positions: [Size]) -> Bool {
   positions.any(position => @positions.has(position))
 }
 
+pub fn Place.lies_within(self, positions: [Size]) -> Bool {
+  @positions.all(position => positions.has(position))
+}
+
 // Whether a copy at these positions has some of the place's terms and others too.
 pub fn Place.is_split_by(self, positions: [Size]) -> Bool {
   @overlaps(positions) and not positions.all(position => @positions.has(position))

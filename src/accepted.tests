@@ -158,3 +158,67 @@ test "where terms repeat, each whole repeat is judged by itself" {
   expect outcome("metric days = m / 60 / 24 accept 'r' = m / 60", "x * m / 60 / 60")
     == "x * m / 60 / 60 ~days"
 }
+
+// Returns the report, with each reason put in where its line points.
+fn listed_in(statements: Str, report: Str) -> Text {
+  official = catalog.parse("{metrics} {statements}")
+  var text = "{report}"
+  for each in reverse rewrite.rewrite(official, report).applied {
+    text.insert(each.at, "<{official.acceptances[each.statement].reason}>")
+  }
+
+  text
+}
+
+fn listed(statements: Str, formula: Str) -> Text {
+  listed_in(statements, "show 'x' = {formula}").trim_prefix("show 'x' = ")
+}
+
+test "each place is listed once, at its first term" {
+  expect listed(steam, "f((({revenue} * 0.25)))") == "f(((<Steam>{revenue} * 0.25)))"
+  expect listed(steam, "x * {revenue} * y * 0.25") == "x * <Steam>{revenue} * y * 0.25"
+  expect listed(steam, "-0.25 * [revenue]") == "<Steam>-0.25 * [revenue]"
+  expect listed(padding, "fees + 600 + taxes + 600 + [costs]")
+    == "<Padding>fees + 600 + taxes + <Padding>600 + [costs]"
+}
+
+test "a place within a copy, a noted near miss or a larger accepted formula isn't listed" {
+  (statements, formula) = each(
+    ("accept 'r' = amount", revenue),
+    ("accept 'r' = a * b metric m = a * b * c", "x * a * b * c"),
+    ("accept 'r' = a * b metric m = a * b * f(1)", "x * a * b * f(2)"),
+    ("accept 'r' = {eu_revenue}", "100 * {eu_revenue} / [players]"),
+    ("accept 'r' = -[store_fee]", "0.3 * [revenue] + f(-0.3 * [revenue], [store_fee])"),
+    (steam, "0.25 * [revenue] / [players]"),
+  )
+  expect listed(statements, formula) == formula
+
+  larger = "{steam} accept 'Column' = a accept 'Larger' = a * 0.25 * [revenue]"
+  rest = each("", " * x", " * [revenue]")
+  expect listed(larger, "0.25 * a * [revenue]{rest}") == "<Larger>0.25 * a * [revenue]{rest}"
+}
+
+test "a place that only overlaps a noted near miss or another place is listed" {
+  daily = "accept 'Daily' = [revenue] / 30"
+  expect listed(daily, "7 * [revenue] / 30") == "7 * <Daily>[revenue] / 30"
+  expect listed("{daily} {steam}", "[revenue] * 0.25 / 30") == "<Daily><Steam>[revenue] * 0.25 / 30"
+  expect listed("{daily} {steam}", "[revenue] / 30 * [revenue] * 0.25")
+    == "<Daily>[revenue] / 30 * <Steam>[revenue] * 0.25"
+}
+
+test "an alias is listed where it's defined, and not where it's used" {
+  uses = "let b = a show 'x' = (a) show 'y' = x * a"
+  expect listed_in(steam, "let a = [revenue] / 4 {uses}") == "let a = [revenue] / 4 {uses}"
+  expect listed_in(steam, "let a = [revenue] * .25 {uses}")
+    == "let a = <Steam>[revenue] * .25 {uses}"
+  expect listed_in(steam, "let a = [revenue] let b = a * .25")
+    == "let a = [revenue] let b = <Steam>a * .25"
+  expect listed("metric vip = is_vip accept 'r' = is_vip", "f(where [vip])") == "f(where <r>[vip])"
+}
+
+test "the first statement that covers the report gives the reason" {
+  statements = "accept 'QA' in 'QA' = [revenue] * .25 {steam} accept 'Again' = .25 * [revenue]"
+  formula = "0.25 * [revenue]{each("", " * x")}"
+  expect listed(statements, formula) == "<Steam>{formula}"
+  expect listed_in(statements, "title 'QA' let a = {formula}") == "title 'QA' let a = <QA>{formula}"
+}

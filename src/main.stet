@@ -1,4 +1,4 @@
-// submetric --catalog FILE [--dry-run] [--check] REPORT...
+// submetric --catalog FILE [--dry-run] [--check] [--list-accepted] REPORT...
 import cli
 import diff
 import file_changes
@@ -9,20 +9,26 @@ import scan
 import system
 import ./catalog { Catalog }
 import ./lexer { Mistake }
-import ./rewrite { Rewritten }
+import ./rewrite
+import ./search { Applied, Finding }
 
 // Replaces hand-copied formulas in reports with the names of official metrics.
 data Options {
-  catalog: cli.File,  // the file of official metrics
-  dry_run: Bool,      // print the changes as a diff, and write nothing
-  check: Bool,        // write nothing, and exit with 3 if there's any replacement or note
-  reports: Reports,   // a report, or a folder to search for *.report files
+  catalog: cli.File,    // the file of official metrics
+  dry_run: Bool,        // print the changes as a diff, and write nothing
+  check: Bool,          // write nothing, and exit with 3 if there's any replacement or note
+  list_accepted: Bool,  // print where each `accept` applies, and those that are unused
+  reports: Reports,     // a report, or a folder to search for *.report files
 }
 
 type Reports = List<cli.File> where it.size > 0
 
 Options is cli.Cli {
-  catalog as "-c --catalog FILE", dry_run as "-n --dry-run", check as "--check", reports as "REPORT"
+  catalog as "-c --catalog FILE",
+  dry_run as "-n --dry-run",
+  check as "--check",
+  list_accepted as "--list-accepted",
+  reports as "REPORT"
 }
 
 const some_report_failed: u8 = 1
@@ -37,7 +43,14 @@ data Trouble { message: Text }
 // `name` is what the user sees.
 data NamedFile { name: Text, path: Path }
 
-data Tally { reports: Int = 0, replacements: Int = 0, notes: Int = 0, has_failed: Bool = false }
+// `listed` has the numbers of the `accept` statements that got a line.
+data Tally {
+  reports: Int = 0,
+  replacements: Int = 0,
+  notes: Int = 0,
+  listed: Set<Size> = Set(),
+  has_failed: Bool = false,
+}
 
 // A file is only ever replaced whole, by what `rewrite` made of the bytes that were read from it.
 claim never uses files except [files.read, file_changes.Snapshot.replace_if_unchanged]
@@ -70,7 +83,10 @@ fn run(options: Options) -> u8 {
   claim never uses files except [files.read, save]
   claim if options.dry_run or options.check { save never called }
 
-  official = read_catalog(options.catalog) catch trouble { return complain(cannot_start, trouble) }
+  (official, catalog_source) = read_catalog(options.catalog) catch trouble {
+    return complain(cannot_start, trouble)
+  }
+
   var tally = Tally {}
   for operand in options.reports {
     files = reports_in(operand) catch trouble {
@@ -81,6 +97,10 @@ fn run(options: Options) -> u8 {
     for file in files {
       process(official, file, options, edit tally) catch trouble { tally.add_trouble(trouble) }
     }
+  }
+
+  if options.list_accepted {
+    print_lines(options.catalog.text(), catalog_source, unused_lines(official, tally))
   }
 
   Console.print(tally.summary() + summary_ending(options.check, options.dry_run))
@@ -98,9 +118,10 @@ table summary_ending(is_check: Bool, is_dry_run: Bool) -> Str {
   false | false => ""
 }
 
-fn read_catalog(file: cli.File) -> Catalog {
+fn read_catalog(file: cli.File) -> (Catalog, Text) {
   source = io.read_text(file.path()) catch e { fail file_trouble(file.text(), e) }
-  catalog.parse(source) catch mistake { fail located(file.text(), source, mistake) }
+  official = catalog.parse(source) catch mistake { fail located(file.text(), source, mistake) }
+  (official, source)
 }
 
 fn reports_in(operand: cli.File) -> List<NamedFile> {
@@ -140,7 +161,14 @@ fn process(official: Catalog, file: NamedFile, options: Options, edit tally: Tal
     save(file, snapshot, rewritten.text)
   }
 
-  print_findings(file.name, source, rewritten, edit tally)
+  tally.reports += 1
+  var lines = List<(Size, Text)>()
+  if options.list_accepted {
+    lines = acceptance_lines(official, rewritten.applied, edit tally)
+  }
+
+  lines.append(finding_lines(rewritten.findings, edit tally))
+  print_lines(file.name, source, lines)
   if has_changed and options.dry_run { print_diff(file.name, source, rewritten.text) }
 }
 
@@ -155,10 +183,20 @@ fn save(file: NamedFile, snapshot: file_changes.Snapshot, text: Str) {
   snapshot.replace_if_unchanged(file.path, text) catch e { fail file_trouble(file.name, e) }
 }
 
-fn print_findings(name: Str, source: Str, rewritten: Rewritten, edit tally: Tally) {
-  tally.reports += 1
-  lines = scan.LineIndex.new(source)
-  for finding in rewritten.findings {
+// Returns where the line for each acceptance points, and what it says.
+fn acceptance_lines(
+  official: Catalog,
+  applied: [Applied],
+  edit tally: Tally,
+) -> List<(Size, Text)> {
+  tally.listed.extend(applied.map(each => each.statement))
+  applied.map(each => (each.at, "accepted: {official.acceptances[each.statement].reason}"))
+}
+
+// The same for each replacement and note.
+fn finding_lines(findings: [Finding], edit tally: Tally) -> List<(Size, Text)> {
+  var lines = List<(Size, Text)>()
+  for finding in findings {
     message = match finding.verdict {
       :exact(_) => {
         tally.replacements += 1
@@ -170,7 +208,27 @@ fn print_findings(name: Str, source: Str, rewritten: Rewritten, edit tally: Tall
       }
     }
 
-    Console.print(printf.replace_control_chars(at_place(name, lines.position(finding.at), message)))
+    lines.push((finding.at, message))
+  }
+
+  lines
+}
+
+// The same for each `accept` statement that got no line.
+fn unused_lines(official: Catalog, tally: Tally) -> List<(Size, Text)> {
+  var lines = List<(Size, Text)>()
+  for number, acceptance in official.acceptances {
+    if not tally.listed.has(number) { lines.push((acceptance.at, "unused: {acceptance.reason}")) }
+  }
+
+  lines
+}
+
+// Prints the lines in the order of the file. Those for one place keep their order.
+fn print_lines(name: Str, source: Str, lines: [(Size, Text)]) {
+  index = scan.LineIndex.new(source)
+  for (at, message) in lines.sorted_by(line => line.0) {
+    Console.print(printf.replace_control_chars(at_place(name, index.position(at), message)))
   }
 }
 

@@ -500,3 +500,82 @@ test "accepting a day's share doesn't excuse another constant beside it" with sc
     expect read_file("a") == report
   })
 }
+
+test "a list shows where each acceptance applies, and then the unused ones" with scenarios {
+  with_tool(() => {
+    expect run_on(store + steam + qa, steam_report).exit_code == 0
+    stdout = """
+      a:1:16: accepted: Steam takes 25%
+      {typo}
+      a:3:28: accepted: Steam takes 25%
+      metrics:7:1: unused: QA counts test buys
+      0 replacements and 1 note in 1 report{checked}
+      """
+    expect run_command("-c metrics --check --list-accepted a")
+      == CommandResult { exit_code: 3, stdout }
+  })
+}
+
+test "accepting EU revenue doesn't excuse dividing it by all players" with scenarios {
+  with_tool(() => {
+    eu = "sum(amount where region = 'EU' and not is_test and status = 'paid' over last 30 days)"
+    eu_players = "count_distinct(player_id where region = 'EU' over last 30 days)"
+    statements = """
+      accept "EU only" = sum(amount where real and region = 'EU' over last 30 days)
+      accept "EU per player" = sum(amount where real and region = 'EU' over last 30 days) / {eu_players}
+      """
+    report = """
+      let eu = {eu}
+      show "EU" = eu
+      show "Mixed up" = {eu} / {players}
+      show "EU ARPU" = {eu} / {eu_players}
+      show "EU players" = {eu_players}
+      show "US" = {eu.replace("EU", "US")}
+      show "Steam" = {revenue} * 0.25
+      """
+    stdout = """
+      a:1:10: accepted: EU only
+      a:3:19: note: this is almost [arpu], but it has the extra filter `region = 'EU'`
+      a:4:18: accepted: EU per player
+      a:5:21: note: this is almost [players], but it has the extra filter `region = 'EU'`
+      a:6:13: note: this is almost [revenue], but it has the extra filter `region = 'US'`
+      a:7:16: accepted: Steam takes 25%
+      a:7:16: replaced with [revenue]
+      1 replacement and 3 notes in 1 report
+
+      """
+    write_file("metrics", store + steam + statements)
+    write_file("a", report)
+    expect run_command("-c metrics --list-accepted a") == CommandResult { stdout }
+    expect read_file("a") == report.replace(revenue, "[revenue]")
+  })
+}
+
+test "a statement is unused unless some report gave it a line, and a check still passes"
+    with scenarios {
+  with_tool(() => {
+    write_file(
+      "metrics",
+      "accept 'It''s \u{1b}' = f(1)\n  accept \"\u{7}\" = f(1)\naccept 'B' = f(2)",
+    )
+    write_file("a", "let a = f(1)")
+    write_file("b", "let b = f(2)")
+    stdout = """
+      a:1:9: accepted: It's \u{fffd}
+      b:1:9: accepted: B
+      metrics:2:3: unused: \u{fffd}
+      0 replacements and 0 notes in 2 reports{checked}
+      """
+    expect run_command("-c metrics --check --list-accepted a b") == CommandResult { stdout }
+  })
+}
+
+test "a report that couldn't be saved gives no statement a line" with scenarios {
+  with_tool(() => {
+    write_file("metrics", store + steam)
+    write_file("a", steam_report)
+    set_mode("a", 0o444)
+    expect run_command("-c metrics --list-accepted a").stdout
+      == "metrics:6:1: unused: Steam takes 25%\n0 replacements and 0 notes in 0 reports\n"
+  })
+}

@@ -11,7 +11,7 @@ pub type Piece { pub readonly span: Span, pub readonly formula: Formula, pub rea
   claim if @form is :chain(_, terms) { is_in_order(terms) }
 
 pub type Form =
-  | reference  // the name of an alias or a metric
+  | reference(is_alias: Bool)  // or else a metric's name
   | parentheses(Piece)
   | whole(Piece)  // all that follows a call's `where`, or all of a `show`
   | chain(Chain, List<Term>)
@@ -92,14 +92,17 @@ fn Scope.piece(edit self, expr: Expr) -> Piece {
   match expr.shape {
     :literal(text) => Piece { span, formula: @formulas.add(:literal(text)), form: :other([]) }
     :name(name) => {
-      if @aliases.get(name) is some(formula) { return Piece { span, formula, form: :reference } }
+      if @aliases.get(name) is some(formula) {
+        return Piece { span, formula, form: :reference(true) }
+      }
+
       @columns.add(name)
       Piece { span, formula: @formulas.add(:column(name)), form: :other([]) }
     }
     :metric(name) => {
       formula = @metrics.get(name)
         else fail Mistake { at: span.start, message: "[{name}] hasn't been defined in the catalog" }
-      Piece { span, formula, form: :reference }
+      Piece { span, formula, form: :reference(false) }
     }
     :chain(chain, written) => {
       terms = @terms(chain, written)

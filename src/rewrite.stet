@@ -1,10 +1,10 @@
 // Substitutes metric names into one report, and checks that its meaning hasn't changed.
 import ./catalog { Catalog }
 import ./edits { Edit }
-import ./search { Finding }
+import ./search { Applied, Finding }
 
-// The findings' positions are in the original text.
-pub data Rewritten { text: Text, findings: List<Finding> }
+// The positions are in the original text.
+pub data Rewritten { text: Text, findings: List<Finding>, applied: List<Applied> }
 
 pub fn rewrite(official: Catalog, source: Str) -> Rewritten {
   claim if succeeds and result.text != source { means_the_same(official, source, result.text) }
@@ -15,7 +15,7 @@ pub fn rewrite(official: Catalog, source: Str) -> Rewritten {
   }
 
   report = official.read_report(source)
-  findings = search.find(official, report)
+  (findings, applied) = search.find(official, report)
   var changes = List<Edit>()
   for finding in findings {
     if finding.verdict is :exact(needed) { changes.extend(needed) }
@@ -26,7 +26,7 @@ pub fn rewrite(official: Catalog, source: Str) -> Rewritten {
     panic("a substitution would have changed what the report computes")
   }
 
-  Rewritten { text, findings }
+  Rewritten { text, findings, applied }
 }
 
 // Reads both texts afresh, and compares the normalized formula of each `let` and `show`.

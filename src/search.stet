@@ -18,12 +18,18 @@ pub data Finding { at: Size, metric: Text, verdict: Verdict }
 
 pub type Verdict = exact(List<Edit>) | near(explanation: Text)
 
-// Returns the findings in the order of the text.
-pub fn find(official: Catalog, report: Report) -> List<Finding> {
+// The catalog's `accept` statement with this number applies to the formula that starts at `at`.
+pub data Applied { at: Size, statement: Size }
+
+// Returns both lists in the order of the text.
+pub fn find(official: Catalog, report: Report) -> (List<Finding>, List<Applied>) {
   acceptances = Accepted.new(official.acceptances, report)
   var search = Search { official, acceptances, formulas: report.formulas }
   for piece in report.pieces { search.visit(piece, is_in_accepted: false) }
-  search.findings.sorted_by(finding => finding.at)
+  (
+    search.findings.sorted_by(finding => finding.at),
+    search.applied.sorted_by(each => (each.at, each.statement)),
+  )
 }
 
 type Search {
@@ -31,13 +37,21 @@ type Search {
   acceptances: Accepted,
   formulas: read Pool,
   findings: List<Finding> = [],
+  applied: List<Applied> = [],
 }
 
 fn Search.visit(edit self, piece: Piece, is_in_accepted: Bool, stands_alone: Bool = false) {
-  is_accepted = is_in_accepted or @acceptances.statement_for(piece) is not none
+  accepted_by = @acceptances.statement_for(piece)
+  if accepted_by is some(statement) and not is_in_accepted and @is_listed(piece) {
+    @applied.push(Applied { at: piece.span.start, statement })
+  }
+
+  is_accepted = is_in_accepted or accepted_by is not none
   match piece.form {
     // An alias is dealt with where it's defined, but it's only here that it's known to stand alone.
-    :reference => if stands_alone and not is_accepted and not @official.sought.has(piece.formula) {
+    :reference(_) => if stands_alone
+        and not is_accepted
+        and not @official.sought.has(piece.formula) {
       _ = @note_near_misses(piece, stands_alone)
     }
     // They belong to the surrounding text.
@@ -49,6 +63,18 @@ fn Search.visit(edit self, piece: Piece, is_in_accepted: Bool, stands_alone: Boo
     :other(parts) => if not @match_whole(piece, is_accepted, stands_alone) {
       for part in parts { @visit(part, is_accepted) }
     }
+  }
+}
+
+// Whether an accepted piece gets a line. A product may be accepted with one sign, and be a copy
+// with the other.
+fn Search.is_listed(self, piece: Piece) -> Bool {
+  if @official.sought.has(piece.formula) { return false }
+  match piece.form {
+    :reference(is_alias) => not is_alias
+    :parentheses(_) | :whole(_) => false  // What's inside gets it.
+    :chain(_, _) => not @official.negations.has(piece.formula)
+    :other(_) => true
   }
 }
 
@@ -84,7 +110,7 @@ fn Search.is_near_miss(self, piece: Piece, metric: Formula, stands_alone: Bool) 
   // One term lacks nothing where it may just be a building block.
   if @formulas.node(metric) is :chain(_, terms) and terms.has(piece.formula) { return stands_alone }
 
-  piece.form is not :reference and not @builds_on(piece, metric)
+  piece.form is not :reference(_) and not @builds_on(piece, metric)
 }
 
 // Whether the piece can be written with the metric's name, as `[metric] and x` or `2 * [metric]`.
@@ -140,6 +166,14 @@ fn Search.visit_chain(edit self, chain: Chain, terms: [Term], is_accepted: Bool)
     if near.difference is some(difference) {
       @note(terms[near.positions[0]].piece.span.start, near.pattern.metric, difference)
     }
+  }
+
+  for place in round.places {
+    if round.near_misses.any(near => place.lies_within(near.positions)) { continue }
+    @applied.push(Applied {
+      at: terms[place.positions[0]].piece.span.start,
+      statement: place.statement,
+    })
   }
 
   named = Set.of(copies.map(found => found.positions[0]))
