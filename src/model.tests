@@ -94,6 +94,63 @@ test "where copies and near misses compete for terms, a second run changes nothi
   }
 }
 
+// Accepts those of the formulas that aren't copies. `scope` is empty, or an `in` with its titles.
+fn acceptances(metrics: Str, formulas: [Text], scope: Str = "") -> Text {
+  statements = formulas.map(formula => "accept 'r' {scope} = {formula}\n")
+  statements.filter(statement => is_catalog(metrics + statement)).join("")
+}
+
+fn is_catalog(source: Str) -> Bool {
+  _ = catalog.parse(source) catch _ { return false }
+  true
+}
+
+// Where the findings are, and for which metrics. A note's wording follows the catalog's terms.
+fn Rewritten.outline(self) -> List<Text> {
+  @findings.map(finding => "{finding.at} {finding.metric} {finding.verdict is :near(_)}")
+}
+
+test "with acceptances, values stay, a second run changes nothing, and `in` holds" (seed: u64) {
+  var rng = random.new(seed)
+  kinds: List<Binding> = [:sum, :product, :both, :either]
+  for kind in kinds {
+    var metrics = "", report = "title 'A'\n", formulas = List<Text>()
+    for n in 0..4 {
+      metrics.add("metric m{n} = {crowded_row(edit rng, kind, 2 + n % 2, [])}\n")
+      formulas.push(crowded_row(edit rng, kind, 2 + n / 2, ["[m0]"]))
+    }
+
+    for size in 3..9 {
+      extra = crowded_row(edit rng, kind, size - 1, ["[m0]"])
+      report.add("show 'y' = {pick(edit rng, formulas)} {samples.operator(kind, false)} {extra}\n")
+    }
+
+    accepting = metrics + acceptances(metrics, formulas, "in 'A'")
+    after = rewritten(accepting, report).text
+    expect reference.values(metrics + after.replace("title 'A'", ""))
+      == reference.values(metrics + report.replace("title 'A'", ""))
+    expect rewritten(accepting, after).text == after
+
+    other = report.replace("title 'A'", "title 'a'")
+    expect rewritten(accepting, other).outline() == rewritten(metrics, other).outline()
+    expect rewritten(accepting, other).applied.is_empty()
+  }
+}
+
+test "accepting all of a formula leaves no note, however it's retyped" (seed: u64) {
+  var rng = random.new(seed)
+  Sample { metrics, ideas, .. } = sample(edit rng)
+  for _ in 0..5 {
+    idea = invent(edit rng, 2, ideas)
+    accepting = metrics + acceptances(metrics, [typed(edit rng, idea)])
+    report = "show 'x' = {typed(edit rng, idea)}"
+    after = rewritten(accepting, report)
+    expect after.findings.all(finding => finding.verdict is :exact(_))
+    expect reference.values(metrics + after.text) == reference.values(metrics + report)
+    expect rewritten(accepting, after.text).findings.is_empty()
+  }
+}
+
 // A product whose factors often make a quotient of some kind.
 fn crowded_product(edit rng: Rng, size: Size) -> Text {
   factors: List<Text> = [
