@@ -106,32 +106,38 @@ pub fn find_unaccepted(
   corrected: fn([Offer]) -> List<Offer>,
 ) -> List<Size>? {
   supplied = corrected(offers)
-  positions = try cover.find(chain, wanted, supplied)
-  found = offers.filter(offer => positions.has(offer.position))
-  terms = terms_in(chain, found)
-  if not places.any(place => place.holds(positions, terms)) { return positions }
+  var pending: List<List<Size>> = [[]]  // the positions that each try has to include
+  while pending.pop() is some(required) {
+    positions = cover.find(chain, wanted, supplied, required: required) else continue
+    terms = terms_at(chain, offers, positions)
+    place = places.first_where(each => each.holds(positions, terms)) else return positions
 
-  usable = supplied.filter(offer => offer.is_part_of(wanted))
-  if places.any(place => usable.all(offer => place.positions.has(offer.position))) { return none }
+    // Any other has the same terms somewhere else, or has a term that this place doesn't.
+    inside =
+      Set.of(places.filter(each => each.terms.has_all(terms)).flat_map(each => each.positions))
+    elsewhere = offers.filter(offer => not inside.has(offer.position))
+    if find_unaccepted(places, chain, wanted, elsewhere, corrected) is some(other) { return other }
 
-  // Another has to have the same terms somewhere else, or fewer of one of them.
-  inside =
-    Set.of(places.filter(place => place.terms.has_all(terms)).flat_map(place => place.positions))
-  elsewhere = offers.filter(offer => not inside.has(offer.position))
-  if find_unaccepted(places, chain, wanted, elsewhere, corrected) is some(other) { return other }
+    var seen = Set<Part>()
+    for n, offer in offers {
+      if place.positions.has(offer.position) or not supplied[n].is_part_of(wanted) { continue }
+      if seen.has(offer.part) { continue }
+      seen.add(offer.part)
 
-  for dropped in found {
-    fewer = offers.filter(
-      offer => offer.part != dropped.part or (offer != dropped and positions.has(offer.position))
-    )
-    if find_unaccepted(places, chain, wanted, fewer, corrected) is some(other) { return other }
+      // A spare term only reaches outside together with the place's own.
+      alike = offers.filter(own => own.part == offer.part and place.positions.has(own.position))
+      var more = alike.map(own => own.position) + [offer.position]
+      for position in required { more.push_unique(position) }
+      if not place.terms.has_all(terms_at(chain, offers, more)) { pending.push(more) }
+    }
   }
 
   none
 }
 
-fn terms_in(chain: Chain, offers: [Offer]) -> Bag {
-  terms = Bag.union(offers.map(offer => offer.part.terms)) catch pool.TooLarge {} {
+fn terms_at(chain: Chain, offers: [Offer], positions: [Size]) -> Bag {
+  chosen = offers.filter(offer => positions.has(offer.position))
+  terms = Bag.union(chosen.map(offer => offer.part.terms)) catch pool.TooLarge {} {
     panic("the pool has already counted these terms")
   }
 

@@ -40,9 +40,15 @@ pub fn Offer.is_part_of(self, wanted: Part) -> Bool {
   wanted.terms.has_all(@part.terms) and @part.terms != wanted.terms
 }
 
-// Returns the sorted positions of two or more offers that add up to `wanted`. It prefers small
-// offers, unless it `keeps_order`, and then early ones.
-pub fn find(chain: Chain, wanted: Part, offers: [Offer], keeps_order: Bool = false) -> List<Size>? {
+// Returns the sorted positions of two or more offers that add up to `wanted`, and include those at
+// the `required` positions. It prefers small offers, unless it `keeps_order`, and then early ones.
+pub fn find(
+  chain: Chain,
+  wanted: Part,
+  offers: [Offer],
+  keeps_order: Bool = false,
+  required: [Size] = [],
+) -> List<Size>? {
   has_every_term = wanted.terms.entries.all(
     entry => offers.any(offer => offer.part.terms.has(entry.formula) and offer.is_part_of(wanted))
   )
@@ -56,7 +62,24 @@ pub fn find(chain: Chain, wanted: Part, offers: [Offer], keeps_order: Bool = fal
   if not keeps_order { usable.sort_by(offer => offer.part.terms.size()) }
 
   var attempt = Attempt { offers: usable, may_overlap: chain.is_filter() }
-  if attempt.complete(wanted) { attempt.chosen.map(offer => offer.position).sorted() } else { none }
+  var missing = wanted
+  for offer in usable {
+    if not required.has(offer.position) { continue }
+
+    rest = missing.without(offer.part)
+    fits = if chain.is_filter() { rest != missing } else { missing.terms.has_all(offer.part.terms) }
+    if not fits { return none }
+
+    attempt.chosen.push(offer)
+    missing = rest
+  }
+
+  if attempt.chosen.size < required.size { return none }
+  if attempt.complete(missing) {
+    attempt.chosen.map(offer => offer.position).sorted()
+  } else {
+    none
+  }
 }
 
 // Returns the offers that remain once `wanted` has been taken from them as often as it's found.
