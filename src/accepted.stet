@@ -105,6 +105,9 @@ pub fn find_unaccepted(
   offers: [Offer],
   corrected: fn([Offer]) -> List<Offer>,
 ) -> List<Size>? {
+  // No correction changes a sign, and making one is slow in a long chain.
+  if wanted.is_negative and not offers.any(offer => offer.part.is_negative) { return none }
+
   supplied = corrected(offers)
   var pending: List<List<Size>> = [[]]  // the positions that each try has to include
   while pending.pop() is some(required) {
