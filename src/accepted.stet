@@ -15,6 +15,19 @@ pub type Accepted {
 }
 
 pub fn Accepted.new(acceptances: [Acceptance], report: Report) -> Accepted {
+  // Nothing is taken from a statement that's for other reports.
+  claim every formula, number in result.statements {
+    is_for(acceptances, number, report) and acceptances[number].formula == formula
+  }
+
+  claim every formula, number in result.negations {
+    is_for(acceptances, number, report) and acceptances[number].negation == formula
+  }
+
+  claim every each in result.patterns {
+    is_for(acceptances, each.0, report) and acceptances[each.0].patterns.has(each.1)
+  }
+
   var accepted = Accepted {}
   for number, acceptance in acceptances {
     if not covers(acceptance, report.titles) or accepted.statements.has(acceptance.formula) {
@@ -30,6 +43,11 @@ pub fn Accepted.new(acceptances: [Acceptance], report: Report) -> Accepted {
     ((number, pattern)) => (-report.formulas.size(acceptances[number].formula), pattern.is_negated)
   )
   accepted
+}
+
+spec fn is_for(acceptances: [Acceptance], number: Int, report: Report) -> Bool {
+  acceptance = acceptances.get(number) else return false
+  acceptance.titles.size == 0 or any title in acceptance.titles { report.titles.has(title) }
 }
 
 fn covers(acceptance: Acceptance, titles: [Text]) -> Bool {

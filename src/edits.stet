@@ -10,6 +10,7 @@ pub fn apply(source: Str, commented_gaps: [Span], edits: [Edit]) -> Text {
   }
 
   claim is_spliced(result.bytes, source.bytes, planned(source, commented_gaps, edits))
+  claim if edits.size == 0 { result == source }
 
   final = planned(source, commented_gaps, edits)
   splice(source, final).into_text() else panic("an edit starts and ends between tokens")
@@ -46,6 +47,7 @@ fn in_text_order(edits: [Edit]) -> List<Edit> {
 fn merged(edits: [Edit]) -> List<Edit> {
   claim every at: Int { touches(result, at) == touches(edits, at) }
   claim new_text(result) == new_text(in_text_order(edits))
+  claim result.size <= edits.size
 
   var joined = List<Edit>()
   sorted = in_text_order(edits)

@@ -74,6 +74,22 @@ claim before file_changes.Snapshot.replace_if_unchanged(_, path, _, _) inside sa
     and (if found is some(details) { (details.mode & 0o222) != 0 })
 }
 
+// No rewrite so far has changed a report, or found anything in it.
+spec fn all_were_clean() -> Bool {
+  every rewrite.rewrite(_, source) returned rewritten {
+    rewritten.text == source and rewritten.findings.size == 0
+  }
+}
+
+spec fn Tally.found(self) -> Int { @replacements + @notes }
+
+// It shows a failure if there was one, and otherwise a finding if there was one.
+spec fn Tally.misses_nothing(self) -> Bool {
+  @found() >= 0
+    and (@has_failed
+      or (not process failed _ and not reports_in failed _ and (@found() > 0 or all_were_clean())))
+}
+
 fn main() -> u8 {
   options = cli.read<Options>("submetric") catch e { return cli.report(e) }
   run(options)
@@ -83,18 +99,27 @@ fn run(options: Options) -> u8 {
   claim never uses files except [files.read, save]
   claim if options.dry_run or options.check { save never called }
 
+  // A check only passes if no report had a mistake, a change or a note.
+  claim if options.check and result == 0 {
+    all_were_clean() and not process failed _ and not reports_in failed _
+  }
+
   (official, catalog_source) = read_catalog(options.catalog) catch trouble {
     return complain(cannot_start, trouble)
   }
 
   var tally = Tally {}
   for operand in options.reports {
+    invariant tally.misses_nothing()
+
     files = reports_in(operand) catch trouble {
       tally.add_trouble(trouble)
       continue
     }
 
     for file in files {
+      invariant tally.misses_nothing()
+
       process(official, file, options, edit tally) catch trouble { tally.add_trouble(trouble) }
     }
   }
@@ -149,6 +174,10 @@ fn process(official: Catalog, file: NamedFile, options: Options, edit tally: Tal
   claim before save(saved, _, _) { identical(saved, file) }
   claim before rewrite.rewrite(used, _) { identical(used, official) }
 
+  // Whatever it finds is counted.
+  claim tally.has_failed == old tally.has_failed and tally.found() >= (old tally).found()
+  claim if succeeds and tally.found() == (old tally).found() { all_were_clean() }
+
   snapshot = file_changes.snapshot(file.path) catch e { fail file_trouble(file.name, e) }
   bytes = snapshot.bytes else fail file_trouble(file.name, io.error(file.path, :missing))
   source = bytes.utf8() else fail file_trouble(file.name, io.error(file.path, :not_utf8))
@@ -195,6 +224,9 @@ fn acceptance_lines(
 
 // The same for each replacement and note.
 fn finding_lines(findings: [Finding], edit tally: Tally) -> List<(Size, Text)> {
+  claim tally.found() == (old tally).found() + findings.size
+  claim tally.has_failed == old tally.has_failed
+
   var lines = List<(Size, Text)>()
   for finding in findings {
     message = match finding.verdict {

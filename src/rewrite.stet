@@ -8,6 +8,7 @@ pub data Rewritten { text: Text, findings: List<Finding>, applied: List<Applied>
 
 pub fn rewrite(official: Catalog, source: Str) -> Rewritten {
   claim if succeeds and result.text != source { means_the_same(official, source, result.text) }
+  claim if succeeds and result.findings.size == 0 { result.text == source }
   claim if succeeds {
     last edits.apply(original, _, _) returned edited
       and original == source
@@ -17,7 +18,9 @@ pub fn rewrite(official: Catalog, source: Str) -> Rewritten {
   report = official.read_report(source)
   (findings, applied) = search.find(official, report)
   var changes = List<Edit>()
-  for finding in findings {
+  for done, finding in findings {
+    invariant done > 0 or changes.size == 0
+
     if finding.verdict is :exact(needed) { changes.extend(needed) }
   }
 
