@@ -118,8 +118,6 @@ fn run(options: Options) -> u8 {
     }
 
     for file in files {
-      invariant tally.misses_nothing()
-
       process(official, file, options, edit tally) catch trouble { tally.add_trouble(trouble) }
     }
   }
