@@ -2,7 +2,7 @@
 
 Finds hand-copied formulas in report definitions, and replaces them with the names of official
 metrics. It sees through local aliases and reordered terms. A formula that just misses a metric is
-left as it is, and you get a note that says what differs.
+left as it is, and you get a note that says what differs, unless the catalog accepts it.
 
 ## Run it
 
@@ -29,7 +29,7 @@ needs a change, it counts as a report that couldn't be saved, except in a dry ru
 
 ## The files
 
-A catalog has `metric` and `let` statements, and a report has `title`, `let` and `show`.
+A catalog has `metric`, `let` and `accept` statements, and a report has `title`, `let` and `show`.
 
     # The catalog
     metric revenue = sum(amount where status = 'paid' over last 30 days)
@@ -53,8 +53,8 @@ A catalog has `metric` and `let` statements, and a report has `title`, `let` and
 A statement may take several lines, and `#` starts a comment.
 
 These words are reserved, in any case, and can't be names: `let`, `show`, `metric`, `where`, `over`,
-`and`, `or`, `not`, `in`, `is`, `true`, `false` and `null`. `title` begins a statement only where
-quoted text comes next, and anywhere else it's an ordinary name.
+`and`, `or`, `not`, `in`, `is`, `true`, `false` and `null`. `title` and `accept` begin statements
+only where quoted text comes next, and anywhere else they're ordinary names.
 
 ## What counts as the same formula
 
@@ -78,6 +78,31 @@ almost `safe_divide(a, b)`.
 
 Where a copy and a near miss share terms of one sum, product, `and` or `or`, and the copy has a term
 that the near miss doesn't, the copy wins. A near miss that holds all of a smaller copy still wins.
+
+## Accepting a near miss
+
+If a near miss is meant, say so in the catalog, with a reason:
+
+    accept "Steam takes 25%" = 0.25 * [revenue]
+    accept "QA counts test buys" in "QA", "Load test" = sum(amount where status = 'paid')
+
+The formula may use the aliases and metrics above it, and is recognized as a copy would be. With
+`in`, it only applies to reports that have one of those titles, in the same case. A copy of a metric
+can't be accepted.
+
+A near miss that is the accepted formula, or lies wholly within it, gets no note, and the copies
+inside it get their names. One that contains it or only overlaps it is still noted, as
+`100 * [revenue]` is in `100 * 0.25 * [revenue]`. A `let` is judged by its own formula. Where a copy
+needs some of the accepted terms and others too, the copy wins, and the acceptance doesn't apply.
+
+`--list-accepted` adds a line for each place where an acceptance applies, and then one for each
+statement that got none. They don't affect the summary or the exit code.
+
+    a.report:7:20: accepted: Steam takes 25%
+    c.metrics:9:1: unused: QA counts test buys
+
+A place within a copy, a noted near miss or a larger accepted formula gets no line, and nor does a
+use of an alias. So before you delete an unused statement, make sure that the run had every report.
 
 ## How far you can trust it
 
@@ -121,6 +146,8 @@ those.
   repeat a term only have examples.
 - That the right bytes are replaced, on generated reports whose every byte is known in advance.
 - The notes on near misses, by making each kind of change inside generated metrics.
+- That an acceptance hides just the near misses within it, and which places are listed, on generated
+  chains. Chains that repeat or group their terms only have examples.
 - That a second run changes nothing.
 - That metrics with hundreds of terms take seconds at most. Fitting groups of terms together can
   still take exponential time, as with a 33-term metric and a sum of all its pairs in parentheses.
