@@ -75,7 +75,7 @@
   copy, or is held by a noted near miss, doesn't.
 - Where terms repeat, a spare one doesn't take a near miss out of an accepted formula. With
   `0.25 * gross * x` accepted, `0.25 * gross * x * gross` gets no note, but a whole second
-  `0.25 * gross` does.
+  `0.25 * gross` does. Nor does a condition that the near miss could do without.
 - A report with several titles is covered by an `accept` that names any of them.
 - A note quotes at most 200 bytes of a formula. Where it sets two long ones side by side, `…` stands
   for what they share, and the rest gets up to 2,000.

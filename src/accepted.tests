@@ -127,6 +127,17 @@ test "a near miss isn't hidden by an accepted one that has the same difference" 
   ) == "f(1) * f(2) * a * f(2) ~m"
 }
 
+test "a condition that a near miss doesn't need doesn't take it outside" {
+  statements = """
+    metric pair = f(1 + 1 + 1) and h(3 + 3 + 3)
+    metric three = f(1) and g(2) and h(3 + 3 + 3)
+    accept 'r' = g(2) and [pair]
+    """
+  pair = each("[pair]", "f(1 + 1 + 1) and h(3 + 3 + 3)")
+  expect outcome(statements, "f(1) and {pair} and g(2) and x and y")
+    == "f(1) and [pair] and g(2) and x and y"
+}
+
 test "accepted formulas may share terms" {
   statements = "{steam} accept 'Daily' = [revenue] / 30"
   expect outcome(statements, "0.25 * {revenue} / 30") == "0.25 * [revenue] / 30"
