@@ -130,7 +130,12 @@ pub fn find_unaccepted(
   var pending: List<List<Size>> = [[]]  // the positions that each try has to include
   while pending.pop() is some(required) {
     positions = cover.find(chain, wanted, supplied, required: required) else continue
-    needed = if chain.is_filter() { without_redundant(supplied, positions) } else { positions }
+    needed = if chain.is_filter() {
+      cover.without_redundant(supplied, positions)
+    } else {
+      positions
+    }
+
     terms = terms_at(chain, offers, needed)
     place = places.first_where(each => each.holds(needed, terms)) else return positions
 
@@ -158,27 +163,6 @@ pub fn find_unaccepted(
   }
 
   none
-}
-
-// Conditions may overlap, so a group can make one that was picked before it needless. That one
-// doesn't take a near miss outside its place.
-fn without_redundant(offers: [Offer], positions: [Size]) -> List<Size> {
-  chosen = offers.filter(offer => positions.has(offer.position))
-  var supply = Map<Formula, Int>(), needed = List<Size>()
-  for condition in chosen.flat_map(offer => offer.part.terms.formulas()) {
-    supply.increment(condition)
-  }
-
-  for offer in chosen {
-    conditions = offer.part.terms.formulas()
-    if conditions.any(condition => supply[condition] == 1) {
-      needed.push(offer.position)
-    } else {
-      for condition in conditions { supply[condition] -= 1 }
-    }
-  }
-
-  needed
 }
 
 fn terms_at(chain: Chain, offers: [Offer], positions: [Size]) -> Bag {

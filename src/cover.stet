@@ -82,6 +82,27 @@ pub fn find(
   }
 }
 
+// Conditions may overlap, so a group can make one that was picked before it needless. Returns the
+// positions of the others.
+pub fn without_redundant(offers: [Offer], positions: [Size]) -> List<Size> {
+  chosen = offers.filter(offer => positions.has(offer.position))
+  var supply = Map<Formula, Int>(), needed = List<Size>()
+  for condition in chosen.flat_map(offer => offer.part.terms.formulas()) {
+    supply.increment(condition)
+  }
+
+  for offer in chosen {
+    conditions = offer.part.terms.formulas()
+    if conditions.any(condition => supply[condition] == 1) {
+      needed.push(offer.position)
+    } else {
+      for condition in conditions { supply[condition] -= 1 }
+    }
+  }
+
+  needed
+}
+
 // Returns the offers that remain once `wanted` has been taken from them as often as it's found.
 pub fn left_over(chain: Chain, wanted: Part, offers: [Offer]) -> List<Offer> {
   var rest = copy offers

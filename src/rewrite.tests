@@ -387,6 +387,12 @@ test "a copy that loses to another copy isn't in a near miss's way" {
   expect substituted("fees + taxes + 7 + a + b", more) == "fees + taxes + 7 + [other]"
 }
 
+test "a near miss can't hold a copy by a condition that it doesn't need" {
+  more = "metric small = a or f(2) metric big = f(2 + 2 + 2) or b metric near = a or f(2) or b"
+  expect substituted("a or b or f(2) or f(2 + 2 + 2) or x or y", more)
+    == "[small] or [big] or x or y"
+}
+
 test "two near misses can't share out a copy" {
   more = "{padded} metric other = a + b  metric between = a + taxes  metric near = a + b + f(1)"
   expect substituted("fees + taxes + 7 + a + b + f(2)", more) == "[costs] + 7 + a + b + f(2)"

@@ -308,7 +308,16 @@ fn Search.select(self, pattern: Pattern, edit round: Round) -> Selection? {
     for positions in found {
       near = @selection(pattern, round.term_count, free, positions, difference) else continue
       round.had_near_miss = true
-      if not round.would_split_a_copy(near) { return near }
+      if round.would_split_a_copy(near) { continue }
+      if not pattern.chain.is_filter() { return near }
+
+      // It can't hold all of a copy by way of a condition that it doesn't need.
+      needed =
+        cover.without_redundant(corrected(edit comparer, free, wanted, difference), positions)
+      if needed == positions
+          or not round.would_split_a_copy(Selection { ..near, positions: needed }) {
+        return near
+      }
     }
   }
 
