@@ -217,6 +217,12 @@ test "a place that only overlaps a noted near miss or another place is listed" {
     == "<Daily>[revenue] / 30 * <Steam>[revenue] * 0.25"
 }
 
+test "a place isn't within a noted near miss by a condition that it doesn't need" {
+  statements = "metric m = f(1) and g(2) and h accept 'r' = g(2) and h"
+  expect listed(statements, "(f(1) and g(3)) and g(2) and h and x and y")
+    == "(f(1) and g(3)) and <r>g(2) and h and x and y"
+}
+
 test "an alias is listed where it's defined, and not where it's used" {
   uses = "let b = a show 'x' = (a) show 'y' = x * a"
   expect listed_in(steam, "let a = [revenue] / 4 {uses}") == "let a = [revenue] / 4 {uses}"

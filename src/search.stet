@@ -134,8 +134,15 @@ fn Search.note(edit self, at: Size, metric: Str, difference: Difference) {
   @findings.push(Finding { at, metric, verdict: :near(difference.explain(@formulas)) })
 }
 
-// Some of a chain's terms that match a pattern, or would but for one difference.
-data Selection { pattern: Pattern, positions: List<Size>, size: i128, difference: Difference? }
+// Some of a chain's terms that match a pattern, or would but for one difference. `needed` leaves
+// out the conditions that a near miss has taken but could do without.
+data Selection {
+  pattern: Pattern,
+  positions: List<Size>,
+  needed: List<Size>,
+  size: i128,
+  difference: Difference?,
+}
 
 // Replaces the copies among a chain's terms, notes its near misses, and looks inside the rest.
 fn Search.visit_chain(edit self, chain: Chain, terms: [Term], is_accepted: Bool) {
@@ -169,7 +176,7 @@ fn Search.visit_chain(edit self, chain: Chain, terms: [Term], is_accepted: Bool)
   }
 
   for place in round.places {
-    if round.near_misses.any(near => place.lies_within(near.positions)) { continue }
+    if round.near_misses.any(near => place.lies_within(near.needed)) { continue }
     @applied.push(Applied {
       at: terms[place.positions[0]].piece.span.start,
       statement: place.statement,
@@ -268,11 +275,11 @@ fn Search.choose_around(
   round
 }
 
-// Whether a copy needs both some of the near miss's terms and some others. Where terms repeat, that
-// leaves out the copies that can do with just one or the other.
-fn Round.would_split_a_copy(self, near: Selection) -> Bool {
-  held = @held + [@free.filter(offer => near.positions.has(offer.position))]
-  var others = @free.filter(offer => not near.positions.has(offer.position))
+// Whether a copy needs both some of the terms at a near miss's positions and some others. Where
+// terms repeat, that leaves out the copies that can do with just one or the other.
+fn Round.would_split_a_copy(self, near: [Size]) -> Bool {
+  held = @held + [@free.filter(offer => near.has(offer.position))]
+  var others = @free.filter(offer => not near.has(offer.position))
   for pattern in @copied {
     // A copy among the others gets its name, so later patterns can't have its terms. One that's
     // held doesn't.
@@ -306,18 +313,16 @@ fn Search.select(self, pattern: Pattern, edit round: Round) -> Selection? {
     if swapped is some(positions) { found.insert(0, positions) }
 
     for positions in found {
-      near = @selection(pattern, round.term_count, free, positions, difference) else continue
-      round.had_near_miss = true
-      if round.would_split_a_copy(near) { continue }
-      if not pattern.chain.is_filter() { return near }
+      var near = @selection(pattern, round.term_count, free, positions, difference) else continue
+      if pattern.chain.is_filter() {
+        near.needed =
+          cover.without_redundant(corrected(edit comparer, free, wanted, difference), positions)
+      }
 
       // It can't hold all of a copy by way of a condition that it doesn't need.
-      needed =
-        cover.without_redundant(corrected(edit comparer, free, wanted, difference), positions)
-      if needed == positions
-          or not round.would_split_a_copy(Selection { ..near, positions: needed }) {
-        return near
-      }
+      round.had_near_miss = true
+      if round.would_split_a_copy(positions) { continue }
+      if near.needed == positions or not round.would_split_a_copy(near.needed) { return near }
     }
   }
 
@@ -418,7 +423,7 @@ fn Search.selection(
   if difference is some(:extra_constant(_)) { selected = pattern.part.terms.entries }
 
   size = selected.sum(entry => i128(@formulas.size(entry.formula)) * entry.count)
-  Selection { pattern, positions, size, difference }
+  Selection { pattern, needed: positions, positions, size, difference }
 }
 
 // The lowest goes first. Of those that tie, it's the first in the catalog.
