@@ -54,6 +54,8 @@ fn covers(acceptance: Acceptance, titles: [Text]) -> Bool {
   acceptance.titles.is_empty() or titles.any(title => acceptance.titles.has(title))
 }
 
+pub fn Accepted.is_empty(self) -> Bool { @statements.is_empty() }
+
 // Returns the number of the statement that accepts all of the piece, if there's one. As with a
 // copy, a product's factors count with either sign.
 pub fn Accepted.statement_for(self, piece: Piece) -> Size? {

@@ -221,6 +221,10 @@ test "a place isn't within a noted near miss by a condition that it doesn't need
   statements = "metric m = f(1) and g(2) and h accept 'r' = g(2) and h"
   expect listed(statements, "(f(1) and g(3)) and g(2) and h and x and y")
     == "(f(1) and g(3)) and <r>g(2) and h and x and y"
+  expect listed(
+    "metric m = f(1) and g(2) and h accept 'r' = g(2)",
+    "(f(1) and g(3)) and g(2) and h and x and y",
+  ) == "(f(1) and g(3)) and <r>g(2) and h and x and y"
 }
 
 test "an alias is listed where it's defined, and not where it's used" {

@@ -134,15 +134,8 @@ fn Search.note(edit self, at: Size, metric: Str, difference: Difference) {
   @findings.push(Finding { at, metric, verdict: :near(difference.explain(@formulas)) })
 }
 
-// Some of a chain's terms that match a pattern, or would but for one difference. `needed` leaves
-// out the conditions that a near miss has taken but could do without.
-data Selection {
-  pattern: Pattern,
-  positions: List<Size>,
-  needed: List<Size>,
-  size: i128,
-  difference: Difference?,
-}
+// Some of a chain's terms that match a pattern, or would but for one difference.
+data Selection { pattern: Pattern, positions: List<Size>, size: i128, difference: Difference? }
 
 // Replaces the copies among a chain's terms, notes its near misses, and looks inside the rest.
 fn Search.visit_chain(edit self, chain: Chain, terms: [Term], is_accepted: Bool) {
@@ -176,7 +169,7 @@ fn Search.visit_chain(edit self, chain: Chain, terms: [Term], is_accepted: Bool)
   }
 
   for place in round.places {
-    if round.near_misses.any(near => place.lies_within(near.needed)) { continue }
+    if round.near_misses.any(near => place.lies_within(near.positions)) { continue }
     @applied.push(Applied {
       at: terms[place.positions[0]].piece.span.start,
       statement: place.statement,
@@ -310,23 +303,33 @@ fn Search.select(self, pattern: Pattern, edit round: Round) -> Selection? {
       free,
       offers => corrected(edit comparer, offers, wanted, difference),
     )
-    if swapped is some(positions) { found.insert(0, positions) }
+    if swapped is some(positions) {
+      found.insert(
+        0,
+        if pattern.chain.is_filter() {
+          @trimmed(round, corrected(edit comparer, free, wanted, difference), positions)
+        } else {
+          positions
+        },
+      )
+    }
 
     for positions in found {
-      var near = @selection(pattern, round.term_count, free, positions, difference) else continue
-      if pattern.chain.is_filter() {
-        near.needed =
-          cover.without_redundant(corrected(edit comparer, free, wanted, difference), positions)
-      }
-
-      // It can't hold all of a copy by way of a condition that it doesn't need.
+      near = @selection(pattern, round.term_count, free, positions, difference) else continue
       round.had_near_miss = true
-      if round.would_split_a_copy(positions) { continue }
-      if near.needed == positions or not round.would_split_a_copy(near.needed) { return near }
+      if not round.would_split_a_copy(near.positions) { return near }
     }
   }
 
   none
+}
+
+// A near miss lets go of the conditions that it can do without, where keeping them could hide an
+// accepted formula or hold a copy. NOTES.md asks whether it always should.
+fn Search.trimmed(self, round: Round, offers: [Offer], positions: [Size]) -> List<Size> {
+  needed = cover.without_redundant(offers, positions)
+  if needed.size == positions.size or not @acceptances.is_empty() { return needed }
+  if round.would_split_a_copy(needed) { needed } else { copy positions }
 }
 
 // Returns the offers as they'd be without the difference.
@@ -423,7 +426,7 @@ fn Search.selection(
   if difference is some(:extra_constant(_)) { selected = pattern.part.terms.entries }
 
   size = selected.sum(entry => i128(@formulas.size(entry.formula)) * entry.count)
-  Selection { pattern, needed: positions, positions, size, difference }
+  Selection { pattern, positions, size, difference }
 }
 
 // The lowest goes first. Of those that tie, it's the first in the catalog.
