@@ -9,8 +9,8 @@
   a note on one has to be acceptable.
 - **Should a near miss always let go of a condition that it can do without?** For the metric
   `a and f(2) and b`, the `f(2)` in `f(2) and (a and f(3)) and b and x and y` is one. It's let go if
-  an `accept` covers the report, or if the near miss would split a copy without it. Otherwise it's
-  left with the near miss, and the note may point at it, since old answers weren't to change.
+  an `accept` covers the report, or if it isn't just written twice and the near miss would split a
+  copy without it (rule 9). Otherwise it's left with the near miss, and the note may point at it.
 
 ## Rules that must always hold
 

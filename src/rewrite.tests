@@ -393,6 +393,13 @@ test "a near miss can't hold a copy by a condition that it doesn't need" {
     == "[small] or [big] or x or y"
 }
 
+test "a near miss still holds a copy whose condition it also has in a group" {
+  expect notes(
+    "a or (a or f(3)) or b or x or y",
+    "metric small = a or b metric near = a or f(2) or b",
+  ) == ["near: it has the constant `3` instead of `2`"]
+}
+
 test "two near misses can't share out a copy" {
   more = "{padded} metric other = a + b  metric between = a + taxes  metric near = a + b + f(1)"
   expect substituted("fees + taxes + 7 + a + b + f(2)", more) == "[costs] + 7 + a + b + f(2)"

@@ -329,7 +329,10 @@ fn Search.select(self, pattern: Pattern, edit round: Round) -> Selection? {
 fn Search.trimmed(self, round: Round, offers: [Offer], positions: [Size]) -> List<Size> {
   needed = cover.without_redundant(offers, positions)
   if needed.size == positions.size or not @acceptances.is_empty() { return needed }
-  if round.would_split_a_copy(needed) { needed } else { copy positions }
+
+  // If the condition is just written twice, the near miss does have all of a copy that uses it.
+  has_repeat = cover.without_redundant(round.free, positions).size < positions.size
+  if not has_repeat and round.would_split_a_copy(needed) { needed } else { copy positions }
 }
 
 // Returns the offers as they'd be without the difference.
