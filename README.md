@@ -110,8 +110,8 @@ use of an alias. So before you delete an unused statement, make sure that the ru
 - A dry run or a check writes no file.
 - A check exits with 0 only if every report that it found was read, and its rewrite changed nothing
   and had no note. Finding the reports, and that a clean check does exit with 0, are only tested.
-- A report is only searched for the accepted formulas whose statements have no `in`, or name one of
-  its titles. Reading the titles is only tested.
+- The acceptances that are picked for a report have no `in`, or name one of its titles. Reading the
+  titles, that none is missed, and what the search does with them are only tested.
 - The only write is to replace a whole file with the rewrite of the bytes that were read from that
   same file, so a report with a mistake is never saved. The replacing itself is the library's.
 - A file isn't replaced if its mode, read just before the save, lets nobody write it. That the other
