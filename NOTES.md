@@ -2,25 +2,19 @@
 
 ## Open questions
 
-- **Should an accepted formula be listed where it hides no note?** It's listed wherever it's
-  recognized, so `unused` means that no report has it in the open, and not that it hides nothing.
-- **Should accepting a metric's negation, such as `-[revenue]`, make a bad catalog?** It doesn't.
-  Nor does accepting a metric that's only constants or a lone column, since those have no copies and
-  a note on one has to be acceptable.
-- **Should a near miss always let go of a condition that it can do without?** For the metric
-  `a and f(2) and b`, the `f(2)` in `f(2) and (a and f(3)) and b and x and y` is one. It's let go if
-  an `accept` covers the report, or if it isn't just written twice and the near miss would split a
-  copy without it (rule 9). Otherwise it's left with the near miss, and the note may point at it.
+- **Should `--only revenue` name a copy of it inside another metric's copy or near miss?** It
+  doesn't, since the largest match wins (rule 3) and a near miss is left whole (rule 5). So
+  `--check --only revenue` can pass while such a copy is there, until the other metric's turn.
 
 ## Rules that must always hold
 
 1. My report computes what it did before: expanding each substituted name gives the same
    normalized formula as the one I wrote.
 2. A formula with a different filter, time window, kind of division or constant is never replaced.
-3. Where matches nest, I get the largest one.
+3. Where matches nest, I get the largest one. If I didn't choose its metric, all of it stays.
 4. Everything around a replacement stays exact, byte for byte, and none of my comments is lost.
 5. A formula that's one filter or constant away from a metric is left, and I'm told what differs,
-   unless I've accepted it.
+   unless I've accepted it or chosen only other metrics.
 6. A report is never half written. A dry run, or a mistake in the report, leaves it untouched.
 7. A second run changes nothing.
 8. A read-only report is never changed.
@@ -28,7 +22,9 @@
    a part of it.
 10. Accepting hides only what I accepted: a near miss that reaches outside it, or is in a report that
     it doesn't cover, is still noted.
-11. A check writes nothing, and exits 0 only if a real run would change nothing and note nothing.
+11. A check writes nothing, and exits 0 only if a real run with the same `--only` would change
+    nothing and note nothing.
+12. With `--only`, no name of a metric that I didn't choose is put into my report.
 
 ## Other rules
 
@@ -80,11 +76,21 @@
 - Where terms repeat, a spare one doesn't take a near miss out of an accepted formula. With
   `0.25 * gross * x` accepted, `0.25 * gross * x * gross` gets no note, but a whole second
   `0.25 * gross` does. Nor does a condition that the near miss could do without.
+- An accepted formula is listed wherever it's recognized, even if it hides no note. So `unused` means
+  that no report has it in the open.
+- Accepting a metric's negation, such as `-[revenue]`, doesn't make a bad catalog. Nor does accepting
+  a metric that's only constants or a lone column.
+- A near miss may have a condition that it can do without. For the metric `a and f(2) and b`, the
+  `f(2)` in `f(2) and (a and f(3)) and b and x and y` is one. It's let go if an `accept` covers the
+  report, or if it isn't just written twice and the near miss would split a copy without it (rule 9).
+  Otherwise it's left with the near miss, and the note may point at it.
 - A report with several titles is covered by an `accept` that names any of them.
 - A note quotes at most 200 bytes of a formula. Where it sets two long ones side by side, `…` stands
   for what they share, and the rest gets up to 2,000.
 - Control characters are printed as U+FFFD, apart from a diff's tabs and line ends.
 - A metric that's only constants, or a lone column, can be named but is never substituted.
+- `--only` takes any metric, even one that's never substituted. If two metrics have one formula, its
+  copies and notes are the first one's, so choosing just the second finds nothing.
 - Arithmetic is taken to be exact, so `1` is `1.0`, and floating-point rounding is ignored.
 - A metric or an alias is defined once, above its uses. In `let a = a * 2`, the second is a column.
 - Names are ASCII letters, digits, `_` and `.`. Files are UTF-8.

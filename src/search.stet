@@ -325,7 +325,7 @@ fn Search.select(self, pattern: Pattern, edit round: Round) -> Selection? {
 }
 
 // A near miss lets go of the conditions that it can do without, where keeping them could hide an
-// accepted formula or hold a copy. NOTES.md asks whether it always should.
+// accepted formula or hold a copy.
 fn Search.trimmed(self, round: Round, offers: [Offer], positions: [Size]) -> List<Size> {
   needed = cover.without_redundant(offers, positions)
   if needed.size == positions.size or not @acceptances.is_empty() { return needed }
