@@ -131,6 +131,9 @@ fn is_distinctive(formulas: Pool, formula: Formula) -> Bool {
   not formulas.is_constant(formula) and formulas.node(formula) is not :column(_)
 }
 
+// This includes the metrics that aren't sought.
+pub fn Catalog.has_metric(self, name: Str) -> Bool { @scope.has_metric(name) }
+
 pub fn Catalog.read_report(self, source: Str) -> Report {
   @read_report_into(@scope.formulas, source)
 }

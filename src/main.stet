@@ -1,4 +1,4 @@
-// submetric --catalog FILE [--dry-run] [--check] [--list-accepted] REPORT...
+// submetric --catalog FILE [--only NAME]... [--dry-run] [--check] [--list-accepted] REPORT...
 import cli
 import diff
 import file_changes
@@ -15,6 +15,7 @@ import ./search { Applied, Finding }
 // Replaces hand-copied formulas in reports with the names of official metrics.
 data Options {
   catalog: cli.File,    // the file of official metrics
+  only: List<Text>,     // put in and note just this metric
   dry_run: Bool,        // print the changes as a diff, and write nothing
   check: Bool,          // write nothing, and exit with 3 if there's any replacement or note
   list_accepted: Bool,  // print where each `accept` applies, and those that are unused
@@ -25,6 +26,7 @@ type Reports = List<cli.File> where it.size > 0
 
 Options is cli.Cli {
   catalog as "-c --catalog FILE",
+  only as "--only NAME",
   dry_run as "-n --dry-run",
   check as "--check",
   list_accepted as "--list-accepted",
@@ -59,7 +61,7 @@ claim before file_changes.Snapshot.replace_if_unchanged(seen, path, text, _) {
   last file_changes.snapshot(read_from, _) returned snapshot
     and identical(read_from, path)
     and identical(snapshot, seen)
-    and last rewrite.rewrite(_, source) returned checked
+    and last rewrite.rewrite(_, source, _) returned checked
     and seen.bytes is some(bytes)
     and bytes == source.bytes
     and text == checked.text.bytes
@@ -76,7 +78,7 @@ claim before file_changes.Snapshot.replace_if_unchanged(_, path, _, _) inside sa
 
 // No rewrite so far has changed a report, or found anything in it.
 spec fn all_were_clean() -> Bool {
-  every rewrite.rewrite(_, source) returned rewritten {
+  every rewrite.rewrite(_, source, _) returned rewritten {
     rewritten.text == source and rewritten.findings.size == 0
   }
 }
@@ -107,6 +109,8 @@ fn run(options: Options) -> u8 {
   (official, catalog_source) = read_catalog(options.catalog) catch trouble {
     return complain(cannot_start, trouble)
   }
+
+  check_chosen(official, options) catch trouble { return complain(cannot_start, trouble) }
 
   var tally = Tally {}
   for operand in options.reports {
@@ -147,6 +151,15 @@ fn read_catalog(file: cli.File) -> (Catalog, Text) {
   (official, source)
 }
 
+// Fails unless each name after `--only` is a metric's.
+fn check_chosen(official: Catalog, options: Options) {
+  unknown = Set.of(options.only).keys().filter(name => not official.has_metric(name))
+  if not unknown.is_empty() {
+    names = unknown.map(name => "`{name}`").join(" or ")
+    fail Trouble { message: "--only: {options.catalog.text()} has no metric named {names}" }
+  }
+}
+
 fn reports_in(operand: cli.File) -> List<NamedFile> {
   name = operand.text()
   stat = io.stat(operand.path()) catch e { fail file_trouble(name, e) }
@@ -170,7 +183,7 @@ fn is_hidden(path: Str) -> Bool { path.split('/').any(name => name.starts_with("
 fn process(official: Catalog, file: NamedFile, options: Options, edit tally: Tally) {
   // It's this report that's saved, and it was rewritten with this catalog.
   claim before save(saved, _, _) { identical(saved, file) }
-  claim before rewrite.rewrite(used, _) { identical(used, official) }
+  claim before rewrite.rewrite(used, _, _) { identical(used, official) }
 
   // Whatever it finds is counted.
   claim tally.has_failed == old tally.has_failed and tally.found() >= (old tally).found()
@@ -179,7 +192,7 @@ fn process(official: Catalog, file: NamedFile, options: Options, edit tally: Tal
   snapshot = file_changes.snapshot(file.path) catch e { fail file_trouble(file.name, e) }
   bytes = snapshot.bytes else fail file_trouble(file.name, io.error(file.path, :missing))
   source = bytes.utf8() else fail file_trouble(file.name, io.error(file.path, :not_utf8))
-  rewritten = rewrite.rewrite(official, source) catch mistake {
+  rewritten = rewrite.rewrite(official, source, options.only) catch mistake {
     fail located(file.name, source, mistake)
   }
 

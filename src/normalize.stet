@@ -45,6 +45,8 @@ pub fn Scope.for_another_file(self, take formulas: Pool) -> Scope {
   Scope { formulas, metrics: @metrics }
 }
 
+pub fn Scope.has_metric(self, name: Str) -> Bool { @metrics.has(name) }
+
 pub fn Scope.define_alias(edit self, definition: Definition) -> Piece {
   name = definition.name
   if @aliases.has(name.text) {

@@ -6,7 +6,8 @@ import ./search { Applied, Finding }
 // The positions are in the original text.
 pub data Rewritten { text: Text, findings: List<Finding>, applied: List<Applied> }
 
-pub fn rewrite(official: Catalog, source: Str) -> Rewritten {
+// If `only` names any metrics, the other metrics' copies are left, and their findings dropped.
+pub fn rewrite(official: Catalog, source: Str, only: [Text] = []) -> Rewritten {
   claim if succeeds and result.text != source { means_the_same(official, source, result.text) }
   claim if succeeds and result.findings.size == 0 { result.text == source }
   claim if succeeds {
@@ -16,7 +17,10 @@ pub fn rewrite(official: Catalog, source: Str) -> Rewritten {
   }
 
   report = official.read_report(source)
-  (findings, applied) = search.find(official, report)
+
+  // Every metric competes, chosen or not, so that a chosen one can't take what belongs to another.
+  (found, applied) = search.find(official, report)
+  findings = found.filter(finding => only.is_empty() or only.has(finding.metric))
   var changes = List<Edit>()
   for done, finding in findings {
     invariant done > 0 or changes.size == 0

@@ -464,3 +464,39 @@ test "no kind of division is taken for another" {
     kind.replace("A", "b").replace("B", "a"),
   ]))
 }
+
+// Rewrites a report of one formula for just one metric. Returns that formula, and then the metric
+// of each note, as in "2 * gross ~cut".
+fn rolled_out(chosen: Text, formula: Str, more_metrics: Str = "") -> Text {
+  official = catalog.parse("{metrics} {more_metrics}")
+  once = rewrite(official, "show 'x' = {formula}", [chosen])
+  expect rewrite(official, once.text, [chosen]).text == once.text
+  noted = once.findings.filter(finding => finding.verdict is :near(_))
+  once.text.trim_prefix("show 'x' = ") + noted.map(note => " ~{note.metric}").join("")
+}
+
+test "of two copies in one chain, just the chosen one gets its name" {
+  formula = "fees + gross + taxes  # due\n - refunds"
+  expect rolled_out("costs", formula) == "[costs] + gross  # due\n - refunds"
+  expect rolled_out("net", formula) == "fees + [net] + taxes  # due"
+}
+
+test "a chosen metric takes nothing from another's larger copy" {
+  formula = "{each("", "100 * ")}{revenue} / {players}"
+  expect rolled_out(each("revenue", "players", "is_real"), formula) == formula
+  expect rolled_out("costs", "fees + taxes + a + b", "metric other = taxes + a + b")
+    == "fees + taxes + a + b"
+}
+
+test "a chosen metric takes nothing from another's near miss" {
+  formula = "{eu_revenue} / {players}"
+  expect rolled_out(each("revenue", "players"), formula) == formula
+  expect rolled_out("revenue_per_player", formula) == "{formula} ~revenue_per_player"
+}
+
+test "another metric's copy isn't a near miss of the chosen one" {
+  more = "metric store = 0.3 * gross metric engine = gross * 0.05"
+  expect rolled_out("store", "0.05 * gross", more) == "0.05 * gross"
+  expect rolled_out("store", "0.2 * gross", more) == "0.2 * gross ~store"
+  expect rolled_out("engine", "0.2 * gross", more) == "0.2 * gross ~engine"
+}
