@@ -91,6 +91,11 @@
 - A metric that's only constants, or a lone column, can be named but is never substituted.
 - `--only` takes any metric, even one that's never substituted. If two metrics have one formula, its
   copies and notes are the first one's, so choosing just the second finds nothing.
+- Where a chain repeats a term, putting in just the chosen names can give a chosen metric a copy that
+  a full run wouldn't. It's named in the same run (rule 7). The notes and `accepted` lines are still
+  those of the report as it was.
+- Each run goes by the report as it then is. So where copies compete for a chain's terms, choosing the
+  metrics one by one can end differently from one full run, such as with a note in place of a name.
 - Arithmetic is taken to be exact, so `1` is `1.0`, and floating-point rounding is ignored.
 - A metric or an alias is defined once, above its uses. In `let a = a * 2`, the second is a column.
 - Names are ASCII letters, digits, `_` and `.`. Files are UTF-8.

@@ -16,6 +16,29 @@ pub fn apply(source: Str, commented_gaps: [Span], edits: [Edit]) -> Text {
   splice(source, final).into_text() else panic("an edit starts and ends between tokens")
 }
 
+// Returns where in the source each byte of `apply`'s text came from, and then where the source
+// ends. An edit's text comes from the edit's start, and the comments that follow it from its end.
+pub fn origins(source: Str, commented_gaps: [Span], edits: [Edit]) -> List<Size> {
+  require every i in 1..commented_gaps.size {
+    commented_gaps[i - 1].start <= commented_gaps[i].start
+  }
+
+  additions = merged(edits).map(change => Edit {
+    span: Span { start: change.span.end, end: change.span.end },
+    text: full_text(source, commented_gaps, change)[change.text.size..],
+  })
+
+  var found = List<Size>(), from: Size = 0
+  for change in in_text_order(edits + additions) {
+    for at in from..change.span.start { found.push(at) }
+    found.grow_by(change.text.size, change.span.start)
+    from = change.span.end
+  }
+
+  for at in from..=source.size { found.push(at) }
+  found
+}
+
 // The edits as they're spliced in.
 fn planned(source: Str, commented_gaps: [Span], edits: [Edit]) -> List<Edit> {
   proved require is_in_order(commented_gaps)

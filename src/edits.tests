@@ -22,3 +22,15 @@ test "a kept comment never swallows what follows it" {
   expect edited("a # 1\n + b + c", [("a # 1\n + b", "[x]")]) == "[x] # 1\n  + c"
   expect edited("a # 1\n+ b\n+ c + d", [(" # 1\n+ b", ""), ("\n+ c", "")]) == "a # 1\n + d"
 }
+
+test "each byte of the new text is traced to where it came from" {
+  source = "x-a#\n-b+y"
+  changes = [
+    Edit { span: Span { start: 3, end: 7 }, text: "" },
+    Edit { span: Span { start: 1, end: 2 }, text: "+" },
+    Edit { span: Span { start: 2, end: 3 }, text: "[m]" },
+  ]
+  gaps = lexer.commented_gaps(source, lexer.tokenize(source))
+  expect apply(source, gaps, changes) == "x+[m]#\n+y"
+  expect origins(source, gaps, changes) == [0, 1, 2, 2, 2, 7, 7, 7, 8, 9]
+}

@@ -1,5 +1,3 @@
-import ./lexer
-
 const metrics = """
   metric is_real = status = 'paid' and not is_test
   metric revenue = sum(amount where [is_real] over last 30 days)
@@ -499,4 +497,106 @@ test "another metric's copy isn't a near miss of the chosen one" {
   expect rolled_out("store", "0.05 * gross", more) == "0.05 * gross"
   expect rolled_out("store", "0.2 * gross", more) == "0.2 * gross ~store"
   expect rolled_out("engine", "0.2 * gross", more) == "0.2 * gross ~engine"
+}
+
+// Returns the report, with each finding's metric put in where it points.
+fn marked(source: Str, findings: [Finding]) -> Text {
+  var text = "{source}"
+  for finding in reverse findings { text.insert(finding.at, "<{finding.metric}>") }
+  text
+}
+
+test "a copy that only turns up once the chosen names are in is named in the same run" {
+  official = catalog.parse(
+    "metric left = (c * g(1)) * g(1) * c  metric other = g(1) * h(1) * g(1) * h(1)"
+      + " metric late = g(2) * c  metric costs = fees + taxes"
+  )
+  source = """
+    let a = fees # é
+      + taxes
+    let b = g(1) * c * h(1) * g(1) * h(1) * g(2) * g(1) * (c * g(1)) * c * [late]
+    let d = taxes + fees
+    """
+  only: List<Text> = ["left", "late", "costs"]
+  once = rewrite(official, source, only)
+  expect once.text == """
+    let a = [costs] # é
+    let b = g(1) * [left] * h(1) * g(1) * h(1) * [late] * [late]
+    let d = [costs]
+    """
+  expect marked(source, once.findings.filter(finding => finding.verdict is :exact(_))) == """
+    let a = <costs>fees # é
+      + taxes
+    let b = g(1) * <left>c * h(1) * g(1) * h(1) * <late>g(2) * g(1) * (c * g(1)) * c * [late]
+    let d = <costs>taxes + fees
+    """
+  expect make_pass(official, source, only).text != once.text
+  expect rewrite(official, once.text, only).text == once.text
+}
+
+test "with --only, a second run changes nothing where terms repeat" {
+  (more, formula, expected) = each(
+    (
+      """
+        metric m0 = 2 - 3 + (a > b)
+        metric m1 = a + (3 + (a > b)) + (2 - 2) + g(1)
+        metric pair = (a > b) + 3
+        metric m3 = g(1) + 2 + 2 + (a > b)
+        metric m4 = (a > b) + (a > b)
+        metric m5 = 3 + a
+        metric m6 = a + (a > b) + 3 - 2
+        accept 'r' = g(1) + a + 3
+        """,
+      "g(1) - a + a - 2 + (a > b) + (a > b) + 3 + 3 - a + 3",
+      "g(1) - a + a - 2 + [pair] + [pair] + 3 - a",
+    ),
+    (
+      """
+        metric m0 = h(1 + 1 + 1) and c and (a >= b)
+        metric m1 = g(1) and (a > b) and h(1 + 1 + 1)
+        metric m2 = (a > b) and 2 and g(1)
+        metric m3 = h(1 + 1 + 1) and g(1) and (a >= b) and 2
+        metric m4 = h(1) and g(1)
+        metric m5 = h(1 + 1 + 1) and 2 and h(1) and (a >= b)
+        metric pair = h(1 + 1 + 1) and (a > b)
+        accept 'r' = h(1) and d
+        """,
+      "(a > b) and h(1) and h(1 + 1 + 1) and 2 and g(1) and h(1 + 1 + 1) and d and (a > b)",
+      "[pair] and h(1) and 2 and g(1) and [pair] and d",
+    ),
+  )
+  official = catalog.parse(more)
+  source = "show 'x' = {formula}"
+  once = rewrite(official, source, ["pair"])
+  expect once.text == "show 'x' = {expected}"
+  expect make_pass(official, source, ["pair"]).text != once.text
+  expect rewrite(official, once.text, ["pair"]).text == once.text
+}
+
+// No drawn report has needed this, so the second pass is given a metric that the first didn't have.
+test "a name that a later pass takes in isn't reported" {
+  source = "let a = x-fees-taxes-rent let b = {each("fees + taxes", "fees # due\n + taxes")}"
+  first = make_pass(catalog.parse(metrics), source, [])
+  later = make_pass(catalog.parse("{metrics} metric all = x - [costs]"), first.text, [])
+  var findings = first.findings
+  add_replacements(edit findings, later, [
+    edits.origins(source, first.commented_gaps, first.changes),
+  ])
+  expect marked(source, findings) == source.replace("x-", "<all>x-").replace("b = ", "b = <costs>")
+}
+
+test "each turn of a rollout goes by the report as it then is" {
+  more = """
+    metric pair = f(1 + 1 + 1) + g(2 + 2 + 2)
+    metric first = f(1) + h(4 + 4 + 4) + k(5)
+    metric rival = f(1) + g(2 + 2 + 2) + h(4)
+    """
+  formula = "f(1) + h(4 + 4 + 4) + k(5) + f(1 + 1 + 1) + g(2 + 2 + 2) + h(4)"
+  expect substituted(formula, more) == "[first] + [pair] + h(4)"
+
+  // [rival] has now lost its copy, and has a near miss that holds all of [pair]'s.
+  after = rolled_out("first", formula, more)
+  expect after == "[first] + f(1 + 1 + 1) + g(2 + 2 + 2) + h(4)"
+  expect rolled_out("pair", after, more) == after
+  expect rolled_out("rival", after, more) == "{after} ~rival"
 }
