@@ -101,6 +101,12 @@ fn run(options: Options) -> u8 {
   claim never uses files except [files.read, save]
   claim if options.dry_run or options.check { save never called }
 
+  // No report is touched unless each chosen name is a metric's, and each is done with those
+  // choices.
+  claim before process(used, _, given, _) {
+    given.only == options.only and every name in options.only { used.has_metric(name) }
+  }
+
   // A check only passes if no report had a mistake, a change or a note.
   claim if options.check and result == 0 {
     all_were_clean() and not process failed _ and not reports_in failed _
@@ -181,9 +187,9 @@ fn reports_in(operand: cli.File) -> List<NamedFile> {
 fn is_hidden(path: Str) -> Bool { path.split('/').any(name => name.starts_with(".")) }
 
 fn process(official: Catalog, file: NamedFile, options: Options, edit tally: Tally) {
-  // It's this report that's saved, and it was rewritten with this catalog.
+  // It's this report that's saved, and it was rewritten with this catalog and these choices.
   claim before save(saved, _, _) { identical(saved, file) }
-  claim before rewrite.rewrite(used, _, _) { identical(used, official) }
+  claim before rewrite.rewrite(used, _, only) { identical(used, official) and only == options.only }
 
   // Whatever it finds is counted.
   claim tally.has_failed == old tally.has_failed and tally.found() >= (old tally).found()

@@ -23,13 +23,20 @@ pub fn rewrite(official: Catalog, source: Str, only: [Text] = []) -> Rewritten {
     original == source or (last edits.apply(_, _, _) returned edited and original == edited)
   }
 
+  // With `only`, no other metric's name is put in.
+  claim before edits.apply(_, _, changes) {
+    every change in changes { names_no_unchosen(change, only) }
+  }
+
   var pass = make_pass(official, source, only)
-  var findings = pass.findings, origins = List<List<Size>>()
-  applied = pass.applied
+  var findings = copy pass.findings, origins = List<List<Size>>()
+  applied = copy pass.applied
 
   // With just some of a chain's names in, its other terms may be shared out differently, and give a
   // chosen metric another copy. That's named now, so that a second run changes nothing.
   while pass.was_partial {
+    invariant findings.size > 0 or (pass.text == source and not pass.was_partial)
+
     origins.push(edits.origins(pass.source, pass.commented_gaps, pass.changes))
     pass = make_pass(official, pass.text, only) catch _ { panic("a substitution broke the report") }
     add_replacements(edit findings, pass, origins)
@@ -40,6 +47,10 @@ pub fn rewrite(official: Catalog, source: Str, only: [Text] = []) -> Rewritten {
   }
 
   Rewritten { text: pass.text, findings, applied }
+}
+
+spec fn names_no_unchosen(change: Edit, only: [Text]) -> Bool {
+  only.size == 0 or any metric in only { search.names_no_other(change, metric) }
 }
 
 // One search of `source`, and the `text` that its changes make of it.
@@ -54,6 +65,11 @@ data Pass {
 }
 
 fn make_pass(official: Catalog, source: Str, only: [Text]) -> Pass {
+  claim if succeeds and result.changes.size > 0 { has_copy(result.findings) }
+  claim if succeeds and result.changes.size == 0 {
+    result.text == source and not result.was_partial
+  }
+
   report = official.read_report(source)
 
   // Every metric competes, chosen or not, so that a chosen one can't take what belongs to another.
@@ -61,7 +77,7 @@ fn make_pass(official: Catalog, source: Str, only: [Text]) -> Pass {
   findings = found.filter(finding => is_chosen(finding.metric, only))
   var changes = List<Edit>()
   for done, finding in findings {
-    invariant done > 0 or changes.size == 0
+    invariant changes.size == 0 or has_copy(findings[..done])
 
     if finding.verdict is :exact(needed) { changes.extend(needed) }
   }
@@ -80,11 +96,19 @@ fn make_pass(official: Catalog, source: Str, only: [Text]) -> Pass {
   }
 }
 
+spec fn has_copy(findings: [Finding]) -> Bool {
+  any finding in findings { finding.verdict is :exact(_) }
+}
+
 fn is_chosen(metric: Text, only: [Text]) -> Bool { only.is_empty() or only.has(metric) }
 
 // Adds a later pass's replacements, in place of any earlier ones whose names they took in.
 // `origins` leads back through each earlier pass.
 fn add_replacements(edit findings: List<Finding>, later: Pass, origins: [List<Size>]) {
+  claim if old findings.size > 0 and (later.changes.size == 0 or has_copy(later.findings)) {
+    findings.size > 0
+  }
+
   for change in later.changes {
     first = traced(origins, change.span.start)
     last = traced(origins, change.span.end - 1)

@@ -21,8 +21,23 @@ pub type Verdict = exact(List<Edit>) | near(explanation: Text)
 // The catalog's `accept` statement with this number applies to the formula that starts at `at`.
 pub data Applied { at: Size, statement: Size }
 
+// The edit writes this metric's name, or no name at all.
+pub spec fn names_no_other(change: Edit, metric: Str) -> Bool {
+  change.text == "[{metric}]" or change.text == "-[{metric}]" or not change.text.has('[')
+}
+
+pub spec fn Finding.names_only_its_metric(self) -> Bool {
+  if @verdict is :exact(changes) {
+    every change in changes { names_no_other(change, @metric) }
+  } else {
+    true
+  }
+}
+
 // Returns both lists in the order of the text.
 pub fn find(official: Catalog, report: Report) -> (List<Finding>, List<Applied>) {
+  claim every finding in result.0 { finding.names_only_its_metric() }
+
   acceptances = Accepted.new(official.acceptances, report)
   var search = Search { official, acceptances, formulas: report.formulas }
   for piece in report.pieces { search.visit(piece, is_in_accepted: false) }
@@ -39,6 +54,7 @@ type Search {
   findings: List<Finding> = [],
   applied: List<Applied> = [],
 }
+  claim every finding in @findings { finding.names_only_its_metric() }
 
 fn Search.visit(edit self, piece: Piece, is_in_accepted: Bool, stands_alone: Bool = false) {
   accepted_by = @acceptances.statement_for(piece)
@@ -440,6 +456,8 @@ fn Selection.precedence(self) -> (i128, Bool, Bool) {
 // The name takes the place of the first selected term. The others go, each with its operator.
 fn Selection.edits(self, terms: [Term]) -> List<Edit> {
   proved require normalize.is_in_order(terms)
+
+  claim every change in result { names_no_other(change, @pattern.metric) }
 
   // No edit reaches outside the chain, or into a term that isn't selected, or its operator.
   claim every change in result {
