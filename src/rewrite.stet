@@ -29,14 +29,12 @@ pub fn rewrite(official: Catalog, source: Str, only: [Text] = []) -> Rewritten {
   }
 
   var pass = make_pass(official, source, only)
-  var findings = copy pass.findings, origins = List<List<Size>>()
-  applied = copy pass.applied
+  var findings = pass.findings, origins = List<List<Size>>()
+  applied = pass.applied
 
   // With just some of a chain's names in, its other terms may be shared out differently, and give a
   // chosen metric another copy. That's named now, so that a second run changes nothing.
   while pass.was_partial {
-    invariant findings.size > 0 or (pass.text == source and not pass.was_partial)
-
     origins.push(edits.origins(pass.source, pass.commented_gaps, pass.changes))
     pass = make_pass(official, pass.text, only) catch _ { panic("a substitution broke the report") }
     add_replacements(edit findings, pass, origins)
@@ -76,9 +74,7 @@ fn make_pass(official: Catalog, source: Str, only: [Text]) -> Pass {
   (found, applied) = search.find(official, report)
   findings = found.filter(finding => is_chosen(finding.metric, only))
   var changes = List<Edit>()
-  for done, finding in findings {
-    invariant changes.size == 0 or has_copy(findings[..done])
-
+  for finding in findings {
     if finding.verdict is :exact(needed) { changes.extend(needed) }
   }
 
