@@ -20,6 +20,13 @@ awk 'BEGIN {
   }
 }'
 
+# One owner's turn, and then a check for a metric whose copies are all inside larger matches.
+cp -r reports rollout
+"$PROGRAM" --catalog metrics --only each7 rollout > out
+grep -qx '34 replacements and 34 notes in 900 reports' out
+"$PROGRAM" --catalog metrics --check --only total7 rollout > out
+grep -qx '0 replacements and 0 notes in 900 reports (check: nothing was written)' out
+
 "$PROGRAM" --catalog metrics reports > out
 grep -qx '9,000 replacements and 9,000 notes in 900 reports' out
 "$PROGRAM" --catalog metrics reports > out
@@ -29,6 +36,12 @@ echo 'metric costs = fees + taxes' > metrics
 awk 'BEGIN { print "let x = 1"; for (n = 0; n < 3000; n++) print "+ taxes + y" n " + fees" }' > long
 "$PROGRAM" --catalog metrics long > out
 grep -qx '3,000 replacements and 0 notes in 1 report' out
+
+echo 'metric net = gross - refunds' >> metrics
+awk 'BEGIN { print "let x = 1"; for (n = 0; n < 1500; n++) print "+ taxes - refunds + fees + gross" }' > long
+"$PROGRAM" --catalog metrics --only net long > out
+grep -qx '1,500 replacements and 0 notes in 1 report' out
+test "$(grep -cxF '+ taxes + [net] + fees' long)" = 1500
 
 # Two lists of ids that have nothing to do with each other.
 echo "metric testers = player in ($(seq -s , 1 2000))" > metrics
