@@ -4,7 +4,7 @@
 
 - **Should `--only revenue` name a copy of it inside another metric's copy or near miss?** It
   doesn't, since the largest match wins (rule 3) and a near miss is left whole (rule 5). So
-  `--check --only revenue` can pass while such a copy is there, until the other metric's turn.
+  `--check --only revenue` can pass while such a copy is there.
 
 ## Rules that must always hold
 

@@ -27,6 +27,20 @@ diff to that. It exits with 3 if there's any replacement or note, unless 1 or 2 
 To freeze a report, make it read-only (`chmod a-w`). It's then never changed, even by root. If it
 needs a change, it counts as a report that couldn't be saved, except in a dry run or a check.
 
+## Rolling out one metric at a time
+
+    tmp/main --catalog example/official.metrics --only revenue --dry-run example
+
+`--only NAME` puts in just that metric's name, and prints just the notes about it. Give it several
+times to choose several metrics. NAME has no brackets, and its case counts. One that isn't a metric
+is a bad command line, and no report is touched.
+
+The summary, the diff and `--check` go by just those replacements and notes. Reports may still use
+any metric's name, and `--list-accepted` prints the same lines as it does without `--only`.
+
+The other metrics still keep what's theirs. A copy of [revenue] that's part of a copy or a near miss
+of [revenue_per_player] is left as it is, since a full run wouldn't make it `[revenue]` either.
+
 ## The files
 
 A catalog has `metric`, `let` and `accept` statements, and a report has `title`, `let` and `show`.
@@ -109,7 +123,11 @@ use of an alias. So before you delete an unused statement, make sure that the ru
 **Proved**, with where each proof stops
 - A dry run or a check writes no file.
 - A check exits with 0 only if every report that it found was read, and its rewrite changed nothing
-  and had no note. Finding the reports, and that a clean check does exit with 0, are only tested.
+  and had no note. With `--only`, that's the rewrite for the chosen metrics. Finding the reports, and
+  that a clean check does exit with 0, are only tested.
+- With `--only`, no edit writes the name of a metric that wasn't chosen, and no report is touched
+  unless the catalog has each chosen name. Which copies and notes the chosen metrics get, and that
+  the `accepted` lines stay the same, are only tested.
 - The acceptances that are picked for a report have no `in`, or name one of its titles. Reading the
   titles, that none is missed, and what the search does with them are only tested.
 - The only write is to replace a whole file with the rewrite of the bytes that were read from that
@@ -119,7 +137,8 @@ use of an alias. So before you delete an unused statement, make sure that the ru
 - The new text has every byte outside the edits, in order. All that it adds is their texts, in
   order, and the comments inside them, less any blanks after the last. A space may stand in for a
   deletion. That this step is handed the right edits and all of the comments, that each text lands in
-  its own edit's place, and that a kept comment still ends its line, are only tested.
+  its own edit's place, and that a kept comment still ends its line, are only tested. With `--only`,
+  the new text may be edited again before it's saved, and this holds for each round.
 - A parsed formula's span runs from its first token to its last. The edits for a copy among other
   terms stay inside that sum, product or filter, and touch no other term or its operator. Where a
   token or a comment begins and ends, and the edit for a whole copy, are only tested.
@@ -148,7 +167,7 @@ those.
 - The notes on near misses, by making each kind of change inside generated metrics.
 - That an acceptance hides just the near misses within it, and which places are listed, on generated
   chains. Chains that repeat or group their terms only have examples.
-- That a second run changes nothing.
+- That a second run with the same options changes nothing.
 - That metrics with hundreds of terms take seconds at most. Fitting groups of terms together can
   still take exponential time, as with a 33-term metric and a sum of all its pairs in parentheses.
 - That a crash, a power cut or a failing disk leaves a report either old or new.
