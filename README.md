@@ -120,35 +120,45 @@ use of an alias. So before you delete an unused statement, make sure that the ru
 
 ## How far you can trust it
 
-**Proved**, with where each proof stops
+**Proved**, with where each proof stops. No proof says that the search finds the right copies and
+near misses, so a check can pass on a report that has one. REVIEWS.md lists some that it misses.
+
+Your files
 - A dry run or a check writes no file.
-- A check exits with 0 only if every report that it found was read, and its rewrite changed nothing
-  and had no note. With `--only`, that's the rewrite for the chosen metrics. Finding the reports, and
-  that a clean check does exit with 0, are only tested.
-- With `--only`, no edit writes the name of a metric that wasn't chosen, and no report is touched
-  unless the catalog has each chosen name. Which copies and notes the chosen metrics get, and that
-  the `accepted` lines stay the same, are only tested.
-- The acceptances that are picked for a report have no `in`, or name one of its titles. Reading the
-  titles, that none is missed, and what the search does with them are only tested.
-- The only write is to replace a whole file with the rewrite of the bytes that were read from that
-  same file, so a report with a mistake is never saved. The replacing itself is the library's.
-- A file isn't replaced if its mode, read just before the save, lets nobody write it. That the other
-  reports are saved is only tested.
-- The new text has every byte outside the edits, in order. All that it adds is their texts, in
-  order, and the comments inside them, less any blanks after the last. A space may stand in for a
-  deletion. That this step is handed the right edits and all of the comments, that each text lands in
-  its own edit's place, and that a kept comment still ends its line, are only tested. With `--only`,
-  the new text may be edited again before it's saved, and this holds for each round.
-- A parsed formula's span runs from its first token to its last. The edits for a copy among other
-  terms stay inside that sum, product or filter, and touch no other term or its operator. Where a
-  token or a comment begins and ends, and the edit for a whole copy, are only tested.
+- The only write is to replace a whole report with the rewrite of what was read from that same file.
+  A report that can't be parsed is never saved. The replacing itself is the library's.
+- A report isn't replaced if its mode, read just before the save, lets nobody write it. That the
+  other reports are saved is only tested.
+
+Checking, choosing and accepting
+- A check never exits with 0 after it has failed to list a folder or to read or parse a report, or
+  has found a change or a note. With `--only`, that's one for a chosen metric. That it looks at every
+  report, and that a clean check does exit with 0, are only tested.
+- With `--only`, no other metric's name is put in, and no report is touched if a chosen name is
+  unknown. That an alias's name counts as unknown, and that the `accepted` lines stay the same, are
+  only tested.
+- An acceptance with `in` is picked only for a report that has one of its titles. Reading the titles,
+  that no acceptance is missed, and which notes it then hides are only tested.
+
+Your text
+- Every byte outside the edits is kept, in order. Nothing is added but the edits' new text, the
+  comments that were inside them, and a space where something was deleted. Choosing the edits,
+  finding the comments, putting each new text in its own place, and ending a kept comment's line are
+  only tested. With `--only` there may be several rounds of edits, and this holds for each.
+- A formula's place in the text runs from its first word or symbol to its last. Where those begin
+  and end, and that a whole copy's edit covers just that place, are only tested.
+- Replacing some terms of a sum, product or filter touches nothing outside it, and none of its other
+  terms or their operators.
+
+What counts as the same formula
 - A comparison, `is null`, `is not null`, `in` or `not in` holds for the same rows once it's
-  normalized, with nulls as in SQL, given its operands' values. A call keeps its function, its window
-  and each condition of its normalized filter. Reading operators and windows, and passing a
-  comparison its operands in the order that they were written, are only tested.
+  normalized, with nulls as in SQL, given its operands' values. Reading its operator, and its operands
+  in the order that they were written, is only tested.
+- A call keeps its function, its window and each condition of its normalized filter. Reading the
+  window and keeping the arguments are only tested.
 - Sorting terms, and putting groups of them together, loses and repeats none. The rules for signs,
-  division, `and`, `or`, `not` and a call's arguments are only tested, as is expanding names.
-- Formulas are compared by number, and two different normalized formulas never get the same one.
+  division, `and`, `or` and `not` are only tested, as is expanding names.
+- Two formulas that differ once they're normalized never compare as equal.
 
 **Checked on every run.** Before a report is saved, its new text is parsed and expanded again, and
 each formula has to equal the original once normalized. If one didn't, or two edits overlapped, the
@@ -159,8 +169,8 @@ those.
 - That parsing and normalizing keep a formula's value. Generated formulas with every operator and
   window are worked out by an evaluator that shares no code with the program. Tables of filters,
   windows and kinds of division are also tried against each other, in every pair.
-- That no copy is missed and the largest wins. Chains of up to seven terms are compared with a model
-  that tries every set of terms.
+- Which copies are found, and that the largest wins. Chains of up to seven terms are compared with a
+  model that tries every set of terms.
 - That no near miss takes part of a copy, on generated chains where the two overlap. Chains that
   repeat a term only have examples.
 - That the right bytes are replaced, on generated reports whose every byte is known in advance.
