@@ -1,5 +1,107 @@
 # Reviews
 
+## 2027-01-08, of 3b79b98
+
+This is a second review of the same code, so the four bugs of the review below are still there. I
+found six more. The first lets a check pass when it shouldn't. I saw no report damaged, no wrong
+replacement and no panic.
+
+### What I tried
+- 110,000 generated near misses and 250,000 planted copies, by themselves and inside longer
+  formulas, to see that each is reported. Parts of the copies were moved into aliases.
+- 118,000 chains with competing metrics and acceptances. I compared the findings for three orders
+  of the terms, and the first run's notes with the second's.
+- About 200 formulas by hand, reading whether each note is true and tells me what differs.
+- Catalogs of up to 300 metrics that look alike, all used in one formula.
+- Access lists and extended attributes (kept), a save that hits the file size limit (the report is
+  left whole), 3,000 reports with 256 file descriptors, and pipes and broken links in a folder.
+
+### Bugs, worst first
+
+**1. A near miss loses its note if its constant is in an alias or parentheses, and a term is added.**
+
+    metric arpu = revenue / players
+
+    let dollars = revenue / 100
+    show "x" = dollars / players * fx
+
+It should be noted for its extra constant. The name can't be put in, and NOTES.md says that such a
+formula is then left with a note. It gets that note without `* fx`, and so does
+`(revenue - 100) / players * fx`. But there's no finding, and `--check` exits with 0. These are
+missed too, though each is noted without its last term:
+
+| Metric | Report |
+|-|-|
+| `revenue / players` | `(100 * revenue) / players / days` |
+| `gross - refunds` | `gross - (refunds + 500) + ads` |
+| `gross - fees - taxes` | `gross - 2 * (fees + taxes) + ads` |
+
+**2. A run with no notes can write a report that then fails the check.**
+
+    metric payer = paid and not is_test
+    metric eu_player = eu and not is_test
+
+    show "x" = count(where paid and eu and not is_test)
+
+A run makes it `count(where [payer] and eu)`, and prints `1 replacement and 0 notes`. So a check
+straight afterwards should pass, or else that run should have printed the note. The check exits with
+3, and says of the program's own text that it's ``almost [eu_player], but it has the extra filter
+`paid` ``. NOTES.md lets the name stay in such a case, but not the run keep quiet (rule 5).
+
+**3. A metric's own name is noted as a near miss, if that metric is a lone column.**
+
+    metric payer = is_payer
+    metric real_payer = [payer] and not is_test
+
+    show "x" = count(where [payer])
+
+There should be no note, since NOTES.md says that a term that is itself a metric is never a near miss.
+There's none if [payer] is `spend > 0`. But it prints ``this is almost [real_payer], but it lacks the
+filter `not is_test` ``, and `--check` exits with 3.
+
+**4. The note on a long comparison that faces the wrong way shows no difference.** Add these two
+metrics to example/official.metrics:
+
+    metric weekly = sum(amount where real_purchase over last 7 days) / count_distinct(player_id over last 7 days)
+    metric growing = [weekly] > [revenue_per_player]
+
+    show "x" = [weekly] < [revenue_per_player]
+
+SPEC.md calls for a note that explains the difference. It prints ``this is almost [growing], but it
+filters on `… < …` instead of `… < …` ``. With `<=` and with `>=`, which are nearly opposites, the
+notes are the same as each other.
+
+**5. Whether a copy beside a near miss gets its name depends on the order of terms.**
+
+    metric gross = sum(iap) + sum(ads)
+    metric total = [gross] + sum(subs)
+
+    show "x" = sum(iap) + sum(ads) + sum(ads where eu) + sum(subs where eu)
+    show "y" = sum(iap) + sum(ads where eu) + sum(ads) + sum(subs where eu)
+
+Both should get the same findings, since SPEC.md says that reordered terms are seen through. Both are
+noted as almost [total]. But the first stays as it is, and the second becomes
+`[gross] + sum(ads where eu) + sum(subs where eu)`.
+
+**6. A total of a few hundred metrics that look alike takes two minutes.** For N from 0 to 299, the
+catalog has this line, and the report has one `show` that joins all 300 formulas with `+` (18 KB):
+
+    metric netN = sum(amount where game = N) - sum(refund where game = N)
+
+These are plain copies, with no groups to fit together, so seconds should do. The answer is right,
+but `--check` takes 113 seconds. With 200 games it takes 22, and with 100 it takes 1.6.
+
+### For the owner to decide
+- **Should a comment follow its term?** With `metric costs = fees + taxes`, the three lines `fees`,
+  `+ bonus` and `+ taxes  # includes VAT` become `[costs]` and `+ bonus  # includes VAT`. The comment
+  is kept, but now it seems to be about the bonus.
+- **Should `or` in place of `and` be noted?** `sum(a where paid or not is_test)` passes a check for
+  `sum(a where paid and not is_test)`.
+- **Should a changed condition inside a call's arguments be noted?** `sum(if(is_test, a, 0))` passes
+  a check for `sum(if(not is_test, a, 0))`, though `and eu` there is noted as an extra filter.
+- **Should a second `--catalog` be refused?** `-c first -c second` ignores the first in silence, so a
+  check passes on a copy of one of its metrics.
+
 ## 2027-01-08, of 58e3607
 
 I found four bugs. In each, a copy or a near miss goes unreported, so `--check` passes when it
