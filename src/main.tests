@@ -734,3 +734,49 @@ test "a read-only report that only other metrics would change isn't a failure" w
 test "the help describes --only" with scenarios {
   with_tool(() => { expect run_command("--help").stdout.contains("--only NAME") })
 }
+
+// Checks this report, whose name is `a`, against this catalog.
+fn check_on(metrics: Str, report: Str) -> CommandResult {
+  write_file("metrics", metrics)
+  write_file("a", report)
+  result = run_command("-c metrics --check a")
+  expect read_file("a") == report
+  result
+}
+
+test "an `or` that's appended to several conditions is one changed filter" with scenarios {
+  with_tool(() => {
+    report = """
+      show "Promo" = sum(amount where status = 'paid' and not is_test or is_promo over last 30 days)
+      show "Each" = sum(amount where is_promo or (not is_test and status = 'paid') over last 30 days) / {players}
+      show "Weekly" = sum(amount where status = 'paid' and not is_test or is_promo over last 7 days)
+      """
+    real = "status = 'paid' and not is_test"
+    stdout = """
+      a:1:16: note: this is almost [revenue], but it filters on `{real} or is_promo` instead of `{real}`
+      a:2:15: note: this is almost [arpu], but it filters on `{real} or is_promo` instead of `{real}`
+      0 replacements and 2 notes in 1 report{checked}
+      """
+    expect check_on(store, report) == CommandResult { exit_code: 3, stdout }
+  })
+}
+
+test "so is a missing `or`, and a filter's name still goes beside an extra one" with scenarios {
+  with_tool(() => {
+    metrics = """
+      metric sales = sum(amount where (paid and not is_test) or promo)
+      metric whale = spend > 1000 and verified
+      """
+    report = """
+      show "No promos" = sum(amount where not is_test and paid)
+      show "Two away" = sum(amount where not is_test and paid and eu)
+      show "Invited" = count(where verified and spend > 1000 or invited)
+      """
+    stdout = """
+      a:1:20: note: this is almost [sales], but it filters on `paid and not is_test` instead of `paid and not is_test or promo`
+      a:3:30: replaced with [whale]
+      1 replacement and 1 note in 1 report{checked}
+      """
+    expect check_on(metrics, report) == CommandResult { exit_code: 3, stdout }
+  })
+}
