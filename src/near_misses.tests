@@ -283,3 +283,42 @@ test "factors that divide differently get the same note alone and among others" 
     }
   }
 }
+
+// The formulas that a note on a changed filter quotes, each as its value.
+fn quoted_filters(note: Str) -> List<Int> {
+  ["it filters on ", found, " instead of ", official, ""] = note.split('`').list() else return []
+  [reference.value(found), reference.value(official)]
+}
+
+test "alternatives to any of a filter's conditions are one changed filter, either way round" (
+  seed: u64,
+) {
+  var rng = random.new(seed), conditions: List<Text> = ["q > 5", real, known, "( t OR u )", "v"]
+  strangers: List<Text> = ["x", "y"]
+  for count in 2..=conditions.size {
+    rng.shuffle(edit conditions)
+    group_size = rng.between(2, count)
+    group = conditions[..group_size].join(" AND ")
+    either = "{group} OR {samples.pick(edit rng, ["p1", "p1 OR p2", "p1 AND p2"])}"
+
+    // Now and then, one of the group is also required by itself.
+    var rest = copy conditions[group_size..count]
+    if group_size > 2 and not rest.is_empty() and rng.chance(0.5) { rest.push(conditions[0]) }
+
+    var uses: List<Text> = ["SUM ( p WHERE _ )", "SUM ( p WHERE _ ) / COUNT ( WHERE _ )"]
+    if not rest.is_empty() { uses.append(["_", "IF ( _ , 1 , 0 )"]) }
+    for use in uses {
+      for (ours, theirs) in [(either, group), (group, either)] {
+        company = strangers.first_items(if use == "_" { rng.below(3) } else { 0 })
+        [found, official] = [(ours, rest + company), (theirs, rest)].map(((changed, others)) => {
+          var terms = others + [if changed == either { "( {either} )" } else { group }]
+          rng.shuffle(edit terms)
+          Idea.atom(use.replace("_", terms.join(" AND ")))
+        }) else panic("two formulas")
+
+        expect notes(edit rng, official, found).map(note => quoted_filters(note))
+          == [[reference.value(ours), reference.value(theirs)]]
+      }
+    }
+  }
+}
