@@ -67,6 +67,8 @@
   common, or must compare the same things, as `spend >= 1000` and `spend > 1000` do. A missing or
   wholly different condition is only noted for a whole `and` or `or`. By itself, `is not null` isn't
   almost `is null`, and `not in` or `=` isn't almost `in`.
+- Alternatives that are added to several conditions together, or missing from them, are one changed
+  filter: `a and b or c` instead of `a and b`. Where a filter metric's name fits, it's put in.
 - An accepted formula is recognized with its signs flipped wherever a copy would be, as in
   `-0.25 * [revenue]` and `x - fees - taxes - 600`. A minus sign outside parentheses isn't part of it.
 - Different accepted formulas may share terms, and then each applies. One that only overlaps a noted

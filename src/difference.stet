@@ -250,12 +250,57 @@ fn Comparer.between_conditions(edit self, chain: Chain, found: Bag, official: Ba
     ([], [missing]) if chain is :any_of => :one([:missing_alternative(missing.formula)])
     ([extra], []) => :one([:extra_filter(extra.formula)])
     ([], [missing]) => :one([:missing_filter(missing.formula)])
-    ([extra], [missing]) => Distance.of(
-      [Difference.filter(extra.formula, missing.formula)]
-        + @readings(extra.formula, missing.formula)
-    )
-    else => @between_bags(found, official)
+    ([extra], [missing]) => @changed_filter(extra.formula, missing.formula)
+    else => {
+      distance = @between_bags(found, official)
+      if distance is :far and chain is :all_of {
+        @by_alternatives(found, official)
+      } else {
+        distance
+      }
+    }
   }
+}
+
+fn Comparer.changed_filter(edit self, found: Formula, official: Formula) -> Distance {
+  :one([Difference.filter(found, official)] + @readings(found, official))
+}
+
+// One side may have `a and b or c` where the other has the two conditions `a` and `b`.
+fn Comparer.by_alternatives(edit self, found: Bag, official: Bag) -> Distance {
+  pairs = @widened(found, official)
+    else @widened(official, found)?.map(((either, group)) => (group, either))
+    else return :far
+
+  var distance = Distance.same
+  for (ours, theirs) in pairs { distance = distance.plus(@changed_filter(ours, theirs)) }
+  distance
+}
+
+// Pairs each condition that only `wider` has with the alternative in it that `narrower` has in its
+// place. Returns none if that isn't all that sets the two apart.
+fn Comparer.widened(self, wider: Bag, narrower: Bag) -> List<(Formula, Formula)>? {
+  var lacking = narrower.without(wider), pairs = List<(Formula, Formula)>()
+  for either in wider.without(narrower).formulas() {
+    group = try @alternatives(either)
+      .filter(each => narrower.has_all(@conditions(each)))
+      .min_by(each => lacking.without(@conditions(each)).size())
+    if wider.has_all(@conditions(group)) { return none }
+
+    lacking = lacking.without(@conditions(group))
+    pairs.push((either, group))
+  }
+
+  if lacking.is_empty() { pairs } else { none }
+}
+
+// It's empty unless the condition is an `or`.
+fn Comparer.alternatives(self, condition: Formula) -> List<Formula> {
+  if @formulas.node(condition) is :chain(:any_of, all) { all.formulas() } else { [] }
+}
+
+fn Comparer.conditions(self, filter: Formula) -> Bag {
+  algebra.own_terms(@formulas, :all_of, filter)
 }
 
 // Unless a constant is extra or missing, the terms that the two don't share have to pair off, with
@@ -364,17 +409,58 @@ fn Comparer.quotients(self, node: Node) -> List<Quotient> {
   }
 }
 
-// A metric's factors, with one of its quotients written as `/` in place of a call, or the reverse.
-pub data Redivided { part: Part, difference: Difference }
+// A metric's terms as they'd be with a difference that changes how many there are.
+pub data Variant { part: Part, difference: Difference }
 
-// Returns each such product that the offers might have. `corrected` can't find these, since it
-// swaps one factor for another, and `a / b` is two where `div(a, b)` is one.
-pub fn Comparer.redivided(self, official: Part, offers: [Offer]) -> List<Redivided> {
-  var ways = List<Redivided>()
+// Returns each variant that the offers might have. `corrected` can't find these, since it swaps one
+// term for another, and `a / b` is two where `div(a, b)` is one.
+pub fn Comparer.variants(self, chain: Chain, official: Part, offers: [Offer]) -> List<Variant> {
+  match chain {
+    :product => @redivided(official, offers)
+    :all_of => @with_other_alternatives(official, offers)
+    :sum | :any_of => []
+  }
+}
+
+// Several of the conditions have gained alternatives, or have lost them.
+fn Comparer.with_other_alternatives(self, official: Part, offers: [Offer]) -> List<Variant> {
+  var ways = List<Variant>()
+  for either in official.terms.formulas() {
+    for group in @groups_in(either) {
+      part = swapped(official, Bag.single(either), @conditions(group))
+      ways.push(Variant { part, difference: :filter(group, either) })
+    }
+  }
+
+  for either in Set.of(offers.flat_map(offer => offer.part.terms.formulas())) {
+    for group in @groups_in(either) {
+      if official.terms.has(either) or not official.terms.has_all(@conditions(group)) { continue }
+
+      part = swapped(official, @conditions(group), Bag.single(either))
+      ways.push(Variant { part, difference: :filter(either, group) })
+    }
+  }
+
+  ways
+}
+
+// The alternatives that have several conditions.
+fn Comparer.groups_in(self, condition: Formula) -> List<Formula> {
+  @alternatives(condition).filter(each => @formulas.node(each) is :chain(:all_of, _))
+}
+
+fn swapped(filter: Part, removed: Bag, take added: Bag) -> Part {
+  conditions = Part { terms: filter.terms.without(removed).without(added), is_negative: false }
+  conditions.times(Part { terms: added, is_negative: false })
+}
+
+// One of the quotients is written as `/` in place of a call, or the reverse.
+fn Comparer.redivided(self, official: Part, offers: [Offer]) -> List<Variant> {
+  var ways = List<Variant>()
   for entry in official.terms.entries {
     (kind, factors) = @with_slash(entry.formula) else continue
     part = official.without(Part.single(entry.formula)).times(factors)
-    ways.push(Redivided { part, difference: :division(:exact, kind) })
+    ways.push(Variant { part, difference: :division(:exact, kind) })
   }
 
   for offer in offers {
@@ -383,7 +469,7 @@ pub fn Comparer.redivided(self, official: Part, offers: [Offer]) -> List<Redivid
       if not official.terms.has_all(factors.terms) { continue }
 
       part = official.without(factors).times(Part.single(entry.formula))
-      ways.push_unique(Redivided { part, difference: :division(kind, :exact) })
+      ways.push_unique(Variant { part, difference: :division(kind, :exact) })
     }
   }
 

@@ -284,6 +284,22 @@ test "an `or` may lack an alternative, or have another" {
     == ["both: it has the extra alternative `x`"]
 }
 
+test "the same alternative to two groups of conditions is one difference" {
+  metric = "metric m = f(where a and b and c and d)"
+  expect notes("f(where (a and b or x) and (c and d or x))", metric)
+    == ["m: it has the extra alternative `x`"]
+  expect notes(
+    each("f(where (a and b or x) and (c and d or y))", "f(where a and b and c or x)"),
+    metric,
+  ) == []
+}
+
+test "alternatives to all of a filter metric go beside its name" {
+  use = each("_ or x", "_ or x or y", "(_ or x) and y", "(_ or x) and level >= 10")
+  expect substituted(use.replace("_", "spend > 1000 and not is_test and level >= 10"), whale)
+    == use.replace("_", "[whale]")
+}
+
 test "a lone condition lacks a filter only where it's all of a `where` or a `show`" {
   lacking: List<Text> = ["is_real: it lacks the filter `not is_test`"]
   expect notes(each("count(where status = 'paid')", "count(where (status = 'paid'))")) == lacking

@@ -6,7 +6,7 @@ import ./algebra
 import ./bag { Bag }
 import ./catalog { Catalog, Pattern, Report }
 import ./cover { Offer, Part }
-import ./difference { Comparer, Difference }
+import ./difference { Comparer, Difference, Variant }
 import ./edits { Edit }
 import ./lexer { Span }
 import ./normalize { Piece, Term }
@@ -133,10 +133,14 @@ fn Search.is_near_miss(self, piece: Piece, metric: Formula, stands_alone: Bool) 
 fn Search.builds_on(self, piece: Piece, metric: Formula) -> Bool {
   :chain(chain, terms) = piece.form else return false
   wanted = Part.of(@formulas, algebra.own_terms(@formulas, chain, metric))
-  terms.any(term => term.adds.has_all(wanted.terms))
+  terms.any(term => term.adds.has_all(wanted.terms) or @is_alternative(metric, term))
     or [false, true].any(
       is_negative => cover.find(chain, Part { ..wanted, is_negative }, @offers(terms)) is not none
     )
+}
+
+fn Search.is_alternative(self, metric: Formula, term: Term) -> Bool {
+  @formulas.node(term.piece.formula) is :chain(:any_of, alternatives) and alternatives.has(metric)
 }
 
 fn Search.offers(self, terms: [Term]) -> List<Offer> {
@@ -309,9 +313,18 @@ fn Search.select(self, pattern: Pattern, edit round: Round) -> Selection? {
 
   wanted = pattern.part.terms
   var comparer = Comparer.new(@formulas)
-  quotients = other_quotients(comparer, pattern, round)
-  for difference in @differences(edit comparer, wanted, free, quotients) {
-    var found = quotients.filter(each => each.difference == difference).map(each => each.positions)
+
+  // By itself, `-a / b` isn't a near miss of `div(a, b)`, so it isn't among more factors either.
+  variants: List<Variant> = if pattern.is_negated {
+    []
+  } else {
+    comparer.variants(pattern.chain, pattern.part, free)
+  }
+
+  for difference in @differences(edit comparer, wanted, free, variants) {
+    var found = variants
+      .filter(variant => variant.difference == difference)
+      .filter_map(variant => @find_variant(pattern, variant, round))
     swapped = accepted.find_unaccepted(
       round.places,
       pattern.chain,
@@ -372,23 +385,16 @@ fn Search.select_copy(self, pattern: Pattern, term_count: Size, free: [Offer]) -
   @selection(pattern, term_count, free, positions, none)
 }
 
-// Some of a product's factors that would match a pattern, but for the kind of division.
-data Quotient { positions: List<Size>, difference: Difference }
-
-fn other_quotients(comparer: Comparer, pattern: Pattern, round: Round) -> List<Quotient> {
-  // By itself, `-a / b` isn't a near miss of `div(a, b)`, so it isn't among more factors either.
-  if pattern.chain is not :product or pattern.is_negated { return [] }
-
-  comparer.redivided(pattern.part, round.free).filter_map(way => {
-    positions = try accepted.find_unaccepted(
-      round.places,
-      :product,
-      way.part,
-      round.free,
-      offers => copy offers,
-    )
-    Quotient { positions, difference: way.difference }
-  })
+// Returns the positions of some free terms that make up the variant, and aren't accepted.
+fn Search.find_variant(self, pattern: Pattern, variant: Variant, round: Round) -> List<Size>? {
+  positions = try accepted.find_unaccepted(
+    round.places,
+    pattern.chain,
+    variant.part,
+    round.free,
+    all => copy all,
+  )
+  if pattern.chain.is_filter() { @trimmed(round, round.free, positions) } else { positions }
 }
 
 // Returns each difference that may be all that keeps the free terms from matching, the largest
@@ -399,7 +405,7 @@ fn Search.differences(
   edit comparer: Comparer,
   wanted: Bag,
   free: [Offer],
-  quotients: [Quotient],
+  variants: [Variant],
 ) -> List<Difference> {
   var supply = Map<Formula, i128>()
   length = wanted.size()
@@ -412,14 +418,13 @@ fn Search.differences(
   lacking = wanted.formulas().filter(term => (supply.get(term) else 0) < wanted.count(term))
 
   // If every term is there, but in groups that don't fit together, any of them may be the one.
-  var differences = if lacking.is_empty() {
-    Set.of(wanted.formulas().flat_map(term => comparer.shared_differences(spare, [term]))).keys()
+  swaps = if lacking.is_empty() {
+    wanted.formulas().flat_map(term => comparer.shared_differences(spare, [term]))
   } else {
     comparer.shared_differences(spare, lacking)
   }
 
-  for quotient in quotients { differences.push_unique(quotient.difference) }
-
+  differences = Set.of(swaps + variants.map(variant => variant.difference))
   ranked = differences.map(each => (-each.growth(@formulas), each.explain(@formulas), each))
   ranked.sorted_by(each => (each.0, each.1[..])).map(each => each.2)
 }
