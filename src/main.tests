@@ -780,3 +780,18 @@ test "so is a missing `or`, and a filter's name still goes beside an extra one" 
     expect check_on(metrics, report) == CommandResult { exit_code: 3, stdout }
   })
 }
+
+test "a second catalog is a bad command line" with scenarios {
+  with_tool(() => {
+    report = "show \"Spent\" = taxes + fees\nshow \"Players\" = count_distinct(player_id)\n"
+    write_file("finance", "metric costs = fees + taxes\n")
+    write_file("games", "metric players = count_distinct(player_id)\n")
+    write_file("a", report)
+    result = run_command("-c finance --catalog games a")
+    expect result.exit_code == 2 and result.stdout == "" and result.stderr.contains("--catalog")
+    expect run_command("-c games --check a") == CommandResult {
+      exit_code: 3,
+      stdout: "a:2:18: replaced with [players]\n1 replacement and 0 notes in 1 report{checked}",
+    }
+  })
+}
