@@ -20,6 +20,7 @@ That prints these findings, and then the changes as a diff:
 **Without `--dry-run`, the reports are changed in place.** Name any number of reports, or folders to
 search for `*.report`. The exit code is 0 if all went well, notes or not. It's 1 if a report couldn't
 be read, parsed or saved (the others are still done), and 2 for a bad catalog or command line.
+A run has just one catalog, so giving `--catalog` or `-c` more than once is a bad command line.
 
 `--check` is for a nightly job. It prints the findings and writes nothing, and `--dry-run` adds the
 diff to that. It exits with 3 if there's any replacement or note, unless 1 or 2 applies.

@@ -93,7 +93,7 @@ spec fn Tally.misses_nothing(self) -> Bool {
 }
 
 fn main() -> u8 {
-  options = cli.read<Options>("submetric") catch e { return cli.report(e) }
+  options = cli.read<Options>("submetric", reject_repeats: true) catch e { return cli.report(e) }
   run(options)
 }
 

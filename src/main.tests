@@ -795,3 +795,22 @@ test "a second catalog is a bad command line" with scenarios {
     }
   })
 }
+
+test "no catalog is ever dropped, however it's spelled and wherever it stands" with scenarios {
+  with_tool(() => {
+    write_file("other", "")
+    spellings = ["-c _", "-c_", "--catalog _", "--catalog=_", "-nc _"]
+    first = each(spellings).replace("_", "metrics")
+    second = each(spellings).replace("_", each("other", "metrics"))
+    result = run_command(each("{first} {second} a", "{first} --check a {second} {second}"))
+    expect result.exit_code == 2 and result.stdout == "" and result.stderr.contains("--catalog")
+    expect read_file("a") == copied
+  })
+}
+
+test "a flag may be given twice" with scenarios {
+  with_tool(() => {
+    flag = each("-n", "--check", "--list-accepted -n")
+    expect run_command("-c metrics {flag} {flag} a") == run_command("-c metrics {flag} a")
+  })
+}
