@@ -814,3 +814,25 @@ test "a flag may be given twice" with scenarios {
     expect run_command("-c metrics {flag} {flag} a") == run_command("-c metrics {flag} a")
   })
 }
+
+test "a constant in an alias or parentheses is still noted when a term is added" with scenarios {
+  with_tool(() => {
+    metrics = "metric arpu = revenue / players\nmetric net = gross - fees - taxes\n"
+    report = """
+      let dollars = revenue / 100
+      show "Local" = fx * dollars / players
+      show "Daily" = (100 * revenue) / players / days
+      show "Net" = gross - 2 * (fees + taxes) + ads
+      show "Grouped" = (100 * revenue * fx) / players
+      show "Cents" = 100 * revenue / players / days
+      """
+    stdout = """
+      a:2:21: note: this is almost [arpu], but it has the extra constant `1 / 100`
+      a:3:16: note: this is almost [arpu], but it has the extra constant `100`
+      a:4:14: note: this is almost [net], but it has the extra constant `2`
+      a:6:22: replaced with [arpu]
+      1 replacement and 3 notes in 1 report{checked}
+      """
+    expect check_on(metrics, report) == CommandResult { exit_code: 3, stdout }
+  })
+}
