@@ -225,7 +225,7 @@ fn pair(first: Idea, second: Idea) -> Idea {
   ])
 }
 
-// A factor of a product with its operator, and whether it's part of the near miss.
+// A term of a chain with its operator, and whether it's part of the near miss.
 data Factor { operator: Text, text: Text, is_near: Bool }
 
 fn factors(spelled: Str, is_near: Bool) -> List<Factor> {
@@ -320,5 +320,74 @@ test "alternatives to any of a filter's conditions are one changed filter, eithe
           == [[reference.value(ours), reference.value(theirs)]]
       }
     }
+  }
+}
+
+// Returns the terms with their operators, in a row that can stand by itself.
+fn joined(terms: [Factor]) -> Text {
+  rest = terms[1..].map(term => " {term.operator} {term.text}").join("")
+  "{if terms[0].operator == "-" { "-" } else { "" }}{terms[0].text}{rest}"
+}
+
+// Puts the first few terms in parentheses or an alias, with a constant in the group or on it.
+// Returns the alias's statement, if there's one.
+fn hide_a_constant(edit rng: Rng, kind: Binding, edit terms: List<Factor>) -> Text {
+  plain = "{samples.operator(kind, false)}"
+  var rest = terms.split_off(rng.between(1, terms.size - 1))
+  ways: List<Text> = match kind {
+    :sum => ["_ + 5", "_ - 5", "_ + 2 * 3", "5 * (_)", "(_) / 5"]
+    :product => ["_ * 5", "_ / 5", "_ * (2 + 3)", "_ + 5", "_ - 5"]
+    else => ["_ {plain} true"]
+  }
+
+  hidden = samples.pick(edit rng, ways).replace("_", joined(terms))
+  is_alias = rng.chance(0.5)
+  rest.push(Factor {
+    operator: plain,
+    text: if is_alias { "v" } else { "({hidden})" },
+    is_near: true,
+  })
+
+  terms = rest
+  if is_alias { "let v = {hidden}\n" } else { "" }
+}
+
+test "terms that are noted for a hidden constant get the same note among any others" (seed: u64) {
+  var rng = random.new(seed)
+  kinds: List<Binding> = [:sum, :sum, :product, :product, :both, :either]
+  for kind in kinds {
+    var terms = List.filled_by(rng.between(2, 4), n => Factor {
+      operator: "{samples.operator(kind, n > 0 and rng.chance(0.4))}",
+      text: "f{n}(p)",
+      is_near: true,
+    })
+
+    metrics = catalog.parse("metric m = {joined(terms)}")
+    start = "{hide_a_constant(edit rng, kind, edit terms)}show 'x' = "
+    var verdicts = Set<Text>()
+    for count in 0..3 {
+      if count > 0 {
+        operator = "{samples.operator(kind, rng.chance(0.3))}"
+        terms.push(Factor { operator, text: "x{count}", is_near: false })
+      }
+
+      rng.shuffle(edit terms)
+      while terms[0].operator == "/" { rng.shuffle(edit terms) }
+      first = terms.find_where(term => term.is_near) else panic("the near miss has terms")
+      skipped = if first == 0 { 0 } else { joined(terms[..=first]).size - terms[first].text.size }
+      source = start + joined(terms)
+      rewritten = rewrite.rewrite(metrics, source)
+      expect rewritten.text == source
+
+      // The alias `a and true` is itself a changed filter away from `a and b`.
+      is_filter = kind is :both | :either
+      shown = rewritten.findings.filter(finding => finding.at >= start.size or not is_filter)
+      expect shown is [Finding { at, verdict: :near(why), .. }]
+        and at == start.size + skipped
+        and why.starts_with("it has the extra constant")
+      verdicts.add("{shown[0].verdict}")
+    }
+
+    expect verdicts.size == 1
   }
 }
