@@ -34,6 +34,9 @@
 - A metric with a filter or a constant added isn't a near miss of that metric if its name fits in, as
   in `[whale] and x`. Otherwise it's left with a note, as `sum(0.7 * amount)` and
   `(100 * [revenue]) / [players]` are.
+- Terms that are noted by themselves for an extra constant in an alias, a metric's name or
+  parentheses get the same note among other terms. With their signs flipped they get none in either
+  place, as in `-(100 * revenue) / players` and `x - (fees + 5) - taxes`.
 - One term of a two-term metric is a near miss only if it's all of a `where`, or is all of a `show`
   and isn't a lone column. A term that is itself a metric never is.
 - `a / (b * c)` is neither a copy nor a near miss of `a / b / c`. Nor is `a / -b` of `-a / b`, or a

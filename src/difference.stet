@@ -212,21 +212,32 @@ fn Comparer.by_one_constant(self, found: Bag, official: Bag) -> Distance {
 fn Comparer.constant_on_group(self, chain: Chain, grouped: Bag, loose: Bag) -> Formula? {
   if loose.size() <= grouped.size() { return none }
 
-  term = try grouped.without(loose).only()
+  group = try @group_under_constant(chain, try grouped.without(loose).only())
+  is_same = @signed(group.terms, group.is_negated) == @signed(loose.without(grouped), false)
+  if is_same { group.constant } else { none }
+}
+
+// For `-2 * (a + b)` in a sum, the terms are `a` and `b`, and they're negated.
+data Group { constant: Formula, terms: Bag, is_negated: Bool }
+
+fn Comparer.group_under_constant(self, chain: Chain, term: Formula) -> Group? {
   :chain(:sum | :product, parts) = @formulas.node(term) else return none
   constant = try parts.formulas().first_where(part => @is_written_constant(part))
   rest = Part.of(@formulas, parts.without(Bag.single(constant)))
-  group = algebra.own_terms(@formulas, chain, try rest.terms.only())
-  is_same = @signed(group, rest.is_negative) == @signed(loose.without(grouped), false)
-  if is_same { constant } else { none }
+  terms = algebra.own_terms(@formulas, chain, try rest.terms.only())
+  Group { constant, terms, is_negated: rest.is_negative }
 }
 
 // Counts the terms with their signs kept apart, so that they can be negated outside the pool.
 fn Comparer.signed(self, terms: Bag, is_negated: Bool) -> Map<Part, Int> {
   Map.of(terms.entries, entry => {
-    part = Part.of(@formulas, algebra.own_terms(@formulas, :product, entry.formula))
+    part = @factors(entry.formula)
     (Part { ..part, is_negative: part.is_negative != is_negated }, entry.count)
   })
+}
+
+fn Comparer.factors(self, formula: Formula) -> Part {
+  Part.of(@formulas, algebra.own_terms(@formulas, :product, formula))
 }
 
 fn Comparer.as_comparisons(self, found: Formula, official: Formula) -> Distance {
@@ -415,11 +426,58 @@ pub data Variant { part: Part, difference: Difference }
 // Returns each variant that the offers might have. `corrected` can't find these, since it swaps one
 // term for another, and `a / b` is two where `div(a, b)` is one.
 pub fn Comparer.variants(self, chain: Chain, official: Part, offers: [Offer]) -> List<Variant> {
-  match chain {
-    :product => @redivided(official, offers)
+  @with_constant_in_group(official, offers) + match chain {
+    :sum => @with_constant_on_group(chain, official, offers)
+    :product => @with_constant_on_group(chain, official, offers) + @redivided(official, offers)
     :all_of => @with_other_alternatives(official, offers)
-    :sum | :any_of => []
+    :any_of => []
   }
+}
+
+// A group has some of the terms and an extra constant, as in `(100 * a) / b`.
+fn Comparer.with_constant_in_group(self, official: Part, offers: [Offer]) -> List<Variant> {
+  var constants = Set<Formula>()
+  for offer in offers {
+    terms = offer.part.terms
+    if terms.size() < 2 { continue }
+
+    // If the metric has the constant too, any of the group's may be the extra one.
+    extra = terms.without(official.terms)
+    if extra.size() < 2 {
+      candidates = if extra.is_empty() { terms.formulas() } else { extra.formulas() }
+      constants.extend(candidates.filter(term => @is_written_constant(term)))
+    }
+  }
+
+  constants.map(constant => Variant {
+    part: official.times(Part.single(constant)),
+    difference: :extra_constant(constant),
+  })
+}
+
+// Several of the terms are grouped under an extra constant, as in `x - 2 * (a + b)`.
+fn Comparer.with_constant_on_group(
+  self,
+  chain: Chain,
+  official: Part,
+  offers: [Offer],
+) -> List<Variant> {
+  terms_in(offers).filter_map(term => {
+    group = try @group_under_constant(chain, term)
+    own = Part.of(@formulas, group.terms)
+    if group.terms.size() < 2 or (own.is_negative and not official.is_negative) { return none }
+
+    counts = @signed(own.terms, group.is_negated)
+    loose = official.terms.recounted(entry => counts.get(@factors(entry.formula)) else 0)
+    if loose.size() < own.terms.size() or not official.terms.has_all(loose) { return none }
+
+    part = official.without(Part { ..own, terms: loose }).times(Part.single(term))
+    Variant { part, difference: :extra_constant(group.constant) }
+  })
+}
+
+fn terms_in(offers: [Offer]) -> Set<Formula> {
+  Set.of(offers.flat_map(offer => offer.part.terms.formulas()))
 }
 
 // Several of the conditions have gained alternatives, or have lost them.
@@ -432,7 +490,7 @@ fn Comparer.with_other_alternatives(self, official: Part, offers: [Offer]) -> Li
     }
   }
 
-  for either in Set.of(offers.flat_map(offer => offer.part.terms.formulas())) {
+  for either in terms_in(offers) {
     for group in @groups_in(either) {
       if official.terms.has(either) or not official.terms.has_all(@conditions(group)) { continue }
 
@@ -482,8 +540,7 @@ fn Comparer.with_slash(self, factor: Formula) -> (Division, Part)? {
   :call(call) = @formulas.node(factor) else return none
   kind = try division_in(call)
   reciprocal = try @formulas.look_up(:ordered(:reciprocal, [call.arguments[1]]))
-  dividend = Part.of(@formulas, algebra.own_terms(@formulas, :product, call.arguments[0]))
-  (kind, dividend.times(Part.single(reciprocal)))
+  (kind, @factors(call.arguments[0]).times(Part.single(reciprocal)))
 }
 
 pub fn division_in(call: Call) -> Division? {

@@ -238,6 +238,34 @@ test "an extra constant is noted only if the metric's name can't go beside it" {
   expect substituted("-0.7 * -a * b", "metric area = a * b") == "-0.7 * -[area]"
 }
 
+test "a hidden constant competes like any near miss" {
+  formula = "(fees + 5) + taxes + rent"
+  expect notes(formula) == ["costs: it has the extra constant `5`"]
+  expect substituted(formula, "metric fixed = taxes + rent") == "(fees + 5) + [fixed]"
+  expect substituted("{formula} + fees") == "(fees + 5) + [costs] + rent"
+  expect notes("x * (2 * f(a)) * b", "metric inner = f(a) metric m = f(a) * b")
+    == ["m: it has the extra constant `2`"]
+  expect notes("{formula} + x", "accept 'r' = fees + taxes + 5") == []
+}
+
+test "a hidden constant is noted, even if the metric has that constant too" {
+  expect notes("(100 * a) * (100 * b){each("", " * x")}", "metric m = 100 * a * b")
+    == ["m: it has the extra constant `100`"]
+}
+
+test "terms that get no note for a constant by themselves get none among others" {
+  formula = each(
+    "(fees + 5 + y) + taxes + x",
+    "(fees + 5) + (taxes + 5) + x",
+    "x - (fees + 5) - taxes",
+    "5 + [costs] + (fees + 5)",
+    "fees + 2 * (taxes + y) + x",
+    "x * a * (1 - b)",
+    "x * -(a * 2) * b",
+  )
+  expect notes(formula, "metric area = a * b") == []
+}
+
 test "an extra constant doesn't make a near miss larger than a copy" {
   expect substituted("fees + taxes + 2 * rent", "metric fixed = fees + rent")
     == "[costs] + 2 * rent"

@@ -387,13 +387,10 @@ fn Search.select_copy(self, pattern: Pattern, term_count: Size, free: [Offer]) -
 
 // Returns the positions of some free terms that make up the variant, and aren't accepted.
 fn Search.find_variant(self, pattern: Pattern, variant: Variant, round: Round) -> List<Size>? {
-  positions = try accepted.find_unaccepted(
-    round.places,
-    pattern.chain,
-    variant.part,
-    round.free,
-    all => copy all,
-  )
+  // In `100 * [m]`, the name is there already.
+  offers = round.free.filter(offer => not offer.part.terms.has_all(pattern.part.terms))
+  positions =
+    try accepted.find_unaccepted(round.places, pattern.chain, variant.part, offers, all => copy all)
   if pattern.chain.is_filter() { @trimmed(round, round.free, positions) } else { positions }
 }
 
