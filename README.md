@@ -142,14 +142,16 @@ Checking, choosing and accepting
   that no acceptance is missed, and which notes it then hides are only tested.
 
 Your text
-- Every byte outside the edits is kept, in order. Nothing is added but the edits' new text, the
-  comments that were inside them, and a space where something was deleted. Choosing the edits,
-  finding the comments, putting each new text in its own place, and ending a kept comment's line are
-  only tested. With `--only` there may be several rounds of edits, and this holds for each.
+- The text that's saved is the report as it was read, with one set of edits, each of which belongs
+  to a replacement that the run found. That holds with `--only` too. Every byte outside those edits
+  is kept, in order. Nothing is added but the edits' new text, the comments that were inside them,
+  and a space where something was deleted. Choosing the edits, finding the comments, putting each
+  new text in its own place, and ending a kept comment's line are only tested.
 - A formula's place in the text runs from its first word or symbol to its last. Where those begin
   and end, and that a whole copy's edit covers just that place, are only tested.
-- Replacing some terms of a sum, product or filter touches nothing outside it, and none of its other
-  terms or their operators.
+- The edits that are worked out for some terms of a sum, product or filter touch nothing outside it,
+  and none of its other terms or their operators. If a copy only turns up once other names are in,
+  tracing its edits back to the report is only tested.
 
 What counts as the same formula
 - A comparison, `is null`, `is not null`, `in` or `not in` holds for the same rows once it's

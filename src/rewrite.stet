@@ -4,7 +4,7 @@ import ./edits { Edit }
 import ./lexer { Span }
 import ./search { Applied, Finding }
 
-// Each `at` is a position in the original text.
+// Each position is one in the original text.
 pub data Rewritten { text: Text, findings: List<Finding>, applied: List<Applied> }
 
 // If `only` names any metrics, the other metrics' copies are left, and their findings dropped.
@@ -12,118 +12,136 @@ pub fn rewrite(official: Catalog, source: Str, only: [Text] = []) -> Rewritten {
   claim if succeeds and result.text != source { means_the_same(official, source, result.text) }
   claim if succeeds and result.findings.size == 0 { result.text == source }
 
-  // The text is made by editing the source. With `only`, what that gave may be edited in turn.
+  // The text is made by editing the source itself, and each edit is a reported replacement's. With
+  // `only`, none puts in another metric's name.
   claim if succeeds {
-    last edits.apply(original, _, _) returned edited
-      and (original == source or only.size > 0)
+    last edits.apply(original, _, changes) returned edited
+      and original == source
       and result.text == edited
+      and every change in changes {
+        is_part_of_any(change, result.findings) and names_no_unchosen(change, only)
+      }
   }
 
-  claim before edits.apply(original, _, _) {
-    original == source or (last edits.apply(_, _, _) returned edited and original == edited)
-  }
-
-  // With `only`, no other metric's name is put in.
-  claim before edits.apply(_, _, changes) {
-    every change in changes { names_no_unchosen(change, only) }
-  }
-
-  var pass = make_pass(official, source, only)
-  var findings = pass.findings, origins = List<List<Size>>()
-  applied = pass.applied
-
-  // With just some of a chain's names in, its other terms may be shared out differently, and give a
-  // chosen metric another copy. That's named now, so that a second run changes nothing.
-  while pass.was_partial {
-    origins.push(edits.origins(pass.source, pass.commented_gaps, pass.changes))
-    pass = make_pass(official, pass.text, only) catch _ { panic("a substitution broke the report") }
-    add_replacements(edit findings, pass, origins)
-  }
-
-  if pass.text != source and not means_the_same(official, source, pass.text) {
+  first = survey(official, source)
+  named = substitute(official, source, first, only)
+  if named.text != source and not means_the_same(official, source, named.text) {
     panic("a substitution would have changed what the report computes")
   }
 
-  Rewritten { text: pass.text, findings, applied }
+  notes = first.findings.filter(each => each.is_note() and is_chosen(each.metric, only))
+  findings = (named.copies + notes).sorted_by(finding => finding.at)
+  Rewritten { text: named.text, findings, applied: first.applied }
+}
+
+spec fn is_part_of_any(change: Edit, findings: [Finding]) -> Bool {
+  any finding in findings { finding.verdict is :exact(changes) and changes.has(change) }
 }
 
 spec fn names_no_unchosen(change: Edit, only: [Text]) -> Bool {
   only.size == 0 or any metric in only { search.names_no_other(change, metric) }
 }
 
-// One search of `source`, and the `text` that its changes make of it.
-data Pass {
-  source: Text,
-  commented_gaps: List<Span>,
-  findings: List<Finding>,
-  applied: List<Applied>,
-  changes: List<Edit>,
-  text: Text,
-  was_partial: Bool,  // some copies got their names, and some didn't
-}
-
-fn make_pass(official: Catalog, source: Str, only: [Text]) -> Pass {
-  claim if succeeds and result.changes.size > 0 { has_copy(result.findings) }
-  claim if succeeds and result.changes.size == 0 {
-    result.text == source and not result.was_partial
+spec fn keeps_to(finding: Finding, only: [Text]) -> Bool {
+  if finding.verdict is :exact(changes) {
+    every change in changes { names_no_unchosen(change, only) }
+  } else {
+    true
   }
-
-  report = official.read_report(source)
-
-  // Every metric competes, chosen or not, so that a chosen one can't take what belongs to another.
-  (found, applied) = search.find(official, report)
-  findings = found.filter(finding => is_chosen(finding.metric, only))
-  var changes = List<Edit>()
-  for finding in findings {
-    if finding.verdict is :exact(needed) { changes.extend(needed) }
-  }
-
-  text = edits.apply(source, report.commented_gaps, changes)
-  was_partial = not changes.is_empty()
-    and found.any(finding => finding.verdict is :exact(_) and not is_chosen(finding.metric, only))
-  Pass {
-    source,
-    commented_gaps: report.commented_gaps,
-    findings,
-    applied,
-    changes,
-    text,
-    was_partial,
-  }
-}
-
-spec fn has_copy(findings: [Finding]) -> Bool {
-  any finding in findings { finding.verdict is :exact(_) }
 }
 
 fn is_chosen(metric: Text, only: [Text]) -> Bool { only.is_empty() or only.has(metric) }
 
-// Adds a later pass's replacements, in place of any earlier ones whose names they took in.
-// `origins` leads back through each earlier pass.
-fn add_replacements(edit findings: List<Finding>, later: Pass, origins: [List<Size>]) {
-  claim if old findings.size > 0 and (later.changes.size == 0 or has_copy(later.findings)) {
-    findings.size > 0
+// What one search of a text found. Every metric competes, chosen or not, so that a chosen one can't
+// take what belongs to another.
+type Survey { findings: List<Finding>, applied: List<Applied>, commented_gaps: List<Span> }
+  claim every finding in @findings { finding.names_only_its_metric() }
+
+fn survey(official: Catalog, text: Str) -> Survey {
+  report = official.read_report(text)
+  (findings, applied) = search.find(official, report)
+  Survey { findings, applied, commented_gaps: report.commented_gaps }
+}
+
+fn chosen_copies(findings: [Finding], only: [Text]) -> List<Finding> {
+  proved require every finding in findings { finding.names_only_its_metric() }
+  claim every each in result { keeps_to(each, only) }
+
+  findings.filter(finding => not finding.is_note() and is_chosen(finding.metric, only))
+}
+
+data Substituted { text: Text, copies: List<Finding> }
+
+// With some of a chain's names in, its other terms may be shared out differently, and give a chosen
+// metric another copy. So the new text is searched in turn, and a second run changes nothing. Such
+// a copy is traced back to the source, which is the only text that's ever edited.
+fn substitute(official: Catalog, source: Str, first: Survey, only: [Text]) -> Substituted {
+  claim last edits.apply(original, _, changes) returned edited
+    and original == source
+    and result.text == edited
+    and every change in changes {
+      is_part_of_any(change, result.copies) and names_no_unchosen(change, only)
+    }
+
+  claim if result.copies.size == 0 { result.text == source }
+
+  gaps = first.commented_gaps
+  var copies = chosen_copies(first.findings, only)
+  loop {
+    invariant every each in copies { keeps_to(each, only) }
+
+    changes = copies.flat_map(each => each.changes())
+    text = edits.apply(source, gaps, changes)
+    if copies.is_empty() { return Substituted { text, copies } }
+
+    later = survey(official, text) catch _ { panic("a substitution broke the report") }
+    more = chosen_copies(later.findings, only)
+    if more.is_empty() { return Substituted { text, copies } }
+
+    origins = edits.origins(source, gaps, changes)
+    for each in more {
+      invariant every earlier in copies { keeps_to(earlier, only) }
+
+      add_copy(edit copies, traced(each, origins))
+    }
+  }
+}
+
+fn traced(finding: Finding, origins: [Size]) -> Finding {
+  claim every only: [Text] {
+    if keeps_to(finding, only) { keeps_to(result, only) }
   }
 
-  for change in later.changes {
-    first = traced(origins, change.span.start)
-    last = traced(origins, change.span.end - 1)
-    findings.retain(finding => finding.verdict is :near(_) or not first <= finding.at <= last)
-  }
+  at = origins[finding.at]
+  :exact(changes) = finding.verdict else return Finding { ..finding, at }
+  moved = changes.map(change => Edit {
+    span: Span { start: origins[change.span.start], end: origins[change.span.end] },
+    text: change.text,
+  })
 
-  for finding in later.findings {
-    if finding.verdict is :exact(_) {
-      findings.push(Finding { ..finding, at: traced(origins, finding.at) })
+  Finding { at, metric: finding.metric, verdict: :exact(moved) }
+}
+
+// The later copy's edits take the place of any that they cover. If it takes in an earlier name, it
+// stands for all of that copy.
+fn add_copy(edit copies: List<Finding>, later: Finding) {
+  claim every only: [Text] {
+    if keeps_to(later, only) and (every each in old copies { keeps_to(each, only) }) {
+      every each in copies { keeps_to(each, only) }
     }
   }
 
-  findings.sort_by(finding => finding.at)
-}
+  var changes = later.changes(), others = List<Finding>()
+  for earlier in copies {
+    rest = earlier.changes().filter(change => not later.covers(change.span.start))
+    if later.covers(earlier.at) {
+      changes.append(rest)
+    } else {
+      others.push(Finding { ..earlier, verdict: :exact(rest) })
+    }
+  }
 
-fn traced(origins: [List<Size>], at: Size) -> Size {
-  var origin = at
-  for earlier in reverse origins { origin = earlier[origin] }
-  origin
+  copies = others + [Finding { ..later, verdict: :exact(changes) }]
 }
 
 // Reads both texts afresh, and compares the normalized formula of each `let` and `show`.

@@ -1,3 +1,7 @@
+import random
+import ./reference
+import ./samples { Idea, invent, typed }
+
 const metrics = """
   metric is_real = status = 'paid' and not is_test
   metric revenue = sum(amount where [is_real] over last 30 days)
@@ -550,6 +554,12 @@ fn marked(source: Str, findings: [Finding]) -> Text {
   text
 }
 
+fn after_one_round(official: Catalog, source: Str, only: [Text]) -> Text {
+  first = survey(official, source)
+  changes = chosen_copies(first.findings, only).flat_map(each => each.changes())
+  edits.apply(source, first.commented_gaps, changes)
+}
+
 test "a copy that only turns up once the chosen names are in is named in the same run" {
   official = catalog.parse(
     "metric left = (c * g(1)) * g(1) * c  metric other = g(1) * h(1) * g(1) * h(1)"
@@ -574,7 +584,7 @@ test "a copy that only turns up once the chosen names are in is named in the sam
     let b = g(1) * <left>c * h(1) * g(1) * h(1) * <late>g(2) * g(1) * (c * g(1)) * c * [late]
     let d = <costs>taxes + fees
     """
-  expect make_pass(official, source, only).text != once.text
+  expect after_one_round(official, source, only) != once.text
   expect rewrite(official, once.text, only).text == once.text
 }
 
@@ -613,20 +623,47 @@ test "with --only, a second run changes nothing where terms repeat" {
   source = "show 'x' = {formula}"
   once = rewrite(official, source, ["pair"])
   expect once.text == "show 'x' = {expected}"
-  expect make_pass(official, source, ["pair"]).text != once.text
+  expect after_one_round(official, source, ["pair"]) != once.text
   expect rewrite(official, once.text, ["pair"]).text == once.text
 }
 
 // No drawn report has needed this, so the second pass is given a metric that the first didn't have.
 test "a name that a later pass takes in isn't reported" {
   source = "let a = x-fees-taxes-rent let b = {each("fees + taxes", "fees # due\n + taxes")}"
-  first = make_pass(catalog.parse(metrics), source, [])
-  later = make_pass(catalog.parse("{metrics} metric all = x - [costs]"), first.text, [])
-  var findings = first.findings
-  add_replacements(edit findings, later, [
-    edits.origins(source, first.commented_gaps, first.changes),
-  ])
-  expect marked(source, findings) == source.replace("x-", "<all>x-").replace("b = ", "b = <costs>")
+  first = survey(catalog.parse(metrics), source)
+  named = substitute(catalog.parse("{metrics} metric all = x - [costs]"), source, first, [])
+  expect marked(source, named.copies.sorted_by(each => each.at))
+    == source.replace("x-", "<all>x-").replace("b = ", "b = <costs>")
+  expect named.text.starts_with("let a = [all]-rent let b = [costs]")
+}
+
+// The first round again has just some of the metrics, so that the later ones have work to do.
+test "later rounds' edits make of the source what they'd make of the new text" (seed: u64) {
+  var rng = random.new(seed), ideas = List<Idea>(), lines = List<Text>(), source = ""
+  for n in 0..6 {
+    ideas.push(invent(edit rng, 1 + n / 3, ideas))
+    lines.push("metric m{n} = {typed(edit rng, ideas[n])}\n")
+  }
+
+  for idea in ideas + List.filled_by(6, _ => invent(edit rng, 2, ideas)) {
+    source.add("show 'x' = {typed(edit rng, idea)}\n")
+  }
+
+  official = catalog.parse(lines.join(""))
+  fewer = catalog.parse(lines[..rng.between(2, 5)].join(""))
+  halfway = after_one_round(fewer, source, [])
+  if halfway == source { return }
+
+  named = substitute(official, source, survey(fewer, source), [])
+  in_turn = rewrite(official, halfway).text
+  expect tokens_of(named.text) == tokens_of(in_turn)
+  expect reference.comments(named.text) == reference.comments(source)
+  expect named.copies.map(each => "[{each.metric}]").sorted()
+    == tokens_of(in_turn).filter(token => token.starts_with("[")).sorted()
+}
+
+fn tokens_of(text: Str) -> List<Text> {
+  reference.pieces(text).filter(piece => not piece.starts_with("#"))
 }
 
 test "each turn of a rollout goes by the report as it then is" {

@@ -18,6 +18,17 @@ pub data Finding { at: Size, metric: Text, verdict: Verdict }
 
 pub type Verdict = exact(List<Edit>) | near(explanation: Text)
 
+pub fn Finding.is_note(self) -> Bool { @verdict is :near(_) }
+
+pub fn Finding.changes(self) -> List<Edit> {
+  if @verdict is :exact(changes) { changes } else { [] }
+}
+
+// Whether one of its edits replaces this byte.
+pub fn Finding.covers(self, at: Size) -> Bool {
+  @verdict is :exact(changes) and changes.any(change => change.span.start <= at < change.span.end)
+}
+
 // The catalog's `accept` statement with this number applies to the formula that starts at `at`.
 pub data Applied { at: Size, statement: Size }
 
