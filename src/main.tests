@@ -836,3 +836,31 @@ test "a constant in an alias or parentheses is still noted when a term is added"
     expect check_on(metrics, report) == CommandResult { exit_code: 3, stdout }
   })
 }
+
+test "a run prints the note that its own replacement brings about" with scenarios {
+  with_tool(() => {
+    metrics = "metric payer = paid and not is_test\nmetric eu_player = eu and not is_test\n"
+    report = """
+      show "EU payers" = count(where paid and eu and not is_test)
+      show "Again" = count(where eu and not is_test and paid)
+      """
+    note = "note: this is almost [eu_player], but it has the extra filter `paid`"
+    stdout = """
+      a:1:32: replaced with [payer]
+      a:1:32: {note}
+      a:2:28: {note}
+      a:2:35: replaced with [payer]
+      2 replacements and 2 notes in 1 report
+
+      """
+    expect run_on(metrics, report) == CommandResult { stdout }
+    expect read_file("a") == """
+      show "EU payers" = count(where [payer] and eu)
+      show "Again" = count(where eu and [payer])
+      """
+    expect run_command("-c metrics --check a") == CommandResult {
+      exit_code: 3,
+      stdout: "a:1:32: {note}\na:2:28: {note}\n0 replacements and 2 notes in 1 report{checked}",
+    }
+  })
+}
