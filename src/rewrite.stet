@@ -12,6 +12,13 @@ pub fn rewrite(official: Catalog, source: Str, only: [Text] = []) -> Rewritten {
   claim if succeeds and result.text != source { means_the_same(official, source, result.text) }
   claim if succeeds and result.findings.size == 0 { result.text == source }
 
+  // If a full run gives no note, there's nothing to find in its text, and so a check of it passes.
+  claim if succeeds and only.size == 0 and (every each in result.findings { not each.is_note() }) {
+    survey(official, result.text).findings.size == 0
+  }
+
+  claim if succeeds and survey(official, source).findings.size == 0 { result.findings.size == 0 }
+
   // The text is made by editing the source itself, and each edit is a reported replacement's. With
   // `only`, none puts in another metric's name.
   claim if succeeds {
