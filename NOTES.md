@@ -25,6 +25,7 @@
 11. A check writes nothing, and exits 0 only if a real run with the same `--only` would change
     nothing and note nothing.
 12. With `--only`, no name of a metric that I didn't choose is put into my report.
+13. If a run without `--only` succeeds and prints no note, a check straight afterwards passes.
 
 ## Other rules
 
@@ -59,7 +60,7 @@
 - If different terms of one chain could each make a near miss of a metric, the one with the largest
   differing part is noted, and then the one whose note comes first in the alphabet. One that would
   take part of a copy is passed over. If it's only once a copy has its name that other terms make a
-  near miss with it, the name stays.
+  near miss with it, the name stays, and the same run prints the note.
 - A near miss of several metrics gets a note for each. A missing constant is only noted for a whole
   sum, product or call, and not for some of a longer one's terms.
 - A wrong kind of division competes like any near miss, by size and then by the catalog's order.
@@ -98,7 +99,7 @@
   copies and notes are the first one's, so choosing just the second finds nothing.
 - Where a chain repeats a term, putting in just the chosen names can give a chosen metric a copy that
   a full run wouldn't. It's named in the same run (rule 7). The notes and `accepted` lines are still
-  those of the report as it was.
+  a full run's. So a chosen metric gets a note that only another metric's name would bring about.
 - Each run goes by the report as it then is. So where copies compete for a chain's terms, choosing the
   metrics one by one can end differently from one full run, such as with a note in place of a name.
 - Arithmetic is taken to be exact, so `1` is `1.0`, and floating-point rounding is ignored.

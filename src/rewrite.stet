@@ -31,12 +31,13 @@ pub fn rewrite(official: Catalog, source: Str, only: [Text] = []) -> Rewritten {
   }
 
   first = survey(official, source)
-  named = substitute(official, source, first, only)
+  full = substitute(official, source, first, [])
+  named = if only.is_empty() { full } else { substitute(official, source, first, only) }
   if named.text != source and not means_the_same(official, source, named.text) {
     panic("a substitution would have changed what the report computes")
   }
 
-  notes = first.findings.filter(each => each.is_note() and is_chosen(each.metric, only))
+  notes = notes_of(first.findings, full.left).filter(note => is_chosen(note.metric, only))
   findings = (named.copies + notes).sorted_by(finding => finding.at)
   Rewritten { text: named.text, findings, applied: first.applied }
 }
@@ -77,7 +78,23 @@ fn chosen_copies(findings: [Finding], only: [Text]) -> List<Finding> {
   findings.filter(finding => not finding.is_note() and is_chosen(finding.metric, only))
 }
 
-data Substituted { text: Text, copies: List<Finding> }
+// A name can make a near miss with the terms beside it, so a run also gives the notes that are
+// `left` in its new text.
+fn notes_of(first: [Finding], left: [Finding]) -> List<Finding> {
+  claim if result.size == 0 {
+    every each in left { not each.is_note() }
+  }
+
+  claim every each in result { each.is_note() }
+  claim if first.size == 0 and left.size == 0 { result.size == 0 }
+
+  notes = first.filter(each => each.is_note())
+  given = Set.of(notes.map(note => (note.at, note.metric)))
+  notes + left.filter(each => each.is_note() and not given.has((each.at, each.metric)))
+}
+
+// `left` has what a search of the text still finds, at its place in the source.
+data Substituted { text: Text, copies: List<Finding>, left: List<Finding> }
 
 // With some of a chain's names in, its other terms may be shared out differently, and give a chosen
 // metric another copy. So the new text is searched in turn, and a second run changes nothing. Such
@@ -91,27 +108,41 @@ fn substitute(official: Catalog, source: Str, first: Survey, only: [Text]) -> Su
     }
 
   claim if result.copies.size == 0 { result.text == source }
+  claim if first.findings.size == 0 { result.copies.size == 0 and result.left.size == 0 }
+  claim if only.size == 0 and survey(official, source) returns again and again == first {
+    (every each in result.left { each.is_note() })
+      and survey(official, result.text).findings.size == result.left.size
+  }
 
   gaps = first.commented_gaps
   var copies = chosen_copies(first.findings, only)
   loop {
     invariant every each in copies { keeps_to(each, only) }
+    invariant (copies.size == 0) == (chosen_copies(first.findings, only).size == 0)
 
-    changes = copies.flat_map(each => each.changes())
+    changes = changes_of(copies)
     text = edits.apply(source, gaps, changes)
-    if copies.is_empty() { return Substituted { text, copies } }
+    if copies.is_empty() { return Substituted { text, copies, left: first.findings } }
 
     later = survey(official, text) catch _ { panic("a substitution broke the report") }
-    more = chosen_copies(later.findings, only)
-    if more.is_empty() { return Substituted { text, copies } }
-
     origins = edits.origins(source, gaps, changes)
+    more = chosen_copies(later.findings, only)
+    if more.is_empty() {
+      return Substituted { text, copies, left: later.findings.map(each => traced(each, origins)) }
+    }
+
     for each in more {
-      invariant every earlier in copies { keeps_to(earlier, only) }
+      invariant every earlier in copies { keeps_to(earlier, only) } and copies.size > 0
 
       add_copy(edit copies, traced(each, origins))
     }
   }
+}
+
+fn changes_of(copies: [Finding]) -> List<Edit> {
+  claim every change in result { is_part_of_any(change, copies) }
+
+  copies.flat_map(each => each.changes())
 }
 
 fn traced(finding: Finding, origins: [Size]) -> Finding {

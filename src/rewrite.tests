@@ -370,6 +370,20 @@ test "a copy beside a near miss, or inside a far one, is still replaced" {
   expect substituted("sum(amount) / {players}") == "sum(amount) / [players]"
 }
 
+test "a name that makes a near miss of the terms beside it is put in, and noted" {
+  (more, formula, expected) = each(
+    ("metric a = x + 5 metric b = x + y", "x + y + 5", "<a><b>x + y + 5"),
+    ("metric a = x * 5 metric b = x / y", "x / y * 5", "<a><b>x / y * 5"),
+    ("metric a = x * 5 metric b = x / y", "z / y * 5 * x", "z / <b>y * <a>5 * x"),
+    ("metric a = x or y metric b = x or z", "z # é\n or y or x", "<b>z # é\n or <a>y or x"),
+    ("metric a = x + 5 metric b = x + y accept 'r' = x + y + 5", "x + y + 5", "<a>x + y + 5"),
+  )
+  source = "let first = fees + taxes let it = {formula}"
+  findings = rewrite(catalog.parse("{metrics} {more}"), source).findings
+  expect marked(source, findings) == "let first = <costs>fees + taxes let it = {expected}"
+  expect findings.all(finding => finding.is_note() == (finding.metric == "b"))
+}
+
 test "a near miss keeps the same terms on a second run" {
   more = "metric padded = [costs] + 5"
   once =
@@ -547,6 +561,13 @@ test "another metric's copy isn't a near miss of the chosen one" {
   expect rolled_out("engine", "0.2 * gross", more) == "0.2 * gross ~engine"
 }
 
+test "a chosen metric gets the note that another's name would bring about" {
+  more = "metric payer = paid and not is_test metric eu_player = eu and not is_test"
+  formula = "paid and eu and not is_test"
+  expect rolled_out("payer", formula, more) == "[payer] and eu"
+  expect rolled_out("eu_player", formula, more) == "{formula} ~eu_player"
+}
+
 // Returns the report, with each finding's metric put in where it points.
 fn marked(source: Str, findings: [Finding]) -> Text {
   var text = "{source}"
@@ -556,8 +577,7 @@ fn marked(source: Str, findings: [Finding]) -> Text {
 
 fn after_one_round(official: Catalog, source: Str, only: [Text]) -> Text {
   first = survey(official, source)
-  changes = chosen_copies(first.findings, only).flat_map(each => each.changes())
-  edits.apply(source, first.commented_gaps, changes)
+  edits.apply(source, first.commented_gaps, changes_of(chosen_copies(first.findings, only)))
 }
 
 test "a copy that only turns up once the chosen names are in is named in the same run" {
