@@ -1,4 +1,6 @@
+import random
 import ./catalog
+import ./samples
 
 fn explained(found: Str, official: Str) -> Text? {
   report = catalog.parse("").read_report("show 'found' = {found} show 'official' = {official}")
@@ -51,6 +53,26 @@ test "anything more, or anything else, isn't near" {
   expect explained("sum(a)", each("sum(b)", "avg(a)", "sum(1)", "sum(a)")) is none
   expect explained("100 * a", "-a") is none
   expect explained("div(b, a)", "a / b") is none
+}
+
+test "a formula that's one difference from another has the columns that it needs" (seed: u64) {
+  var rng = random.new(seed), ideas = List<samples.Idea>(), source = ""
+  for _ in 0..60 {
+    ideas.push(samples.invent(edit rng, rng.below(3), ideas))
+    source.add("show 'x' = {samples.typed(edit rng, ideas[ideas.size - 1])}\n")
+  }
+
+  report = catalog.parse("").read_report(source)
+  var comparer = Comparer.new(report.formulas)
+  for found in report.pieces {
+    for official in report.pieces {
+      if comparer.only_difference(found.formula, official.formula) is none { continue }
+      expect report.formulas.may_be_made_of(
+        official.formula,
+        report.formulas.columns(found.formula),
+      )
+    }
+  }
 }
 
 test "a note on a long filter leaves out what the two share" {

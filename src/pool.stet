@@ -22,7 +22,11 @@ pub data Call { function: Text, arguments: List<Formula>, filter: Bag, window: T
 // Written out in full, the formula would have more parts than an Int can count.
 pub data TooLarge {}
 
-data Stored { node: Node, size: Int, is_constant: Bool }
+// A rough set of columns, as bits. Several columns may share one.
+pub type Columns = u64
+
+// `core` leaves out the columns that are only in a `where`, an `and` or an `or`.
+data Stored { node: Node, size: Int, is_constant: Bool, columns: Columns, core: Columns }
 
 pub type Pool { stored: List<Stored>, numbers: Map<Node, Formula> }
   claim every node, formula in @numbers { @holds(formula, node) }
@@ -47,7 +51,8 @@ pub fn Pool.add(edit self, node: Node) -> Formula {
   size = @size_of(node)
   is_constant = (node is not :column(_) | :call(_))
     and node.children().all(child => @is_constant(child.formula))
-  @stored.push(Stored { node, size, is_constant })
+  (columns, core) = @columns_of(node)
+  @stored.push(Stored { node, size, is_constant, columns, core })
   formula = Formula.at(@stored, @stored.size - 1)
   @numbers[node] = formula
   formula
@@ -63,6 +68,27 @@ pub fn Pool.size(self, formula: Formula) -> Int { @stored[formula].size }
 
 // Whether the formula has no column and no call in it.
 pub fn Pool.is_constant(self, formula: Formula) -> Bool { @stored[formula].is_constant }
+
+pub fn Pool.columns(self, formula: Formula) -> Columns { @stored[formula].columns }
+
+// Only a changed filter can take a column away. So if this is false, nothing with just those
+// columns is a copy or a near miss of the formula.
+pub fn Pool.may_be_made_of(self, formula: Formula, present: Columns) -> Bool {
+  (@stored[formula].core & ~present) == 0
+}
+
+fn Pool.columns_of(self, node: Node) -> (Columns, Columns) {
+  var all: Columns = if node is :column(_) { u64(1) << (@stored.size % 64) } else { 0 }
+  var core = all
+  for child in node.children() {
+    all |= @stored[child.formula].columns
+    is_condition = (node is :chain(chain, _) and chain.is_filter())
+      or (node is :call(call) and call.filter.has(child.formula))
+    if not is_condition { core |= @stored[child.formula].core }
+  }
+
+  (all, core)
+}
 
 // The formula's own terms, operands, arguments or conditions.
 pub fn Pool.parts(self, formula: Formula) -> Bag {

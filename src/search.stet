@@ -121,7 +121,10 @@ fn Search.note_near_misses(edit self, piece: Piece, stands_alone: Bool) -> Bool 
   if official.negations.has(piece.formula) { return false }  // It's a copy, with a minus sign.
 
   var comparer = Comparer.new(@formulas), is_near = false
+  present = @formulas.columns(piece.formula)
   for formula, metric in official.sought {
+    if not @formulas.may_be_made_of(formula, present) { continue }
+
     difference = comparer.only_difference(piece.formula, formula) else continue
     if not @is_near_miss(piece, formula, stands_alone) { continue }
 
@@ -263,23 +266,14 @@ fn Search.choose_around(
   offers: [Offer],
   is_accepted: Bool,
 ) -> Round {
-  patterns = @official.patterns
+  patterns = @likely_patterns(chain, offers)
   copied = patterns
-    .filter_map(pattern => if pattern.chain == chain {
-      @select_copy(pattern, offers.size, offers)
-    } else {
-      none
-    })
+    .filter_map(pattern => @select_copy(pattern, offers.size, offers))
     .sorted_by(exact => exact.precedence())
     .map(exact => exact.pattern)
 
   var round = Round { term_count: offers.size, is_accepted, places, copied, free: copy offers }
-  var selections = patterns.filter_map(pattern => if pattern.chain == chain {
-    @select(pattern, edit round)
-  } else {
-    none
-  })
-
+  var selections = patterns.filter_map(pattern => @select(pattern, edit round))
   while selections.min_by(selection => selection.precedence()) is some(best) {
     if best.difference is none {
       round.copies.push(best)
@@ -297,6 +291,20 @@ fn Search.choose_around(
   }
 
   round
+}
+
+// Leaves out the patterns that are for another kind of chain, or need a column that it lacks.
+fn Search.likely_patterns(self, chain: Chain, offers: [Offer]) -> List<Pattern> {
+  var present: pool.Columns = 0
+  for offer in offers {
+    for term in offer.part.terms.entries { present |= @formulas.columns(term.formula) }
+  }
+
+  @official.patterns.filter(
+    pattern => pattern.chain == chain
+      and (chain.is_filter()
+        or pattern.part.terms.entries.all(term => @formulas.may_be_made_of(term.formula, present)))
+  )
 }
 
 // Whether a copy needs both some of the terms at a near miss's positions and some others. Where
