@@ -864,3 +864,31 @@ test "a run prints the note that its own replacement brings about" with scenario
     }
   })
 }
+
+test "a subtracted term is a copy or a near miss of a metric with a minus sign" with scenarios {
+  with_tool(() => {
+    write_file("metrics", "metric refunds = -sum(refund)\n")
+    report = """
+      show "Net" = sum(amount) - sum(refund)  # after refunds
+      show "EU" = sum(amount) - sum(refund where eu)
+      show "Moved" = sum(amount) + sum(refund)
+
+      """
+    write_file("a", report)
+    stdout = """
+      a:1:28: replaced with [refunds]
+      a:2:27: note: this is almost [refunds], but it has the extra filter `eu`
+      --- a
+      +++ a
+      @@ -1,2 +1,2 @@
+      -show "Net" = sum(amount) - sum(refund)  # after refunds
+      +show "Net" = sum(amount) + [refunds]  # after refunds
+       show "EU" = sum(amount) - sum(refund where eu)
+
+      1 replacement and 1 note in 1 report (dry run: nothing was written)
+
+      """
+    expect run_command("-c metrics -n a") == CommandResult { stdout }
+    expect read_file("a") == report
+  })
+}
