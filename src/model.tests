@@ -243,6 +243,53 @@ test "a run prints every note that a check of its text will" (seed: u64) {
   }
 }
 
+// Each finding and each `accepted` line, with how far into the term it points.
+fn Rewritten.within(self, start: Size) -> List<Text> {
+  @findings.map(each => {
+    verdict: Text = if each.verdict is :near(why) { why } else { "replaced" }
+    "{max(each.at - start, 0)} {each.metric} {verdict}"
+  }) + @applied.map(each => "{max(each.at - start, 0)} accepted {each.statement}")
+}
+
+fn invent_term(edit rng: Rng) -> Text {
+  factors: List<Text> = [
+    "a", "b", "-a", "f(a)", "f(a where p)", "f(2)", "f(3)", "(f(a))", "(a + f(2))", "(a * f(3))",
+  ]
+  List.filled_by(rng.between(1, 3), _ => pick(edit rng, factors)).join(" * ")
+}
+
+// These terms have no division and no constant factor, so none loses a note by going to the front.
+test "a subtracted term gets what it would get at the front with its minus sign" (seed: u64) {
+  var rng = random.new(seed), metrics = ""
+  for n in 0..5 {
+    metrics.add("metric m{n} = {pick(edit rng, ["", "-", "-"])}{invent_term(edit rng)}\n")
+  }
+
+  accepted = List.filled_by(rng.below(2), _ => "-{invent_term(edit rng)}")
+  official = catalog.parse(metrics + acceptances(metrics, accepted))
+  for _ in 0..samples_per_seed {
+    term = invent_term(edit rng)
+    before = "show 'y' = x{pick(edit rng, ["-", " - ", " # 1\n- # 2\n"])}"
+    source = "{before}{term} + z"
+    subtracted = rewrite.rewrite(official, source)
+    at_front = rewrite.rewrite(official, "show 'y' = -{term} + x + z")
+    expect subtracted.within(before.size) == at_front.within("show 'y' = -".size)
+    expect subtracted.findings.all(finding => finding.at >= before.size)
+    expect subtracted.applied.all(place => place.at >= before.size)
+
+    // Just the operator and the term change, and no sign is written twice.
+    named = at_front.text.trim_prefix("show 'y' = ").trim_suffix(" + x + z")
+    expect subtracted.text
+      == if named.strip_prefix("-") is some(rest) {
+        "{before}{rest} + z"
+      } else {
+        "{before.replace("-", "+")}{named} + z"
+      }
+
+    expect reference.values(metrics + subtracted.text) == reference.values(metrics + source)
+  }
+}
+
 // Some of m0, m1 and so on, in any order, and perhaps one of them twice.
 fn draw_chosen(edit rng: Rng, count: Size) -> List<Text> {
   List.filled_by(rng.between(1, 3), _ => "m{rng.below(count)}")
