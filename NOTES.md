@@ -47,6 +47,10 @@
   its note says `3` instead of `2`.
 - A copy may be scattered among other terms of one sum, product, `and` or `or`. The name takes the
   place of its first term. If all its signs are flipped, `x - fees - taxes` becomes `x - [costs]`.
+- A subtracted term gets the names, notes and acceptances that it would get at the front with its
+  minus sign, and they point after the `-`. So `x - sum(refund) / 100` becomes `x + [refunds] / 100`,
+  even if `sum(refund)` is a metric too. A subtracted product also keeps the notes that it gets
+  without the sign, as `x - a / b` does for `safe_divide(a, b)` (rule 5).
 - A whole sum isn't a copy of its negation, so `-fees - taxes` stays, even if `-(fees + taxes)` is a
   metric.
 - Parentheses and aliases are never split up to make a match, so `(fees + x) + taxes` stays.

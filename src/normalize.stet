@@ -18,7 +18,34 @@ pub type Form =
   | other(List<Piece>)
 
 // `adds` is what the term contributes to its chain, after any subtraction or division.
-pub data Term { operator: Span?, is_inverted: Bool, piece: Piece, adds: Bag }
+pub data Term { operator: Span?, is_inverted: Bool, piece: Piece, adds: Bag, negated: Negated? }
+
+// What a subtracted term and its first factor come to, with the minus sign.
+pub data Negated { whole: Formula, first_factor: Formula }
+
+// Returns a subtracted term as it would be read at the front of its sum, so that `x - a * b` gives
+// `-a * b`. The piece starts at the operator.
+pub fn Term.at_front(self, formulas: Pool) -> Piece? {
+  negated = try @negated
+  start = (try @operator).start
+  :chain(:product, factors) = @piece.form else return with_minus(start, @piece, negated.whole)
+
+  var signed = copy factors
+  signed[0] = Term {
+    operator: none,
+    is_inverted: false,
+    piece: with_minus(start, factors[0].piece, negated.first_factor),
+    adds: algebra.own_terms(formulas, :product, negated.first_factor),
+    negated: none,
+  }
+
+  span = Span { start, end: @piece.span.end }
+  Piece { span, formula: negated.whole, form: :chain(:product, signed) }
+}
+
+fn with_minus(start: Size, take operand: Piece, formula: Formula) -> Piece {
+  Piece { span: Span { start, end: operand.span.end }, formula, form: :other([operand]) }
+}
 
 // Each term comes after all the earlier ones, and its operator is in between.
 pub spec fn is_in_order(terms: [Term]) -> Bool {
@@ -158,7 +185,19 @@ fn Scope.term(edit self, chain: Chain, term: syntax.Term) -> Term {
   }
 
   adds = algebra.terms_of(edit @formulas, chain, formula)
-  Term { operator: term.operator, is_inverted: term.is_inverted, piece, adds }
+  negated: Negated? = if term.is_inverted and chain is :sum {
+    first = if piece.form is :chain(:product, factors) {
+      factors[0].piece.formula
+    } else {
+      piece.formula
+    }
+
+    Negated { whole: formula, first_factor: algebra.negate(edit @formulas, first) }
+  } else {
+    none
+  }
+
+  Term { operator: term.operator, is_inverted: term.is_inverted, piece, adds, negated }
 }
 
 fn Scope.call(edit self, span: Span, call: syntax.Call) -> Piece {

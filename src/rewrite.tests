@@ -93,6 +93,23 @@ test "a metric that's a negated sum is found among a sum's terms" {
   expect substituted("-fees - taxes", loss) == "-fees - taxes"
 }
 
+test "a subtracted term's sign goes into a name that has one" {
+  more = "metric back = -f(a) metric fee = -0.3 * g metric loss = -[costs]"
+  (formula, expected) = each(
+    ("x-f(a)-(f(a))", "x+[back]+[back]"),
+    ("x - f(a) / 100", "x + [back] / 100"),
+    ("x - g * 0.3", "x + [fee]"),
+    ("x - g * y * 0.3", "x + [fee] * y"),
+    ("x - (taxes + fees) - [costs]", "x + [loss] + [loss]"),
+    ("x - -f(a)", "x - [back]"),
+    ("x + f(a) - y * f(a)", "x + f(a) - y * f(a)"),
+    ("gross - f(a) - refunds", "[net] + [back]"),
+    ("x - [revenue] * y / [players]", "x - [revenue_per_player] * y"),
+    ("1 let r = f(a) let y = x - r", "1 let r = f(a) let y = x + [back]"),
+  )
+  expect substituted(formula, more) == expected
+}
+
 test "terms that only look like a copy are left" {
   formula = each(
     "x - fees + taxes",
@@ -179,6 +196,16 @@ test "factors that get no note by themselves get none in a longer product" {
     "(100 * a) / b",
   )
   expect notes(formula, rate) == []
+}
+
+test "a subtracted product keeps the notes that it has without its sign" {
+  (formula, more, note) = each(
+    ("f(a) / b", "safe_divide(f(a), b)", "it divides with `/` instead of `safe_divide`"),
+    ("f(a) / b * 100", "div(f(a), b)", "it divides with `/` instead of `div`"),
+    ("f(a) / b", "100 * f(a) / b", "it lacks the constant `100`"),
+    ("(100 * f(a)) / b * y", "f(a) / b", "it has the extra constant `100`"),
+  )
+  expect notes("x - {formula}", "metric back = -f(a) metric m = {more}") == ["m: {note}"]
 }
 
 test "each quotient in a product is noted, for each metric that it misses" {

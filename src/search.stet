@@ -68,12 +68,7 @@ type Search {
   claim every finding in @findings { finding.names_only_its_metric() }
 
 fn Search.visit(edit self, piece: Piece, is_in_accepted: Bool, stands_alone: Bool = false) {
-  accepted_by = @acceptances.statement_for(piece)
-  if accepted_by is some(statement) and not is_in_accepted and @is_listed(piece) {
-    @applied.push(Applied { at: piece.span.start, statement })
-  }
-
-  is_accepted = is_in_accepted or accepted_by is not none
+  is_accepted = is_in_accepted or @apply_acceptance(piece)
   match piece.form {
     // An alias is dealt with where it's defined, but it's only here that it's known to stand alone.
     :reference(_) => if stands_alone
@@ -91,6 +86,52 @@ fn Search.visit(edit self, piece: Piece, is_in_accepted: Bool, stands_alone: Boo
       for part in parts { @visit(part, is_accepted) }
     }
   }
+}
+
+// A subtracted term is searched as it would be at the front, with its minus sign.
+fn Search.visit_term(edit self, term: Term, is_in_accepted: Bool) {
+  (some(signed), some(operator)) =
+    (term.at_front(@formulas), term.operator) else return @visit(term.piece, is_in_accepted)
+
+  earlier_findings = @findings.size
+  earlier_places = @applied.size
+  if signed.form is :chain(chain, factors) {
+    // It keeps the notes that only its unsigned factors get, as `a / b` does for `div(a, b)`.
+    is_accepted = is_in_accepted or @apply_acceptance(signed)
+    if not @match_whole(signed, is_accepted, false)
+        and not @match_whole(term.piece, is_accepted, false) {
+      @visit_chain(chain, factors, is_accepted, is_subtracted: true)
+    }
+  } else {
+    @visit(signed, is_in_accepted)
+  }
+
+  start = term.piece.span.start
+  found = @findings.split_off(earlier_findings)
+  @findings.append(found.map(finding => finding.after_minus(operator, start)))
+  for edit place in @applied[earlier_places..] { place.at = max(place.at, start) }
+}
+
+// Has the finding point past the operator, at the term's `start`. If a name has taken in the minus
+// sign, the operator becomes `+`.
+fn Finding.after_minus(self, operator: Span, start: Size) -> Finding {
+  claim if @names_only_its_metric() { result.names_only_its_metric() }
+
+  at = max(@at, start)
+  :exact(changes) = @verdict else return Finding { ..self, at }
+  signed = changes.first_where(change => change.span.start < start) else return self
+
+  var moved = changes.filter(change => change.span.start >= start)
+  moved.push(Edit { span: Span { start, end: signed.span.end }, text: "[{@metric}]" })
+  if not signed.text.starts_with("-") { moved.push(Edit { span: operator, text: "+" }) }
+  Finding { at, metric: @metric, verdict: :exact(moved) }
+}
+
+// Returns whether all of the piece is accepted.
+fn Search.apply_acceptance(edit self, piece: Piece) -> Bool {
+  statement = @acceptances.statement_for(piece) else return false
+  if @is_listed(piece) { @applied.push(Applied { at: piece.span.start, statement }) }
+  true
 }
 
 // Whether an accepted piece gets a line. A product may be accepted with one sign, and be a copy
@@ -172,11 +213,18 @@ fn Search.note(edit self, at: Size, metric: Str, difference: Difference) {
 data Selection { pattern: Pattern, positions: List<Size>, size: i128, difference: Difference? }
 
 // Replaces the copies among a chain's terms, notes its near misses, and looks inside the rest.
-fn Search.visit_chain(edit self, chain: Chain, terms: [Term], is_accepted: Bool) {
+// `is_subtracted` says that the first factor's minus sign is a sum's operator.
+fn Search.visit_chain(
+  edit self,
+  chain: Chain,
+  terms: [Term],
+  is_accepted: Bool,
+  is_subtracted: Bool = false,
+) {
   proved require normalize.is_in_order(terms)
 
   var offers = @offers(terms), copies = List<Selection>()
-  var round = @choose(chain, offers, is_accepted)
+  var round = @choose(chain, offers, is_accepted, is_subtracted)
 
   // Once the names are in, a near miss may take other terms and let go of a copy, and so may an
   // accepted formula. So the choice is made again until it has no more copies, and a second run
@@ -184,7 +232,8 @@ fn Search.visit_chain(edit self, chain: Chain, terms: [Term], is_accepted: Bool)
   while not round.copies.is_empty() {
     for found in round.copies { put_in(found, edit offers, edit copies) }
     if not round.had_near_miss and not round.had_place { break }
-    round = @choose(chain, offers, is_accepted)
+    has_named_sign = copies.any(found => found.positions[0] == 0 and not found.pattern.is_negated)
+    round = @choose(chain, offers, is_accepted, is_subtracted and not has_named_sign)
   }
 
   for found in copies {
@@ -214,7 +263,7 @@ fn Search.visit_chain(edit self, chain: Chain, terms: [Term], is_accepted: Bool)
   in_places = Set.of(round.places.flat_map(place => place.positions))
   for offer in round.free {
     if named.has(offer.position) { continue }
-    @visit(terms[offer.position].piece, is_accepted or in_places.has(offer.position))
+    @visit_term(terms[offer.position], is_accepted or in_places.has(offer.position))
   }
 }
 
@@ -233,6 +282,7 @@ fn put_in(found: Selection, edit offers: List<Offer>, edit copies: List<Selectio
 
 data Round {
   term_count: Size,
+  is_subtracted: Bool,
   is_accepted: Bool,      // all of the chain
   places: List<Place>,    // or some of its terms
   copied: List<Pattern>,  // those that had a copy at the start, in order of precedence
@@ -246,11 +296,17 @@ data Round {
 
 // An acceptance doesn't apply where a copy splits it. Its near misses then hold their terms after
 // all, so the choice is made again without it.
-fn Search.choose(self, chain: Chain, offers: [Offer], is_accepted: Bool) -> Round {
+fn Search.choose(
+  self,
+  chain: Chain,
+  offers: [Offer],
+  is_accepted: Bool,
+  is_subtracted: Bool,
+) -> Round {
   var places: List<Place> = if is_accepted { [] } else { @acceptances.places(chain, offers) }
   had_place = not places.is_empty()
   loop {
-    round = @choose_around(accepted.outermost(places), chain, offers, is_accepted)
+    round = @choose_around(accepted.outermost(places), chain, offers, is_accepted, is_subtracted)
     intact =
       places.filter(place => not round.copies.any(found => place.is_split_by(found.positions)))
     if intact.size == places.size { return Round { ..round, had_place } }
@@ -265,6 +321,7 @@ fn Search.choose_around(
   chain: Chain,
   offers: [Offer],
   is_accepted: Bool,
+  is_subtracted: Bool,
 ) -> Round {
   patterns = @likely_patterns(chain, offers)
   copied = patterns
@@ -272,7 +329,15 @@ fn Search.choose_around(
     .sorted_by(exact => exact.precedence())
     .map(exact => exact.pattern)
 
-  var round = Round { term_count: offers.size, is_accepted, places, copied, free: copy offers }
+  var round = Round {
+    term_count: offers.size,
+    is_subtracted,
+    is_accepted,
+    places,
+    copied,
+    free: copy offers,
+  }
+
   var selections = patterns.filter_map(pattern => @select(pattern, edit round))
   while selections.min_by(selection => selection.precedence()) is some(best) {
     if best.difference is none {
@@ -407,9 +472,20 @@ fn Search.select_copy(self, pattern: Pattern, term_count: Size, free: [Offer]) -
 // Returns the positions of some free terms that make up the variant, and aren't accepted.
 fn Search.find_variant(self, pattern: Pattern, variant: Variant, round: Round) -> List<Size>? {
   // In `100 * [m]`, the name is there already.
-  offers = round.free.filter(offer => not offer.part.terms.has_all(pattern.part.terms))
-  positions =
-    try accepted.find_unaccepted(round.places, pattern.chain, variant.part, offers, all => copy all)
+  var offers = round.free.filter(offer => not offer.part.terms.has_all(pattern.part.terms))
+  var found =
+    accepted.find_unaccepted(round.places, pattern.chain, variant.part, offers, all => copy all)
+
+  // In `x - a / b * 100`, the minus sign needn't be the quotient's.
+  if found is none
+      and round.is_subtracted
+      and edit offers.first_where(offer => offer.position == 0) is some(first) {
+    first.part.is_negative = not first.part.is_negative
+    found =
+      accepted.find_unaccepted(round.places, pattern.chain, variant.part, offers, all => copy all)
+  }
+
+  positions = try found
   if pattern.chain.is_filter() { @trimmed(round, round.free, positions) } else { positions }
 }
 
