@@ -109,6 +109,9 @@ fn Comparer.distance(edit self, found: Formula, official: Formula) -> Distance {
 
   if distance is :far { distance = @as_chains(found, official) }
   if distance is :far { distance = @as_comparisons(found, official) }
+  if distance is :far and (@groups_in(found).has(official) or @groups_in(official).has(found)) {
+    distance = :one([:filter(found, official)])
+  }
 
   @known[(found, official)] = distance
   distance

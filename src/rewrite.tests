@@ -353,6 +353,13 @@ test "the same alternative to two groups of conditions is one difference" {
   ) == []
 }
 
+test "several alternatives to all of a filter's conditions are one change, outside a `where` too" {
+  expect notes("count(where b and a)", "metric m = a and b or x or y")
+    == ["m: it filters on `a and b` instead of `a and b or x or y`"]
+  expect notes("if(a and b or x or y, 1, 0)", "metric m = if(a and b, 1, 0)")
+    == ["m: it filters on `a and b or x or y` instead of `a and b`"]
+}
+
 test "alternatives to all of a filter metric go beside its name" {
   use = each("_ or x", "_ or x or y", "(_ or x) and y", "(_ or x) and level >= 10")
   expect substituted(use.replace("_", "spend > 1000 and not is_test and level >= 10"), whale)
