@@ -395,36 +395,24 @@ fn Search.select(self, pattern: Pattern, edit round: Round) -> Selection? {
   if @select_copy(pattern, round.term_count, free) is some(exact) { return exact }
   if round.is_accepted { return none }
 
-  wanted = pattern.part.terms
   var comparer = Comparer.new(@formulas)
 
-  // By itself, `-a / b` isn't a near miss of `div(a, b)`, so it isn't among more factors either.
+  // By itself, a variant with its signs flipped isn't a near miss, as `-a / b` isn't of
+  // `div(a, b)`. So it isn't among more terms either.
   variants: List<Variant> = if pattern.is_negated {
     []
   } else {
     comparer.variants(pattern.chain, pattern.part, free)
   }
 
-  for difference in @differences(edit comparer, wanted, free, variants) {
+  swaps = likely_swaps(edit comparer, pattern.part.terms, free)
+  for difference in @ranked(swaps.union(Set.of(variants.map(variant => variant.difference)))) {
     var found = variants
       .filter(variant => variant.difference == difference)
       .filter_map(variant => @find_variant(pattern, variant, round))
-    swapped = accepted.find_unaccepted(
-      round.places,
-      pattern.chain,
-      pattern.part,
-      free,
-      offers => corrected(edit comparer, offers, wanted, difference),
-    )
-    if swapped is some(positions) {
-      found.insert(
-        0,
-        if pattern.chain.is_filter() {
-          @trimmed(round, corrected(edit comparer, free, wanted, difference), positions)
-        } else {
-          positions
-        },
-      )
+    if swaps.has(difference)
+        and @find_swapped(edit comparer, pattern, difference, round) is some(positions) {
+      found.insert(0, positions)
     }
 
     for positions in found {
@@ -435,6 +423,27 @@ fn Search.select(self, pattern: Pattern, edit round: Round) -> Selection? {
   }
 
   none
+}
+
+// Returns the positions of some free terms that match but for the difference, and aren't accepted.
+fn Search.find_swapped(
+  self,
+  edit comparer: Comparer,
+  pattern: Pattern,
+  difference: Difference,
+  round: Round,
+) -> List<Size>? {
+  wanted = pattern.part.terms
+  positions = try accepted.find_unaccepted(
+    round.places,
+    pattern.chain,
+    pattern.part,
+    round.free,
+    offers => corrected(edit comparer, offers, wanted, difference),
+  )
+  if not pattern.chain.is_filter() { return positions }
+
+  @trimmed(round, corrected(edit comparer, round.free, wanted, difference), positions)
 }
 
 // A near miss lets go of the conditions that it can do without, where keeping them could hide an
@@ -489,16 +498,8 @@ fn Search.find_variant(self, pattern: Pattern, variant: Variant, round: Round) -
   if pattern.chain.is_filter() { @trimmed(round, round.free, positions) } else { positions }
 }
 
-// Returns each difference that may be all that keeps the free terms from matching, the largest
-// first. Their order mustn't follow the text's, which changes as names are put in, or a second run
-// could differ.
-fn Search.differences(
-  self,
-  edit comparer: Comparer,
-  wanted: Bag,
-  free: [Offer],
-  variants: [Variant],
-) -> List<Difference> {
+// Returns each difference that may be all that keeps the free terms from matching, term for term.
+fn likely_swaps(edit comparer: Comparer, wanted: Bag, free: [Offer]) -> Set<Difference> {
   var supply = Map<Formula, i128>()
   length = wanted.size()
   for offer in free {
@@ -510,13 +511,16 @@ fn Search.differences(
   lacking = wanted.formulas().filter(term => (supply.get(term) else 0) < wanted.count(term))
 
   // If every term is there, but in groups that don't fit together, any of them may be the one.
-  swaps = if lacking.is_empty() {
-    wanted.formulas().flat_map(term => comparer.shared_differences(spare, [term]))
+  if lacking.is_empty() {
+    Set.of(wanted.formulas().flat_map(term => comparer.shared_differences(spare, [term])))
   } else {
-    comparer.shared_differences(spare, lacking)
+    Set.of(comparer.shared_differences(spare, lacking))
   }
+}
 
-  differences = Set.of(swaps + variants.map(variant => variant.difference))
+// The largest goes first. The order mustn't follow the text's, which changes as names are put in,
+// or a second run could differ.
+fn Search.ranked(self, differences: Set<Difference>) -> List<Difference> {
   ranked = differences.map(each => (-each.growth(@formulas), each.explain(@formulas), each))
   ranked.sorted_by(each => (each.0, each.1[..])).map(each => each.2)
 }
