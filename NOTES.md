@@ -2,9 +2,11 @@
 
 ## Open questions
 
-- **Should `--only revenue` name a copy of it inside another metric's copy or near miss?** It
-  doesn't, since the largest match wins (rule 3) and a near miss is left whole (rule 5). So
-  `--check --only revenue` can pass while such a copy is there.
+- **Should an extra filter in an alias or parentheses keep its note among other terms, as an extra
+  constant does?** It doesn't. `(a and eu) and b and c` is almost `a and b and c`, but gets no note
+  once `and vip` is added.
+- **Should `x - gross` be noted for the metric `-0.3 * gross`?** It is, for lacking the constant,
+  since `-gross + x` is. For `0.3 * gross`, `x + gross` isn't.
 
 ## Rules that must always hold
 
@@ -53,9 +55,11 @@
   without the sign, as `x - a / b` does for `safe_divide(a, b)` (rule 5).
 - A whole sum isn't a copy of its negation, so `-fees - taxes` stays, even if `-(fees + taxes)` is a
   metric.
-- Parentheses and aliases are never split up to make a match, so `(fees + x) + taxes` stays.
+- Parentheses and aliases are never split up to make a match, so `(fees + x) + taxes` stays. A copy
+  that can't be replaced gets no note.
 - Parentheses around a copy stay, and so does an alias that's no longer used.
-- A comment inside a replaced formula is kept after the name.
+- A comment inside a replaced formula is kept after the name. One after a removed term stays where
+  it is, even if it's then beside another term.
 - The largest match has the most columns, constants and calls once it's expanded. In a tie, a copy
   beats a near miss, a plain copy beats a negated one, and then the first in the catalog wins. Where
   matches compete for a chain's terms, an extra constant doesn't count toward a near miss's size.
@@ -69,14 +73,19 @@
   sum, product or call, and not for some of a longer one's terms.
 - A wrong kind of division competes like any near miss, by size and then by the catalog's order.
   With `0.3 * gross` and then `div(gross, days)`, `100 * gross / days` is only noted for the first.
-- `-a / b`, `100 * -a / b` and `(100 * a) / b` aren't almost `safe_divide(a, b)`.
+- `-a / b`, `100 * -a / b`, `(100 * a) / b` and `div(100 * a, b)` aren't almost `safe_divide(a, b)`.
+- `or` in place of `and` gets no note. Nor does a wholly different condition in a call's argument,
+  as in `if(is_test, a, 0)` for `if(not is_test, a, 0)`.
+- `c not in (…)` and `c is not null` aren't searched for the metrics `c in (…)` and `c is null`,
+  though `not c in (…)` is.
 - A note on some of a chain's terms points at the first of them.
 - A metric that is a filter has near misses wherever a filter can stand. The two need a condition in
   common, or must compare the same things, as `spend >= 1000` and `spend > 1000` do. A missing or
   wholly different condition is only noted for a whole `and` or `or`. By itself, `is not null` isn't
   almost `is null`, and `not in` or `=` isn't almost `in`.
 - Alternatives that are added to several conditions together, or missing from them, are one changed
-  filter: `a and b or c` instead of `a and b`. Where a filter metric's name fits, it's put in.
+  filter: `a and b or c` instead of `a and b`. Where a filter metric's name fits, it's put in. Among
+  more conditions, that's noted for one group of a filter metric's conditions, and not for two.
 - An accepted formula is recognized with its signs flipped wherever a copy would be, as in
   `-0.25 * [revenue]` and `x - fees - taxes - 600`. A minus sign outside parentheses isn't part of it.
 - Different accepted formulas may share terms, and then each applies. One that only overlaps a noted
@@ -99,6 +108,8 @@
   for what they share, and the rest gets up to 2,000.
 - Control characters are printed as U+FFFD, apart from a diff's tabs and line ends.
 - A metric that's only constants, or a lone column, can be named but is never substituted.
+- `--only revenue` doesn't name a copy of it inside another metric's copy or near miss (rules 3 and
+  5). So `--check --only revenue` can pass while such a copy is there.
 - `--only` takes any metric, even one that's never substituted. If two metrics have one formula, its
   copies and notes are the first one's, so choosing just the second finds nothing.
 - Where a chain repeats a term, putting in just the chosen names can give a chosen metric a copy that
@@ -112,6 +123,9 @@
 - A formula is refused if it's nested about 150 deep, or expands to more than 2^63 parts.
 - In a folder, hidden names and symbolic links are passed over. If part of it can't be listed, none
   of it is done.
+- A check passes on a folder that has no reports.
+- A report that's named twice has its findings printed and counted twice in a check or a dry run.
+- The search has no time limit.
 - A report that someone edits or makes read-only during a run is refused, unless that comes in the
   instant between the last look and the save.
 - A report that couldn't be saved has none of its findings printed or counted, so an `accept` that

@@ -86,10 +86,16 @@ A **near miss** differs from a metric by one filter (extra, missing or changed),
 places, as on both sides of a ratio, counts as one. A metric that is itself a filter has near misses
 too. If the name fits beside what's extra, as in `100 * [revenue_per_player]`, you get the name and
 no note. But it may then be a near miss of another metric: with the example catalog,
-`100 * [revenue]` is almost [store_fee].
+`100 * [revenue]` is almost [store_fee]. If it's the run itself that brings such a near miss about,
+you get both the name and the note. So after a run with no notes and no `--only`, a check passes.
 
 Another kind of division is also noted among the factors of a longer product, so `100 * a / b` is
-almost `safe_divide(a, b)`.
+almost `safe_divide(a, b)`. So is an extra constant in an alias or parentheses, as in
+`fx * (100 * a) / b` for `a / b`. Alternatives that are added to several conditions, or missing from
+them, are one changed filter, so `a and b or c` is almost `a and b` in a `where`.
+
+A subtracted term is searched with its minus sign. With `metric refunds = -sum(refund)`,
+`sum(amount) - sum(refund)` becomes `sum(amount) + [refunds]`.
 
 Where a copy and a near miss share terms of one sum, product, `and` or `or`, and the copy has a term
 that the near miss doesn't, the copy wins. A near miss that holds all of a smaller copy still wins.
@@ -119,10 +125,28 @@ statement that got none. They don't affect the summary or the exit code.
 A place within a copy, a noted near miss or a larger accepted formula gets no line, and nor does a
 use of an alias. So before you delete an unused statement, make sure that the run had every report.
 
+## Known limits
+
+A check passes on these near misses, which should be noted:
+- The wrong kind of division, used twice in one product or quotient. `(a / b) * (c / a)` gets no note
+  for `safe_divide(a, b) * safe_divide(c, a)`, and nor does `div(div(s, 60), 60)` for `s / 60 / 60`.
+- The same extra factor on both sides of a ratio, as in `(revenue / 1000) / (players / 1000)` for
+  `revenue / players`.
+
+And these are wrong in other ways:
+- If a metric is a lone column, its name can be noted as a near miss, which fails a check. With
+  `metric payer = is_payer`, `count(where [payer])` is almost the metric `[payer] and not is_test`.
+- The note on a long comparison that faces the wrong way shows no difference. It reads
+  `` `… < …` instead of `… < …` ``.
+- Whether a copy beside a near miss gets its name can depend on the order of terms. With the metrics
+  `sum(a) + sum(b)` and `sum(a) + sum(b) + sum(c)`, the copy stays in
+  `sum(a) + sum(b) + sum(b where eu) + sum(c where eu)`, and is named if the middle two are swapped.
+- A total of hundreds of metrics that look alike is slow. One of 300 takes minutes.
+
 ## How far you can trust it
 
 **Proved**, with where each proof stops. No proof says that the search finds the right copies and
-near misses, so a check can pass on a report that has one. REVIEWS.md lists some that it misses.
+near misses, so a check can pass on a report that has one. The known limits above have some.
 
 Your files
 - A dry run or a check writes no file.
@@ -135,6 +159,8 @@ Checking, choosing and accepting
 - A check never exits with 0 after it has failed to list a folder or to read or parse a report, or
   has found a change or a note. With `--only`, that's one for a chosen metric. That it looks at every
   report, and that a clean check does exit with 0, are only tested.
+- If a run without `--only` finds no near miss, a check of the text that it made finds no copy and
+  no near miss. That a note which a name brings about points at the right place is only tested.
 - With `--only`, no other metric's name is put in, and no report is touched if a chosen name is
   unknown. That an alias's name counts as unknown, and that the `accepted` lines stay the same, are
   only tested.
@@ -150,8 +176,9 @@ Your text
 - A formula's place in the text runs from its first word or symbol to its last. Where those begin
   and end, and that a whole copy's edit covers just that place, are only tested.
 - The edits that are worked out for some terms of a sum, product or filter touch nothing outside it,
-  and none of its other terms or their operators. If a copy only turns up once other names are in,
-  tracing its edits back to the report is only tested.
+  and none of its other terms or their operators. Two later steps are only tested: turning a
+  subtracted term's `-` into `+`, and tracing a copy back to the report if it only turns up once
+  other names are in.
 
 What counts as the same formula
 - A comparison, `is null`, `is not null`, `in` or `not in` holds for the same rows once it's
@@ -178,6 +205,9 @@ those.
   repeat a term only have examples.
 - That the right bytes are replaced, on generated reports whose every byte is known in advance.
 - The notes on near misses, by making each kind of change inside generated metrics.
+- That a subtracted term gets what it would at the front, on generated terms, and that just its `-`
+  changes along with it.
+- That a second catalog is refused.
 - That an acceptance hides just the near misses within it, and which places are listed, on generated
   chains. Chains that repeat or group their terms only have examples.
 - That a second run with the same options changes nothing.

@@ -1,5 +1,8 @@
 # Reviews
 
+These are the reviews as they were written. The bugs that remain are README.md's known limits, and
+the questions are settled in NOTES.md and README.md.
+
 ## 2027-01-08, of 3b79b98
 
 This is a second review of the same code, so the four bugs of the review below are still there. I
