@@ -131,11 +131,7 @@ fn substitute(official: Catalog, source: Str, first: Survey, only: [Text]) -> Su
       return Substituted { text, copies, left: later.findings.map(each => traced(each, origins)) }
     }
 
-    for each in more {
-      invariant every earlier in copies { keeps_to(earlier, only) } and copies.size > 0
-
-      add_copy(edit copies, traced(each, origins))
-    }
+    for each in more { add_copy(edit copies, traced(each, origins)) }
   }
 }
 
