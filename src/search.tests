@@ -124,7 +124,8 @@ fn outcomes(chain: Chain, metrics: [Named], terms: [Written], free: [Int]) -> Li
     )
 }
 
-// A factor that's left over, such as `-x0`, may be a copy by itself.
+// A factor that's left over, such as `-x0`, may be a copy by itself. So may the term in `a - -x0`,
+// which would be `--x0` at the front.
 fn finished(
   chain: Chain,
   metrics: [Named],
@@ -133,8 +134,13 @@ fn finished(
 ) -> List<Written> {
   for position in free {
     edit term = terms[position]
-    metric = metrics.first_where(each => each.total == term.own) else continue
-    if chain is :product and term.text.starts_with("-") { term.text = "[{metric.name}]" }
+    is_subtracted = term.operator == "-"
+    if not term.text.starts_with("-") or not (chain is :product or is_subtracted) { continue }
+
+    total = if is_subtracted { term.total } else { term.own }
+    metric = metrics.first_where(each => each.total == total) else continue
+    term.text = "[{metric.name}]"
+    if is_subtracted { term.operator = "+" }
   }
 
   terms
