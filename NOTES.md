@@ -1,13 +1,5 @@
 # Notes
 
-## Open questions
-
-- **Should an extra filter in an alias or parentheses keep its note among other terms, as an extra
-  constant does?** It doesn't. `(a and eu) and b and c` is almost `a and b and c`, but gets no note
-  once `and vip` is added.
-- **Should `x - gross` be noted for the metric `-0.3 * gross`?** It is, for lacking the constant,
-  since `-gross + x` is. For `0.3 * gross`, `x + gross` isn't.
-
 ## Rules that must always hold
 
 1. My report computes what it did before: expanding each substituted name gives the same

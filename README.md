@@ -132,8 +132,12 @@ A check passes on these near misses, which should be noted:
   for `safe_divide(a, b) * safe_divide(c, a)`, and nor does `div(div(s, 60), 60)` for `s / 60 / 60`.
 - The same extra factor on both sides of a ratio, as in `(revenue / 1000) / (players / 1000)` for
   `revenue / players`.
+- An extra filter in an alias or parentheses, among more conditions. `(a and eu) and b and c` is
+  almost `a and b and c`, but gets no note once `and vip` is added.
 
 And these are wrong in other ways:
+- With the metric `-0.3 * gross`, `x - gross` is noted as lacking the constant. Accepting `-gross`
+  hides that note.
 - If a metric is a lone column, its name can be noted as a near miss, which fails a check. With
   `metric payer = is_payer`, `count(where [payer])` is almost the metric `[payer] and not is_test`.
 - The note on a long comparison that faces the wrong way shows no difference. It reads
