@@ -6,20 +6,18 @@ import server/scenarios { CommandResult, check_all_or_nothing, read_file, run_co
 const copied = "title 'Costs'\nshow 'Costs' = taxes + fees\n"
 const named = "title 'Costs'\nshow 'Costs' = [costs]\n"
 
-fn with_tool(scene: fn()) {
-  scenarios.run(
-    main,
-    autostart: false,
-    files: [
-      ("metrics", "metric costs = fees + taxes\nmetric cut = 0.3 * gross\n"),
-      ("a", copied),
-      ("all/b.report", copied),
-      ("all/eu/c.report", copied),
-      ("all/notes.txt", copied),
-      ("all/.old/d.report", copied),
-    ],
-    scene,
-  )
+const usual_files: List<(Text, Text)> = [
+  ("metrics", "metric costs = fees + taxes\nmetric cut = 0.3 * gross\n"),
+  ("a", copied),
+  ("all/b.report", copied),
+  ("all/eu/c.report", copied),
+  ("all/notes.txt", copied),
+  ("all/.old/d.report", copied),
+]
+
+// Plays the scene on a machine that has the program and just these files.
+fn with_tool(files: [(Text, Text)] = usual_files, scene: fn()) {
+  scenarios.run(main, autostart: false, files: files.map(file => (file.0[..], file.1.bytes)), scene)
 }
 
 test "a report is changed in place, and a second run has nothing to do" with scenarios {
@@ -248,11 +246,14 @@ test "two runs at once leave the report as one would" with scenarios {
   })
 }
 
-// Runs the command on this catalog and this report, whose name is `a`.
-fn run_on(metrics: Str, report: Str) -> CommandResult {
+// Runs the command on this catalog and this report, whose name is `a`. It expects a check or a dry
+// run to leave the report as it is.
+fn run_on(metrics: Str, report: Str, options: Str = "") -> CommandResult {
   write_file("metrics", metrics)
   write_file("a", report)
-  run_command("-c metrics a")
+  result = run_command("-c metrics {options} a")
+  if options.words().any(option => option is "--check" | "-n") { expect read_file("a") == report }
+  result
 }
 
 test "a column may be named `title`" with scenarios {
@@ -606,17 +607,14 @@ const revenue_lines = """
   a:4:20: note: this is almost [revenue], but it lacks the filter `not is_test`
   """
 
-fn with_rollout(scene: fn()) {
-  scenarios.run(
-    main,
-    autostart: false,
-    files: [("metrics", rollout), ("a", store_report), ("b", spent_report)],
-    scene,
-  )
-}
+const rollout_files: List<(Text, Text)> = [
+  ("metrics", rollout),
+  ("a", store_report),
+  ("b", spent_report),
+]
 
 test "a dry run shows just the chosen metric's changes and notes" with scenarios {
-  with_rollout(() => {
+  with_tool(rollout_files, () => {
     stdout = """
       {revenue_lines}
       --- a
@@ -636,7 +634,7 @@ test "a dry run shows just the chosen metric's changes and notes" with scenarios
 }
 
 test "several metrics may be chosen, and a check then judges just the chosen ones" with scenarios {
-  with_rollout(() => {
+  with_tool(rollout_files, () => {
     only = each("--only costs --only revenue --only costs", "--only revenue --only costs")
     expect run_command("-c metrics {only} a b") == CommandResult {
       stdout: "{revenue_lines}\nb:1:16: replaced with [costs]\n2 replacements and 1 note in 2 reports\n",
@@ -658,7 +656,7 @@ test "several metrics may be chosen, and a check then judges just the chosen one
 }
 
 test "a report and the catalog may use a metric that isn't chosen" with scenarios {
-  with_rollout(() => {
+  with_tool(rollout_files, () => {
     write_file("metrics", "{rollout}metric per_player = [revenue] / [players]\n")
     write_file("a", "show \"ARPU\" = [revenue] / {players}\nshow \"Spent\" = fees + taxes\n")
     stdout = """
@@ -678,7 +676,7 @@ test "a report and the catalog may use a metric that isn't chosen" with scenario
 }
 
 test "acceptances are listed whichever metrics are chosen" with scenarios {
-  with_rollout(() => {
+  with_tool(rollout_files, () => {
     statements = """
       accept "Weekly actives" = count_distinct(player_id over last 7 days)
       accept "QA counts test buys" in "QA" = sum(amount where status = 'paid')
@@ -696,7 +694,7 @@ test "acceptances are listed whichever metrics are chosen" with scenarios {
 }
 
 test "choosing what isn't a metric is a bad command line" with scenarios {
-  with_rollout(() => {
+  with_tool(rollout_files, () => {
     (only, names) = each(
       ("--only revenue --only real", "`real`"),
       ("--only Revenue", "`Revenue`"),
@@ -715,7 +713,7 @@ test "choosing what isn't a metric is a bad command line" with scenarios {
 }
 
 test "a metric that's never substituted may be chosen, and finds nothing" with scenarios {
-  with_rollout(() => {
+  with_tool(rollout_files, () => {
     write_file("metrics", "{rollout}metric rate = 0.3 metric rent = rent metric again = [costs]")
     expect run_command("-c metrics --only {each("rate", "rent", "again")} a b")
       == CommandResult { stdout: "0 replacements and 0 notes in 2 reports\n" }
@@ -724,7 +722,7 @@ test "a metric that's never substituted may be chosen, and finds nothing" with s
 }
 
 test "a read-only report that only other metrics would change isn't a failure" with scenarios {
-  with_rollout(() => {
+  with_tool(rollout_files, () => {
     set_mode("b", 0o444)
     expect run_command("-c metrics --only revenue a b")
       == CommandResult { stdout: "{revenue_lines}\n1 replacement and 1 note in 2 reports\n" }
@@ -733,15 +731,6 @@ test "a read-only report that only other metrics would change isn't a failure" w
 
 test "the help describes --only" with scenarios {
   with_tool(() => { expect run_command("--help").stdout.contains("--only NAME") })
-}
-
-// Checks this report, whose name is `a`, against this catalog.
-fn check_on(metrics: Str, report: Str) -> CommandResult {
-  write_file("metrics", metrics)
-  write_file("a", report)
-  result = run_command("-c metrics --check a")
-  expect read_file("a") == report
-  result
 }
 
 test "an `or` that's appended to several conditions is one changed filter" with scenarios {
@@ -757,7 +746,7 @@ test "an `or` that's appended to several conditions is one changed filter" with 
       a:2:15: note: this is almost [arpu], but it filters on `{real} or is_promo` instead of `{real}`
       0 replacements and 2 notes in 1 report{checked}
       """
-    expect check_on(store, report) == CommandResult { exit_code: 3, stdout }
+    expect run_on(store, report, "--check") == CommandResult { exit_code: 3, stdout }
   })
 }
 
@@ -777,7 +766,7 @@ test "so is a missing `or`, and a filter's name still goes beside an extra one" 
       a:3:30: replaced with [whale]
       1 replacement and 1 note in 1 report{checked}
       """
-    expect check_on(metrics, report) == CommandResult { exit_code: 3, stdout }
+    expect run_on(metrics, report, "--check") == CommandResult { exit_code: 3, stdout }
   })
 }
 
@@ -833,7 +822,7 @@ test "a constant in an alias or parentheses is still noted when a term is added"
       a:6:22: replaced with [arpu]
       1 replacement and 3 notes in 1 report{checked}
       """
-    expect check_on(metrics, report) == CommandResult { exit_code: 3, stdout }
+    expect run_on(metrics, report, "--check") == CommandResult { exit_code: 3, stdout }
   })
 }
 
