@@ -881,3 +881,179 @@ test "a subtracted term is a copy or a near miss of a metric with a minus sign" 
     expect read_file("a") == report
   })
 }
+
+test "a broken report in a folder doesn't stop the others" with scenarios {
+  spent = "show \"Spent\" = taxes + fees\n"
+  untouched: List<(Text, Text)> = [
+    ("metrics", "metric costs = fees + taxes\n"),
+    ("all/broken.report", "show \"Spent\" = (fees + taxes\n"),
+    ("all/notes.txt", spent),
+    ("all/.old/c.report", spent),
+  ]
+  good: List<(Text, Text)> = [
+    ("all/a.report", spent),
+    ("all/eu/b.report", "show \"Spent\" = fees + rent + taxes\n"),
+  ]
+  with_tool(untouched + good, () => {
+    stdout = """
+      all/a.report:1:16: replaced with [costs]
+      all/eu/b.report:1:16: replaced with [costs]
+      2 replacements and 0 notes in 2 reports
+
+      """
+    stderr = "submetric: all/broken.report:2:1: expected `)`\n"
+    expect run_command("-c metrics all") == CommandResult { exit_code: 1, stdout, stderr }
+    expect read_file("all/a.report") == "show \"Spent\" = [costs]\n"
+    expect read_file("all/eu/b.report") == "show \"Spent\" = [costs] + rent\n"
+    for (path, text) in untouched { expect read_file(path) == text }
+  })
+}
+
+test "a name takes the sign and the operator that its terms had" with scenarios {
+  with_tool(() => {
+    metrics = """
+      metric costs = fees + taxes
+      metric net = gross - refunds
+      metric fee = -0.3 * sales
+      """
+    report = """
+      show "Left" = cash - fees - taxes
+      show "Back" = refunds + tips - gross
+      show "Kept" = cash - sales * fx * 0.3
+      show "Split" = gross  # in
+        + tips - refunds  # out
+
+      """
+    stdout = """
+      a:1:22: replaced with [costs]
+      a:2:15: replaced with [net]
+      a:3:22: replaced with [fee]
+      a:4:16: replaced with [net]
+      --- a
+      +++ a
+      @@ -1,5 +1,5 @@
+      -show "Left" = cash - fees - taxes
+      -show "Back" = refunds + tips - gross
+      -show "Kept" = cash - sales * fx * 0.3
+      -show "Split" = gross  # in
+      -  + tips - refunds  # out
+      +show "Left" = cash - [costs]
+      +show "Back" = -[net] + tips
+      +show "Kept" = cash + [fee] * fx
+      +show "Split" = [net]  # in
+      +  + tips  # out
+
+      4 replacements and 0 notes in 1 report (dry run: nothing was written)
+
+      """
+    expect run_on(metrics, report, "-n") == CommandResult { stdout }
+  })
+}
+
+test "a subtracted term is noted or accepted, at the place after its `-`" with scenarios {
+  with_tool(() => {
+    metrics = """
+      metric rate = safe_divide(wins, games)
+      metric fee = -0.3 * gross
+      accept "Steam takes 25%" = -0.25 * gross
+      """
+    report = """
+      show "Lost" = 1 - wins / games
+      show "Steam" = cash - 0.25 * gross
+      show "Gap" = target - gross
+      """
+    stdout = """
+      a:1:19: note: this is almost [rate], but it divides with `/` instead of `safe_divide`
+      a:2:23: accepted: Steam takes 25%
+      a:3:23: note: this is almost [fee], but it lacks the constant `0.3`
+      0 replacements and 2 notes in 1 report{checked}
+      """
+    expect run_on(metrics, report, "--check --list-accepted")
+      == CommandResult { exit_code: 3, stdout }
+  })
+}
+
+test "a filter metric is noted for an extra, a changed or a missing condition" with scenarios {
+  with_tool(() => {
+    metrics = """
+      metric whale = spend > 1000 and verified and not is_test
+      """
+    report = """
+      show "EU" = count(where (verified and eu) and spend > 1000 and not is_test)
+      show "Edge" = count(where vip and spend >= 1000 and verified and not is_test and eu)
+      show "Tests" = count(where verified and 1000 < spend)
+      show "VIP" = count(where vip and not is_test and verified and 1000 < spend)
+      """
+    stdout = """
+      a:1:25: note: this is almost [whale], but it has the extra filter `eu`
+      a:2:35: note: this is almost [whale], but it filters on `spend >= 1000` instead of `spend > 1000`
+      a:3:28: note: this is almost [whale], but it lacks the filter `not is_test`
+      a:4:34: replaced with [whale]
+      1 replacement and 3 notes in 1 report{checked}
+      """
+    expect run_on(metrics, report, "--check") == CommandResult { exit_code: 3, stdout }
+  })
+}
+
+test "a check of one metric fails on a note that another's name would bring about" with scenarios {
+  with_tool(() => {
+    metrics = """
+      metric payer = paid and not is_test
+      metric eu_player = eu and not is_test
+      """
+    report = """
+      show "EU payers" = count(where paid and eu and not is_test)
+      """
+    stdout = """
+      a:1:32: note: this is almost [eu_player], but it has the extra filter `paid`
+      0 replacements and 1 note in 1 report{checked}
+      """
+    expect run_on(metrics, report, "--check --only eu_player")
+      == CommandResult { exit_code: 3, stdout }
+  })
+}
+
+test "each metric that's missed gets a line, which leaves out a long shared list" with scenarios {
+  with_tool(() => {
+    countries = List.filled_by(40, n => "'C{n}'").join(", ")
+    metrics = """
+      metric store = 0.3 * gross
+      metric engine = 0.05 * gross
+      metric launch = sum(amount where country in ({countries}, 'NZ'))
+      """
+    report = """
+      show "Cut" = gross * .20
+      show "Launch" = sum(amount where country in ({countries}))
+      """
+    stdout = """
+      a:1:14: note: this is almost [store], but it has the constant `0.2` instead of `0.3`
+      a:1:14: note: this is almost [engine], but it has the constant `0.2` instead of `0.05`
+      a:2:17: note: this is almost [launch], but it filters on `country in (…)` instead of `country in ('NZ', …)`
+      0 replacements and 3 notes in 1 report{checked}
+      """
+    expect run_on(metrics, report, "--check") == CommandResult { exit_code: 3, stdout }
+  })
+}
+
+test "spelling and order don't matter, but a window's unit and a divisor's grouping do"
+    with scenarios {
+  with_tool(() => {
+    metrics = """
+      metric weekly = sum(amount where region in ('EU', 'US') and level >= 5 over last 7 days)
+      metric share = a / b / c
+      """
+    report = """
+      show "Same" = SUM(amount WHERE 5.0 <= level AND region in ("US", "EU") OVER LAST 7 DAYS)
+      show "Week" = sum(amount where region in ('EU', 'US') and level >= 5 over last 1 week)
+      show "Turned" = a / c / b
+      show "Grouped" = a / (b * c)
+      """
+    stdout = """
+      a:1:15: replaced with [weekly]
+      a:2:15: note: this is almost [weekly], but it covers `last 1 week` instead of `last 7 days`
+      a:3:17: replaced with [share]
+      2 replacements and 1 note in 1 report{checked}
+      """
+    expect run_on(metrics, report, "--check") == CommandResult { exit_code: 3, stdout }
+  })
+}
