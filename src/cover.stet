@@ -21,7 +21,7 @@ pub fn Part.single(factor: Formula) -> Part {
   Part { terms: Bag.single(factor), is_negative: false }
 }
 
-pub fn Part.times(self, other: Part) -> Part {
+pub fn Part.union(self, other: Part) -> Part {
   terms = Bag.union([@terms, other.terms]) catch pool.TooLarge {} {
     panic("the pool has already counted these factors")
   }

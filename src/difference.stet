@@ -453,7 +453,7 @@ fn Comparer.with_constant_in_group(self, official: Part, offers: [Offer]) -> Lis
   }
 
   constants.map(constant => Variant {
-    part: official.times(Part.single(constant)),
+    part: official.union(Part.single(constant)),
     difference: :extra_constant(constant),
   })
 }
@@ -474,7 +474,7 @@ fn Comparer.with_constant_on_group(
     loose = official.terms.recounted(entry => counts.get(@factors(entry.formula)) else 0)
     if loose.size() < own.terms.size() or not official.terms.has_all(loose) { return none }
 
-    part = official.without(Part { ..own, terms: loose }).times(Part.single(term))
+    part = official.without(Part { ..own, terms: loose }).union(Part.single(term))
     Variant { part, difference: :extra_constant(group.constant) }
   })
 }
@@ -512,7 +512,7 @@ fn Comparer.groups_in(self, condition: Formula) -> List<Formula> {
 
 fn swapped(filter: Part, removed: Bag, take added: Bag) -> Part {
   conditions = Part { terms: filter.terms.without(removed).without(added), is_negative: false }
-  conditions.times(Part { terms: added, is_negative: false })
+  conditions.union(Part { terms: added, is_negative: false })
 }
 
 // One of the quotients is written as `/` in place of a call, or the reverse.
@@ -520,7 +520,7 @@ fn Comparer.redivided(self, official: Part, offers: [Offer]) -> List<Variant> {
   var ways = List<Variant>()
   for entry in official.terms.entries {
     (kind, factors) = @with_slash(entry.formula) else continue
-    part = official.without(Part.single(entry.formula)).times(factors)
+    part = official.without(Part.single(entry.formula)).union(factors)
     ways.push(Variant { part, difference: :division(:exact, kind) })
   }
 
@@ -529,7 +529,7 @@ fn Comparer.redivided(self, official: Part, offers: [Offer]) -> List<Variant> {
       (kind, factors) = @with_slash(entry.formula) else continue
       if not official.terms.has_all(factors.terms) { continue }
 
-      part = official.without(factors).times(Part.single(entry.formula))
+      part = official.without(factors).union(Part.single(entry.formula))
       ways.push_unique(Variant { part, difference: :division(kind, :exact) })
     }
   }
@@ -543,7 +543,7 @@ fn Comparer.with_slash(self, factor: Formula) -> (Division, Part)? {
   :call(call) = @formulas.node(factor) else return none
   kind = try division_in(call)
   reciprocal = try @formulas.look_up(:ordered(:reciprocal, [call.arguments[1]]))
-  (kind, @factors(call.arguments[0]).times(Part.single(reciprocal)))
+  (kind, @factors(call.arguments[0]).union(Part.single(reciprocal)))
 }
 
 pub fn division_in(call: Call) -> Division? {

@@ -9,7 +9,7 @@ import scan
 import system
 import ./catalog { Catalog }
 import ./lexer { Mistake }
-import ./rewrite
+import ./rewrite { Rewritten }
 import ./search { Applied, Finding }
 
 // Replaces hand-copied formulas in reports with the names of official metrics.
@@ -45,12 +45,12 @@ data Trouble { message: Text }
 // `name` is what the user sees.
 data NamedFile { name: Text, path: Path }
 
-// `listed` has the numbers of the `accept` statements that got a line.
+// `used` has the numbers of the `accept` statements that have applied to some report.
 data Tally {
   reports: Int = 0,
   replacements: Int = 0,
   notes: Int = 0,
-  listed: Set<Size> = Set(),
+  used: Set<Size> = Set(),
   has_failed: Bool = false,
 }
 
@@ -207,14 +207,10 @@ fn process(official: Catalog, file: NamedFile, options: Options, edit tally: Tal
     save(file, snapshot, rewritten.text)
   }
 
-  tally.reports += 1
+  tally.add_report(rewritten)
   var lines = List<(Size, Text)>()
-  if options.list_accepted {
-    lines = acceptance_lines(official, rewritten.applied, edit tally)
-  }
-
-  lines.append(finding_lines(rewritten.findings, edit tally))
-  print_lines(file.name, source, lines)
+  if options.list_accepted { lines = acceptance_lines(official, rewritten.applied) }
+  print_lines(file.name, source, lines + finding_lines(rewritten.findings))
   if has_changed and options.dry_run { print_diff(file.name, source, rewritten.text) }
 }
 
@@ -230,44 +226,23 @@ fn save(file: NamedFile, snapshot: file_changes.Snapshot, text: Str) {
 }
 
 // Returns where the line for each acceptance points, and what it says.
-fn acceptance_lines(
-  official: Catalog,
-  applied: [Applied],
-  edit tally: Tally,
-) -> List<(Size, Text)> {
-  tally.listed.extend(applied.map(each => each.statement))
+fn acceptance_lines(official: Catalog, applied: [Applied]) -> List<(Size, Text)> {
   applied.map(each => (each.at, "accepted: {official.acceptances[each.statement].reason}"))
 }
 
 // The same for each replacement and note.
-fn finding_lines(findings: [Finding], edit tally: Tally) -> List<(Size, Text)> {
-  claim tally.found() == (old tally).found() + findings.size
-  claim tally.has_failed == old tally.has_failed
-
-  var lines = List<(Size, Text)>()
-  for finding in findings {
-    message = match finding.verdict {
-      :exact(_) => {
-        tally.replacements += 1
-        "replaced with [{finding.metric}]"
-      }
-      :near(explanation) => {
-        tally.notes += 1
-        "note: this is almost [{finding.metric}], but {explanation}"
-      }
-    }
-
-    lines.push((finding.at, message))
-  }
-
-  lines
+fn finding_lines(findings: [Finding]) -> List<(Size, Text)> {
+  findings.map(finding => match finding.verdict {
+    :exact(_) => (finding.at, "replaced with [{finding.metric}]")
+    :near(why) => (finding.at, "note: this is almost [{finding.metric}], but {why}")
+  })
 }
 
 // The same for each `accept` statement that got no line.
 fn unused_lines(official: Catalog, tally: Tally) -> List<(Size, Text)> {
   var lines = List<(Size, Text)>()
   for number, acceptance in official.acceptances {
-    if not tally.listed.has(number) { lines.push((acceptance.at, "unused: {acceptance.reason}")) }
+    if not tally.used.has(number) { lines.push((acceptance.at, "unused: {acceptance.reason}")) }
   }
 
   lines
@@ -311,6 +286,17 @@ fn file_trouble(name: Str, error: io.Error) -> Trouble {
 
 fn complain(exit_code: u8, trouble: Trouble) -> u8 {
   io.report(exit_code, "submetric: {system.unquoted_line(trouble.message)}")
+}
+
+fn Tally.add_report(edit self, rewritten: Rewritten) {
+  claim @found() == (old self).found() + rewritten.findings.size
+  claim @has_failed == old @has_failed
+
+  notes = rewritten.findings.count(finding => finding.is_note())
+  @reports += 1
+  @replacements += rewritten.findings.size - notes
+  @notes += notes
+  @used.extend(rewritten.applied.map(each => each.statement))
 }
 
 fn Tally.add_trouble(edit self, trouble: Trouble) {

@@ -31,6 +31,9 @@ pub fn rewrite(official: Catalog, source: Str, only: [Text] = []) -> Rewritten {
   }
 
   first = survey(official, source)
+
+  // The notes are always a full run's, and any metric's name can bring one about. So with `only`,
+  // every name is put in just to find the notes, and the chosen ones are put in to make the text.
   full = substitute(official, source, first, [])
   named = if only.is_empty() { full } else { substitute(official, source, first, only) }
   if named.text != source and not means_the_same(official, source, named.text) {

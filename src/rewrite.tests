@@ -609,7 +609,7 @@ fn marked(source: Str, findings: [Finding]) -> Text {
   text
 }
 
-fn after_one_round(official: Catalog, source: Str, only: [Text]) -> Text {
+fn after_one_survey(official: Catalog, source: Str, only: [Text]) -> Text {
   first = survey(official, source)
   edits.apply(source, first.commented_gaps, changes_of(chosen_copies(first.findings, only)))
 }
@@ -638,7 +638,7 @@ test "a copy that only turns up once the chosen names are in is named in the sam
     let b = g(1) * <left>c * h(1) * g(1) * h(1) * <late>g(2) * g(1) * (c * g(1)) * c * [late]
     let d = <costs>taxes + fees
     """
-  expect after_one_round(official, source, only) != once.text
+  expect after_one_survey(official, source, only) != once.text
   expect rewrite(official, once.text, only).text == once.text
 }
 
@@ -677,12 +677,13 @@ test "with --only, a second run changes nothing where terms repeat" {
   source = "show 'x' = {formula}"
   once = rewrite(official, source, ["pair"])
   expect once.text == "show 'x' = {expected}"
-  expect after_one_round(official, source, ["pair"]) != once.text
+  expect after_one_survey(official, source, ["pair"]) != once.text
   expect rewrite(official, once.text, ["pair"]).text == once.text
 }
 
-// No drawn report has needed this, so the second pass is given a metric that the first didn't have.
-test "a name that a later pass takes in isn't reported" {
+// No drawn report has needed this, so the second survey is given a metric that the first didn't
+// have.
+test "a name that a later survey takes in isn't reported" {
   source = "let a = x-fees-taxes-rent let b = {each("fees + taxes", "fees # due\n + taxes")}"
   first = survey(catalog.parse(metrics), source)
   named = substitute(catalog.parse("{metrics} metric all = x - [costs]"), source, first, [])
@@ -691,8 +692,8 @@ test "a name that a later pass takes in isn't reported" {
   expect named.text.starts_with("let a = [all]-rent let b = [costs]")
 }
 
-// The first round again has just some of the metrics, so that the later ones have work to do.
-test "later rounds' edits make of the source what they'd make of the new text" (seed: u64) {
+// The first survey again has just some of the metrics, so that the later ones have work to do.
+test "later surveys' edits make of the source what they'd make of the new text" (seed: u64) {
   var rng = random.new(seed), ideas = List<Idea>(), lines = List<Text>(), source = ""
   for n in 0..6 {
     ideas.push(invent(edit rng, 1 + n / 3, ideas))
@@ -705,7 +706,7 @@ test "later rounds' edits make of the source what they'd make of the new text" (
 
   official = catalog.parse(lines.join(""))
   fewer = catalog.parse(lines[..rng.between(2, 5)].join(""))
-  halfway = after_one_round(fewer, source, [])
+  halfway = after_one_survey(fewer, source, [])
   if halfway == source { return }
 
   named = substitute(official, source, survey(fewer, source), [])
