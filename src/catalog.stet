@@ -7,11 +7,11 @@ import ./normalize { Piece, Scope }
 import ./pool { Formula, Pool }
 import ./syntax { Chain }
 
-// The terms of a metric, or of its negation, as they would appear among others in a longer chain.
-pub data Pattern { metric: Text, is_negated: Bool, chain: Chain, part: Part }
+// The terms of a metric's or an acceptance's formula, or of its negation, as they would appear
+// among others in a longer chain.
+pub data Pattern { formula: Formula, is_negated: Bool, chain: Chain, part: Part }
 
-// An `accept` statement, which starts at the byte `at`. With no titles, it covers every report. Its
-// patterns name no metric.
+// An `accept` statement, which starts at the byte `at`. With no titles, it covers every report.
 pub data Acceptance {
   at: Size,
   reason: Text,
@@ -60,9 +60,9 @@ pub fn parse(source: Str) -> Catalog {
   }
 
   var negations = Set<Formula>(), patterns = List<Pattern>()
-  for formula, metric in sought {
+  for formula, _ in sought {
     {
-      patterns.append(patterns_of(edit scope.formulas, metric, formula))
+      patterns.append(patterns_of(edit scope.formulas, formula))
       negation = algebra.negate(edit scope.formulas, formula)
       if scope.formulas.node(negation) is :chain(:product, _) { negations.add(negation) }
     } catch pool.TooLarge {} {
@@ -88,7 +88,7 @@ pub fn parse(source: Str) -> Catalog {
 
 fn acceptance(edit formulas: Pool, written: syntax.Accept, formula: Formula) -> Acceptance {
   negation = algebra.negate(edit formulas, formula)
-  patterns = patterns_of(edit formulas, "", formula)
+  patterns = patterns_of(edit formulas, formula)
   Acceptance {
     at: written.at,
     reason: written.reason,
@@ -99,29 +99,29 @@ fn acceptance(edit formulas: Pool, written: syntax.Accept, formula: Formula) -> 
   }
 }
 
-fn patterns_of(edit formulas: Pool, metric: Str, official: Formula) -> List<Pattern> {
+fn patterns_of(edit formulas: Pool, formula: Formula) -> List<Pattern> {
   // `div(a, b)` is just one factor, but its near miss `a / b` is several.
-  if formulas.node(official) is :call(call) and difference.division_in(call) is not none {
-    return [Pattern { metric, is_negated: false, chain: :product, part: Part.single(official) }]
+  if formulas.node(formula) is :call(call) and difference.division_in(call) is not none {
+    return [Pattern { formula, is_negated: false, chain: :product, part: Part.single(formula) }]
   }
 
-  :chain(own, _) = formulas.node(official) else return []
-  var patterns = patterns_in(edit formulas, own, metric, official)
+  :chain(own, _) = formulas.node(formula) else return []
+  var patterns = patterns_in(edit formulas, own, formula)
 
   // `-(a + b)` is a product, but among the terms of a sum it's `- a - b`.
-  if own is :product and algebra.terms_of(edit formulas, :sum, official).only() is none {
-    patterns.append(patterns_in(edit formulas, :sum, metric, official))
+  if own is :product and algebra.terms_of(edit formulas, :sum, formula).only() is none {
+    patterns.append(patterns_in(edit formulas, :sum, formula))
   }
 
   patterns
 }
 
-fn patterns_in(edit formulas: Pool, chain: Chain, metric: Str, official: Formula) -> List<Pattern> {
-  terms = algebra.terms_of(edit formulas, chain, official)
-  plain = Pattern { metric, is_negated: false, chain, part: Part.of(formulas, terms) }
+fn patterns_in(edit formulas: Pool, chain: Chain, formula: Formula) -> List<Pattern> {
+  terms = algebra.terms_of(edit formulas, chain, formula)
+  plain = Pattern { formula, is_negated: false, chain, part: Part.of(formulas, terms) }
   if chain.is_filter() { return [plain] }
 
-  negation = algebra.negate(edit formulas, official)
+  negation = algebra.negate(edit formulas, formula)
   negated_terms = algebra.terms_of(edit formulas, chain, negation)
   [plain, Pattern { ..plain, is_negated: true, part: Part.of(formulas, negated_terms) }]
 }

@@ -67,10 +67,7 @@ test "a formula that's one difference from another has the columns that it needs
   for found in report.pieces {
     for official in report.pieces {
       if comparer.only_difference(found.formula, official.formula) is none { continue }
-      expect report.formulas.may_be_made_of(
-        official.formula,
-        report.formulas.columns(found.formula),
-      )
+      expect report.formulas.has_columns_for(found.formula, official.formula)
     }
   }
 }

@@ -23,7 +23,7 @@ pub data Call { function: Text, arguments: List<Formula>, filter: Bag, window: T
 pub data TooLarge {}
 
 // A rough set of columns, as bits. Several columns may share one.
-pub type Columns = u64
+type Columns = u64
 
 // `core` leaves out the columns that are only in a `where`, an `and` or an `or`.
 data Stored { node: Node, size: Int, is_constant: Bool, columns: Columns, core: Columns }
@@ -69,15 +69,17 @@ pub fn Pool.size(self, formula: Formula) -> Int { @stored[formula].size }
 // Whether the formula has no column and no call in it.
 pub fn Pool.is_constant(self, formula: Formula) -> Bool { @stored[formula].is_constant }
 
-pub fn Pool.columns(self, formula: Formula) -> Columns { @stored[formula].columns }
-
-// Only a changed filter can take a column away. So if this is false, nothing with just those
-// columns is a copy or a near miss of the formula.
-pub fn Pool.may_be_made_of(self, formula: Formula, present: Columns) -> Bool {
-  (@stored[formula].core & ~present) == 0
+// A quick test that saves comparing most pairs of formulas. Only a changed filter can take a column
+// away. So if this is false, neither `found` nor any of its terms make a copy or a near miss of
+// `official`.
+pub fn Pool.has_columns_for(self, found: Formula, official: Formula) -> Bool {
+  (@stored[official].core & ~@stored[found].columns) == 0
 }
 
+// Returns `columns` and `core` for the node that's about to be stored.
 fn Pool.columns_of(self, node: Node) -> (Columns, Columns) {
+  // A column is stored just once, so the number that it's about to get can pick its bit for good.
+  // If two columns get the same bit, that only costs a comparison that could have been skipped.
   var all: Columns = if node is :column(_) { u64(1) << (@stored.size % 64) } else { 0 }
   var core = all
   for child in node.children() {

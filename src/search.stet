@@ -80,7 +80,7 @@ fn Search.visit(edit self, piece: Piece, is_in_accepted: Bool, stands_alone: Boo
     :parentheses(inner) => @visit(inner, is_in_accepted, stands_alone)
     :whole(inner) => @visit(inner, is_in_accepted, stands_alone: true)
     :chain(chain, terms) => if not @match_whole(piece, is_accepted, stands_alone) {
-      @visit_chain(chain, terms, is_accepted)
+      @visit_chain(piece.formula, chain, terms, is_accepted)
     }
     :other(parts) => if not @match_whole(piece, is_accepted, stands_alone) {
       for part in parts { @visit(part, is_accepted) }
@@ -100,7 +100,7 @@ fn Search.visit_term(edit self, term: Term, is_in_accepted: Bool) {
     is_accepted = is_in_accepted or @apply_acceptance(signed)
     if not @match_whole(signed, is_accepted, false)
         and not @match_whole(term.piece, is_accepted, false) {
-      @visit_chain(chain, factors, is_accepted, is_subtracted: true)
+      @visit_chain(signed.formula, chain, factors, is_accepted, is_subtracted: true)
     }
   } else {
     @visit(signed, is_in_accepted)
@@ -162,9 +162,8 @@ fn Search.note_near_misses(edit self, piece: Piece, stands_alone: Bool) -> Bool 
   if official.negations.has(piece.formula) { return false }  // It's a copy, with a minus sign.
 
   var comparer = Comparer.new(@formulas), is_near = false
-  present = @formulas.columns(piece.formula)
   for formula, metric in official.sought {
-    if not @formulas.may_be_made_of(formula, present) { continue }
+    if not @formulas.has_columns_for(piece.formula, formula) { continue }
 
     difference = comparer.only_difference(piece.formula, formula) else continue
     if not @is_near_miss(piece, formula, stands_alone) { continue }
@@ -216,6 +215,7 @@ data Selection { pattern: Pattern, positions: List<Size>, size: i128, difference
 // `is_subtracted` says that the first factor's minus sign is a sum's operator.
 fn Search.visit_chain(
   edit self,
+  whole: Formula,
   chain: Chain,
   terms: [Term],
   is_accepted: Bool,
@@ -223,8 +223,9 @@ fn Search.visit_chain(
 ) {
   proved require normalize.is_in_order(terms)
 
+  patterns = @likely_patterns(chain, whole)
   var offers = @offers(terms), copies = List<Selection>()
-  var round = @choose(chain, offers, is_accepted, is_subtracted)
+  var round = @choose(chain, patterns, offers, is_accepted, is_subtracted)
 
   // Once the names are in, a near miss may take other terms and let go of a copy, and so may an
   // accepted formula. So the choice is made again until it has no more copies, and a second run
@@ -233,21 +234,19 @@ fn Search.visit_chain(
     for found in round.copies { put_in(found, edit offers, edit copies) }
     if not round.had_near_miss and not round.had_place { break }
     has_named_sign = copies.any(found => found.positions[0] == 0 and not found.pattern.is_negated)
-    round = @choose(chain, offers, is_accepted, is_subtracted and not has_named_sign)
+    round = @choose(chain, patterns, offers, is_accepted, is_subtracted and not has_named_sign)
   }
 
   for found in copies {
     at = terms[found.positions[0]].piece.span.start
-    @findings.push(Finding {
-      at,
-      metric: found.pattern.metric,
-      verdict: :exact(found.edits(terms)),
-    })
+    metric = @official.sought[found.pattern.formula]
+    @findings.push(Finding { at, metric, verdict: :exact(found.edits(terms, metric)) })
   }
 
   for near in round.near_misses {
     if near.difference is some(difference) {
-      @note(terms[near.positions[0]].piece.span.start, near.pattern.metric, difference)
+      metric = @official.sought[near.pattern.formula]
+      @note(terms[near.positions[0]].piece.span.start, metric, difference)
     }
   }
 
@@ -299,6 +298,7 @@ data Round {
 fn Search.choose(
   self,
   chain: Chain,
+  patterns: [Pattern],
   offers: [Offer],
   is_accepted: Bool,
   is_subtracted: Bool,
@@ -306,7 +306,7 @@ fn Search.choose(
   var places: List<Place> = if is_accepted { [] } else { @acceptances.places(chain, offers) }
   had_place = not places.is_empty()
   loop {
-    round = @choose_around(accepted.outermost(places), chain, offers, is_accepted, is_subtracted)
+    round = @choose_around(accepted.outermost(places), patterns, offers, is_accepted, is_subtracted)
     intact =
       places.filter(place => not round.copies.any(found => place.is_split_by(found.positions)))
     if intact.size == places.size { return Round { ..round, had_place } }
@@ -318,12 +318,11 @@ fn Search.choose(
 fn Search.choose_around(
   self,
   take places: List<Place>,
-  chain: Chain,
+  patterns: [Pattern],
   offers: [Offer],
   is_accepted: Bool,
   is_subtracted: Bool,
 ) -> Round {
-  patterns = @likely_patterns(chain, offers)
   copied = patterns
     .filter_map(pattern => @select_copy(pattern, offers.size, offers))
     .sorted_by(exact => exact.precedence())
@@ -359,16 +358,9 @@ fn Search.choose_around(
 }
 
 // Leaves out the patterns that are for another kind of chain, or need a column that it lacks.
-fn Search.likely_patterns(self, chain: Chain, offers: [Offer]) -> List<Pattern> {
-  var present: pool.Columns = 0
-  for offer in offers {
-    for term in offer.part.terms.entries { present |= @formulas.columns(term.formula) }
-  }
-
+fn Search.likely_patterns(self, chain: Chain, whole: Formula) -> List<Pattern> {
   @official.patterns.filter(
-    pattern => pattern.chain == chain
-      and (chain.is_filter()
-        or pattern.part.terms.entries.all(term => @formulas.may_be_made_of(term.formula, present)))
+    pattern => pattern.chain == chain and @formulas.has_columns_for(whole, pattern.formula)
   )
 }
 
@@ -555,10 +547,10 @@ fn Selection.precedence(self) -> (i128, Bool, Bool) {
 }
 
 // The name takes the place of the first selected term. The others go, each with its operator.
-fn Selection.edits(self, terms: [Term]) -> List<Edit> {
+fn Selection.edits(self, terms: [Term], metric: Str) -> List<Edit> {
   proved require normalize.is_in_order(terms)
 
-  claim every change in result { names_no_other(change, @pattern.metric) }
+  claim every change in result { names_no_other(change, metric) }
 
   // No edit reaches outside the chain, or into a term that isn't selected, or its operator.
   claim every change in result {
@@ -586,6 +578,6 @@ fn Selection.edits(self, terms: [Term]) -> List<Edit> {
   }
 
   sign = if @pattern.is_negated and not is_subtracted { "-" } else { "" }
-  changes.push(Edit { span: first.piece.span, text: "{sign}[{@pattern.metric}]" })
+  changes.push(Edit { span: first.piece.span, text: "{sign}[{metric}]" })
   changes
 }
