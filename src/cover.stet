@@ -33,8 +33,9 @@ pub fn Part.without(self, other: Part) -> Part {
   Part { terms: @terms.without(other.terms), is_negative: @is_negative != other.is_negative }
 }
 
-// `position` is the term's place in its chain.
-pub data Offer { position: Size, part: Part }
+// `position` is the term's place in its chain. The first factor of a subtracted product has the
+// sum's `-` for a sign, which a near miss may do without.
+pub data Offer { position: Size, part: Part, may_drop_sign: Bool = false }
 
 pub fn Offer.is_part_of(self, wanted: Part) -> Bool {
   wanted.terms.has_all(@part.terms) and @part.terms != wanted.terms

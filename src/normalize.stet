@@ -6,9 +6,17 @@ import ./pool { Formula, Pool, TooLarge }
 import ./syntax { Chain, Definition, Expr, Operation }
 import ./truth
 
-// A stretch of text, and the formula that it stands for.
-pub type Piece { pub readonly span: Span, pub readonly formula: Formula, pub readonly form: Form }
+// A stretch of text, and the formula that it stands for. A subtracted term is read as it would be
+// at the front of its sum, so the last piece of `x - a * b` stands for `-a * b`, with the factors
+// `-a` and `b`. That term and its first factor each have a `minus`.
+pub type Piece {
+  pub readonly span: Span,
+  pub readonly formula: Formula,
+  pub readonly form: Form,
+  pub readonly minus: Minus? = none,
+}
   claim if @form is :chain(_, terms) { is_in_order(terms) }
+  claim if @minus is not none and @form is :other([unsigned]) { unsigned.span == @span }
 
 pub type Form =
   | reference(is_alias: Bool)  // or else a metric's name
@@ -17,34 +25,34 @@ pub type Form =
   | chain(Chain, List<Term>)
   | other(List<Piece>)
 
-// `adds` is what the term contributes to its chain, after any subtraction or division.
-pub data Term { operator: Span?, is_inverted: Bool, piece: Piece, adds: Bag, negated: Negated? }
+// A sum's `-`, which is part of a piece's formula though it's outside the piece's span. `unsigned`
+// is the formula without it.
+pub data Minus { operator: Span, unsigned: Formula }
 
-// What a subtracted term and its first factor come to, with the minus sign.
-pub data Negated { whole: Formula, first_factor: Formula }
+// `adds` is what the term contributes to its chain, after any subtraction or division. A first term
+// has an operator only if it has a `minus`.
+pub data Term { operator: Span?, is_inverted: Bool, piece: Piece, adds: Bag }
 
-// Returns a subtracted term as it would be read at the front of its sum, so that `x - a * b` gives
-// `-a * b`. The piece starts at the operator.
-pub fn Term.at_front(self, formulas: Pool) -> Piece? {
-  negated = try @negated
-  start = (try @operator).start
-  :chain(:product, factors) = @piece.form else return with_minus(start, @piece, negated.whole)
-
-  var signed = copy factors
-  signed[0] = Term {
-    operator: none,
-    is_inverted: false,
-    piece: with_minus(start, factors[0].piece, negated.first_factor),
-    adds: algebra.own_terms(formulas, :product, negated.first_factor),
-    negated: none,
-  }
-
-  span = Span { start, end: @piece.span.end }
-  Piece { span, formula: negated.whole, form: :chain(:product, signed) }
+// The formula that the term's own chain adds, subtracts, multiplies or divides by.
+pub fn Term.operand(self) -> Formula {
+  if @is_inverted and @piece.minus is some(minus) { minus.unsigned } else { @piece.formula }
 }
 
-fn with_minus(start: Size, take operand: Piece, formula: Formula) -> Piece {
-  Piece { span: Span { start, end: operand.span.end }, formula, form: :other([operand]) }
+// Returns a subtracted product as it reads without the sum's `-`, and none for any other piece.
+pub fn Piece.unsigned_product(self, formulas: Pool) -> Piece? {
+  minus = try @minus
+  :chain(:product, signed) = @form else return none
+  Piece { minus: some(_), form: :other([first]), .. } =
+    signed[0].piece else panic("the first factor has the minus sign")
+
+  var factors = copy signed
+  factors[0] = factor(formulas, none, first)
+  Piece { span: @span, formula: minus.unsigned, form: :chain(:product, factors) }
+}
+
+fn factor(formulas: Pool, operator: Span?, take piece: Piece) -> Term {
+  adds = algebra.own_terms(formulas, :product, piece.formula)
+  Term { operator, is_inverted: false, piece, adds }
 }
 
 // Each term comes after all the earlier ones, and its operator is in between.
@@ -175,29 +183,36 @@ spec fn is_placed_as(term: Term, written: syntax.Term) -> Bool {
 fn Scope.term(edit self, chain: Chain, term: syntax.Term) -> Term {
   claim if succeeds { is_placed_as(result, term) }
 
-  piece = @piece(term.value)
-  formula = if not term.is_inverted {
-    piece.formula
-  } else if chain is :sum {
-    algebra.negate(edit @formulas, piece.formula)
-  } else {
+  var piece = @piece(term.value)
+  if term.is_inverted and chain is :sum {
+    piece = @subtracted(term.operator else panic("a first term isn't subtracted"), piece)
+  }
+
+  formula = if term.is_inverted and chain is :product {
     @formulas.add(:ordered(:reciprocal, [piece.formula]))
+  } else {
+    piece.formula
   }
 
   adds = algebra.terms_of(edit @formulas, chain, formula)
-  negated: Negated? = if term.is_inverted and chain is :sum {
-    first = if piece.form is :chain(:product, factors) {
-      factors[0].piece.formula
-    } else {
-      piece.formula
-    }
+  Term { operator: term.operator, is_inverted: term.is_inverted, piece, adds }
+}
 
-    Negated { whole: formula, first_factor: algebra.negate(edit @formulas, first) }
-  } else {
-    none
+// Makes a sum's `-` the minus sign of the piece that follows it.
+fn Scope.subtracted(edit self, operator: Span, take piece: Piece) -> Piece {
+  require operator.end <= piece.span.start
+  claim if succeeds { result.span == old piece.span }
+
+  span = piece.span
+  minus = Minus { operator, unsigned: piece.formula }
+  formula = algebra.negate(edit @formulas, piece.formula)
+  var form: Form = if piece.form is :chain(:product, _) { take piece.form } else { :other([piece]) }
+  if edit form is :chain(_, factors) {
+    first = @subtracted(operator, factors[0].piece)
+    factors[0] = factor(@formulas, operator, first)
   }
 
-  Term { operator: term.operator, is_inverted: term.is_inverted, piece, adds, negated }
+  Piece { span, formula, form, minus }
 }
 
 fn Scope.call(edit self, span: Span, call: syntax.Call) -> Piece {

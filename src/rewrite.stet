@@ -2,6 +2,7 @@
 import ./catalog { Catalog }
 import ./edits { Edit }
 import ./lexer { Span }
+import ./naming
 import ./search { Applied, Finding }
 
 // Each position is one in the original text.
@@ -50,7 +51,7 @@ spec fn is_part_of_any(change: Edit, findings: [Finding]) -> Bool {
 }
 
 spec fn names_no_unchosen(change: Edit, only: [Text]) -> Bool {
-  only.size == 0 or any metric in only { search.names_no_other(change, metric) }
+  only.size == 0 or any metric in only { naming.names_no_other(change, metric) }
 }
 
 spec fn keeps_to(finding: Finding, only: [Text]) -> Bool {

@@ -366,6 +366,10 @@ test "alternatives to all of a filter metric go beside its name" {
     == use.replace("_", "[whale]")
 }
 
+test "a copy that's an alternative in a subtracted term gets its name" {
+  expect substituted("x - (x - c or c)", "metric m = x - c") == "x - ([m] or c)"
+}
+
 test "a lone condition lacks a filter only where it's all of a `where` or a `show`" {
   lacking: List<Text> = ["is_real: it lacks the filter `not is_test`"]
   expect notes(each("count(where status = 'paid')", "count(where (status = 'paid'))")) == lacking

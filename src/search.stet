@@ -8,7 +8,7 @@ import ./catalog { Catalog, Pattern, Report }
 import ./cover { Offer, Part }
 import ./difference { Comparer, Difference, Variant }
 import ./edits { Edit }
-import ./lexer { Span }
+import ./naming { Name }
 import ./normalize { Piece, Term }
 import ./pool { Formula, Pool }
 import ./syntax { Chain }
@@ -32,14 +32,9 @@ pub fn Finding.covers(self, at: Size) -> Bool {
 // The catalog's `accept` statement with this number applies to the formula that starts at `at`.
 pub data Applied { at: Size, statement: Size }
 
-// The edit writes this metric's name, or no name at all.
-pub spec fn names_no_other(change: Edit, metric: Str) -> Bool {
-  change.text == "[{metric}]" or change.text == "-[{metric}]" or not change.text.has('[')
-}
-
 pub spec fn Finding.names_only_its_metric(self) -> Bool {
   if @verdict is :exact(changes) {
-    every change in changes { names_no_other(change, @metric) }
+    every change in changes { naming.names_no_other(change, @metric) }
   } else {
     true
   }
@@ -79,7 +74,8 @@ fn Search.visit(edit self, piece: Piece, is_in_accepted: Bool, stands_alone: Boo
     // They belong to the surrounding text.
     :parentheses(inner) => @visit(inner, is_in_accepted, stands_alone)
     :whole(inner) => @visit(inner, is_in_accepted, stands_alone: true)
-    :chain(chain, terms) => if not @match_whole(piece, is_accepted, stands_alone) {
+    :chain(chain, terms) => if not @match_whole(piece, is_accepted, stands_alone)
+        and not @match_unsigned(piece, is_accepted) {
       @visit_chain(piece.formula, chain, terms, is_accepted)
     }
     :other(parts) => if not @match_whole(piece, is_accepted, stands_alone) {
@@ -88,43 +84,11 @@ fn Search.visit(edit self, piece: Piece, is_in_accepted: Bool, stands_alone: Boo
   }
 }
 
-// A subtracted term is searched as it would be at the front, with its minus sign.
-fn Search.visit_term(edit self, term: Term, is_in_accepted: Bool) {
-  (some(signed), some(operator)) =
-    (term.at_front(@formulas), term.operator) else return @visit(term.piece, is_in_accepted)
-
-  earlier_findings = @findings.size
-  earlier_places = @applied.size
-  if signed.form is :chain(chain, factors) {
-    // It keeps the notes that only its unsigned factors get, as `a / b` does for `div(a, b)`.
-    is_accepted = is_in_accepted or @apply_acceptance(signed)
-    if not @match_whole(signed, is_accepted, false)
-        and not @match_whole(term.piece, is_accepted, false) {
-      @visit_chain(signed.formula, chain, factors, is_accepted, is_subtracted: true)
-    }
-  } else {
-    @visit(signed, is_in_accepted)
-  }
-
-  start = term.piece.span.start
-  found = @findings.split_off(earlier_findings)
-  @findings.append(found.map(finding => finding.after_minus(operator, start)))
-  for edit place in @applied[earlier_places..] { place.at = max(place.at, start) }
-}
-
-// Has the finding point past the operator, at the term's `start`. If a name has taken in the minus
-// sign, the operator becomes `+`.
-fn Finding.after_minus(self, operator: Span, start: Size) -> Finding {
-  claim if @names_only_its_metric() { result.names_only_its_metric() }
-
-  at = max(@at, start)
-  :exact(changes) = @verdict else return Finding { ..self, at }
-  signed = changes.first_where(change => change.span.start < start) else return self
-
-  var moved = changes.filter(change => change.span.start >= start)
-  moved.push(Edit { span: Span { start, end: signed.span.end }, text: "[{@metric}]" })
-  if not signed.text.starts_with("-") { moved.push(Edit { span: operator, text: "+" }) }
-  Finding { at, metric: @metric, verdict: :exact(moved) }
+// A subtracted product keeps the name or the notes that it gets without its sign, as `a / b` does
+// in `x - a / b` for the metric `div(a, b)`.
+fn Search.match_unsigned(edit self, piece: Piece, is_accepted: Bool) -> Bool {
+  unsigned = piece.unsigned_product(@formulas) else return false
+  @match_whole(unsigned, is_accepted, stands_alone: false)
 }
 
 // Returns whether all of the piece is accepted.
@@ -151,8 +115,8 @@ fn Search.match_whole(edit self, piece: Piece, is_accepted: Bool, stands_alone: 
   official = @official
   metric = official.sought.get(piece.formula)
     else return not is_accepted and @note_near_misses(piece, stands_alone)
-  change = Edit { span: piece.span, text: "[{metric}]" }
-  @findings.push(Finding { at: piece.span.start, metric, verdict: :exact([change]) })
+  changes = Name { metric }.in_place_of_piece(piece)
+  @findings.push(Finding { at: piece.span.start, metric, verdict: :exact(changes) })
   true
 }
 
@@ -194,14 +158,20 @@ fn Search.builds_on(self, piece: Piece, metric: Formula) -> Bool {
 }
 
 fn Search.is_alternative(self, metric: Formula, term: Term) -> Bool {
-  @formulas.node(term.piece.formula) is :chain(:any_of, alternatives) and alternatives.has(metric)
+  @formulas.node(term.operand()) is :chain(:any_of, alternatives) and alternatives.has(metric)
 }
 
 fn Search.offers(self, terms: [Term]) -> List<Offer> {
   List.filled_by(terms.size, position => Offer {
     position,
     part: Part.of(@formulas, terms[position].adds),
+    may_drop_sign: follows_minus(terms, position),
   })
+}
+
+// Whether this is the first factor of a subtracted product.
+fn follows_minus(terms: [Term], position: Size) -> Bool {
+  position == 0 and terms[0].piece.minus is not none
 }
 
 fn Search.note(edit self, at: Size, metric: Str, difference: Difference) {
@@ -212,35 +182,28 @@ fn Search.note(edit self, at: Size, metric: Str, difference: Difference) {
 data Selection { pattern: Pattern, positions: List<Size>, size: i128, difference: Difference? }
 
 // Replaces the copies among a chain's terms, notes its near misses, and looks inside the rest.
-// `is_subtracted` says that the first factor's minus sign is a sum's operator.
-fn Search.visit_chain(
-  edit self,
-  whole: Formula,
-  chain: Chain,
-  terms: [Term],
-  is_accepted: Bool,
-  is_subtracted: Bool = false,
-) {
+fn Search.visit_chain(edit self, whole: Formula, chain: Chain, terms: [Term], is_accepted: Bool) {
   proved require normalize.is_in_order(terms)
 
   patterns = @likely_patterns(chain, whole)
   var offers = @offers(terms), copies = List<Selection>()
-  var round = @choose(chain, patterns, offers, is_accepted, is_subtracted)
+  var round = @choose(chain, patterns, offers, is_accepted)
 
   // Once the names are in, a near miss may take other terms and let go of a copy, and so may an
   // accepted formula. So the choice is made again until it has no more copies, and a second run
   // finds none.
   while not round.copies.is_empty() {
-    for found in round.copies { put_in(found, edit offers, edit copies) }
+    for found in round.copies { put_in(found, terms, edit offers, edit copies) }
     if not round.had_near_miss and not round.had_place { break }
-    has_named_sign = copies.any(found => found.positions[0] == 0 and not found.pattern.is_negated)
-    round = @choose(chain, patterns, offers, is_accepted, is_subtracted and not has_named_sign)
+    round = @choose(chain, patterns, offers, is_accepted)
   }
 
   for found in copies {
     at = terms[found.positions[0]].piece.span.start
     metric = @official.sought[found.pattern.formula]
-    @findings.push(Finding { at, metric, verdict: :exact(found.edits(terms, metric)) })
+    name = Name { metric, is_negated: found.pattern.is_negated }
+    changes = name.in_place_of_terms(chain, terms, found.positions)
+    @findings.push(Finding { at, metric, verdict: :exact(changes) })
   }
 
   for near in round.near_misses {
@@ -262,16 +225,17 @@ fn Search.visit_chain(
   in_places = Set.of(round.places.flat_map(place => place.positions))
   for offer in round.free {
     if named.has(offer.position) { continue }
-    @visit_term(terms[offer.position], is_accepted or in_places.has(offer.position))
+    @visit(terms[offer.position].piece, is_accepted or in_places.has(offer.position))
   }
 }
 
 // Makes one offer of a copy's terms, as its name would be. It takes over any earlier copy in it.
-fn put_in(found: Selection, edit offers: List<Offer>, edit copies: List<Selection>) {
+fn put_in(found: Selection, terms: [Term], edit offers: List<Offer>, edit copies: List<Selection>) {
   offers.retain(offer => not found.positions[1..].has(offer.position))
   edit first = offers.first_where(offer => offer.position == found.positions[0])
     else panic("a selection is made of offers")
   first.part = found.pattern.part
+  first.may_drop_sign = found.pattern.is_negated and follows_minus(terms, first.position)
 
   inner = copies.filter(earlier => found.positions.has(earlier.positions[0]))
   copies.retain(earlier => not found.positions.has(earlier.positions[0]))
@@ -281,7 +245,6 @@ fn put_in(found: Selection, edit offers: List<Offer>, edit copies: List<Selectio
 
 data Round {
   term_count: Size,
-  is_subtracted: Bool,
   is_accepted: Bool,      // all of the chain
   places: List<Place>,    // or some of its terms
   copied: List<Pattern>,  // those that had a copy at the start, in order of precedence
@@ -301,12 +264,11 @@ fn Search.choose(
   patterns: [Pattern],
   offers: [Offer],
   is_accepted: Bool,
-  is_subtracted: Bool,
 ) -> Round {
   var places: List<Place> = if is_accepted { [] } else { @acceptances.places(chain, offers) }
   had_place = not places.is_empty()
   loop {
-    round = @choose_around(accepted.outermost(places), patterns, offers, is_accepted, is_subtracted)
+    round = @choose_around(accepted.outermost(places), patterns, offers, is_accepted)
     intact =
       places.filter(place => not round.copies.any(found => place.is_split_by(found.positions)))
     if intact.size == places.size { return Round { ..round, had_place } }
@@ -321,21 +283,13 @@ fn Search.choose_around(
   patterns: [Pattern],
   offers: [Offer],
   is_accepted: Bool,
-  is_subtracted: Bool,
 ) -> Round {
   copied = patterns
     .filter_map(pattern => @select_copy(pattern, offers.size, offers))
     .sorted_by(exact => exact.precedence())
     .map(exact => exact.pattern)
 
-  var round = Round {
-    term_count: offers.size,
-    is_subtracted,
-    is_accepted,
-    places,
-    copied,
-    free: copy offers,
-  }
+  var round = Round { term_count: offers.size, is_accepted, places, copied, free: copy offers }
 
   var selections = patterns.filter_map(pattern => @select(pattern, edit round))
   while selections.min_by(selection => selection.precedence()) is some(best) {
@@ -478,9 +432,7 @@ fn Search.find_variant(self, pattern: Pattern, variant: Variant, round: Round) -
     accepted.find_unaccepted(round.places, pattern.chain, variant.part, offers, all => copy all)
 
   // In `x - a / b * 100`, the minus sign needn't be the quotient's.
-  if found is none
-      and round.is_subtracted
-      and edit offers.first_where(offer => offer.position == 0) is some(first) {
+  if found is none and edit offers.first() is some(first) and first.may_drop_sign {
     first.part.is_negative = not first.part.is_negative
     found =
       accepted.find_unaccepted(round.places, pattern.chain, variant.part, offers, all => copy all)
@@ -544,40 +496,4 @@ fn Search.selection(
 // The lowest goes first. Of those that tie, it's the first in the catalog.
 fn Selection.precedence(self) -> (i128, Bool, Bool) {
   (-@size, @difference is not none, @pattern.is_negated)
-}
-
-// The name takes the place of the first selected term. The others go, each with its operator.
-fn Selection.edits(self, terms: [Term], metric: Str) -> List<Edit> {
-  proved require normalize.is_in_order(terms)
-
-  claim every change in result { names_no_other(change, metric) }
-
-  // No edit reaches outside the chain, or into a term that isn't selected, or its operator.
-  claim every change in result {
-    normalize.start_of(terms[0]) <= change.span.start
-      and change.span.end <= terms[terms.size - 1].piece.span.end
-      and every n, term in terms {
-        @positions.has(n)
-          or change.span.end <= normalize.start_of(term)
-          or term.piece.span.end <= change.span.start
-      }
-  }
-
-  var changes = @positions[1..].map(position => Edit {
-    span: Span { start: terms[position - 1].piece.span.end, end: terms[position].piece.span.end },
-    text: "",
-  })
-
-  first = terms[@positions[0]]
-  is_subtracted = @pattern.is_negated and @pattern.chain is :sum and first.operator is not none
-  if first.operator is some(operator) and first.is_inverted != is_subtracted {
-    changes.push(Edit {
-      span: operator,
-      text: if is_subtracted { "-" } else { @pattern.chain.operator },
-    })
-  }
-
-  sign = if @pattern.is_negated and not is_subtracted { "-" } else { "" }
-  changes.push(Edit { span: first.piece.span, text: "{sign}[{metric}]" })
-  changes
 }
