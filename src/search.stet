@@ -5,8 +5,9 @@ import ./accepted { Accepted, Place }
 import ./algebra
 import ./bag { Bag }
 import ./catalog { Catalog, Pattern, Report }
+import ./compare { Comparer, Variant }
 import ./cover { Offer, Part }
-import ./difference { Comparer, Difference, Variant }
+import ./difference { Difference }
 import ./edits { Edit }
 import ./naming { Name }
 import ./normalize { Piece, Term }
