@@ -1,7 +1,7 @@
 // The official metrics, and reports as they read in the light of them.
 import ./algebra
-import ./compare
 import ./cover { Part }
+import ./divisions
 import ./lexer { Mistake, Span }
 import ./normalize { Piece, Scope }
 import ./pool { Formula, Pool }
@@ -101,7 +101,7 @@ fn acceptance(edit formulas: Pool, written: syntax.Accept, formula: Formula) -> 
 
 fn patterns_of(edit formulas: Pool, formula: Formula) -> List<Pattern> {
   // `div(a, b)` is just one factor, but its near miss `a / b` is several.
-  if formulas.node(formula) is :call(call) and compare.division_in(call) is not none {
+  if divisions.is_call(formulas, formula) {
     return [Pattern { formula, is_negated: false, chain: :product, part: Part.single(formula) }]
   }
 

@@ -2,7 +2,8 @@
 import ./algebra
 import ./bag { Bag }
 import ./cover { Offer, Part }
-import ./difference { Difference, Division }
+import ./difference { Difference }
+import ./divisions
 import ./pool { Call, Formula, Node, Pool }
 import ./syntax { Chain }
 
@@ -12,6 +13,10 @@ type Distance = same | one(readings: List<Difference>) | far
 
 fn Distance.of(take readings: List<Difference>) -> Distance {
   if readings.is_empty() { :far } else { :one(readings) }
+}
+
+fn Distance.by(take difference: Difference?) -> Distance {
+  if take difference is some(only) { :one([only]) } else { :far }
 }
 
 // A difference that's repeated, as on both sides of a ratio, is still one difference.
@@ -71,7 +76,7 @@ fn Comparer.between_nodes(edit self, found: Node, official: Node) -> Distance {
     (:unordered(a, ours), :unordered(b, theirs)) if a == b => @between_bags(ours, theirs)
     (:ordered(a, ours), :ordered(b, theirs)) if a == b => @between_lists(ours, theirs)
     (:call(ours), :call(theirs)) if ours.function == theirs.function => @between_calls(ours, theirs)
-    else => @between_divisions(found, official)
+    else => Distance.by(divisions.between(@formulas, found, official))
   }
 }
 
@@ -176,13 +181,9 @@ fn Comparer.group_under_constant(self, chain: Chain, term: Formula) -> Group? {
 // Counts the terms with their signs kept apart, so that they can be negated outside the pool.
 fn Comparer.signed(self, terms: Bag, is_negated: Bool) -> Map<Part, Int> {
   Map.of(terms.entries, entry => {
-    part = @factors(entry.formula)
+    part = Part.factors_of(@formulas, entry.formula)
     (Part { ..part, is_negative: part.is_negative != is_negated }, entry.count)
   })
-}
-
-fn Comparer.factors(self, formula: Formula) -> Part {
-  Part.of(@formulas, algebra.own_terms(@formulas, :product, formula))
 }
 
 fn Comparer.as_comparisons(self, found: Formula, official: Formula) -> Distance {
@@ -311,58 +312,10 @@ pub fn Comparer.corrected(
   }
 }
 
-data Quotient { kind: Division, dividend_factors: Bag, divisor: Formula }
-
-// The factors that the two don't share may be one quotient, as in `100 * a / b`.
 fn Comparer.between_products(edit self, found: Bag, official: Bag) -> Distance {
   distance = @between_bags(found, official)
-  if distance is not :far or not (@has_division_call(found) or @has_division_call(official)) {
-    return distance
-  }
-
-  @between_divisions(@product(found.without(official)), @product(official.without(found)))
-}
-
-fn Comparer.has_division_call(self, factors: Bag) -> Bool {
-  factors.entries.any(
-    factor => @formulas.node(factor.formula) is :call(call) and division_in(call) is not none
-  )
-}
-
-fn Comparer.product(self, take factors: Bag) -> Node {
-  if factors.only() is some(factor) { @formulas.node(factor) } else { :chain(:product, factors) }
-}
-
-fn Comparer.between_divisions(self, found: Node, official: Node) -> Distance {
-  // Without a call on one side, both would be exact.
-  if found is not :call(_) and official is not :call(_) { return :far }
-
-  for ours in @quotients(found) {
-    for theirs in @quotients(official) {
-      if Quotient { ..ours, kind: theirs.kind } == theirs {
-        return :one([:division(ours.kind, theirs.kind)])
-      }
-    }
-  }
-
-  :far
-}
-
-// Each way to read the node as a quotient. `a / b / c` has two.
-fn Comparer.quotients(self, node: Node) -> List<Quotient> {
-  match node {
-    :call(call) => {
-      kind = division_in(call) else return []
-      dividend_factors = algebra.own_terms(@formulas, :product, call.arguments[0])
-      [Quotient { kind, dividend_factors, divisor: call.arguments[1] }]
-    }
-    :chain(:product, factors) => factors.entries.filter_map(factor => {
-      :ordered(:reciprocal, [divisor]) = @formulas.node(factor.formula) else return none
-      dividend_factors = factors.without(Bag.single(factor.formula))
-      Quotient { kind: :exact, dividend_factors, divisor }
-    })
-    else => []
-  }
+  if distance is not :far { return distance }
+  Distance.by(divisions.between_products(@formulas, found, official))
 }
 
 // A metric's terms as they'd be with a difference that changes how many there are.
@@ -373,7 +326,8 @@ pub data Variant { part: Part, difference: Difference }
 pub fn Comparer.variants(self, chain: Chain, official: Part, offers: [Offer]) -> List<Variant> {
   @with_constant_in_group(official, offers) + match chain {
     :sum => @with_constant_on_group(chain, official, offers)
-    :product => @with_constant_on_group(chain, official, offers) + @redivided(official, offers)
+    :product => @with_constant_on_group(chain, official, offers)
+      + divisions.variants(@formulas, official, offers)
     :all_of => @with_other_alternatives(official, offers)
     :any_of => []
   }
@@ -413,7 +367,9 @@ fn Comparer.with_constant_on_group(
     if group.terms.size() < 2 or (own.is_negative and not official.is_negative) { return none }
 
     counts = @signed(own.terms, group.is_negated)
-    loose = official.terms.recounted(entry => counts.get(@factors(entry.formula)) else 0)
+    loose = official.terms.recounted(
+      entry => counts.get(Part.factors_of(@formulas, entry.formula)) else 0
+    )
     if loose.size() < own.terms.size() or not official.terms.has_all(loose) { return none }
 
     part = official.without(Part { ..own, terms: loose }).union(Part.single(term))
@@ -455,43 +411,4 @@ fn Comparer.groups_in(self, condition: Formula) -> List<Formula> {
 fn swapped(filter: Part, removed: Bag, take added: Bag) -> Part {
   conditions = Part { terms: filter.terms.without(removed).without(added), is_negative: false }
   conditions.union(Part { terms: added, is_negative: false })
-}
-
-// One of the quotients is written as `/` in place of a call, or the reverse.
-fn Comparer.redivided(self, official: Part, offers: [Offer]) -> List<Variant> {
-  var ways = List<Variant>()
-  for entry in official.terms.entries {
-    (kind, factors) = @with_slash(entry.formula) else continue
-    part = official.without(Part.single(entry.formula)).union(factors)
-    ways.push(Variant { part, difference: :division(:exact, kind) })
-  }
-
-  for offer in offers {
-    for entry in offer.part.terms.entries {
-      (kind, factors) = @with_slash(entry.formula) else continue
-      if not official.terms.has_all(factors.terms) { continue }
-
-      part = official.without(factors).union(Part.single(entry.formula))
-      ways.push_unique(Variant { part, difference: :division(kind, :exact) })
-    }
-  }
-
-  ways
-}
-
-// For a call that divides, returns its kind and the factors that it would have with `/`. If nothing
-// is divided by its divisor in that way, no product has those, and it returns none.
-fn Comparer.with_slash(self, factor: Formula) -> (Division, Part)? {
-  :call(call) = @formulas.node(factor) else return none
-  kind = try division_in(call)
-  reciprocal = try @formulas.look_up(:ordered(:reciprocal, [call.arguments[1]]))
-  (kind, @factors(call.arguments[0]).union(Part.single(reciprocal)))
-}
-
-pub fn division_in(call: Call) -> Division? {
-  if call.arguments.size != 2 or call.window is not none or not call.filter.is_empty() {
-    return none
-  }
-
-  Division.all.first_where(each => each.spelling == call.function)
 }

@@ -1,5 +1,6 @@
 // Picks some of a chain's terms that together are exactly a metric's. One written term can offer
 // several, as an alias for a sum does, so a first guess may have to be taken back.
+import ./algebra
 import ./bag { Bag }
 import ./pool { Formula, Pool }
 import ./syntax { Chain }
@@ -17,13 +18,15 @@ pub fn Part.of(formulas: Pool, signed: Bag) -> Part {
   Part { terms, is_negative: terms != signed }
 }
 
-pub fn Part.single(factor: Formula) -> Part {
-  Part { terms: Bag.single(factor), is_negative: false }
+pub fn Part.factors_of(formulas: Pool, formula: Formula) -> Part {
+  Part.of(formulas, algebra.own_terms(formulas, :product, formula))
 }
+
+pub fn Part.single(term: Formula) -> Part { Part { terms: Bag.single(term), is_negative: false } }
 
 pub fn Part.union(self, other: Part) -> Part {
   terms = Bag.union([@terms, other.terms]) catch pool.TooLarge {} {
-    panic("the pool has already counted these factors")
+    panic("the pool has already counted these terms")
   }
 
   Part { terms, is_negative: @is_negative != other.is_negative }
