@@ -1,6 +1,7 @@
 // Finds the one thing that sets a formula apart from a metric, if there's just one.
 import ./algebra
 import ./bag { Bag }
+import ./constants
 import ./cover { Offer, Part }
 import ./difference { Difference }
 import ./divisions
@@ -50,8 +51,8 @@ fn Comparer.distance(edit self, found: Formula, official: Formula) -> Distance {
 
   formulas = @formulas
   var distance = @between_nodes(formulas.node(found), formulas.node(official))
-  if distance is :far and @is_written_constant(found) and @is_written_constant(official) {
-    distance = :one([:constant(found, official)])
+  if distance is :far {
+    distance = Distance.by(constants.between(formulas, found, official))
   }
 
   if distance is :far { distance = @as_chains(found, official) }
@@ -62,11 +63,6 @@ fn Comparer.distance(edit self, found: Formula, official: Formula) -> Distance {
 
   @known[(found, official)] = distance
   distance
-}
-
-// A bare minus sign doesn't count, or `100 * a` would be one constant away from `-a`.
-fn Comparer.is_written_constant(self, formula: Formula) -> Bool {
-  @formulas.is_constant(formula) and @formulas.node(formula) is not :minus_sign
 }
 
 fn Comparer.between_nodes(edit self, found: Node, official: Node) -> Distance {
@@ -81,26 +77,13 @@ fn Comparer.between_nodes(edit self, found: Node, official: Node) -> Distance {
 }
 
 fn Comparer.between_lists(edit self, found: [Formula], official: [Formula]) -> Distance {
-  if @added_constant(found, official) is some(extra) { return :one([:extra_constant(extra)]) }
-  if @added_constant(official, found) is some(missing) { return :one([:missing_constant(missing)]) }
-  if found.size != official.size { return :far }
+  if found.size != official.size {
+    return Distance.by(constants.in_list(@formulas, found, official))
+  }
 
   var distance = Distance.same
   for i in 0..found.size { distance = distance.plus(@distance(found[i], official[i])) }
   distance
-}
-
-// Returns the constant that makes `longer` out of `shorter`, if there's one.
-fn Comparer.added_constant(self, longer: [Formula], shorter: [Formula]) -> Formula? {
-  if longer.size != shorter.size + 1 { return none }
-
-  var at = 0
-  while at < shorter.size and longer[at] == shorter[at] { at += 1 }
-  if longer[at + 1..] == shorter[at..] and @is_written_constant(longer[at]) {
-    longer[at]
-  } else {
-    none
-  }
 }
 
 fn Comparer.between_calls(edit self, found: Call, official: Call) -> Distance {
@@ -126,64 +109,13 @@ fn Comparer.as_chains(edit self, found: Formula, official: Formula) -> Distance 
     if not ours.entries.any(entry => theirs.has(entry.formula)) { continue }
 
     if chain.is_filter() { return @between_conditions(chain, ours, theirs) }
-    if @constant_on_group(chain, ours, theirs) is some(extra) {
-      return :one([:extra_constant(extra)])
-    }
-
-    if @constant_on_group(chain, theirs, ours) is some(missing) {
-      return :one([:missing_constant(missing)])
-    }
-
-    return @by_one_constant(ours, theirs)
+    return Distance.by(
+      constants.on_group(@formulas, chain, ours, theirs)
+        else constants.among_terms(@formulas, ours, theirs)
+    )
   }
 
   :far
-}
-
-// The two are far apart unless one has just the other's terms and a constant.
-fn Comparer.by_one_constant(self, found: Bag, official: Bag) -> Distance {
-  surplus = found.size() - official.size()
-  if surplus == 1
-      and found.without(official).only() is some(extra)
-      and @is_written_constant(extra) {
-    return :one([:extra_constant(extra)])
-  }
-
-  if surplus == -1
-      and official.without(found).only() is some(missing)
-      and @is_written_constant(missing) {
-    return :one([:missing_constant(missing)])
-  }
-
-  :far
-}
-
-// Returns the 2 that makes `x - 2 * (a + b)` out of `x - a - b`, where the group has dissolved.
-fn Comparer.constant_on_group(self, chain: Chain, grouped: Bag, loose: Bag) -> Formula? {
-  if loose.size() <= grouped.size() { return none }
-
-  group = try @group_under_constant(chain, try grouped.without(loose).only())
-  is_same = @signed(group.terms, group.is_negated) == @signed(loose.without(grouped), false)
-  if is_same { group.constant } else { none }
-}
-
-// For `-2 * (a + b)` in a sum, the terms are `a` and `b`, and they're negated.
-data Group { constant: Formula, terms: Bag, is_negated: Bool }
-
-fn Comparer.group_under_constant(self, chain: Chain, term: Formula) -> Group? {
-  :chain(:sum | :product, parts) = @formulas.node(term) else return none
-  constant = try parts.formulas().first_where(part => @is_written_constant(part))
-  rest = Part.of(@formulas, parts.without(Bag.single(constant)))
-  terms = algebra.own_terms(@formulas, chain, try rest.terms.only())
-  Group { constant, terms, is_negated: rest.is_negative }
-}
-
-// Counts the terms with their signs kept apart, so that they can be negated outside the pool.
-fn Comparer.signed(self, terms: Bag, is_negated: Bool) -> Map<Part, Int> {
-  Map.of(terms.entries, entry => {
-    part = Part.factors_of(@formulas, entry.formula)
-    (Part { ..part, is_negative: part.is_negative != is_negated }, entry.count)
-  })
 }
 
 fn Comparer.as_comparisons(self, found: Formula, official: Formula) -> Distance {
@@ -264,7 +196,9 @@ fn Comparer.conditions(self, filter: Formula) -> Bag {
 // the same difference in each pair.
 fn Comparer.between_bags(edit self, found: Bag, official: Bag) -> Distance {
   if found == official { return :same }
-  if found.size() != official.size() { return @by_one_constant(found, official) }
+  if found.size() != official.size() {
+    return Distance.by(constants.among_terms(@formulas, found, official))
+  }
 
   ours = found.without(official)
   theirs = official.without(found)
@@ -324,61 +258,11 @@ pub data Variant { part: Part, difference: Difference }
 // Returns each variant that the offers might have. `corrected` can't find these, since it swaps one
 // term for another, and `a / b` is two where `div(a, b)` is one.
 pub fn Comparer.variants(self, chain: Chain, official: Part, offers: [Offer]) -> List<Variant> {
-  @with_constant_in_group(official, offers) + match chain {
-    :sum => @with_constant_on_group(chain, official, offers)
-    :product => @with_constant_on_group(chain, official, offers)
-      + divisions.variants(@formulas, official, offers)
+  constants.variants(@formulas, chain, official, offers) + match chain {
+    :product => divisions.variants(@formulas, official, offers)
     :all_of => @with_other_alternatives(official, offers)
-    :any_of => []
+    :sum | :any_of => []
   }
-}
-
-// A group has some of the terms and an extra constant, as in `(100 * a) / b`.
-fn Comparer.with_constant_in_group(self, official: Part, offers: [Offer]) -> List<Variant> {
-  var constants = Set<Formula>()
-  for offer in offers {
-    terms = offer.part.terms
-    if terms.size() < 2 { continue }
-
-    // If the metric has the constant too, any of the group's may be the extra one.
-    extra = terms.without(official.terms)
-    if extra.size() < 2 {
-      candidates = if extra.is_empty() { terms.formulas() } else { extra.formulas() }
-      constants.extend(candidates.filter(term => @is_written_constant(term)))
-    }
-  }
-
-  constants.map(constant => Variant {
-    part: official.union(Part.single(constant)),
-    difference: :extra_constant(constant),
-  })
-}
-
-// Several of the terms are grouped under an extra constant, as in `x - 2 * (a + b)`.
-fn Comparer.with_constant_on_group(
-  self,
-  chain: Chain,
-  official: Part,
-  offers: [Offer],
-) -> List<Variant> {
-  terms_in(offers).filter_map(term => {
-    group = try @group_under_constant(chain, term)
-    own = Part.of(@formulas, group.terms)
-    if group.terms.size() < 2 or (own.is_negative and not official.is_negative) { return none }
-
-    counts = @signed(own.terms, group.is_negated)
-    loose = official.terms.recounted(
-      entry => counts.get(Part.factors_of(@formulas, entry.formula)) else 0
-    )
-    if loose.size() < own.terms.size() or not official.terms.has_all(loose) { return none }
-
-    part = official.without(Part { ..own, terms: loose }).union(Part.single(term))
-    Variant { part, difference: :extra_constant(group.constant) }
-  })
-}
-
-fn terms_in(offers: [Offer]) -> Set<Formula> {
-  Set.of(offers.flat_map(offer => offer.part.terms.formulas()))
 }
 
 // Several of the conditions have gained alternatives, or have lost them.
@@ -391,7 +275,7 @@ fn Comparer.with_other_alternatives(self, official: Part, offers: [Offer]) -> Li
     }
   }
 
-  for either in terms_in(offers) {
+  for either in cover.terms_in(offers) {
     for group in @groups_in(either) {
       if official.terms.has(either) or not official.terms.has_all(@conditions(group)) { continue }
 

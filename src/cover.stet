@@ -44,6 +44,10 @@ pub fn Offer.is_part_of(self, wanted: Part) -> Bool {
   wanted.terms.has_all(@part.terms) and @part.terms != wanted.terms
 }
 
+pub fn terms_in(offers: [Offer]) -> Set<Formula> {
+  Set.of(offers.flat_map(offer => offer.part.terms.formulas()))
+}
+
 // Returns the sorted positions of two or more offers that add up to `wanted`, and include those at
 // the `required` positions. It prefers small offers, unless it `keeps_order`, and then early ones.
 pub fn find(
