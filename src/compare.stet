@@ -1,5 +1,6 @@
 // Finds the one thing that sets a formula apart from a metric, if there's just one.
 import ./algebra
+import ./alternatives
 import ./bag { Bag }
 import ./constants
 import ./cover { Offer, Part }
@@ -45,20 +46,27 @@ fn Comparer.readings(edit self, found: Formula, official: Formula) -> List<Diffe
   if @distance(found, official) is :one(readings) { readings } else { [] }
 }
 
+// Tries five ways to line the two up, and keeps the first that leaves one difference. Where several
+// would, the order decides what the note says.
 fn Comparer.distance(edit self, found: Formula, official: Formula) -> Distance {
   if found == official { return :same }
   if @known.get((found, official)) is some(known) { return known }
 
+  // Part by part comes first, since it finds the smallest change: the 4 in `2 * 4` for `2 * 3`.
   formulas = @formulas
   var distance = @between_nodes(formulas.node(found), formulas.node(official))
+
+  // Constants come before chains, so that `2 * 3` for `2` is a changed constant, not an extra one.
   if distance is :far {
     distance = Distance.by(constants.between(formulas, found, official))
   }
 
   if distance is :far { distance = @as_chains(found, official) }
+
+  // These two can only say that all of a filter has changed, so they come last.
   if distance is :far { distance = @as_comparisons(found, official) }
-  if distance is :far and (@groups_in(found).has(official) or @groups_in(official).has(found)) {
-    distance = :one([:filter(found, official)])
+  if distance is :far {
+    distance = Distance.by(alternatives.between(formulas, found, official))
   }
 
   @known[(found, official)] = distance
@@ -118,6 +126,7 @@ fn Comparer.as_chains(edit self, found: Formula, official: Formula) -> Distance 
   :far
 }
 
+// Two comparisons of the same things, such as `a >= b` and `a > b`, are one changed filter.
 fn Comparer.as_comparisons(self, found: Formula, official: Formula) -> Distance {
   compared = sides(@formulas.node(found)) else return :far
   if sides(@formulas.node(official)) == compared { :one([:filter(found, official)]) } else { :far }
@@ -157,39 +166,10 @@ fn Comparer.changed_filter(edit self, found: Formula, official: Formula) -> Dist
 
 // One side may have `a and b or c` where the other has the two conditions `a` and `b`.
 fn Comparer.by_alternatives(edit self, found: Bag, official: Bag) -> Distance {
-  pairs = @widened(found, official)
-    else @widened(official, found)?.map(((either, group)) => (group, either))
-    else return :far
-
+  pairs = alternatives.pairs(@formulas, found, official) else return :far
   var distance = Distance.same
   for (ours, theirs) in pairs { distance = distance.plus(@changed_filter(ours, theirs)) }
   distance
-}
-
-// Pairs each condition that only `wider` has with the alternative in it that `narrower` has in its
-// place. Returns none if that isn't all that sets the two apart.
-fn Comparer.widened(self, wider: Bag, narrower: Bag) -> List<(Formula, Formula)>? {
-  var lacking = narrower.without(wider), pairs = List<(Formula, Formula)>()
-  for either in wider.without(narrower).formulas() {
-    group = try @alternatives(either)
-      .filter(each => narrower.has_all(@conditions(each)))
-      .min_by(each => lacking.without(@conditions(each)).size())
-    if wider.has_all(@conditions(group)) { return none }
-
-    lacking = lacking.without(@conditions(group))
-    pairs.push((either, group))
-  }
-
-  if lacking.is_empty() { pairs } else { none }
-}
-
-// It's empty unless the condition is an `or`.
-fn Comparer.alternatives(self, condition: Formula) -> List<Formula> {
-  if @formulas.node(condition) is :chain(:any_of, all) { all.formulas() } else { [] }
-}
-
-fn Comparer.conditions(self, filter: Formula) -> Bag {
-  algebra.own_terms(@formulas, :all_of, filter)
 }
 
 // Unless a constant is extra or missing, the terms that the two don't share have to pair off, with
@@ -260,39 +240,7 @@ pub data Variant { part: Part, difference: Difference }
 pub fn Comparer.variants(self, chain: Chain, official: Part, offers: [Offer]) -> List<Variant> {
   constants.variants(@formulas, chain, official, offers) + match chain {
     :product => divisions.variants(@formulas, official, offers)
-    :all_of => @with_other_alternatives(official, offers)
+    :all_of => alternatives.variants(@formulas, official, offers)
     :sum | :any_of => []
   }
-}
-
-// Several of the conditions have gained alternatives, or have lost them.
-fn Comparer.with_other_alternatives(self, official: Part, offers: [Offer]) -> List<Variant> {
-  var ways = List<Variant>()
-  for either in official.terms.formulas() {
-    for group in @groups_in(either) {
-      part = swapped(official, Bag.single(either), @conditions(group))
-      ways.push(Variant { part, difference: :filter(group, either) })
-    }
-  }
-
-  for either in cover.terms_in(offers) {
-    for group in @groups_in(either) {
-      if official.terms.has(either) or not official.terms.has_all(@conditions(group)) { continue }
-
-      part = swapped(official, @conditions(group), Bag.single(either))
-      ways.push(Variant { part, difference: :filter(either, group) })
-    }
-  }
-
-  ways
-}
-
-// The alternatives that have several conditions.
-fn Comparer.groups_in(self, condition: Formula) -> List<Formula> {
-  @alternatives(condition).filter(each => @formulas.node(each) is :chain(:all_of, _))
-}
-
-fn swapped(filter: Part, removed: Bag, take added: Bag) -> Part {
-  conditions = Part { terms: filter.terms.without(removed).without(added), is_negative: false }
-  conditions.union(Part { terms: added, is_negative: false })
 }
