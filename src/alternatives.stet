@@ -2,10 +2,10 @@
 // for `a and b`. However many conditions that touches, it's one changed filter.
 import ./algebra
 import ./bag { Bag }
-import ./compare { Variant }
 import ./cover { Offer, Part }
 import ./difference { Difference }
 import ./pool { Formula, Pool }
+import ./variant { Variant }
 
 // Returns none unless one filter is an `or`, and the other is one of its groups.
 pub fn between(formulas: Pool, found: Formula, official: Formula) -> Difference? {

@@ -3,7 +3,6 @@ import ./algebra
 import ./alternatives
 import ./bag { Bag }
 import ./constants
-import ./cover { Offer, Part }
 import ./difference { Difference }
 import ./divisions
 import ./pool { Call, Formula, Node, Pool }
@@ -230,17 +229,4 @@ fn Comparer.between_products(edit self, found: Bag, official: Bag) -> Distance {
   distance = @between_bags(found, official)
   if distance is not :far { return distance }
   Distance.by(divisions.between_products(@formulas, found, official))
-}
-
-// A metric's terms as they'd be with a difference that changes how many there are.
-pub data Variant { part: Part, difference: Difference }
-
-// Returns each variant that the offers might have. `corrected` can't find these, since it swaps one
-// term for another, and `a / b` is two where `div(a, b)` is one.
-pub fn Comparer.variants(self, chain: Chain, official: Part, offers: [Offer]) -> List<Variant> {
-  constants.variants(@formulas, chain, official, offers) + match chain {
-    :product => divisions.variants(@formulas, official, offers)
-    :all_of => alternatives.variants(@formulas, official, offers)
-    :sum | :any_of => []
-  }
 }

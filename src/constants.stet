@@ -2,11 +2,11 @@
 // group of terms, as in `(100 * a) / b`, or on one, as in `x - 2 * (a + b)`.
 import ./algebra
 import ./bag { Bag }
-import ./compare { Variant }
 import ./cover { Offer, Part }
 import ./difference { Difference }
 import ./pool { Formula, Pool }
 import ./syntax { Chain }
+import ./variant { Variant }
 
 // A bare minus sign doesn't count, or `100 * a` would be one constant away from `-a`.
 fn is_written_constant(formulas: Pool, formula: Formula) -> Bool {

@@ -1,10 +1,10 @@
 // Near misses that have another kind of division, as `a / b` has for `div(a, b)`.
 import ./algebra
 import ./bag { Bag }
-import ./compare { Variant }
 import ./cover { Offer, Part }
 import ./difference { Difference, Division }
 import ./pool { Call, Formula, Node, Pool }
+import ./variant { Variant }
 
 // Whether the formula is a call that divides.
 pub fn is_call(formulas: Pool, formula: Formula) -> Bool {

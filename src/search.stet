@@ -3,9 +3,8 @@
 // inside an accepted formula, but only for copies.
 import ./accepted { Accepted, Place }
 import ./algebra
-import ./bag { Bag }
 import ./catalog { Catalog, Pattern, Report }
-import ./compare { Comparer, Variant }
+import ./compare { Comparer }
 import ./cover { Offer, Part }
 import ./difference { Difference }
 import ./edits { Edit }
@@ -13,6 +12,7 @@ import ./naming { Name }
 import ./normalize { Piece, Term }
 import ./pool { Formula, Pool }
 import ./syntax { Chain }
+import ./variant { Variant }
 
 // `at` is the byte where the formula starts.
 pub data Finding { at: Size, metric: Text, verdict: Verdict }
@@ -343,54 +343,39 @@ fn Search.select(self, pattern: Pattern, edit round: Round) -> Selection? {
   if round.is_accepted { return none }
 
   var comparer = Comparer.new(@formulas)
-
-  // By itself, a variant with its signs flipped isn't a near miss, as `-a / b` isn't of
-  // `div(a, b)`. So it isn't among more terms either.
-  variants: List<Variant> = if pattern.is_negated {
-    []
-  } else {
-    comparer.variants(pattern.chain, pattern.part, free)
-  }
-
-  swaps = likely_swaps(edit comparer, pattern.part.terms, free)
-  for difference in @ranked(swaps.union(Set.of(variants.map(variant => variant.difference)))) {
-    var found = variants
-      .filter(variant => variant.difference == difference)
-      .filter_map(variant => @find_variant(pattern, variant, round))
-    if swaps.has(difference)
-        and @find_swapped(edit comparer, pattern, difference, round) is some(positions) {
-      found.insert(0, positions)
-    }
-
-    for positions in found {
-      near = @selection(pattern, round.term_count, free, positions, difference) else continue
-      round.had_near_miss = true
-      if not round.would_split_a_copy(near.positions) { return near }
-    }
+  for each in variant.likely(edit comparer, @formulas, pattern, free) {
+    positions = each.find(
+      pattern,
+      free,
+      offers => @find_near_miss(edit comparer, pattern.chain, each, offers, round),
+    ) else continue
+    near = @selection(pattern, round.term_count, free, positions, each.difference) else continue
+    round.had_near_miss = true
+    if not round.would_split_a_copy(near.positions) { return near }
   }
 
   none
 }
 
-// Returns the positions of some free terms that match but for the difference, and aren't accepted.
-fn Search.find_swapped(
+// Returns the positions of some offers that make up the variant, and aren't accepted.
+fn Search.find_near_miss(
   self,
   edit comparer: Comparer,
-  pattern: Pattern,
-  difference: Difference,
+  chain: Chain,
+  wanted: Variant,
+  offers: [Offer],
   round: Round,
 ) -> List<Size>? {
-  wanted = pattern.part.terms
   positions = try accepted.find_unaccepted(
     round.places,
-    pattern.chain,
-    pattern.part,
-    round.free,
-    offers => corrected(edit comparer, offers, wanted, difference),
+    chain,
+    wanted.part,
+    offers,
+    written => wanted.corrected(edit comparer, written),
   )
-  if not pattern.chain.is_filter() { return positions }
+  if not chain.is_filter() { return positions }
 
-  @trimmed(round, corrected(edit comparer, round.free, wanted, difference), positions)
+  @trimmed(round, wanted.corrected(edit comparer, offers), positions)
 }
 
 // A near miss lets go of the conditions that it can do without, where keeping them could hide an
@@ -404,70 +389,9 @@ fn Search.trimmed(self, round: Round, offers: [Offer], positions: [Size]) -> Lis
   if not has_repeat and round.would_split_a_copy(needed) { needed } else { copy positions }
 }
 
-// Returns the offers as they'd be without the difference.
-fn corrected(
-  edit comparer: Comparer,
-  offers: [Offer],
-  wanted: Bag,
-  difference: Difference,
-) -> List<Offer> {
-  // In `a / 60 / 60` for `a / 60 / 24`, the first 60 is needed and the second is corrected.
-  var needed = wanted
-  offers.map(offer => {
-    terms = comparer.corrected(offer.part.terms, needed, wanted, difference)
-    if terms != wanted and needed.has_all(terms) { needed = needed.without(terms) }
-    Offer { position: offer.position, part: Part { terms, is_negative: offer.part.is_negative } }
-  })
-}
-
 fn Search.select_copy(self, pattern: Pattern, term_count: Size, free: [Offer]) -> Selection? {
   positions = try cover.find(pattern.chain, pattern.part, free)
   @selection(pattern, term_count, free, positions, none)
-}
-
-// Returns the positions of some free terms that make up the variant, and aren't accepted.
-fn Search.find_variant(self, pattern: Pattern, variant: Variant, round: Round) -> List<Size>? {
-  // In `100 * [m]`, the name is there already.
-  var offers = round.free.filter(offer => not offer.part.terms.has_all(pattern.part.terms))
-  var found =
-    accepted.find_unaccepted(round.places, pattern.chain, variant.part, offers, all => copy all)
-
-  // In `x - a / b * 100`, the minus sign needn't be the quotient's.
-  if found is none and edit offers.first() is some(first) and first.may_drop_sign {
-    first.part.is_negative = not first.part.is_negative
-    found =
-      accepted.find_unaccepted(round.places, pattern.chain, variant.part, offers, all => copy all)
-  }
-
-  positions = try found
-  if pattern.chain.is_filter() { @trimmed(round, round.free, positions) } else { positions }
-}
-
-// Returns each difference that may be all that keeps the free terms from matching, term for term.
-fn likely_swaps(edit comparer: Comparer, wanted: Bag, free: [Offer]) -> Set<Difference> {
-  var supply = Map<Formula, i128>()
-  length = wanted.size()
-  for offer in free {
-    if offer.part.terms.size() >= length { continue }
-    for entry in offer.part.terms.entries { supply.get_or_insert(entry.formula, 0) += entry.count }
-  }
-
-  spare = supply.keys().filter(term => supply[term] > wanted.count(term))
-  lacking = wanted.formulas().filter(term => (supply.get(term) else 0) < wanted.count(term))
-
-  // If every term is there, but in groups that don't fit together, any of them may be the one.
-  if lacking.is_empty() {
-    Set.of(wanted.formulas().flat_map(term => comparer.shared_differences(spare, [term])))
-  } else {
-    Set.of(comparer.shared_differences(spare, lacking))
-  }
-}
-
-// The largest goes first. The order mustn't follow the text's, which changes as names are put in,
-// or a second run could differ.
-fn Search.ranked(self, differences: Set<Difference>) -> List<Difference> {
-  ranked = differences.map(each => (-each.growth(@formulas), each.explain(@formulas), each))
-  ranked.sorted_by(each => (each.0, each.1[..])).map(each => each.2)
 }
 
 // Measures the terms at these positions, as they're written.
