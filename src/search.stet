@@ -1,18 +1,19 @@
 // Finds the copies and near misses of metrics in a report. It works from the outside in, and
 // doesn't look inside what it has found, so where matches nest the largest wins. It does look
-// inside an accepted formula, but only for copies.
-import ./accepted { Accepted, Place }
+// inside an accepted formula, but only for copies. Which matches get a chain's terms is left to
+// contest.stet, and the edits are left to naming.stet.
+import ./accepted { Accepted }
 import ./algebra
-import ./catalog { Catalog, Pattern, Report }
+import ./catalog { Catalog, Report }
 import ./compare { Comparer }
-import ./cover { Offer, Part }
+import ./contest { Contest }
+import ./cover { Part }
 import ./difference { Difference }
 import ./edits { Edit }
 import ./naming { Name }
 import ./normalize { Piece, Term }
 import ./pool { Formula, Pool }
 import ./syntax { Chain }
-import ./variant { Variant }
 
 // `at` is the byte where the formula starts.
 pub data Finding { at: Size, metric: Text, verdict: Verdict }
@@ -154,7 +155,11 @@ fn Search.builds_on(self, piece: Piece, metric: Formula) -> Bool {
   wanted = Part.of(@formulas, algebra.own_terms(@formulas, chain, metric))
   terms.any(term => term.adds.has_all(wanted.terms) or @is_alternative(metric, term))
     or [false, true].any(
-      is_negative => cover.find(chain, Part { ..wanted, is_negative }, @offers(terms)) is not none
+      is_negative => cover.find(
+        chain,
+        Part { ..wanted, is_negative },
+        contest.offers_of(@formulas, terms),
+      ) is not none
     )
 }
 
@@ -162,263 +167,51 @@ fn Search.is_alternative(self, metric: Formula, term: Term) -> Bool {
   @formulas.node(term.operand()) is :chain(:any_of, alternatives) and alternatives.has(metric)
 }
 
-fn Search.offers(self, terms: [Term]) -> List<Offer> {
-  List.filled_by(terms.size, position => Offer {
-    position,
-    part: Part.of(@formulas, terms[position].adds),
-    may_drop_sign: follows_minus(terms, position),
-  })
-}
-
-// Whether this is the first factor of a subtracted product.
-fn follows_minus(terms: [Term], position: Size) -> Bool {
-  position == 0 and terms[0].piece.minus is not none
-}
-
 fn Search.note(edit self, at: Size, metric: Str, difference: Difference) {
   @findings.push(Finding { at, metric, verdict: :near(difference.explain(@formulas)) })
 }
-
-// Some of a chain's terms that match a pattern, or would but for one difference.
-data Selection { pattern: Pattern, positions: List<Size>, size: i128, difference: Difference? }
 
 // Replaces the copies among a chain's terms, notes its near misses, and looks inside the rest.
 fn Search.visit_chain(edit self, whole: Formula, chain: Chain, terms: [Term], is_accepted: Bool) {
   proved require normalize.is_in_order(terms)
 
-  patterns = @likely_patterns(chain, whole)
-  var offers = @offers(terms), copies = List<Selection>()
-  var round = @choose(chain, patterns, offers, is_accepted)
+  patterns = @official.patterns.filter(
+    pattern => pattern.chain == chain and @formulas.has_columns_for(whole, pattern.formula)
+  )
+  outcome = Contest {
+    formulas: @formulas,
+    acceptances: @acceptances,
+    patterns,
+    chain,
+    terms,
+    is_accepted,
+  }.settle()
 
-  // Once the names are in, a near miss may take other terms and let go of a copy, and so may an
-  // accepted formula. So the choice is made again until it has no more copies, and a second run
-  // finds none.
-  while not round.copies.is_empty() {
-    for found in round.copies { put_in(found, terms, edit offers, edit copies) }
-    if not round.had_near_miss and not round.had_place { break }
-    round = @choose(chain, patterns, offers, is_accepted)
-  }
-
-  for found in copies {
-    at = terms[found.positions[0]].piece.span.start
+  for found in outcome.copies {
     metric = @official.sought[found.pattern.formula]
     name = Name { metric, is_negated: found.pattern.is_negated }
     changes = name.in_place_of_terms(chain, terms, found.positions)
-    @findings.push(Finding { at, metric, verdict: :exact(changes) })
-  }
-
-  for near in round.near_misses {
-    if near.difference is some(difference) {
-      metric = @official.sought[near.pattern.formula]
-      @note(terms[near.positions[0]].piece.span.start, metric, difference)
-    }
-  }
-
-  for place in round.places {
-    if round.near_misses.any(near => place.lies_within(near.positions)) { continue }
-    @applied.push(Applied {
-      at: terms[place.positions[0]].piece.span.start,
-      statement: place.statement,
+    @findings.push(Finding {
+      at: start_of(terms, found.positions),
+      metric,
+      verdict: :exact(changes),
     })
   }
 
-  named = Set.of(copies.map(found => found.positions[0]))
-  in_places = Set.of(round.places.flat_map(place => place.positions))
-  for offer in round.free {
-    if named.has(offer.position) { continue }
-    @visit(terms[offer.position].piece, is_accepted or in_places.has(offer.position))
+  for near in outcome.near_misses {
+    difference = near.difference else panic("a near miss has a difference")
+    @note(start_of(terms, near.positions), @official.sought[near.pattern.formula], difference)
+  }
+
+  for place in outcome.places {
+    @applied.push(Applied { at: start_of(terms, place.positions), statement: place.statement })
+  }
+
+  in_places = Set.of(outcome.places.flat_map(place => place.positions))
+  for position in outcome.unmatched {
+    @visit(terms[position].piece, is_accepted or in_places.has(position))
   }
 }
 
-// Makes one offer of a copy's terms, as its name would be. It takes over any earlier copy in it.
-fn put_in(found: Selection, terms: [Term], edit offers: List<Offer>, edit copies: List<Selection>) {
-  offers.retain(offer => not found.positions[1..].has(offer.position))
-  edit first = offers.first_where(offer => offer.position == found.positions[0])
-    else panic("a selection is made of offers")
-  first.part = found.pattern.part
-  first.may_drop_sign = found.pattern.is_negated and follows_minus(terms, first.position)
-
-  inner = copies.filter(earlier => found.positions.has(earlier.positions[0]))
-  copies.retain(earlier => not found.positions.has(earlier.positions[0]))
-  positions = found.positions + inner.flat_map(earlier => copy earlier.positions[1..])
-  copies.push(Selection { ..found, positions: positions.sorted() })
-}
-
-data Round {
-  term_count: Size,
-  is_accepted: Bool,      // all of the chain
-  places: List<Place>,    // or some of its terms
-  copied: List<Pattern>,  // those that had a copy at the start, in order of precedence
-  free: List<Offer>,
-  held: List<List<Offer>> = [],  // the terms that each near miss has taken
-  copies: List<Selection> = [],
-  near_misses: List<Selection> = [],
-  had_near_miss: Bool = false,  // even one that lost its terms to a copy
-  had_place: Bool = false,      // likewise
-}
-
-// An acceptance doesn't apply where a copy splits it. Its near misses then hold their terms after
-// all, so the choice is made again without it.
-fn Search.choose(
-  self,
-  chain: Chain,
-  patterns: [Pattern],
-  offers: [Offer],
-  is_accepted: Bool,
-) -> Round {
-  var places: List<Place> = if is_accepted { [] } else { @acceptances.places(chain, offers) }
-  had_place = not places.is_empty()
-  loop {
-    round = @choose_around(accepted.outermost(places), patterns, offers, is_accepted)
-    intact =
-      places.filter(place => not round.copies.any(found => place.is_split_by(found.positions)))
-    if intact.size == places.size { return Round { ..round, had_place } }
-    places = intact
-  }
-}
-
-// Takes the largest selection until there's none, apart from the near misses within the places.
-fn Search.choose_around(
-  self,
-  take places: List<Place>,
-  patterns: [Pattern],
-  offers: [Offer],
-  is_accepted: Bool,
-) -> Round {
-  copied = patterns
-    .filter_map(pattern => @select_copy(pattern, offers.size, offers))
-    .sorted_by(exact => exact.precedence())
-    .map(exact => exact.pattern)
-
-  var round = Round { term_count: offers.size, is_accepted, places, copied, free: copy offers }
-
-  var selections = patterns.filter_map(pattern => @select(pattern, edit round))
-  while selections.min_by(selection => selection.precedence()) is some(best) {
-    if best.difference is none {
-      round.copies.push(best)
-    } else {
-      round.held.push(round.free.filter(offer => best.positions.has(offer.position)))
-      round.near_misses.append(
-        selections.filter(
-          rival => rival.difference is not none and rival.positions == best.positions
-        )
-      )
-    }
-
-    round.free.retain(offer => not best.positions.has(offer.position))
-    selections = selections.filter_map(earlier => @select(earlier.pattern, edit round))
-  }
-
-  round
-}
-
-// Leaves out the patterns that are for another kind of chain, or need a column that it lacks.
-fn Search.likely_patterns(self, chain: Chain, whole: Formula) -> List<Pattern> {
-  @official.patterns.filter(
-    pattern => pattern.chain == chain and @formulas.has_columns_for(whole, pattern.formula)
-  )
-}
-
-// Whether a copy needs both some of the terms at a near miss's positions and some others. Where
-// terms repeat, that leaves out the copies that can do with just one or the other.
-fn Round.would_split_a_copy(self, near: [Size]) -> Bool {
-  held = @held + [@free.filter(offer => near.has(offer.position))]
-  var others = @free.filter(offer => not near.has(offer.position))
-  for pattern in @copied {
-    // A copy among the others gets its name, so later patterns can't have its terms. One that's
-    // held doesn't.
-    others = cover.left_over(pattern.chain, pattern.part, others)
-    var loose = held.flat_map(offers => cover.left_over(pattern.chain, pattern.part, offers))
-    loose.extend(others)
-    if cover.find(pattern.chain, pattern.part, loose) is not none { return true }
-  }
-
-  false
-}
-
-// Looks for an exact copy among the free terms, and then for one with each likely difference.
-fn Search.select(self, pattern: Pattern, edit round: Round) -> Selection? {
-  free = round.free
-  if @select_copy(pattern, round.term_count, free) is some(exact) { return exact }
-  if round.is_accepted { return none }
-
-  var comparer = Comparer.new(@formulas)
-  for each in variant.likely(edit comparer, @formulas, pattern, free) {
-    positions = each.find(
-      pattern,
-      free,
-      offers => @find_near_miss(edit comparer, pattern.chain, each, offers, round),
-    ) else continue
-    near = @selection(pattern, round.term_count, free, positions, each.difference) else continue
-    round.had_near_miss = true
-    if not round.would_split_a_copy(near.positions) { return near }
-  }
-
-  none
-}
-
-// Returns the positions of some offers that make up the variant, and aren't accepted.
-fn Search.find_near_miss(
-  self,
-  edit comparer: Comparer,
-  chain: Chain,
-  wanted: Variant,
-  offers: [Offer],
-  round: Round,
-) -> List<Size>? {
-  positions = try accepted.find_unaccepted(
-    round.places,
-    chain,
-    wanted.part,
-    offers,
-    written => wanted.corrected(edit comparer, written),
-  )
-  if not chain.is_filter() { return positions }
-
-  @trimmed(round, wanted.corrected(edit comparer, offers), positions)
-}
-
-// A near miss lets go of the conditions that it can do without, where keeping them could hide an
-// accepted formula or hold a copy.
-fn Search.trimmed(self, round: Round, offers: [Offer], positions: [Size]) -> List<Size> {
-  needed = cover.without_redundant(offers, positions)
-  if needed.size == positions.size or not @acceptances.is_empty() { return needed }
-
-  // If the condition is just written twice, the near miss does have all of a copy that uses it.
-  has_repeat = cover.without_redundant(round.free, positions).size < positions.size
-  if not has_repeat and round.would_split_a_copy(needed) { needed } else { copy positions }
-}
-
-fn Search.select_copy(self, pattern: Pattern, term_count: Size, free: [Offer]) -> Selection? {
-  positions = try cover.find(pattern.chain, pattern.part, free)
-  @selection(pattern, term_count, free, positions, none)
-}
-
-// Measures the terms at these positions, as they're written.
-fn Search.selection(
-  self,
-  pattern: Pattern,
-  term_count: Size,
-  free: [Offer],
-  take positions: List<Size>,
-  difference: Difference?,
-) -> Selection? {
-  // `x - a + b` is `x - [m]`, but `b - a` by itself is a formula of its own, and not `-[m]`. A
-  // whole sum that does match has been dealt with already.
-  if pattern.chain is :sum and positions.size == term_count { return none }
-
-  var selected =
-    free.filter(offer => positions.has(offer.position)).flat_map(offer => offer.part.terms.entries)
-  if pattern.chain.is_filter() { selected = Set.of(selected).keys() }
-
-  // An extra constant doesn't help a near miss to take a term from a copy.
-  if difference is some(:extra_constant(_)) { selected = pattern.part.terms.entries }
-
-  size = selected.sum(entry => i128(@formulas.size(entry.formula)) * entry.count)
-  Selection { pattern, positions, size, difference }
-}
-
-// The lowest goes first. Of those that tie, it's the first in the catalog.
-fn Selection.precedence(self) -> (i128, Bool, Bool) {
-  (-@size, @difference is not none, @pattern.is_negated)
-}
+// A line about some of a chain's terms points at the first of them.
+fn start_of(terms: [Term], positions: [Size]) -> Size { terms[positions[0]].piece.span.start }
