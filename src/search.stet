@@ -48,7 +48,7 @@ pub fn find(official: Catalog, report: Report) -> (List<Finding>, List<Applied>)
 
   acceptances = Accepted.new(official.acceptances, report)
   var search = Search { official, acceptances, formulas: report.formulas }
-  for piece in report.pieces { search.visit(piece, is_in_accepted: false) }
+  for piece in report.pieces { search.visit(piece, :ordinary) }
   (
     search.findings.sorted_by(finding => finding.at),
     search.applied.sorted_by(each => (each.at, each.statement)),
@@ -64,36 +64,45 @@ type Search {
 }
   claim every finding in @findings { finding.names_only_its_metric() }
 
-fn Search.visit(edit self, piece: Piece, is_in_accepted: Bool, stands_alone: Bool = false) {
-  is_accepted = is_in_accepted or @apply_acceptance(piece)
+// Where a piece stands, which decides the near misses that it can be noted as.
+type Setting =
+  | alone     // all of a `where` or a `show`, where even one of a metric's terms is a near miss
+  | accepted  // all or part of an accepted formula, where nothing is
+  | ordinary
+
+// An acceptance reaches everything inside it.
+fn Setting.inside(self, inner: Setting) -> Setting {
+  if self is :accepted { :accepted } else { inner }
+}
+
+fn Search.visit(edit self, piece: Piece, given: Setting) {
+  setting: Setting = if given is :accepted or @apply_acceptance(piece) { :accepted } else { given }
   match piece.form {
     // An alias is dealt with where it's defined, but it's only here that it's known to stand alone.
-    :reference(_) => if stands_alone
-        and not is_accepted
-        and not @official.sought.has(piece.formula) {
-      _ = @note_near_misses(piece, stands_alone)
+    :reference(_) => if setting is :alone and not @official.sought.has(piece.formula) {
+      _ = @note_near_misses(piece, setting)
     }
-    // They belong to the surrounding text.
-    :parentheses(inner) => @visit(inner, is_in_accepted, stands_alone)
-    :whole(inner) => @visit(inner, is_in_accepted, stands_alone: true)
-    :chain(chain, terms) => if not @match_whole(piece, is_accepted, stands_alone)
-        and not @match_unsigned(piece, is_accepted) {
-      @visit_chain(piece.formula, chain, terms, is_accepted)
+    // These two belong to the surrounding text, so it's what's inside that's matched or accepted.
+    :parentheses(inner) => @visit(inner, given)
+    :whole(inner) => @visit(inner, given.inside(:alone))
+    :chain(chain, terms) => if not @match_whole(piece, setting)
+        and not @match_unsigned(piece, setting) {
+      @visit_chain(piece.formula, chain, terms, setting)
     }
-    :other(parts) => if not @match_whole(piece, is_accepted, stands_alone) {
-      for part in parts { @visit(part, is_accepted) }
+    :other(parts) => if not @match_whole(piece, setting) {
+      for part in parts { @visit(part, setting.inside(:ordinary)) }
     }
   }
 }
 
 // A subtracted product keeps the name or the notes that it gets without its sign, as `a / b` does
 // in `x - a / b` for the metric `div(a, b)`.
-fn Search.match_unsigned(edit self, piece: Piece, is_accepted: Bool) -> Bool {
+fn Search.match_unsigned(edit self, piece: Piece, setting: Setting) -> Bool {
   unsigned = piece.unsigned_product(@formulas) else return false
-  @match_whole(unsigned, is_accepted, stands_alone: false)
+  @match_whole(unsigned, setting)
 }
 
-// Returns whether all of the piece is accepted.
+// Returns whether all of the piece is accepted, and if so records where.
 fn Search.apply_acceptance(edit self, piece: Piece) -> Bool {
   statement = @acceptances.statement_for(piece) else return false
   if @is_listed(piece) { @applied.push(Applied { at: piece.span.start, statement }) }
@@ -113,17 +122,17 @@ fn Search.is_listed(self, piece: Piece) -> Bool {
 }
 
 // Returns whether the piece is a copy of a metric, or else gets a note.
-fn Search.match_whole(edit self, piece: Piece, is_accepted: Bool, stands_alone: Bool) -> Bool {
+fn Search.match_whole(edit self, piece: Piece, setting: Setting) -> Bool {
   official = @official
   metric = official.sought.get(piece.formula)
-    else return not is_accepted and @note_near_misses(piece, stands_alone)
+    else return setting is not :accepted and @note_near_misses(piece, setting)
   changes = Name { metric }.in_place_of_piece(piece)
   @findings.push(Finding { at: piece.span.start, metric, verdict: :exact(changes) })
   true
 }
 
 // Returns whether there was any.
-fn Search.note_near_misses(edit self, piece: Piece, stands_alone: Bool) -> Bool {
+fn Search.note_near_misses(edit self, piece: Piece, setting: Setting) -> Bool {
   official = @official
   if official.negations.has(piece.formula) { return false }  // It's a copy, with a minus sign.
 
@@ -132,7 +141,7 @@ fn Search.note_near_misses(edit self, piece: Piece, stands_alone: Bool) -> Bool 
     if not @formulas.has_columns_for(piece.formula, formula) { continue }
 
     difference = comparer.only_difference(piece.formula, formula) else continue
-    if not @is_near_miss(piece, formula, stands_alone) { continue }
+    if not @is_near_miss(piece, formula, setting) { continue }
 
     @note(piece.span.start, metric, difference)
     is_near = true
@@ -142,9 +151,11 @@ fn Search.note_near_misses(edit self, piece: Piece, stands_alone: Bool) -> Bool 
 }
 
 // Whether a piece that has one difference from a metric is to be left with a note.
-fn Search.is_near_miss(self, piece: Piece, metric: Formula, stands_alone: Bool) -> Bool {
+fn Search.is_near_miss(self, piece: Piece, metric: Formula, setting: Setting) -> Bool {
   // One term lacks nothing where it may just be a building block.
-  if @formulas.node(metric) is :chain(_, terms) and terms.has(piece.formula) { return stands_alone }
+  if @formulas.node(metric) is :chain(_, terms) and terms.has(piece.formula) {
+    return setting is :alone
+  }
 
   piece.form is not :reference(_) and not @builds_on(piece, metric)
 }
@@ -172,7 +183,7 @@ fn Search.note(edit self, at: Size, metric: Str, difference: Difference) {
 }
 
 // Replaces the copies among a chain's terms, notes its near misses, and looks inside the rest.
-fn Search.visit_chain(edit self, whole: Formula, chain: Chain, terms: [Term], is_accepted: Bool) {
+fn Search.visit_chain(edit self, whole: Formula, chain: Chain, terms: [Term], setting: Setting) {
   proved require normalize.is_in_order(terms)
 
   patterns = @official.patterns.filter(
@@ -184,7 +195,7 @@ fn Search.visit_chain(edit self, whole: Formula, chain: Chain, terms: [Term], is
     patterns,
     chain,
     terms,
-    is_accepted,
+    is_accepted: setting is :accepted,
   }.settle()
 
   for found in outcome.copies {
@@ -209,7 +220,8 @@ fn Search.visit_chain(edit self, whole: Formula, chain: Chain, terms: [Term], is
 
   in_places = Set.of(outcome.places.flat_map(place => place.positions))
   for position in outcome.unmatched {
-    @visit(terms[position].piece, is_accepted or in_places.has(position))
+    own: Setting = if in_places.has(position) { :accepted } else { :ordinary }
+    @visit(terms[position].piece, setting.inside(own))
   }
 }
 
