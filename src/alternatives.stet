@@ -42,8 +42,8 @@ pub fn variants(formulas: Pool, official: Part, offers: [Offer]) -> List<Variant
   var ways = List<Variant>()
   for either in official.terms.formulas() {
     for group in groups_in(formulas, either) {
-      part = replaced(official, Bag.single(either), conditions_in(formulas, group))
-      ways.push(Variant { part, difference: :filter(group, either) })
+      reshaped = replaced(official, Bag.single(either), conditions_in(formulas, group))
+      ways.push(Variant { reshaped, difference: :filter(group, either) })
     }
   }
 
@@ -52,8 +52,8 @@ pub fn variants(formulas: Pool, official: Part, offers: [Offer]) -> List<Variant
       conditions = conditions_in(formulas, group)
       if official.terms.has(either) or not official.terms.has_all(conditions) { continue }
 
-      part = replaced(official, conditions, Bag.single(either))
-      ways.push(Variant { part, difference: :filter(either, group) })
+      reshaped = replaced(official, conditions, Bag.single(either))
+      ways.push(Variant { reshaped, difference: :filter(either, group) })
     }
   }
 

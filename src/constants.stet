@@ -68,7 +68,7 @@ fn variants_in_group(formulas: Pool, official: Part, offers: [Offer]) -> List<Va
   }
 
   constants.map(constant => Variant {
-    part: official.union(Part.single(constant)),
+    reshaped: official.union(Part.single(constant)),
     difference: :extra_constant(constant),
   })
 }
@@ -109,8 +109,8 @@ fn variants_on_group(
       official.terms.recounted(entry => counts.get(Part.factors_of(formulas, entry.formula)) else 0)
     if loose.size() < own.terms.size() or not official.terms.has_all(loose) { return none }
 
-    part = official.without(Part { ..own, terms: loose }).union(Part.single(term))
-    Variant { part, difference: :extra_constant(group.constant) }
+    reshaped = official.without(Part { ..own, terms: loose }).union(Part.single(term))
+    Variant { reshaped, difference: :extra_constant(group.constant) }
   })
 }
 

@@ -1,5 +1,6 @@
 // Settles which copies, near misses and accepted formulas get the terms of one chain.
 import ./accepted { Accepted, Place }
+import ./bag
 import ./catalog { Pattern }
 import ./compare { Comparer }
 import ./cover { Offer, Part }
@@ -123,8 +124,13 @@ fn Contest.selection(
   // whole sum that does match has been dealt with already.
   if @chain is :sum and positions.size == offer_count { return none }
 
-  var selected =
-    free.filter(offer => positions.has(offer.position)).flat_map(offer => offer.part.terms.entries)
+  var selected = List<bag.Entry>()
+  for position in positions {
+    // The offers are in the chain's order.
+    at = free.partition_point(offer => offer.position < position)
+    selected.extend(free[at].part.terms.entries)
+  }
+
   if @chain.is_filter() { selected = Set.of(selected).keys() }
 
   // An extra constant doesn't help a near miss to take a term from a copy.
@@ -186,7 +192,7 @@ fn Round.select(self, pattern: Pattern, edit choice: Choice) -> Selection? {
     positions = wanted.find(
       pattern,
       free,
-      usable => @find_near_miss(edit comparer, wanted, usable, choice),
+      usable => @find_near_miss(edit comparer, pattern, wanted, usable, choice),
     ) else continue
     near =
       @contest.selection(pattern, @offers.size, free, positions, wanted.difference) else continue
@@ -201,6 +207,7 @@ fn Round.select(self, pattern: Pattern, edit choice: Choice) -> Selection? {
 fn Round.find_near_miss(
   self,
   edit comparer: Comparer,
+  pattern: Pattern,
   wanted: Variant,
   usable: [Offer],
   choice: Choice,
@@ -208,13 +215,13 @@ fn Round.find_near_miss(
   positions = try accepted.find_unaccepted(
     @places,
     @contest.chain,
-    wanted.part,
+    wanted.sought(pattern),
     usable,
-    written => wanted.corrected(edit comparer, written),
+    written => wanted.corrected(edit comparer, pattern, written),
   )
   if not @contest.chain.is_filter() { return positions }
 
-  @trimmed(choice, wanted.corrected(edit comparer, usable), positions)
+  @trimmed(choice, wanted.corrected(edit comparer, pattern, usable), positions)
 }
 
 // A near miss lets go of the conditions that it can do without, where keeping them could hide an

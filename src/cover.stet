@@ -112,8 +112,7 @@ pub fn without_redundant(offers: [Offer], positions: [Size]) -> List<Size> {
 }
 
 // Returns the offers that remain once `wanted` has been taken from them as often as it's found.
-pub fn left_over(chain: Chain, wanted: Part, offers: [Offer]) -> List<Offer> {
-  var rest = copy offers
+pub fn left_over(chain: Chain, wanted: Part, take rest: List<Offer>) -> List<Offer> {
   while find(chain, wanted, rest) is some(positions) {
     // All that are written alike go at once, so that a long chain isn't searched again for each.
     var supply = Map<Part, Int>(), needed = Map<Part, Int>(), seen = Map<Part, Int>()

@@ -76,8 +76,8 @@ pub fn variants(formulas: Pool, official: Part, offers: [Offer]) -> List<Variant
   var ways = List<Variant>()
   for entry in official.terms.entries {
     (kind, factors) = with_slash(formulas, entry.formula) else continue
-    part = official.without(Part.single(entry.formula)).union(factors)
-    ways.push(Variant { part, difference: :division(:exact, kind) })
+    reshaped = official.without(Part.single(entry.formula)).union(factors)
+    ways.push(Variant { reshaped, difference: :division(:exact, kind) })
   }
 
   for offer in offers {
@@ -85,8 +85,8 @@ pub fn variants(formulas: Pool, official: Part, offers: [Offer]) -> List<Variant
       (kind, factors) = with_slash(formulas, entry.formula) else continue
       if not official.terms.has_all(factors.terms) { continue }
 
-      part = official.without(factors).union(Part.single(entry.formula))
-      ways.push_unique(Variant { part, difference: :division(kind, :exact) })
+      reshaped = official.without(factors).union(Part.single(entry.formula))
+      ways.push_unique(Variant { reshaped, difference: :division(kind, :exact) })
     }
   }
 

@@ -45,8 +45,8 @@ pub fn Piece.unsigned_product(self, formulas: Pool) -> Piece? {
   Piece { minus: some(_), form: :other([first]), .. } =
     signed[0].piece else panic("the first factor has the minus sign")
 
-  var factors = copy signed
-  factors[0] = factor(formulas, none, first)
+  var factors: List<Term> = [factor(formulas, none, first)]
+  factors.extend(signed[1..])
   Piece { span: @span, formula: minus.unsigned, form: :chain(:product, factors) }
 }
 
@@ -208,8 +208,8 @@ fn Scope.subtracted(edit self, operator: Span, take piece: Piece) -> Piece {
   formula = algebra.negate(edit @formulas, piece.formula)
   var form: Form = if piece.form is :chain(:product, _) { take piece.form } else { :other([piece]) }
   if edit form is :chain(_, factors) {
-    first = @subtracted(operator, factors[0].piece)
-    factors[0] = factor(@formulas, operator, first)
+    first = @subtracted(operator, factors.remove(0).piece)
+    factors.insert(0, factor(@formulas, operator, first))
   }
 
   Piece { span, formula, form, minus }

@@ -10,33 +10,41 @@ import ./difference { Difference }
 import ./divisions
 import ./pool { Formula, Pool }
 
-// `part` has the terms to look for. A swap puts one term for another, so it's the metric's own
-// terms that are looked for, once the offers are corrected. Any other variant changes how many
-// there are, as `a / b` is two where `div(a, b)` is one, and its terms have the difference in them.
-pub data Variant { part: Part, difference: Difference, is_swap: Bool = false }
+// Most variants swap one term for another, and have no terms of their own. Some change how many
+// terms there are, as `a / b` is two where `div(a, b)` is one, and then `reshaped` has them all.
+pub data Variant { difference: Difference, reshaped: Part? = none }
 
-// Returns each variant that the offers might have, with the largest difference first. The order
-// mustn't follow the text's, which changes as names are put in, or a second run could differ.
+// Returns each variant that the offers might have, in the order to try them.
 pub fn likely(
   edit comparer: Comparer,
   formulas: Pool,
   pattern: Pattern,
   offers: [Offer],
 ) -> List<Variant> {
-  swaps = likely_swaps(edit comparer, pattern.part.terms, offers)
-    .map(difference => Variant { part: pattern.part, difference, is_swap: true })
-  all = swaps + reshaped(formulas, pattern, offers)
-  if all.size < 2 { return all }
+  var all = likely_swaps(edit comparer, pattern.part.terms, offers)
+    .map(difference => Variant { difference })
+  all.append(likely_reshapings(formulas, pattern, offers))
+  if all.size < 2 { all } else { ranked(formulas, all) }
+}
 
-  var ranked = all
-    .group_by(each => each.difference)
-    .map((difference, alike) => (-difference.growth(formulas), difference.explain(formulas), alike))
-  ranked.sort_by(each => (each.0, each.1[..]))
-  ranked.flat_map(each => each.2)
+// The largest difference goes first. The order mustn't follow the text's, which changes as names
+// are put in, or a second run could differ.
+fn ranked(formulas: Pool, take variants: List<Variant>) -> List<Variant> {
+  // Two long differences can be worded alike. `firsts` then keeps each one's variants together.
+  var firsts = Map<Difference, Size>(), keyed = List<(Int, Text, Size, Variant)>()
+  for each in take variants {
+    first = firsts.get_or_insert(each.difference, keyed.size)
+    keyed.push((-each.difference.growth(formulas), each.difference.explain(formulas), first, each))
+  }
+
+  keyed.sort_by(each => (each.0, each.1[..], each.2))
+  var sorted = List<Variant>()
+  for (_, _, _, each) in take keyed { sorted.push(each) }
+  sorted
 }
 
 // Returns each difference that may be all that keeps the offers from matching, term for term.
-fn likely_swaps(edit comparer: Comparer, wanted: Bag, offers: [Offer]) -> Set<Difference> {
+fn likely_swaps(edit comparer: Comparer, wanted: Bag, offers: [Offer]) -> List<Difference> {
   var supply = Map<Formula, i128>()
   length = wanted.size()
   for offer in offers {
@@ -49,14 +57,14 @@ fn likely_swaps(edit comparer: Comparer, wanted: Bag, offers: [Offer]) -> Set<Di
 
   // If every term is there, but in groups that don't fit together, any of them may be the one.
   if lacking.is_empty() {
-    Set.of(wanted.formulas().flat_map(term => comparer.shared_differences(spare, [term])))
+    Set.of(wanted.formulas().flat_map(term => comparer.shared_differences(spare, [term]))).keys()
   } else {
-    Set.of(comparer.shared_differences(spare, lacking))
+    comparer.shared_differences(spare, lacking)
   }
 }
 
 // The variants that aren't swaps.
-fn reshaped(formulas: Pool, pattern: Pattern, offers: [Offer]) -> List<Variant> {
+fn likely_reshapings(formulas: Pool, pattern: Pattern, offers: [Offer]) -> List<Variant> {
   // By itself, one with its signs flipped isn't a near miss, as `-a / b` isn't of `div(a, b)`. So
   // it isn't among more terms either.
   if pattern.is_negated { return [] }
@@ -75,7 +83,7 @@ pub fn Variant.find(
   offers: [Offer],
   look_among: fn([Offer]) -> List<Size>?,
 ) -> List<Size>? {
-  if @is_swap { return look_among(offers) }
+  if @reshaped is none { return look_among(offers) }
 
   // In `100 * [m]`, the name is there already.
   var usable = offers.filter(offer => not offer.part.terms.has_all(pattern.part.terms))
@@ -88,12 +96,20 @@ pub fn Variant.find(
   look_among(usable)
 }
 
-// Returns the offers as they're to be matched with `part`. Only a swap changes them.
-pub fn Variant.corrected(self, edit comparer: Comparer, offers: [Offer]) -> List<Offer> {
-  if not @is_swap { return copy offers }
+// The terms to look for. A swap's are the metric's own, since it's the offers that get corrected.
+pub fn Variant.sought(self, pattern: Pattern) -> read Part { @reshaped else pattern.part }
+
+// Returns the offers as they're to be matched with `sought`. Only a swap changes them.
+pub fn Variant.corrected(
+  self,
+  edit comparer: Comparer,
+  pattern: Pattern,
+  offers: [Offer],
+) -> List<Offer> {
+  if @reshaped is not none { return copy offers }
 
   // In `a / 60 / 60` for `a / 60 / 24`, the first 60 is needed and the second is corrected.
-  wanted = @part.terms
+  wanted = pattern.part.terms
   var needed = wanted
   offers.map(offer => {
     terms = comparer.corrected(offer.part.terms, needed, wanted, @difference)
