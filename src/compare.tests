@@ -1,6 +1,6 @@
 import random
 import ./catalog
-import ./samples
+import ./testing/samples
 
 fn explained(found: Str, official: Str) -> Text? {
   report = catalog.parse("").read_report("show 'found' = {found} show 'official' = {official}")

@@ -3,9 +3,9 @@
 import random { Rng }
 import ./catalog
 import ./display
-import ./reference { comments }
+import ./testing/reference { comments }
 import ./rewrite { Rewritten }
-import ./samples { Binding, Idea, invent, pick, typed }
+import ./testing/samples { Binding, Idea, invent, pick, typed }
 
 data Sample { metrics: Text, ideas: List<Idea>, report: Text }
 

@@ -1,12 +1,13 @@
 // Rule 5: makes one known change somewhere inside a generated metric, and expects to be told of it.
 import random { Rng }
 import ./catalog
-import ./reference
+import ./testing/reference
 import ./rewrite
-import ./samples { Binding, Idea, Layer, buried, invent_layers, typed }
+import ./testing/samples { Binding, Idea, Layer, buried, invent_layers, typed }
 import ./search { Finding }
+import ./testing/runs { Run, no_metrics }
 
-data Change { official: Idea, found: Idea, explanation: Text }
+data Change { official: Idea, found: Idea, note: Text }
 
 fn row(binding: Binding, terms: [Text]) -> Idea {
   :row(binding, terms.map(term => ("{samples.operator(binding, false)}", Idea.atom(term))))
@@ -54,7 +55,7 @@ fn changes() -> List<Change> {
     (safe, ratio, "divides with `/` instead of `safe_divide`"),
     (whole, safe, "divides with `safe_divide` instead of `div`"),
   ]
-  rows.map(((official, found, what)) => Change { official, found, explanation: "it {what}" })
+  rows.map(((official, found, what)) => Change { official, found, note: "m: it {what}" })
 }
 
 // A change in one place inside a `where` is called a changed filter, so changes bring their own.
@@ -63,26 +64,21 @@ fn layers_for_a_metric(edit rng: Rng) -> List<Layer> {
     .filter(layer => not (layer is :wrapped(wrapper) and wrapper.spellings.contains("WHERE")))
 }
 
-// Expects the formula to be left as it is, wherever it stands, and returns its notes.
-fn notes(edit rng: Rng, official: Idea, found: Idea) -> List<Text> {
-  metrics = catalog.parse("metric m = {typed(edit rng, official)}")
+// Runs on the formula somewhere deep in a report, with the other as the metric `m`.
+fn run_buried(edit rng: Rng, official: Idea, found: Idea) -> Run {
+  metric = "metric m = {typed(edit rng, official)}"
   argument = Idea.around(samples.call("g ( _ )"), found)
   formula = buried(argument, invent_layers(edit rng, rng.below(3), "outer"))
-  source = "show 'x' = {typed(edit rng, formula)}"
-  rewritten = rewrite.rewrite(metrics, source)
-  expect rewritten.text == source
-  rewritten.findings.map(finding => match finding.verdict {
-    :near(why) => why
-    :exact(_) => "replaced"
-  })
+  no_metrics.run(typed(edit rng, formula), metric)
 }
 
 test "a formula with one change is left, with one note that says what it is" (seed: u64) {
   var rng = random.new(seed)
   for change in changes() {
     layers = layers_for_a_metric(edit rng)
-    expect notes(edit rng, buried(change.official, layers), buried(change.found, layers))
-      == [change.explanation]
+    expect run_buried(edit rng, buried(change.official, layers), buried(change.found, layers))
+        .notes()
+      == [change.note]
   }
 }
 
@@ -94,7 +90,7 @@ test "a near miss is also noted when it's scattered through a longer chain" (see
     kind = kinds[rng.below(kinds.size)]
     official = beside(kind, change.official, columns[..2])
     found = beside(kind, change.found, columns.first_items(rng.between(3, 4)))
-    expect notes(edit rng, official, found) == [change.explanation]
+    expect run_buried(edit rng, official, found).notes() == [change.note]
   }
 }
 
@@ -116,8 +112,8 @@ test "one changed term is noted, however the terms repeat, are grouped or have c
 
     for n in 0..rng.below(3) { terms.push("x{n}") }
     rng.shuffle(edit terms)
-    expect notes(edit rng, :atom(official), :atom(terms.join(operator)))
-      == ["it has the constant `{changed}` instead of `{numbers[0]}`"]
+    expect run_buried(edit rng, :atom(official), :atom(terms.join(operator))).notes()
+      == ["m: it has the constant `{changed}` instead of `{numbers[0]}`"]
   }
 }
 
@@ -142,8 +138,10 @@ test "a constant is noted wherever it's added or left out" (seed: u64) {
     layers = layers_for_a_metric(edit rng)
     shorter = buried(:atom(without.replace("_", part)), layers)
     longer = buried(:atom(with_constant.replace("_", part)), layers)
-    expect notes(edit rng, longer, shorter) == ["it lacks the constant `{constant}`"]
-    expect notes(edit rng, shorter, longer) == ["it has the extra constant `{constant}`"]
+    expect run_buried(edit rng, longer, shorter).notes()
+      == ["m: it lacks the constant `{constant}`"]
+    expect run_buried(edit rng, shorter, longer).notes()
+      == ["m: it has the extra constant `{constant}`"]
   }
 }
 
@@ -180,13 +178,9 @@ test "two changes are a near miss only if they're the same change" (seed: u64) {
       layers_for_a_metric(edit rng).filter(layer => layer is not :among(:both | :either, _, _))
     official = pair(first.official, second.official)
     found = pair(first.found, second.found)
-    expected: List<Text> = if first.explanation == second.explanation {
-      [first.explanation]
-    } else {
-      []
-    }
+    expected: List<Text> = if first.note == second.note { [first.note] } else { [] }
 
-    expect notes(edit rng, buried(official, layers), buried(found, layers)) == expected
+    expect run_buried(edit rng, buried(official, layers), buried(found, layers)).notes() == expected
   }
 }
 
@@ -214,7 +208,7 @@ test "the same change in two places is one, inside a `where` or out of it" (seed
       )
     }) else panic("two formulas")
 
-    expect notes(edit rng, official, found) == [change.explanation]
+    expect run_buried(edit rng, official, found).notes() == [change.note]
   }
 }
 
@@ -286,7 +280,7 @@ test "factors that divide differently get the same note alone and among others" 
 
 // The formulas that a note on a changed filter quotes, each as its value.
 fn quoted_filters(note: Str) -> List<Int> {
-  ["it filters on ", found, " instead of ", official, ""] = note.split('`').list() else return []
+  ["m: it filters on ", found, " instead of ", official, ""] = note.split('`').list() else return []
   [reference.value(found), reference.value(official)]
 }
 
@@ -316,7 +310,7 @@ test "alternatives to any of a filter's conditions are one changed filter, eithe
           Idea.atom(use.replace("_", terms.join(" AND ")))
         }) else panic("two formulas")
 
-        expect notes(edit rng, official, found).map(note => quoted_filters(note))
+        expect run_buried(edit rng, official, found).notes().map(note => quoted_filters(note))
           == [[reference.value(ours), reference.value(theirs)]]
       }
     }

@@ -1,9 +1,9 @@
 // Rule 4: plants copies in generated text, and knows every byte that the report should end up with.
 import random { Rng }
 import ./catalog
-import ./reference
+import ./testing/reference
 import ./rewrite
-import ./samples { Binding, buried, invent_layers, spelling, tokens }
+import ./testing/samples { Binding, buried, invent_layers, spelling, tokens }
 
 // A copy's first term is `named`, and its others are `removed`, along with their operators.
 type Fate = kept | named | removed
