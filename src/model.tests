@@ -5,7 +5,7 @@ import ./catalog
 import ./display
 import ./testing/reference { comments }
 import ./rewrite { Rewritten }
-import ./testing/samples { Binding, Idea, invent, pick, typed }
+import ./testing/samples { Binding, Idea, chain_kinds, invent, pick, typed }
 
 data Sample { metrics: Text, ideas: List<Idea>, report: Text }
 
@@ -74,8 +74,7 @@ fn crowded_row(edit rng: Rng, kind: Binding, size: Size, names: [Text]) -> Text 
 
 test "where copies and near misses compete for terms, a second run changes nothing" (seed: u64) {
   var rng = random.new(seed)
-  kinds: List<Binding> = [:sum, :product, :both, :either]
-  for kind in kinds {
+  for kind in chain_kinds {
     var metrics = ""
     for n in 0..4 {
       size = rng.between(2, 4)
@@ -107,13 +106,12 @@ fn is_catalog(source: Str) -> Bool {
 
 // Where the findings are, and for which metrics. A note's wording follows the catalog's terms.
 fn Rewritten.outline(self) -> List<Text> {
-  @findings.map(finding => "{finding.at} {finding.metric} {finding.verdict is :near(_)}")
+  @findings.map(finding => "{finding.at} {finding.metric} {finding.is_note()}")
 }
 
 test "with acceptances, values stay, a second run changes nothing, and `in` holds" (seed: u64) {
   var rng = random.new(seed)
-  kinds: List<Binding> = [:sum, :product, :both, :either]
-  for kind in kinds {
+  for kind in chain_kinds {
     var metrics = "", report = "title 'A'\n", formulas = List<Text>()
     for n in 0..4 {
       metrics.add("metric m{n} = {crowded_row(edit rng, kind, 2 + n % 2, [])}\n")
@@ -145,7 +143,7 @@ test "accepting all of a formula leaves no note, however it's retyped" (seed: u6
     accepting = metrics + acceptances(metrics, [typed(edit rng, idea)])
     report = "show 'x' = {typed(edit rng, idea)}"
     after = rewritten(accepting, report)
-    expect after.findings.all(finding => finding.verdict is :exact(_))
+    expect not after.findings.any(finding => finding.is_note())
     expect reference.values(metrics + after.text) == reference.values(metrics + report)
     expect rewritten(accepting, after.text).findings.is_empty()
   }
@@ -225,8 +223,7 @@ fn noted_metrics(run: Rewritten) -> List<Text> {
 
 test "a run prints every note that a check of its text will" (seed: u64) {
   var rng = random.new(seed)
-  kinds: List<Binding> = [:sum, :product, :both, :either]
-  for kind in kinds {
+  for kind in chain_kinds {
     rows = List.filled_by(5, n => crowded_row(edit rng, kind, 2 + n / 3, []))
     var metrics = ""
     for n, row in rows { metrics.add("metric m{n} = {row}\n") }
@@ -305,8 +302,8 @@ fn expect_rollout(edit rng: Rng, metrics: Str, count: Size, accepts: Str, report
   expect comments(after.text) == comments(report)
   expect rewrite.rewrite(official, after.text, chosen).text == after.text
   expect after.applied == full.applied
-  expect after.findings.filter(finding => finding.verdict is :near(_))
-    == full.findings.filter(finding => finding.verdict is :near(_) and chosen.has(finding.metric))
+  expect after.findings.filter(finding => finding.is_note())
+    == full.findings.filter(finding => finding.is_note() and chosen.has(finding.metric))
 
   all = List.filled_by(count, n => "m{n}")
   for name in all.filter(each => not chosen.has(each)) {
@@ -327,8 +324,7 @@ test "with --only, values and comments stay, and no other name is put in" (seed:
 
 test "the same holds where copies, near misses and acceptances compete for terms" (seed: u64) {
   var rng = random.new(seed)
-  kinds: List<Binding> = [:sum, :product, :both, :either]
-  for kind in kinds {
+  for kind in chain_kinds {
     rows = List.filled_by(4, n => crowded_row(edit rng, kind, 2 + n % 2, []))
     var metrics = "", report = ""
     for n, row in rows {

@@ -3,7 +3,7 @@ import random { Rng }
 import ./catalog
 import ./testing/reference
 import ./rewrite
-import ./testing/samples { Binding, Idea, Layer, buried, invent_layers, typed }
+import ./testing/samples { Binding, Idea, Layer, buried, chain_kinds, invent_layers, typed }
 import ./search { Finding }
 import ./testing/runs { Run, no_metrics }
 
@@ -84,10 +84,9 @@ test "a formula with one change is left, with one note that says what it is" (se
 
 test "a near miss is also noted when it's scattered through a longer chain" (seed: u64) {
   var rng = random.new(seed)
-  kinds: List<Binding> = [:sum, :product, :both, :either]
   columns: List<Text> = ["k1", "k2", "x", "y"]
   for change in changes() {
-    kind = kinds[rng.below(kinds.size)]
+    kind = chain_kinds[rng.below(chain_kinds.size)]
     official = beside(kind, change.official, columns[..2])
     found = beside(kind, change.found, columns.first_items(rng.between(3, 4)))
     expect run_buried(edit rng, official, found).notes() == [change.note]
@@ -220,24 +219,25 @@ fn pair(first: Idea, second: Idea) -> Idea {
 }
 
 // A term of a chain with its operator, and whether it's part of the near miss.
-data Factor { operator: Text, text: Text, is_near: Bool }
+data Operand { operator: Text, text: Text, is_near: Bool }
 
-fn factors(spelled: Str, is_near: Bool) -> List<Factor> {
-  spelled.words().map(word => Factor { operator: word[..1], text: word[1..], is_near })
+fn factors(spelled: Str, is_near: Bool) -> List<Operand> {
+  spelled.words().map(word => Operand { operator: word[..1], text: word[1..], is_near })
 }
 
-// Types the factors in any order, and says where the first of the near miss's starts.
-fn typed_product(edit rng: Rng, take all: List<Factor>) -> (Text, Size) {
-  rng.shuffle(edit all)
-  while all[0].operator == "/" { rng.shuffle(edit all) }
-  var text = "", starts = List<Size>()
-  for i, factor in all {
-    if i > 0 { text.add(" {factor.operator} ") }
-    if factor.is_near { starts.push(text.size) }
-    text.add(factor.text)
-  }
+// Returns the terms with their operators, in a row that can stand by itself.
+fn joined(terms: [Operand]) -> Text {
+  rest = terms[1..].map(term => " {term.operator} {term.text}").join("")
+  "{if terms[0].operator == "-" { "-" } else { "" }}{terms[0].text}{rest}"
+}
 
-  (text, starts[0])
+// Joins the terms in any order, and says where the first of the near miss's starts.
+fn shuffled(edit rng: Rng, take terms: List<Operand>) -> (Text, Size) {
+  rng.shuffle(edit terms)
+  while terms[0].operator == "/" { rng.shuffle(edit terms) }
+  first = terms.find_where(term => term.is_near) else panic("the near miss has terms")
+  start = if first == 0 { 0 } else { joined(terms[..=first]).size - terms[first].text.size }
+  (joined(terms), start)
 }
 
 test "factors that divide differently get the same note alone and among others" (seed: u64) {
@@ -260,9 +260,9 @@ test "factors that divide differently get the same note alone and among others" 
         factors("{quotient} {shared_factors}", is_near: true)
       }) else panic("two formulas")
 
-      metrics = catalog.parse("metric m = {typed_product(edit rng, official).0}")
+      metrics = catalog.parse("metric m = {shuffled(edit rng, official).0}")
       for others in ["", "*7", "/7", "*x", "*-x", "*7 /y *(x+y)", "*div(x,y) /x"] {
-        (formula, start) = typed_product(edit rng, factors(others, is_near: false) + found)
+        (formula, start) = shuffled(edit rng, factors(others, is_near: false) + found)
         source = "show 'x' = {formula}"
         rewritten = rewrite.rewrite(metrics, source)
         expect rewritten.text == source
@@ -317,15 +317,9 @@ test "alternatives to any of a filter's conditions are one changed filter, eithe
   }
 }
 
-// Returns the terms with their operators, in a row that can stand by itself.
-fn joined(terms: [Factor]) -> Text {
-  rest = terms[1..].map(term => " {term.operator} {term.text}").join("")
-  "{if terms[0].operator == "-" { "-" } else { "" }}{terms[0].text}{rest}"
-}
-
 // Puts the first few terms in parentheses or an alias, with a constant in the group or on it.
 // Returns the alias's statement, if there's one.
-fn hide_a_constant(edit rng: Rng, kind: Binding, edit terms: List<Factor>) -> Text {
+fn hide_a_constant(edit rng: Rng, kind: Binding, edit terms: List<Operand>) -> Text {
   plain = "{samples.operator(kind, false)}"
   var rest = terms.split_off(rng.between(1, terms.size - 1))
   ways: List<Text> = match kind {
@@ -336,7 +330,7 @@ fn hide_a_constant(edit rng: Rng, kind: Binding, edit terms: List<Factor>) -> Te
 
   hidden = samples.pick(edit rng, ways).replace("_", joined(terms))
   is_alias = rng.chance(0.5)
-  rest.push(Factor {
+  rest.push(Operand {
     operator: plain,
     text: if is_alias { "v" } else { "({hidden})" },
     is_near: true,
@@ -348,9 +342,8 @@ fn hide_a_constant(edit rng: Rng, kind: Binding, edit terms: List<Factor>) -> Te
 
 test "terms that are noted for a hidden constant get the same note among any others" (seed: u64) {
   var rng = random.new(seed)
-  kinds: List<Binding> = [:sum, :sum, :product, :product, :both, :either]
-  for kind in kinds {
-    var terms = List.filled_by(rng.between(2, 4), n => Factor {
+  for kind in chain_kinds + [Binding.sum, :product] {
+    var terms = List.filled_by(rng.between(2, 4), n => Operand {
       operator: "{samples.operator(kind, n > 0 and rng.chance(0.4))}",
       text: "f{n}(p)",
       is_near: true,
@@ -362,14 +355,11 @@ test "terms that are noted for a hidden constant get the same note among any oth
     for count in 0..3 {
       if count > 0 {
         operator = "{samples.operator(kind, rng.chance(0.3))}"
-        terms.push(Factor { operator, text: "x{count}", is_near: false })
+        terms.push(Operand { operator, text: "x{count}", is_near: false })
       }
 
-      rng.shuffle(edit terms)
-      while terms[0].operator == "/" { rng.shuffle(edit terms) }
-      first = terms.find_where(term => term.is_near) else panic("the near miss has terms")
-      skipped = if first == 0 { 0 } else { joined(terms[..=first]).size - terms[first].text.size }
-      source = start + joined(terms)
+      (formula, skipped) = shuffled(edit rng, terms)
+      source = start + formula
       rewritten = rewrite.rewrite(metrics, source)
       expect rewritten.text == source
 

@@ -3,7 +3,7 @@ import random { Rng }
 import ./catalog
 import ./testing/reference
 import ./rewrite
-import ./testing/samples { Binding, buried, invent_layers, spelling, tokens }
+import ./testing/samples { Binding, buried, chain_kinds, invent_layers, spelling, tokens }
 
 // A copy's first term is `named`, and its others are `removed`, along with their operators.
 type Fate = kept | named | removed
@@ -76,8 +76,7 @@ fn Typist.resume(edit self, text: Str) {
 
 test "every byte around a copy stays, and the comments inside it follow the name" (seed: u64) {
   var rng = random.new(seed)
-  kinds: List<Binding> = [:sum, :product, :both, :either]
-  for kind in kinds {
+  for kind in chain_kinds {
     official = catalog.parse("metric m = {parts.join(" {samples.operator(kind, false)} ")}")
     var typist = Typist {}, previous = samples.pick(edit rng, ["", "\u{feff}", "# é\r\n"])
     typist.add("", Planted { token: "{previous}title'p + q'", fate: :kept })

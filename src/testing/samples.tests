@@ -6,6 +6,8 @@ import ./reference
 // From the loosest to the tightest.
 pub type Binding = either | both | negation | comparison | sum | product | atom
 
+pub const chain_kinds: List<Binding> = [:sum, :product, :both, :either]
+
 // A formula before anyone has typed it. Each term of a row has its operator.
 pub type Idea = atom(Text) | around(Wrapper, Idea) | row(Binding, List<(Text, Idea)>)
 
@@ -157,11 +159,10 @@ pub type Layer = wrapped(Wrapper) | among(Binding, is_inverted: Bool, column: Te
 
 // The layers' columns start with `prefix`.
 pub fn invent_layers(edit rng: Rng, count: Size, prefix: Str) -> List<Layer> {
-  rows: List<Binding> = [:sum, :product, :both, :either]
   List.filled_by(count, n => if rng.chance(0.5) {
     Layer.wrapped(wrappers[rng.below(wrappers.size)])
   } else {
-    :among(rows[rng.below(rows.size)], rng.chance(0.3), "{prefix}{n}")
+    :among(chain_kinds[rng.below(chain_kinds.size)], rng.chance(0.3), "{prefix}{n}")
   })
 }
 
