@@ -1,10 +1,10 @@
-// These tests run the real main on a simulated machine.
+// The command line and what's printed, tested by running the real main on a simulated machine. The
+// tests in rules/ share the helpers at the top, which are here because `main` is private.
 import file_details
-import sim
-import server/scenarios { CommandResult, check_all_or_nothing, read_file, run_command, write_file }
+import server/scenarios { CommandResult, read_file, run_command, write_file }
 
-const copied = "title 'Costs'\nshow 'Costs' = taxes + fees\n"
-const named = "title 'Costs'\nshow 'Costs' = [costs]\n"
+pub const copied = "title 'Costs'\nshow 'Costs' = taxes + fees\n"
+pub const named = "title 'Costs'\nshow 'Costs' = [costs]\n"
 
 const usual_files: List<(Text, Text)> = [
   ("metrics", "metric costs = fees + taxes\nmetric cut = 0.3 * gross\n"),
@@ -16,21 +16,42 @@ const usual_files: List<(Text, Text)> = [
 ]
 
 // Plays the scene on a machine that has the program and just these files.
-fn with_tool(files: [(Text, Text)] = usual_files, scene: fn()) {
+pub fn with_tool(files: [(Text, Text)] = usual_files, scene: fn()) {
   scenarios.run(main, autostart: false, files: files.map(file => (file.0[..], file.1.bytes)), scene)
 }
 
-test "a report is changed in place, and a second run has nothing to do" with scenarios {
-  with_tool(() => {
-    expect run_command("-c metrics a") == CommandResult {
-      stdout: "a:2:16: replaced with [costs]\n1 replacement and 0 notes in 1 report\n",
-    }
+// Runs the command on this catalog and this report, whose name is `a`. It expects a check or a dry
+// run to leave the report as it is.
+pub fn run_on(metrics: Str, report: Str, options: Str = "") -> CommandResult {
+  write_file("metrics", metrics)
+  write_file("a", report)
+  result = run_command("-c metrics {options} a")
+  if options.words().any(option => option is "--check" | "-n") { expect read_file("a") == report }
+  result
+}
 
-    expect read_file("a") == named
-    expect run_command("-c metrics a")
-      == CommandResult { stdout: "0 replacements and 0 notes in 1 report\n" }
+pub fn set_mode(path: Path, mode: Int) {
+  scenarios.main_host().edit_disk(disk => {
+    with Fs, Disk, FileInfo, FileControl = edit disk {
+      file_details.chmod(path, mode) catch e { panic("{e}") }
+    }
   })
 }
+
+// How a check's summary ends.
+pub const checked = " (check: nothing was written)\n"
+
+// A catalog whose metrics build on each other, and a copy of one of them.
+pub const store = """
+  let real = status = 'paid' and not is_test
+  metric revenue = sum(amount where real over last 30 days)
+  metric players = count_distinct(player_id over last 30 days)
+  metric arpu = [revenue] / [players]
+  metric store_fee = 0.3 * [revenue]
+
+  """
+
+pub const typed_players = "count_distinct(player_id over last 30 days)"
 
 test "a near miss gets a note, and its report isn't touched" with scenarios {
   with_tool(() => {
@@ -42,25 +63,6 @@ test "a near miss gets a note, and its report isn't touched" with scenarios {
       """
     expect run_command("-c metrics a") == CommandResult { stdout }
     expect read_file("a") == "show 'Fée' = gross * .25"
-  })
-}
-
-test "a dry run prints a diff, and writes nothing" with scenarios {
-  with_tool(() => {
-    stdout = """
-      a:2:16: replaced with [costs]
-      --- a
-      +++ a
-      @@ -1,2 +1,2 @@
-       title 'Costs'
-      -show 'Costs' = taxes + fees
-      +show 'Costs' = [costs]
-
-      1 replacement and 0 notes in 1 report (dry run: nothing was written)
-
-      """
-    expect run_command("-c metrics --dry-run a") == CommandResult { stdout }
-    expect read_file("a") == copied
   })
 }
 
@@ -88,100 +90,6 @@ test "no control character in a report or its name is printed, or lost" with sce
   })
 }
 
-test "a folder is searched for reports that aren't hidden" with scenarios {
-  with_tool(() => {
-    stdout = """
-      all/b.report:2:16: replaced with [costs]
-      all/eu/c.report:2:16: replaced with [costs]
-      2 replacements and 0 notes in 2 reports
-
-      """
-    expect run_command("-c metrics {each("all", "all/")}") == CommandResult { stdout }
-    expect read_file("all/eu/c.report") == named
-    expect read_file("all/notes.txt") == copied and read_file("all/.old/d.report") == copied
-  })
-}
-
-test "each report gets its own new text, even if it's named twice" with scenarios {
-  with_tool(() => {
-    write_file("b", "let b = gross * 0.3\n")
-    write_file("c", "let c = 1\n")
-    expect run_command("-c metrics {each("a b c", "c b a", "b a c a b")}").exit_code == 0
-    expect read_file("a") == named
-    expect read_file("b") == "let b = [cut]\n" and read_file("c") == "let c = 1\n"
-  })
-}
-
-test "a bad report is left alone, and the others are still done" with scenarios {
-  with_tool(() => {
-    write_file("broken", "{copied}show 'x' = (1\n")
-    write_file("binary", [u8(0xff)])
-    stderr = """
-      submetric: broken:4:1: expected `)`
-      submetric: gone: no such file or folder
-      submetric: binary: it isn't UTF-8 text
-      submetric: metrics:1:8: `metric` belongs in the catalog
-
-      """
-    result = run_command("-c metrics broken gone binary metrics a")
-    expect result.exit_code == 1 and result.stderr == stderr
-    expect read_file("broken") == "{copied}show 'x' = (1\n" and read_file("a") == named
-  })
-}
-
-fn set_mode(path: Path, mode: Int) {
-  scenarios.main_host().edit_disk(disk => {
-    with Fs, Disk, FileInfo, FileControl = edit disk {
-      file_details.chmod(path, mode) catch e { panic("{e}") }
-    }
-  })
-}
-
-// The system lets root write a file whatever its mode.
-fn set_root(is_root: Bool) {
-  scenarios.main_host().edit_disk(disk => { disk.ignores_modes = is_root })
-}
-
-test "a read-only report is left alone, and the others are still done" with scenarios {
-  with_tool(() => {
-    set_root(true)
-    set_mode("a", 0o444)
-    expect run_command("-c metrics a all/b.report") == CommandResult {
-      exit_code: 1,
-      stdout: "all/b.report:2:16: replaced with [costs]\n1 replacement and 0 notes in 1 report\n",
-      stderr: "submetric: a: it's read-only, so it wasn't changed\n",
-    }
-
-    expect read_file("a") == copied and read_file("all/b.report") == named
-  })
-}
-
-test "a report is changed just if its mode lets someone write it" with scenarios {
-  with_tool(() => {
-    writers = each(0, 0o200) | each(0, 0o020) | each(0, 0o002)
-    set_root(writers != 0 or each(true, false))
-    set_mode("all/eu/c.report", each(0o400, 0o444, 0o555) | writers)
-    result = run_command("-c metrics {each("all", "all/eu/c.report")}")
-    if writers == 0 {
-      expect result.stderr == "submetric: all/eu/c.report: it's read-only, so it wasn't changed\n"
-      expect result.exit_code == 1 and read_file("all/eu/c.report") == copied
-    } else {
-      expect result.exit_code == 0 and read_file("all/eu/c.report") == named
-    }
-  })
-}
-
-test "being read-only makes no difference where nothing would be saved" with scenarios {
-  with_tool(() => {
-    (report, arguments) = each((copied, "-n a"), (named, "a"), ("show 'x' = gross * 2", "a"))
-    write_file("a", report)
-    as_writable = run_command("-c metrics {arguments}")
-    set_mode("a", 0o444)
-    expect run_command("-c metrics {arguments}") == as_writable
-    expect as_writable.exit_code == 0 and read_file("a") == report
-  })
-}
-
 test "nothing is done without a good catalog and a report" with scenarios {
   with_tool(() => {
     expect run_command("-c all/b.report a") == CommandResult {
@@ -195,65 +103,6 @@ test "nothing is done without a good catalog and a report" with scenarios {
 
     expect read_file("a") == copied
   })
-}
-
-test "whatever fails, a report is the old one or the new one" with scenarios {
-  // A run that has nothing to change syncs nothing. So if the first run's sync failed, a power cut
-  // can still bring back the old report, which computes the same.
-  with_tool(() => check_all_or_nothing("-c metrics a", second_run_lasts: false))
-}
-
-type EditOutcome = kept | kept_and_reported | lost
-
-test "an analyst's edit during a run is noticed, up to the last look before the rename"
-    with scenarios {
-  with_tool(() => {
-    var outcomes = List<EditOutcome>()
-    for operation in 1..=60 {
-      write_file("a", copied)
-      (result, saved) = sim.pause_at_file_operation(
-        operation,
-        1m,
-        () => run_command("-c metrics a"),
-        _ => write_file("a", "title 'New'"),
-      )
-      if saved is none { break }
-
-      is_kept = read_file("a") == "title 'New'"
-      outcomes.push(
-        if not is_kept { :lost } else if result.exit_code == 1 { :kept_and_reported } else { :kept }
-      )
-    }
-
-    // The stages are: before the read, before the last look, before the rename, and after it.
-    expect outcomes.count(outcome => outcome is :lost) <= 5
-    outcomes.dedup()
-    expect outcomes == [:kept, :kept_and_reported, :lost, :kept]
-  })
-}
-
-test "two runs at once leave the report as one would" with scenarios {
-  with_tool(() => {
-    operation = each(1..=60)
-    (_, second) = sim.pause_at_file_operation(
-      operation,
-      1m,
-      () => run_command("-c metrics a"),
-      _ => run_command("-c metrics a"),
-    )
-    if operation == 60 { expect second is none }
-    expect read_file("a") == named
-  })
-}
-
-// Runs the command on this catalog and this report, whose name is `a`. It expects a check or a dry
-// run to leave the report as it is.
-fn run_on(metrics: Str, report: Str, options: Str = "") -> CommandResult {
-  write_file("metrics", metrics)
-  write_file("a", report)
-  result = run_command("-c metrics {options} a")
-  if options.words().any(option => option is "--check" | "-n") { expect read_file("a") == report }
-  result
 }
 
 test "a column may be named `title`" with scenarios {
@@ -362,8 +211,6 @@ test "a copy in a percentage isn't a near miss of another kind of division" with
   })
 }
 
-const checked = " (check: nothing was written)\n"
-
 test "a check writes nothing, and exits with 3 just if a real run finds something" with scenarios {
   with_tool(() => {
     (report, exit_code) = each((named, u8(0)), (copied, u8(3)), ("show 'x' = gross * 2", u8(3)))
@@ -395,25 +242,17 @@ test "a bad report or catalog outranks what a check finds" with scenarios {
   })
 }
 
-const store = """
-  let real = status = 'paid' and not is_test
-  metric revenue = sum(amount where real over last 30 days)
-  metric players = count_distinct(player_id over last 30 days)
-  metric arpu = [revenue] / [players]
-  metric store_fee = 0.3 * [revenue]
-
-  """
-
-const steam = "accept \"Steam takes 25%\" = 0.25 * [revenue]\n"
-const revenue = "sum(amount where not is_test and status = 'paid' over last 30 days)"
+const steam_cut = "accept \"Steam takes 25%\" = 0.25 * [revenue]\n"
+const typed_revenue = "sum(amount where not is_test and status = 'paid' over last 30 days)"
 
 test "accepting a copy of a metric makes a bad catalog" with scenarios {
   with_tool(() => {
-    report = "show \"Sales\" = {revenue}\n"
-    expect run_on("{store}{steam}metric steam_fee = [revenue] * .25\n", report) == CommandResult {
-      exit_code: 2,
-      stderr: "submetric: metrics:6:1: this is a copy of [steam_fee], so it can't be accepted\n",
-    }
+    report = "show \"Sales\" = {typed_revenue}\n"
+    expect run_on("{store}{steam_cut}metric steam_fee = [revenue] * .25\n", report)
+      == CommandResult {
+        exit_code: 2,
+        stderr: "submetric: metrics:6:1: this is a copy of [steam_fee], so it can't be accepted\n",
+      }
 
     expect read_file("a") == report
   })
@@ -432,12 +271,12 @@ test "`accept` is a mistake in a report, and may be a column" with scenarios {
   })
 }
 
-const qa = `accept "QA counts test buys" in "QA", "Load test" = sum(amount where status = 'paid' over last 30 days)`
+const qa_buys = `accept "QA counts test buys" in "QA", "Load test" = sum(amount where status = 'paid' over last 30 days)`
 
 test "an acceptance with titles leaves the other reports their notes" with scenarios {
   with_tool(() => {
     sales = "show \"Sales\" = sum(amount where status = 'paid' over last 30 days)\n"
-    write_file("metrics", store + qa)
+    write_file("metrics", store + qa_buys)
     write_file("a", "title 'Load test'\n{sales}")
     write_file("b", "title \"qa\"\n{sales}")
     write_file("c", sales)
@@ -453,13 +292,11 @@ test "an acceptance with titles leaves the other reports their notes" with scena
   })
 }
 
-const players = "count_distinct(player_id over last 30 days)"
-
 const steam_report = """
-  show "Steam" = {revenue} * .25
-  show "Typo" = {revenue} * 0.26
-  show "Weighted" = weight * 0.25 * {revenue}
-  show "Each" = 0.25 * {revenue} / {players}
+  show "Steam" = {typed_revenue} * .25
+  show "Typo" = {typed_revenue} * 0.26
+  show "Weighted" = weight * 0.25 * {typed_revenue}
+  show "Each" = 0.25 * {typed_revenue} / {typed_players}
 
   """
 
@@ -476,10 +313,10 @@ test "Steam's cut is accepted, alone or among other factors, and a typo isn't" w
       3 replacements and 1 note in 1 report
 
       """
-    expect run_on(store + steam + qa, steam_report) == CommandResult { stdout }
+    expect run_on(store + steam_cut + qa_buys, steam_report) == CommandResult { stdout }
     expect read_file("a") == """
       show "Steam" = [revenue] * .25
-      show "Typo" = {revenue} * 0.26
+      show "Typo" = {typed_revenue} * 0.26
       show "Weighted" = weight * 0.25 * [revenue]
       show "Each" = 0.25 * [arpu]
 
@@ -489,7 +326,7 @@ test "Steam's cut is accepted, alone or among other factors, and a typo isn't" w
 
 test "accepting a day's share doesn't excuse another constant beside it" with scenarios {
   with_tool(() => {
-    report = "show \"Weekly\" = 7 * {revenue} / 30\nshow \"Daily\" = {revenue} / 30\n"
+    report = "show \"Weekly\" = 7 * {typed_revenue} / 30\nshow \"Daily\" = {typed_revenue} / 30\n"
     write_file("metrics", "{store}accept \"A day's share\" = [revenue] / 30\n")
     write_file("a", report)
     stdout = """
@@ -504,7 +341,7 @@ test "accepting a day's share doesn't excuse another constant beside it" with sc
 
 test "a list shows where each acceptance applies, and then the unused ones" with scenarios {
   with_tool(() => {
-    expect run_on(store + steam + qa, steam_report).exit_code == 0
+    expect run_on(store + steam_cut + qa_buys, steam_report).exit_code == 0
     stdout = """
       a:1:16: accepted: Steam takes 25%
       {typo}
@@ -528,11 +365,11 @@ test "accepting EU revenue doesn't excuse dividing it by all players" with scena
     report = """
       let eu = {eu}
       show "EU" = eu
-      show "Mixed up" = {eu} / {players}
+      show "Mixed up" = {eu} / {typed_players}
       show "EU ARPU" = {eu} / {eu_players}
       show "EU players" = {eu_players}
       show "US" = {eu.replace("EU", "US")}
-      show "Steam" = {revenue} * 0.25
+      show "Steam" = {typed_revenue} * 0.25
       """
     stdout = """
       a:1:10: accepted: EU only
@@ -545,10 +382,10 @@ test "accepting EU revenue doesn't excuse dividing it by all players" with scena
       1 replacement and 3 notes in 1 report
 
       """
-    write_file("metrics", store + steam + statements)
+    write_file("metrics", store + steam_cut + statements)
     write_file("a", report)
     expect run_command("-c metrics --list-accepted a") == CommandResult { stdout }
-    expect read_file("a") == report.replace(revenue, "[revenue]")
+    expect read_file("a") == report.replace(typed_revenue, "[revenue]")
   })
 }
 
@@ -573,7 +410,7 @@ test "a statement is unused unless some report gave it a line, and a check still
 
 test "a report that couldn't be saved gives no statement a line" with scenarios {
   with_tool(() => {
-    write_file("metrics", store + steam)
+    write_file("metrics", store + steam_cut)
     write_file("a", steam_report)
     set_mode("a", 0o444)
     expect run_command("-c metrics --list-accepted a").stdout
@@ -594,7 +431,7 @@ const real_sales = "sum(amount where not is_test and status = 'paid')"
 const store_report = """
   title "Store"
   show "Sales" = {real_sales}
-  show "Players" = {players}
+  show "Players" = {typed_players}
   show "Old sales" = sum(amount where status = 'paid')
   show "Weekly" = count_distinct(player_id over last 7 days)
 
@@ -623,7 +460,7 @@ test "a dry run shows just the chosen metric's changes and notes" with scenarios
        title "Store"
       -show "Sales" = {real_sales}
       +show "Sales" = [revenue]
-       show "Players" = {players}
+       show "Players" = {typed_players}
 
       1 replacement and 1 note in 2 reports (dry run: nothing was written)
 
@@ -658,13 +495,13 @@ test "several metrics may be chosen, and a check then judges just the chosen one
 test "a report and the catalog may use a metric that isn't chosen" with scenarios {
   with_tool(rollout_files, () => {
     write_file("metrics", "{rollout}metric per_player = [revenue] / [players]\n")
-    write_file("a", "show \"ARPU\" = [revenue] / {players}\nshow \"Spent\" = fees + taxes\n")
+    write_file("a", "show \"ARPU\" = [revenue] / {typed_players}\nshow \"Spent\" = fees + taxes\n")
     stdout = """
       a:1:15: replaced with [per_player]
       --- a
       +++ a
       @@ -1,2 +1,2 @@
-      -show "ARPU" = [revenue] / {players}
+      -show "ARPU" = [revenue] / {typed_players}
       +show "ARPU" = [per_player]
        show "Spent" = fees + taxes
 
@@ -737,7 +574,7 @@ test "an `or` that's appended to several conditions is one changed filter" with 
   with_tool(() => {
     report = """
       show "Promo" = sum(amount where status = 'paid' and not is_test or is_promo over last 30 days)
-      show "Each" = sum(amount where is_promo or (not is_test and status = 'paid') over last 30 days) / {players}
+      show "Each" = sum(amount where is_promo or (not is_test and status = 'paid') over last 30 days) / {typed_players}
       show "Weekly" = sum(amount where status = 'paid' and not is_test or is_promo over last 7 days)
       """
     real = "status = 'paid' and not is_test"
@@ -879,33 +716,6 @@ test "a subtracted term is a copy or a near miss of a metric with a minus sign" 
       """
     expect run_command("-c metrics -n a") == CommandResult { stdout }
     expect read_file("a") == report
-  })
-}
-
-test "a broken report in a folder doesn't stop the others" with scenarios {
-  spent = "show \"Spent\" = taxes + fees\n"
-  untouched: List<(Text, Text)> = [
-    ("metrics", "metric costs = fees + taxes\n"),
-    ("all/broken.report", "show \"Spent\" = (fees + taxes\n"),
-    ("all/notes.txt", spent),
-    ("all/.old/c.report", spent),
-  ]
-  good: List<(Text, Text)> = [
-    ("all/a.report", spent),
-    ("all/eu/b.report", "show \"Spent\" = fees + rent + taxes\n"),
-  ]
-  with_tool(untouched + good, () => {
-    stdout = """
-      all/a.report:1:16: replaced with [costs]
-      all/eu/b.report:1:16: replaced with [costs]
-      2 replacements and 0 notes in 2 reports
-
-      """
-    stderr = "submetric: all/broken.report:2:1: expected `)`\n"
-    expect run_command("-c metrics all") == CommandResult { exit_code: 1, stdout, stderr }
-    expect read_file("all/a.report") == "show \"Spent\" = [costs]\n"
-    expect read_file("all/eu/b.report") == "show \"Spent\" = [costs] + rent\n"
-    for (path, text) in untouched { expect read_file(path) == text }
   })
 }
 
