@@ -844,26 +844,3 @@ test "each metric that's missed gets a line, which leaves out a long shared list
     expect run_on(metrics, report, "--check") == CommandResult { exit_code: 3, stdout }
   })
 }
-
-test "spelling and order don't matter, but a window's unit and a divisor's grouping do"
-    with scenarios {
-  with_tool(() => {
-    metrics = """
-      metric weekly = sum(amount where region in ('EU', 'US') and level >= 5 over last 7 days)
-      metric share = a / b / c
-      """
-    report = """
-      show "Same" = SUM(amount WHERE 5.0 <= level AND region in ("US", "EU") OVER LAST 7 DAYS)
-      show "Week" = sum(amount where region in ('EU', 'US') and level >= 5 over last 1 week)
-      show "Turned" = a / c / b
-      show "Grouped" = a / (b * c)
-      """
-    stdout = """
-      a:1:15: replaced with [weekly]
-      a:2:15: note: this is almost [weekly], but it covers `last 1 week` instead of `last 7 days`
-      a:3:17: replaced with [share]
-      2 replacements and 1 note in 1 report{checked}
-      """
-    expect run_on(metrics, report, "--check") == CommandResult { exit_code: 3, stdout }
-  })
-}

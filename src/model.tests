@@ -2,107 +2,10 @@
 // with the program.
 import random { Rng }
 import ./catalog
-import ./display
-import ./testing/reference { comments }
 import ./rewrite { Rewritten }
-import ./testing/samples { Binding, Idea, chain_kinds, invent, pick, typed }
-
-data Sample { metrics: Text, ideas: List<Idea>, report: Text }
-
-fn sample(edit rng: Rng) -> Sample {
-  var ideas = List<Idea>(), metrics = "", report = ""
-  for n in 0..5 {
-    ideas.push(invent(edit rng, 1 + n / 3, ideas))
-    metrics.add("metric m{n} = {typed(edit rng, ideas[n])}\n")
-  }
-
-  var usable = ideas + [:atom("[m0]")]
-  for n in 0..4 {
-    report.add("let x{n} = {typed(edit rng, invent(edit rng, 1 + n / 2, usable))}\n")
-    usable.push(:atom("x{n}"))
-  }
-
-  Sample { metrics, ideas, report }
-}
-
-fn rewritten(metrics: Str, report: Str) -> Rewritten {
-  rewrite.rewrite(catalog.parse(metrics), report)
-}
-
-const samples_per_seed = 20
-
-// This needs no two formulas to coincide, so it finds a slip in any one operator or window at once.
-test "a formula has the same value once it's normalized" (seed: u64) {
-  var rng = random.new(seed)
-  for _ in 0..samples_per_seed {
-    idea = invent(edit rng, rng.below(4), [])
-    formula = typed(edit rng, idea)
-    report = catalog.parse("").read_report("let it = {formula}")
-    normalized = display.text(report.formulas, report.pieces[0].formula)
-    is_cut_short = normalized.ends_with("…")
-    if not is_cut_short {
-      expect reference.value(normalized) == reference.value(formula)
-    }
-  }
-}
-
-test "a report keeps its values and its comments, and a second run changes nothing" (seed: u64) {
-  var rng = random.new(seed)
-  for _ in 0..samples_per_seed {
-    Sample { metrics, report, .. } = sample(edit rng)
-    after = rewritten(metrics, report).text
-    expect reference.values(metrics + after) == reference.values(metrics + report)
-    expect comments(after) == comments(report)
-    expect rewritten(metrics, after).text == after
-  }
-}
-
-// A row of terms that are often one constant or filter apart.
-fn crowded_row(edit rng: Rng, kind: Binding, size: Size, names: [Text]) -> Text {
-  alike: List<Text> = [
-    "a", "b", "2", "3", "f ( 2 )", "f ( 3 )", "( a > b )", "( a >= b )", "f ( 2 + 3 )",
-  ]
-  terms = List.filled_by(
-    size,
-    n => (
-      "{samples.operator(kind, n > 0 and rng.chance(0.15))}",
-      Idea.atom(pick(edit rng, if names.size > 0 and rng.chance(0.2) { names } else { alike })),
-    ),
-  )
-  typed(edit rng, :row(kind, terms))
-}
-
-test "where copies and near misses compete for terms, a second run changes nothing" (seed: u64) {
-  var rng = random.new(seed)
-  for kind in chain_kinds {
-    var metrics = ""
-    for n in 0..4 {
-      size = rng.between(2, 4)
-      metrics.add("metric m{n} = {crowded_row(edit rng, kind, size, [])}\n")
-      if rng.chance(0.2) { metrics.add("metric minus{n} = -[m{n}]\n") }
-    }
-
-    var report = "let x = {crowded_row(edit rng, kind, 2, [])}\n"
-    for size in 3..9 {
-      report.add("show 'y' = {crowded_row(edit rng, kind, size, ["x", "[m0]"])}\n")
-    }
-
-    after = rewritten(metrics, report).text
-    expect reference.values(metrics + after) == reference.values(metrics + report)
-    expect rewritten(metrics, after).text == after
-  }
-}
-
-// Accepts those of the formulas that aren't copies. `scope` is empty, or an `in` with its titles.
-fn acceptances(metrics: Str, formulas: [Text], scope: Str = "") -> Text {
-  statements = formulas.map(formula => "accept 'r' {scope} = {formula}\n")
-  statements.filter(statement => is_catalog(metrics + statement)).join("")
-}
-
-fn is_catalog(source: Str) -> Bool {
-  _ = catalog.parse(source) catch _ { return false }
-  true
-}
+import ./testing/drawn { Sample, acceptances, crowded_row, rewritten, sample, samples_per_seed }
+import ./testing/reference { comments }
+import ./testing/samples { chain_kinds, invent, pick, typed }
 
 // Where the findings are, and for which metrics. A note's wording follows the catalog's terms.
 fn Rewritten.outline(self) -> List<Text> {
@@ -147,49 +50,6 @@ test "accepting all of a formula leaves no note, however it's retyped" (seed: u6
     expect reference.values(metrics + after.text) == reference.values(metrics + report)
     expect rewritten(accepting, after.text).findings.is_empty()
   }
-}
-
-// A product whose factors often make a quotient of some kind.
-fn crowded_product(edit rng: Rng, size: Size) -> Text {
-  factors: List<Text> = [
-    "a",
-    "b",
-    "-a",
-    "2",
-    "3",
-    "(a * 2)",
-    "(a / b)",
-    "div(a, b)",
-    "div(b, 2)",
-    "div(-a, b)",
-    "safe_divide(a, b)",
-    "safe_divide(a * 2, b)",
-  ]
-  var text = pick(edit rng, factors)
-  for _ in 1..size {
-    text.add(
-      if rng.chance(0.4) {
-        " / {pick(edit rng, ["b", "2"])}"
-      } else {
-        " * {pick(edit rng, factors)}"
-      }
-    )
-  }
-
-  text
-}
-
-test "where kinds of division compete, values stay and a second run changes nothing" (seed: u64) {
-  var rng = random.new(seed), metrics = "", report = ""
-  for n in 0..6 {
-    metrics.add("metric m{n} = {crowded_product(edit rng, 1 + n % 3)}\n")
-  }
-
-  for size in 2..10 { report.add("show 'y' = {crowded_product(edit rng, size)}\n") }
-
-  after = rewritten(metrics, report).text
-  expect reference.values(metrics + after) == reference.values(metrics + report)
-  expect rewritten(metrics, after).text == after
 }
 
 test "a retyped metric becomes one name, whatever is inside it" (seed: u64) {

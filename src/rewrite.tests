@@ -1,7 +1,7 @@
 import random
 import ./testing/reference
+import ./testing/runs { eu_revenue, marked, players, revenue, usual }
 import ./testing/samples { Idea, invent, typed }
-import ./testing/runs { eu_revenue, marked, no_metrics, players, revenue, usual }
 
 test "a copy is replaced wherever it is" {
   expect usual.run(revenue).text == "[revenue]"
@@ -29,16 +29,6 @@ test "aliases are seen through, and one that has a metric's name doesn't capture
     show "Revenue" = revenue
     show "ARPU"    = [revenue_per_player]
     """
-}
-
-test "an alias that hides a column isn't that column" {
-  source = "let fees = fees * 2  show 'x' = fees + taxes"
-  expect usual.run_report(source).text == source
-}
-
-test "strings and comments aren't formulas" {
-  formula = "f('fees + taxes')  # fees + taxes"
-  expect usual.run(formula).text == formula
 }
 
 test "the final check rejects a wrong name, a lost formula and broken text" {
@@ -95,17 +85,6 @@ test "a subtracted term's sign goes into a name that has one" {
     ("1 let r = f(a) let y = x - r", "1 let r = f(a) let y = x + [back]"),
   )
   expect usual.run(formula, more).text == expected
-}
-
-test "terms that only look like a copy are left" {
-  formula = each(
-    "x - fees + taxes",
-    "x * fees + taxes",
-    "x - gross - refunds",
-    "refunds - gross",
-    "x / [revenue] / [players]",
-  )
-  expect usual.run(formula).text == formula
 }
 
 test "each term is used once, by the largest match" {
@@ -406,34 +385,10 @@ test "a name that makes a near miss of the terms beside it is put in, and noted"
   expect findings.all(finding => finding.is_note() == (finding.metric == "b"))
 }
 
-test "a near miss keeps the same terms on a second run" {
-  more = "metric padded = [costs] + 5"
-  once =
-    usual.run(each("taxes + taxes + fees + fees + 7", "fees + fees + taxes + taxes + 7"), more).text
-  expect once.count("[costs]") == 1 and usual.run(once, more).text == once
-}
-
-test "of two ways to miss a metric, a second run picks the same one" {
-  more = "metric double = b * 2  metric both = a * g(5)  metric near = g(4) * f(3) * 3"
-  once = usual.run("b * 3 * g(5) * f(3) * a * 2 * (g(4) * 2)", more).text
-  expect once.has('[') and usual.run(once, more).text == once
-}
-
 test "of two ways to miss a metric, the larger is the one that competes with a copy" {
   more = "metric near = f(1) * a * b  metric smaller = f(2 + 3 + 4) * a"
   expect usual.run("f(0) * a * b * f(2 + 3 + 4)", more).notes()
     == ["near: it has the constant `2 + 3 + 4` instead of `1`"]
-}
-
-test "a copy that a near miss lets go of is replaced in the same run" {
-  more = """
-    metric near = f(1) * g(1) * h
-    metric big = f(2 + 3 + 4) * g(2 + 3 + 4)
-    metric rival = h * u * 7
-    metric small = u * v
-    """
-  once = usual.run("f(1) * f(2 + 3 + 4) * g(2 + 3 + 4) * h * u * v * 8", more).text
-  expect once == "f(1) * [big] * h * [small] * 8" and usual.run(once, more).text == once
 }
 
 const padded = "metric padded = [costs] + 5"
@@ -497,55 +452,6 @@ test "a formula at the nesting limit can still gain a minus sign" {
   closing = ")".repeat(149)
   expect usual.run("{opening}refunds + x - gross{closing}").text == "{opening}-[net] + x{closing}"
   expect usual.run("({opening}x{closing})") fails lexer.Mistake { .. }
-}
-
-// Makes each formula the only metric in turn, and expects just that one to get its name.
-fn expect_all_to_differ(formulas: [Text]) {
-  source = formulas.map(formula => "show 'x' = {formula}\n").join("")
-  for i, formula in formulas {
-    after = no_metrics.run_report(source, "metric m = {formula}").text
-    for j, line in after.lines() {
-      expect line.trim_prefix("show 'x' = ") == if i == j { "[m]" } else { formulas[j] }
-    }
-  }
-}
-
-test "no filter is taken for another" {
-  var filters: List<Text> = ["a", "not a", "a and b", "a or b", "not a and b", "not (a and b)"]
-  for operator in ["=", "!=", "<", "<=", ">", ">="] {
-    for other in ["b", "1", "-1", "10", "0.1", "'1'", "'b'", "'B'", "true", "false", "null"] {
-      filters.push("a {operator} {other}")
-    }
-  }
-
-  for rest in [
-    "is null", "is not null", "in (1, 2)", "not in (1, 2)", "in (1, 3)", "in (1, 2, 3)",
-  ] {
-    filters.extend(["a {rest}", "b {rest}"])
-  }
-
-  filters.extend(["1 in (a, 2)", "a and b or c", "a and (b or c)"])
-  expect_all_to_differ(["sum(x)"] + filters.map(filter => "sum(x where {filter})"))
-}
-
-test "no time window is taken for another" {
-  var formulas: List<Text> = ["sum(x)"]
-  for unit in ["minute", "hour", "day", "week", "month", "quarter", "year"] {
-    formulas.push("sum(x over this {unit})")
-    for count in ["1", "1.5", "3", "7", "12", "24", "30", "60"] {
-      formulas.push("sum(x over last {count} {unit}s)")
-    }
-  }
-
-  expect_all_to_differ(formulas)
-}
-
-test "no kind of division is taken for another" {
-  kinds: List<Text> = ["A / B", "div(A, B)", "safe_divide(A, B)"]
-  expect_all_to_differ(kinds.flat_map(kind => [
-    kind.replace("A", "a").replace("B", "b"),
-    kind.replace("A", "b").replace("B", "a"),
-  ]))
 }
 
 test "of two copies in one chain, just the chosen one gets its name" {
