@@ -691,98 +691,6 @@ test "a run prints the note that its own replacement brings about" with scenario
   })
 }
 
-test "a subtracted term is a copy or a near miss of a metric with a minus sign" with scenarios {
-  with_tool(() => {
-    write_file("metrics", "metric refunds = -sum(refund)\n")
-    report = """
-      show "Net" = sum(amount) - sum(refund)  # after refunds
-      show "EU" = sum(amount) - sum(refund where eu)
-      show "Moved" = sum(amount) + sum(refund)
-
-      """
-    write_file("a", report)
-    stdout = """
-      a:1:28: replaced with [refunds]
-      a:2:27: note: this is almost [refunds], but it has the extra filter `eu`
-      --- a
-      +++ a
-      @@ -1,2 +1,2 @@
-      -show "Net" = sum(amount) - sum(refund)  # after refunds
-      +show "Net" = sum(amount) + [refunds]  # after refunds
-       show "EU" = sum(amount) - sum(refund where eu)
-
-      1 replacement and 1 note in 1 report (dry run: nothing was written)
-
-      """
-    expect run_command("-c metrics -n a") == CommandResult { stdout }
-    expect read_file("a") == report
-  })
-}
-
-test "a name takes the sign and the operator that its terms had" with scenarios {
-  with_tool(() => {
-    metrics = """
-      metric costs = fees + taxes
-      metric net = gross - refunds
-      metric fee = -0.3 * sales
-      """
-    report = """
-      show "Left" = cash - fees - taxes
-      show "Back" = refunds + tips - gross
-      show "Kept" = cash - sales * fx * 0.3
-      show "Split" = gross  # in
-        + tips - refunds  # out
-
-      """
-    stdout = """
-      a:1:22: replaced with [costs]
-      a:2:15: replaced with [net]
-      a:3:22: replaced with [fee]
-      a:4:16: replaced with [net]
-      --- a
-      +++ a
-      @@ -1,5 +1,5 @@
-      -show "Left" = cash - fees - taxes
-      -show "Back" = refunds + tips - gross
-      -show "Kept" = cash - sales * fx * 0.3
-      -show "Split" = gross  # in
-      -  + tips - refunds  # out
-      +show "Left" = cash - [costs]
-      +show "Back" = -[net] + tips
-      +show "Kept" = cash + [fee] * fx
-      +show "Split" = [net]  # in
-      +  + tips  # out
-
-      4 replacements and 0 notes in 1 report (dry run: nothing was written)
-
-      """
-    expect run_on(metrics, report, "-n") == CommandResult { stdout }
-  })
-}
-
-test "a subtracted term is noted or accepted, at the place after its `-`" with scenarios {
-  with_tool(() => {
-    metrics = """
-      metric rate = safe_divide(wins, games)
-      metric fee = -0.3 * gross
-      accept "Steam takes 25%" = -0.25 * gross
-      """
-    report = """
-      show "Lost" = 1 - wins / games
-      show "Steam" = cash - 0.25 * gross
-      show "Gap" = target - gross
-      """
-    stdout = """
-      a:1:19: note: this is almost [rate], but it divides with `/` instead of `safe_divide`
-      a:2:23: accepted: Steam takes 25%
-      a:3:23: note: this is almost [fee], but it lacks the constant `0.3`
-      0 replacements and 2 notes in 1 report{checked}
-      """
-    expect run_on(metrics, report, "--check --list-accepted")
-      == CommandResult { exit_code: 3, stdout }
-  })
-}
-
 test "a filter metric is noted for an extra, a changed or a missing condition" with scenarios {
   with_tool(() => {
     metrics = """

@@ -3,7 +3,7 @@
 import random { Rng }
 import ./catalog
 import ./rewrite { Rewritten }
-import ./testing/drawn { Sample, acceptances, crowded_row, rewritten, sample, samples_per_seed }
+import ./testing/drawn { Sample, acceptances, crowded_row, rewritten, sample }
 import ./testing/reference { comments }
 import ./testing/samples { chain_kinds, invent, pick, typed }
 
@@ -52,18 +52,6 @@ test "accepting all of a formula leaves no note, however it's retyped" (seed: u6
   }
 }
 
-test "a retyped metric becomes one name, whatever is inside it" (seed: u64) {
-  var rng = random.new(seed)
-  Sample { metrics, ideas, .. } = sample(edit rng)
-  sought = catalog.parse(metrics).sought.values()
-  for n, idea in ideas {
-    if not sought.has("m{n}") { continue }
-    after = rewritten(metrics, "show 'x' = g({typed(edit rng, idea)})").text
-    left = reference.pieces(after).filter(piece => not piece.starts_with("#"))
-    expect left.join(" ") == "show 'x' = g ( [m{n}] )"
-  }
-}
-
 test "damaged input is rewritten or refused, and never crashes" (
   seed: u64,
   position: u16,
@@ -97,53 +85,6 @@ test "a run prints every note that a check of its text will" (seed: u64) {
       expect check.text == run.text
       expect Set.of(noted_metrics(run)).has_all(Set.of(noted_metrics(check)))
     }
-  }
-}
-
-// Each finding and each `accepted` line, with how far into the term it points.
-fn Rewritten.within(self, start: Size) -> List<Text> {
-  @findings.map(each => {
-    verdict: Text = if each.verdict is :near(why) { why } else { "replaced" }
-    "{max(each.at - start, 0)} {each.metric} {verdict}"
-  }) + @applied.map(each => "{max(each.at - start, 0)} accepted {each.statement}")
-}
-
-fn invent_term(edit rng: Rng) -> Text {
-  factors: List<Text> = [
-    "a", "b", "-a", "f(a)", "f(a where p)", "f(2)", "f(3)", "(f(a))", "(a + f(2))", "(a * f(3))",
-  ]
-  List.filled_by(rng.between(1, 3), _ => pick(edit rng, factors)).join(" * ")
-}
-
-// These terms have no division and no constant factor, so none loses a note by going to the front.
-test "a subtracted term gets what it would get at the front with its minus sign" (seed: u64) {
-  var rng = random.new(seed), metrics = ""
-  for n in 0..5 {
-    metrics.add("metric m{n} = {pick(edit rng, ["", "-", "-"])}{invent_term(edit rng)}\n")
-  }
-
-  accepted = List.filled_by(rng.below(2), _ => "-{invent_term(edit rng)}")
-  official = catalog.parse(metrics + acceptances(metrics, accepted))
-  for _ in 0..samples_per_seed {
-    term = invent_term(edit rng)
-    before = "show 'y' = x{pick(edit rng, ["-", " - ", " # 1\n- # 2\n"])}"
-    source = "{before}{term} + z"
-    subtracted = rewrite.rewrite(official, source)
-    at_front = rewrite.rewrite(official, "show 'y' = -{term} + x + z")
-    expect subtracted.within(before.size) == at_front.within("show 'y' = -".size)
-    expect subtracted.findings.all(finding => finding.at >= before.size)
-    expect subtracted.applied.all(place => place.at >= before.size)
-
-    // Just the operator and the term change, and no sign is written twice.
-    named = at_front.text.trim_prefix("show 'y' = ").trim_suffix(" + x + z")
-    expect subtracted.text
-      == if named.strip_prefix("-") is some(rest) {
-        "{before}{rest} + z"
-      } else {
-        "{before.replace("-", "+")}{named} + z"
-      }
-
-    expect reference.values(metrics + subtracted.text) == reference.values(metrics + source)
   }
 }
 

@@ -3,34 +3,6 @@ import ./testing/reference
 import ./testing/runs { eu_revenue, marked, players, revenue, usual }
 import ./testing/samples { Idea, invent, typed }
 
-test "a copy is replaced wherever it is" {
-  expect usual.run(revenue).text == "[revenue]"
-  expect usual.run("round( (taxes+fees) * 2, -refunds + gross )").text
-    == "round( ([costs]) * 2, [net] )"
-  expect usual.run("count(where not is_test and status = 'paid')").text == "count(where [is_real])"
-}
-
-test "where matches nest, the largest wins" {
-  expect usual.run("{revenue} / {players}").text == "[revenue_per_player]"
-  expect usual.run("[revenue] / [players]").text == "[revenue_per_player]"
-  expect usual.run("{players} / {revenue}").text == "[players] / [revenue]"
-}
-
-test "aliases are seen through, and one that has a metric's name doesn't capture it" {
-  source = """
-    let paid = status = "paid"  # no refunds
-    let revenue = sum(amount where paid and not is_test over last 30 days)
-    show "Revenue" = revenue
-    show "ARPU"    = revenue / {players}
-    """
-  expect usual.run_report(source).text == """
-    let paid = status = "paid"  # no refunds
-    let revenue = [revenue]
-    show "Revenue" = revenue
-    show "ARPU"    = [revenue_per_player]
-    """
-}
-
 test "the final check rejects a wrong name, a lost formula and broken text" {
   official = catalog.parse(usual.source)
   before = "show 'x' = fees + taxes"
@@ -45,83 +17,6 @@ test "the final check looks at every `let` and `show`" {
     before,
     before.replace("{each(1..=4)}", "5"),
   )
-}
-
-test "a copy is found among the other terms of a chain" {
-  expect usual.run("100 * {revenue} / {players}").text == "100 * [revenue_per_player]"
-  expect usual.run("gross  +  tips - refunds + x").text == "[net]  +  tips + x"
-  expect usual.run("not is_test AND x AND status = 'paid'").text == "[is_real] AND x"
-  expect usual.run("fees + gross + taxes - refunds").text == "[costs] + [net]"
-}
-
-test "the name gets the operator that its terms need" {
-  expect usual.run("x - refunds + gross").text == "x + [net]"
-  expect usual.run("x - fees - taxes").text == "x - [costs]"
-  expect usual.run("x + refunds - gross").text == "x - [net]"
-  expect usual.run("refunds + x - gross").text == "-[net] + x"
-  expect usual.run("2 / [players] * [revenue]").text == "2 * [revenue_per_player]"
-  expect usual.run("-[revenue] / [players]").text == "-[revenue_per_player]"
-}
-
-test "a metric that's a negated sum is found among a sum's terms" {
-  loss = "metric loss = -(fees + taxes)"
-  expect usual.run("-fees + x - taxes", loss).text == "[loss] + x"
-  expect usual.run("x + a + b", "metric debt = -(a + b)").text == "x - [debt]"
-  expect usual.run("-fees - taxes", loss).text == "-fees - taxes"
-}
-
-test "a subtracted term's sign goes into a name that has one" {
-  more = "metric back = -f(a) metric fee = -0.3 * g metric loss = -[costs]"
-  (formula, expected) = each(
-    ("x-f(a)-(f(a))", "x+[back]+[back]"),
-    ("x - f(a) / 100", "x + [back] / 100"),
-    ("x - g * 0.3", "x + [fee]"),
-    ("x - g * y * 0.3", "x + [fee] * y"),
-    ("x - (taxes + fees) - [costs]", "x + [loss] + [loss]"),
-    ("x - -f(a)", "x - [back]"),
-    ("x + f(a) - y * f(a)", "x + f(a) - y * f(a)"),
-    ("gross - f(a) - refunds", "[net] + [back]"),
-    ("x - [revenue] * y / [players]", "x - [revenue_per_player] * y"),
-    ("1 let r = f(a) let y = x - r", "1 let r = f(a) let y = x + [back]"),
-  )
-  expect usual.run(formula, more).text == expected
-}
-
-test "each term is used once, by the largest match" {
-  expect usual.run("fees + taxes + fees + taxes + fees").text == "[costs] + [costs] + fees"
-  expect usual.run("x + fees + rent + taxes", "metric all = [costs] + rent").text == "x + [all]"
-  expect usual.run("fees + taxes + a + b", "metric other = taxes + a + b").text == "fees + [other]"
-  expect usual.run("fees + fees + taxes + a", "metric other = fees + a").text == "[costs] + [other]"
-  expect usual.run("x + refunds - gross", "metric loss = refunds - gross").text == "x + [loss]"
-}
-
-test "a group of terms is used whole or not at all" {
-  four = "metric four = a + b + c + d"
-  expect usual.run("(a + b) + (a + c) + (b + d)", four).text == "(a + b) + [four]"
-  expect usual.run("(fees + x) + taxes").text == "(fees + x) + taxes"
-}
-
-test "two minus signs cancel in a copy, and its conditions may overlap" {
-  expect usual.run("-a * x * -b", "metric area = a * b").text == "[area] * x"
-  expect usual.run("-a * x * -b * -c", "metric volume = a * b * c").text == "-[volume] * x"
-  expect usual.run("(a and b) and x and (b and c)", "metric all = a and b and c").text
-    == "[all] and x"
-}
-
-test "a condition that a copy repeats doesn't make it larger" {
-  more = "metric three = a and b and c  metric four = a and b and d and e"
-  expect usual.run("(a and b) and (b and c) and d and e and x", more).text
-    == "[four] and (b and c) and x"
-}
-
-test "a group that one attempt used up is still there for the next" {
-  expect usual.run("a + (b + c) + (a + b + c)", "metric five = a + b + b + c + c").text
-    == "a + [five]"
-}
-
-test "comments between the terms stay" {
-  expect usual.run("gross  # in\n  + tips  # extra\n  - refunds  # out\n").text
-    == "[net]  # in\n  + tips  # extra\n    # out\n"
 }
 
 test "a near miss is left whole, with a note for the largest metric that it resembles" {
@@ -150,17 +45,6 @@ test "factors that get no note by themselves get none in a longer product" {
     "(100 * a) / b",
   )
   expect usual.run(formula, rate).notes() == []
-}
-
-test "a subtracted product keeps the notes that it has without its sign" {
-  (formula, more, note) = each(
-    ("f(a) / b", "safe_divide(f(a), b)", "it divides with `/` instead of `safe_divide`"),
-    ("f(a) / b * 100", "div(f(a), b)", "it divides with `/` instead of `div`"),
-    ("f(a) / b", "100 * f(a) / b", "it lacks the constant `100`"),
-    ("(100 * f(a)) / b * y", "f(a) / b", "it has the extra constant `100`"),
-  )
-  expect usual.run("x - {formula}", "metric back = -f(a) metric m = {more}").notes()
-    == ["m: {note}"]
 }
 
 test "each quotient in a product is noted, for each metric that it misses" {
@@ -325,10 +209,6 @@ test "alternatives to all of a filter metric go beside its name" {
     == use.replace("_", "[whale]")
 }
 
-test "a copy that's an alternative in a subtracted term gets its name" {
-  expect usual.run("x - (x - c or c)", "metric m = x - c").text == "x - ([m] or c)"
-}
-
 test "a lone condition lacks a filter only where it's all of a `where` or a `show`" {
   lacking: List<Text> = ["is_real: it lacks the filter `not is_test`"]
   expect usual.run(each("count(where status = 'paid')", "count(where (status = 'paid'))")).notes()
@@ -357,12 +237,6 @@ test "an exact copy of one metric isn't a near miss of another" {
   factor = each("", "2 * ")
   expect usual.run("{factor}{revenue} / {players}", more).text == "{factor}[revenue_per_player]"
   expect usual.run("{factor}{eu_revenue} / {players}", more).text == "{factor}[eu_per_player]"
-}
-
-test "a copy with a minus sign isn't a near miss of another metric" {
-  more = "metric sales = sum(amount where paid)  metric returns = -sum(amount where refunded)"
-  expect usual.run("-sum(amount where paid)", more).text == "-[sales]"
-  expect usual.run("-[sales]", more).notes() == []
 }
 
 test "a copy beside a near miss, or inside a far one, is still replaced" {
@@ -441,17 +315,6 @@ test "a near miss still holds a copy whose condition it also has in a group" {
 test "two near misses can't share out a copy" {
   more = "{padded} metric other = a + b  metric between = a + taxes  metric near = a + b + f(1)"
   expect usual.run("fees + taxes + 7 + a + b + f(2)", more).text == "[costs] + 7 + a + b + f(2)"
-}
-
-test "removing a term doesn't join the words on either side of it" {
-  expect usual.run("not is_test and x and status='paid'or y").text == "[is_real] and x or y"
-}
-
-test "a formula at the nesting limit can still gain a minus sign" {
-  opening = "(".repeat(149)
-  closing = ")".repeat(149)
-  expect usual.run("{opening}refunds + x - gross{closing}").text == "{opening}-[net] + x{closing}"
-  expect usual.run("({opening}x{closing})") fails lexer.Mistake { .. }
 }
 
 test "of two copies in one chain, just the chosen one gets its name" {

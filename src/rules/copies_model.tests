@@ -1,7 +1,9 @@
 // Rules 3 and 4 for the terms of one chain, against a slow model that tries every set of terms.
 import random { Rng }
-import ./rewrite
-import ./testing/samples { pick }
+import /src/catalog
+import /src/rewrite
+import /src/syntax { Chain }
+import /src/testing/samples { pick }
 
 // What some terms come to: their sorted atoms, as in "a", "-a" or "/a", and a product's sign.
 data Total { atoms: List<Text>, is_negative: Bool = false }

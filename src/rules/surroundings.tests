@@ -1,9 +1,21 @@
-// Rule 4: plants copies in generated text, and knows every byte that the report should end up with.
+// Rule 4: everything around a replacement stays exact. The generated test plants copies in text,
+// and knows every byte that the report should end up with.
 import random { Rng }
-import ./catalog
-import ./testing/reference
-import ./rewrite
-import ./testing/samples { Binding, buried, chain_kinds, invent_layers, spelling, tokens }
+import /src/catalog
+import /src/main { named }
+import /src/rewrite
+import /src/testing/reference
+import /src/testing/runs { usual }
+import /src/testing/samples { Binding, buried, chain_kinds, invent_layers, spelling, tokens }
+
+test "comments between the terms stay" {
+  expect usual.run("gross  # in\n  + tips  # extra\n  - refunds  # out\n").text
+    == "[net]  # in\n  + tips  # extra\n    # out\n"
+}
+
+test "removing a term doesn't join the words on either side of it" {
+  expect usual.run("not is_test and x and status='paid'or y").text == "[is_real] and x or y"
+}
 
 // A copy's first term is `named`, and its others are `removed`, along with their operators.
 type Fate = kept | named | removed
