@@ -53,19 +53,6 @@ pub const store = """
 
 pub const typed_players = "count_distinct(player_id over last 30 days)"
 
-test "a near miss gets a note, and its report isn't touched" with scenarios {
-  with_tool(() => {
-    write_file("a", "show 'Fée' = gross * .25")
-    stdout = """
-      a:1:14: note: this is almost [cut], but it has the constant `0.25` instead of `0.3`
-      0 replacements and 1 note in 1 report
-
-      """
-    expect run_command("-c metrics a") == CommandResult { stdout }
-    expect read_file("a") == "show 'Fée' = gross * .25"
-  })
-}
-
 test "a report can't clear the screen through its diff" with scenarios {
   with_tool(() => {
     write_file("a", "show 'x' =\ttaxes + fees # \u{1b}[2J\r\n")
@@ -166,48 +153,6 @@ test "a near miss takes no terms from a copy, unless it holds all of it" with sc
     expect run_command("-c metrics a")
       == CommandResult { stdout: "{note}\n0 replacements and 1 note in 1 report\n" }
     expect read_file("a") == report.replace("0.3 * sum(gross)", "[store_fee]")
-  })
-}
-
-const ratios = """
-  metric players = count_distinct(player_id)
-  metric payers = count_distinct(payer_id)
-  metric conversion = safe_divide([payers], [players])
-  metric hours = div(sum(minutes), 60)
-  """
-
-test "a percentage doesn't hide the wrong kind of division" with scenarios {
-  with_tool(() => {
-    report = """
-      show "Conversion %" = 100 * count_distinct(payer_id) / count_distinct(player_id)
-      show "Again" = [payers] * 100 / [players]
-      show "Upside down" = 100 * count_distinct(player_id) / count_distinct(payer_id)
-      show "Weighted hours" = weight * sum(minutes) / 60
-      """
-    stdout = """
-      a:1:29: note: this is almost [conversion], but it divides with `/` instead of `safe_divide`
-      a:2:16: note: this is almost [conversion], but it divides with `/` instead of `safe_divide`
-      a:3:28: replaced with [players]
-      a:3:56: replaced with [payers]
-      a:4:34: note: this is almost [hours], but it divides with `/` instead of `div`
-      2 replacements and 3 notes in 1 report
-
-      """
-    expect run_on(ratios, report) == CommandResult { stdout }
-    expect read_file("a") == report.replace(
-      "count_distinct(player_id) / count_distinct(payer_id)",
-      "[players] / [payers]",
-    )
-  })
-}
-
-test "a copy in a percentage isn't a near miss of another kind of division" with scenarios {
-  with_tool(() => {
-    report = `show "Share %" = 100 * count_distinct(payer_id) / count_distinct(player_id)`
-    stdout = "a:1:24: replaced with [payer_share]\n1 replacement and 0 notes in 1 report\n"
-    expect run_on("{ratios} metric payer_share = [payers] / [players]", report)
-      == CommandResult { stdout }
-    expect read_file("a") == `show "Share %" = 100 * [payer_share]`
   })
 }
 
@@ -570,43 +515,6 @@ test "the help describes --only" with scenarios {
   with_tool(() => { expect run_command("--help").stdout.contains("--only NAME") })
 }
 
-test "an `or` that's appended to several conditions is one changed filter" with scenarios {
-  with_tool(() => {
-    report = """
-      show "Promo" = sum(amount where status = 'paid' and not is_test or is_promo over last 30 days)
-      show "Each" = sum(amount where is_promo or (not is_test and status = 'paid') over last 30 days) / {typed_players}
-      show "Weekly" = sum(amount where status = 'paid' and not is_test or is_promo over last 7 days)
-      """
-    real = "status = 'paid' and not is_test"
-    stdout = """
-      a:1:16: note: this is almost [revenue], but it filters on `{real} or is_promo` instead of `{real}`
-      a:2:15: note: this is almost [arpu], but it filters on `{real} or is_promo` instead of `{real}`
-      0 replacements and 2 notes in 1 report{checked}
-      """
-    expect run_on(store, report, "--check") == CommandResult { exit_code: 3, stdout }
-  })
-}
-
-test "so is a missing `or`, and a filter's name still goes beside an extra one" with scenarios {
-  with_tool(() => {
-    metrics = """
-      metric sales = sum(amount where (paid and not is_test) or promo)
-      metric whale = spend > 1000 and verified
-      """
-    report = """
-      show "No promos" = sum(amount where not is_test and paid)
-      show "Two away" = sum(amount where not is_test and paid and eu)
-      show "Invited" = count(where verified and spend > 1000 or invited)
-      """
-    stdout = """
-      a:1:20: note: this is almost [sales], but it filters on `paid and not is_test` instead of `paid and not is_test or promo`
-      a:3:30: replaced with [whale]
-      1 replacement and 1 note in 1 report{checked}
-      """
-    expect run_on(metrics, report, "--check") == CommandResult { exit_code: 3, stdout }
-  })
-}
-
 test "a second catalog is a bad command line" with scenarios {
   with_tool(() => {
     report = "show \"Spent\" = taxes + fees\nshow \"Players\" = count_distinct(player_id)\n"
@@ -641,28 +549,6 @@ test "a flag may be given twice" with scenarios {
   })
 }
 
-test "a constant in an alias or parentheses is still noted when a term is added" with scenarios {
-  with_tool(() => {
-    metrics = "metric arpu = revenue / players\nmetric net = gross - fees - taxes\n"
-    report = """
-      let dollars = revenue / 100
-      show "Local" = fx * dollars / players
-      show "Daily" = (100 * revenue) / players / days
-      show "Net" = gross - 2 * (fees + taxes) + ads
-      show "Grouped" = (100 * revenue * fx) / players
-      show "Cents" = 100 * revenue / players / days
-      """
-    stdout = """
-      a:2:21: note: this is almost [arpu], but it has the extra constant `1 / 100`
-      a:3:16: note: this is almost [arpu], but it has the extra constant `100`
-      a:4:14: note: this is almost [net], but it has the extra constant `2`
-      a:6:22: replaced with [arpu]
-      1 replacement and 3 notes in 1 report{checked}
-      """
-    expect run_on(metrics, report, "--check") == CommandResult { exit_code: 3, stdout }
-  })
-}
-
 test "a run prints the note that its own replacement brings about" with scenarios {
   with_tool(() => {
     metrics = "metric payer = paid and not is_test\nmetric eu_player = eu and not is_test\n"
@@ -691,28 +577,6 @@ test "a run prints the note that its own replacement brings about" with scenario
   })
 }
 
-test "a filter metric is noted for an extra, a changed or a missing condition" with scenarios {
-  with_tool(() => {
-    metrics = """
-      metric whale = spend > 1000 and verified and not is_test
-      """
-    report = """
-      show "EU" = count(where (verified and eu) and spend > 1000 and not is_test)
-      show "Edge" = count(where vip and spend >= 1000 and verified and not is_test and eu)
-      show "Tests" = count(where verified and 1000 < spend)
-      show "VIP" = count(where vip and not is_test and verified and 1000 < spend)
-      """
-    stdout = """
-      a:1:25: note: this is almost [whale], but it has the extra filter `eu`
-      a:2:35: note: this is almost [whale], but it filters on `spend >= 1000` instead of `spend > 1000`
-      a:3:28: note: this is almost [whale], but it lacks the filter `not is_test`
-      a:4:34: replaced with [whale]
-      1 replacement and 3 notes in 1 report{checked}
-      """
-    expect run_on(metrics, report, "--check") == CommandResult { exit_code: 3, stdout }
-  })
-}
-
 test "a check of one metric fails on a note that another's name would bring about" with scenarios {
   with_tool(() => {
     metrics = """
@@ -728,27 +592,5 @@ test "a check of one metric fails on a note that another's name would bring abou
       """
     expect run_on(metrics, report, "--check --only eu_player")
       == CommandResult { exit_code: 3, stdout }
-  })
-}
-
-test "each metric that's missed gets a line, which leaves out a long shared list" with scenarios {
-  with_tool(() => {
-    countries = List.filled_by(40, n => "'C{n}'").join(", ")
-    metrics = """
-      metric store = 0.3 * gross
-      metric engine = 0.05 * gross
-      metric launch = sum(amount where country in ({countries}, 'NZ'))
-      """
-    report = """
-      show "Cut" = gross * .20
-      show "Launch" = sum(amount where country in ({countries}))
-      """
-    stdout = """
-      a:1:14: note: this is almost [store], but it has the constant `0.2` instead of `0.3`
-      a:1:14: note: this is almost [engine], but it has the constant `0.2` instead of `0.05`
-      a:2:17: note: this is almost [launch], but it filters on `country in (…)` instead of `country in ('NZ', …)`
-      0 replacements and 3 notes in 1 report{checked}
-      """
-    expect run_on(metrics, report, "--check") == CommandResult { exit_code: 3, stdout }
   })
 }

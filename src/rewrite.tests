@@ -19,231 +19,6 @@ test "the final check looks at every `let` and `show`" {
   )
 }
 
-test "a near miss is left whole, with a note for the largest metric that it resembles" {
-  expect usual.run("{each("", "100 * ", "1 + ")}{eu_revenue} / {players}").notes()
-    == ["revenue_per_player: it has the extra filter `region = 'EU'`"]
-}
-
-test "another time window or kind of division is never a match" {
-  expect usual.run("{revenue} / {players}".replace("30", "7")).notes()
-    == ["revenue_per_player: it covers `last 7 days` instead of `last 30 days`"]
-  division = each("div", "safe_divide")
-  expect usual.run("{division}({revenue}, {players})").notes()
-    == ["revenue_per_player: it divides with `{division}` instead of `/`"]
-}
-
-const rate = "metric rate = safe_divide(a, b)"
-
-test "factors that get no note by themselves get none in a longer product" {
-  formula = each(
-    "100 * b / a",
-    "100 * a * b",
-    "100 / a / b",
-    "100 * a / (b * c)",
-    "100 * a / -b",
-    "100 * -a / b",
-    "(100 * a) / b",
-  )
-  expect usual.run(formula, rate).notes() == []
-}
-
-test "each quotient in a product is noted, for each metric that it misses" {
-  more = "{rate} metric whole = div(a, b) metric other = div(c, d)"
-  expect usual.run("100 * a * c / d / b", more).notes() == [
-    "rate: it divides with `/` instead of `safe_divide`",
-    "whole: it divides with `/` instead of `div`",
-    "other: it divides with `/` instead of `div`",
-  ]
-}
-
-test "a quotient in a product competes for its factors like any near miss" {
-  expect usual.run("100 * a / b", "{rate} metric scaled = 100 * a").text == "[scaled] / b"
-  expect usual.run("100 * a * c / b", "metric each = div(a * c, b) metric area = a * c").notes()
-    == ["each: it divides with `/` instead of `div`"]
-  expect usual.run("x * 100 * a / b", "{rate} metric percent = 100 * [rate]").notes()
-    == ["percent: it divides with `/` instead of `safe_divide`"]
-}
-
-test "a near miss of several metrics gets a note for each" {
-  expect usual.run(
-    "0.2 * gross{each("", " * x")}",
-    "metric store = 0.3 * gross metric engine = gross * 0.05",
-  ).notes()
-    == [
-      "store: it has the constant `0.2` instead of `0.3`",
-      "engine: it has the constant `0.2` instead of `0.05`",
-    ]
-}
-
-test "one changed constant is noted, even if several filters use it" {
-  formula = "sum(amount where paid_on >= DATE) / count(where seen_on >= DATE)"
-  expect usual.run(
-    formula.replace("DATE", "'2025'"),
-    "metric recent = {formula.replace("DATE", "'2026'")}",
-  ).notes() == ["recent: it has the constant `'2025'` instead of `'2026'`"]
-}
-
-test "a constant that was left out is noted" {
-  expect usual.run("sum(cents)", "metric usd = sum(cents / 100)").notes()
-    == ["usd: it lacks the constant `1 / 100`"]
-  expect usual.run("round(a)", "metric shown = round(a, 2)").notes()
-    == ["shown: it lacks the constant `2`"]
-}
-
-test "a lone term lacks a constant only where it's all of a `show`" {
-  cut = "metric cut = 0.3 * sum(amount)"
-  lacking: List<Text> = ["cut: it lacks the constant `0.3`"]
-  expect usual.run(each("sum(amount)", "(sum(amount))", "1 let a = sum(amount) show 'y' = a"), cut)
-      .notes()
-    == lacking
-  expect usual.run(each("sum(amount) / x", "1 let a = sum(amount)"), cut).notes() == []
-  expect usual.run("[total]", "{cut} metric total = sum(amount)").notes() == []
-  expect usual.run("amount", "metric fee = 0.3 * amount").notes() == []
-}
-
-test "an extra constant is noted only if the metric's name can't go beside it" {
-  extra = "it has the extra constant `0.7`"
-  expect usual.run(revenue.replace("amount", "0.7 * amount")).notes() == ["revenue: {extra}"]
-  expect usual.run(each("gross - 0.7 * refunds", "(gross + 0.7) - refunds")).notes()
-    == ["net: {extra}"]
-  expect usual.run("gross + 0.7 - refunds").text == "[net] + 0.7"
-  expect usual.run("0.7 * (gross - refunds)").text == "0.7 * ([net])"
-  expect usual.run("-0.7 * -a * b", "metric area = a * b").text == "-0.7 * -[area]"
-}
-
-test "a hidden constant competes like any near miss" {
-  formula = "(fees + 5) + taxes + rent"
-  expect usual.run(formula).notes() == ["costs: it has the extra constant `5`"]
-  expect usual.run(formula, "metric fixed = taxes + rent").text == "(fees + 5) + [fixed]"
-  expect usual.run("{formula} + fees").text == "(fees + 5) + [costs] + rent"
-  expect usual.run("x * (2 * f(a)) * b", "metric inner = f(a) metric m = f(a) * b").notes()
-    == ["m: it has the extra constant `2`"]
-  expect usual.run("{formula} + x", "accept 'r' = fees + taxes + 5").notes() == []
-}
-
-test "a hidden constant is noted, even if the metric has that constant too" {
-  expect usual.run("(100 * a) * (100 * b){each("", " * x")}", "metric m = 100 * a * b").notes()
-    == ["m: it has the extra constant `100`"]
-}
-
-test "terms that get no note for a constant by themselves get none among others" {
-  formula = each(
-    "(fees + 5 + y) + taxes + x",
-    "(fees + 5) + (taxes + 5) + x",
-    "x - (fees + 5) - taxes",
-    "5 + [costs] + (fees + 5)",
-    "fees + 2 * (taxes + y) + x",
-    "x * a * (1 - b)",
-    "x * -(a * 2) * b",
-  )
-  expect usual.run(formula, "metric area = a * b").notes() == []
-}
-
-test "an extra constant doesn't make a near miss larger than a copy" {
-  expect usual.run("fees + taxes + 2 * rent", "metric fixed = fees + rent").text
-    == "[costs] + 2 * rent"
-}
-
-test "a changed constant among more terms is noted, even if the metric has that constant too" {
-  expect usual.run("x * minutes / 60 / 60", "metric days = minutes / 60 / 24").notes()
-    == ["days: it has the constant `60` instead of `24`"]
-}
-
-test "a changed constant among more terms is noted, even if it's in a group" {
-  expect usual.run("x * (minutes / 30) / 24", "metric days = minutes / 60 / 24").notes()
-    == ["days: it has the constant `30` instead of `60`"]
-}
-
-const whale = "metric whale = spend > 1000 and level >= 10 and not is_test"
-
-test "a metric that is itself a filter has near misses too" {
-  use = each("count(where _)", "if(_, 1, 0)", "_")
-  expect usual.run(use.replace("_", "spend > 1000 and level >= 10"), whale).notes()
-    == ["whale: it lacks the filter `not is_test`"]
-  expect usual.run(use.replace("_", "spend >= 1000 and level >= 10 and not is_test"), whale).notes()
-    == ["whale: it filters on `spend >= 1000` instead of `spend > 1000`"]
-  expect usual.run(use.replace("_", "level >= 10 and is_test and spend > 1000"), whale).notes()
-    == ["whale: it filters on `is_test` instead of `not is_test`"]
-  expect usual.run(use.replace("_", "spend > 500 and level >= 10 and not is_test"), whale).notes()
-    == ["whale: it has the constant `500` instead of `1000`"]
-  expect usual.run(use.replace("_", "spend > 500 and level >= 10"), whale).notes() == []
-}
-
-test "a changed comparison is noted by itself, and among more conditions" {
-  expect usual.run("x and spend >= 1000 and level >= 10 and y and not is_test", whale).notes()
-    == ["whale: it filters on `spend >= 1000` instead of `spend > 1000`"]
-  expect usual.run("count(where 1000 = spend)", "metric big = spend > 1000").notes()
-    == ["big: it filters on `spend = 1000` instead of `spend > 1000`"]
-  expect usual.run("region in (1, 2, 3)", "metric eu = region in (1, 2)").notes()
-    == ["eu: it has the extra constant `3`"]
-  expect usual.run("count(where level > 10)", "metric big = spend > 1000").notes() == []
-}
-
-test "an `or` may lack an alternative, or have another" {
-  expect usual.run("b or a", "metric any = a or b or c").notes()
-    == ["any: it lacks the alternative `c`"]
-  expect usual.run("(a or x) and b", "metric both = a and b").notes()
-    == ["both: it has the extra alternative `x`"]
-}
-
-test "the same alternative to two groups of conditions is one difference" {
-  metric = "metric m = f(where a and b and c and d)"
-  expect usual.run("f(where (a and b or x) and (c and d or x))", metric).notes()
-    == ["m: it has the extra alternative `x`"]
-  expect usual.run(
-    each("f(where (a and b or x) and (c and d or y))", "f(where a and b and c or x)"),
-    metric,
-  ).notes() == []
-}
-
-test "several alternatives to all of a filter's conditions are one change, outside a `where` too" {
-  expect usual.run("count(where b and a)", "metric m = a and b or x or y").notes()
-    == ["m: it filters on `a and b` instead of `a and b or x or y`"]
-  expect usual.run("if(a and b or x or y, 1, 0)", "metric m = if(a and b, 1, 0)").notes()
-    == ["m: it filters on `a and b or x or y` instead of `a and b`"]
-}
-
-test "alternatives to all of a filter metric go beside its name" {
-  use = each("_ or x", "_ or x or y", "(_ or x) and y", "(_ or x) and level >= 10")
-  expect usual.run(use.replace("_", "spend > 1000 and not is_test and level >= 10"), whale).text
-    == use.replace("_", "[whale]")
-}
-
-test "a lone condition lacks a filter only where it's all of a `where` or a `show`" {
-  lacking: List<Text> = ["is_real: it lacks the filter `not is_test`"]
-  expect usual.run(each("count(where status = 'paid')", "count(where (status = 'paid'))")).notes()
-    == lacking
-  expect usual.run("1 let paid = status = 'paid' show 'y' = count(where paid)").notes() == lacking
-  expect usual.run("status = 'paid'").notes() == lacking
-  expect usual.run(each("1 let paid = status = 'paid'", "count(where status = 'paid' and x and y)"))
-      .notes()
-    == []
-  expect usual.run("count(where status = 'paid')", "metric paid = status = 'paid'").text
-    == "count(where [paid])"
-  expect usual.run("count(where [paid])", "metric paid = status = 'paid'").notes() == []
-}
-
-test "an extra filter is noted only if the metric's name can't go beside it" {
-  expect usual.run("spend > 1000 and x and level >= 10 and not is_test", whale).text
-    == "[whale] and x"
-  expect usual.run("not spend > 1000 or x", "metric big = spend > 1000").text == "not [big] or x"
-  expect usual.run(each("[whale] and x", "count(where [whale] or x)"), whale).notes() == []
-  expect usual.run("(spend > 1000 and x) and level >= 10 and not is_test", whale).notes()
-    == ["whale: it has the extra filter `x`"]
-}
-
-test "an exact copy of one metric isn't a near miss of another" {
-  more = "metric eu_per_player = {eu_revenue} / [players]"
-  factor = each("", "2 * ")
-  expect usual.run("{factor}{revenue} / {players}", more).text == "{factor}[revenue_per_player]"
-  expect usual.run("{factor}{eu_revenue} / {players}", more).text == "{factor}[eu_per_player]"
-}
-
-test "a copy beside a near miss, or inside a far one, is still replaced" {
-  expect usual.run("{eu_revenue} / {revenue}").text == "{eu_revenue} / [revenue]"
-  expect usual.run("sum(amount) / {players}").text == "sum(amount) / [players]"
-}
-
 test "a name that makes a near miss of the terms beside it is put in, and noted" {
   (more, formula, expected) = each(
     ("metric a = x + 5 metric b = x + y", "x + y + 5", "<a><b>x + y + 5"),

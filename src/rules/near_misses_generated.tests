@@ -1,11 +1,11 @@
 // Rule 5: makes one known change somewhere inside a generated metric, and expects to be told of it.
 import random { Rng }
-import ./catalog
-import ./testing/reference
-import ./rewrite
-import ./testing/samples { Binding, Idea, Layer, buried, chain_kinds, invent_layers, typed }
-import ./search { Finding }
-import ./testing/runs { Run, no_metrics }
+import /src/catalog
+import /src/rewrite
+import /src/search { Finding }
+import /src/testing/reference
+import /src/testing/runs { Run, no_metrics }
+import /src/testing/samples { Binding, Idea, Layer, buried, chain_kinds, invent_layers, typed }
 
 data Change { official: Idea, found: Idea, note: Text }
 
