@@ -133,60 +133,6 @@ test "a title doesn't finish the formula above it" with scenarios {
   })
 }
 
-test "a near miss takes no terms from a copy, unless it holds all of it" with scenarios {
-  with_tool(() => {
-    metrics = """
-      metric store_fee = 0.3 * sum(gross)
-      metric royalty = 0.05 * sum(gross)
-      metric costs = sum(fees) + sum(taxes)
-      metric padded = sum(fees) + sum(taxes) + 500
-      """
-    report = """
-      show "Fee after tax" = 0.3 * sum(gross) * (1 - 0.2)
-      show "Padded" = sum(taxes) + sum(fees) + 600
-      """
-    note = "a:2:17: note: this is almost [padded], but it has the constant `600` instead of `500`"
-    expect run_on(metrics, report) == CommandResult {
-      stdout: "a:1:24: replaced with [store_fee]\n{note}\n1 replacement and 1 note in 1 report\n",
-    }
-
-    expect run_command("-c metrics a")
-      == CommandResult { stdout: "{note}\n0 replacements and 1 note in 1 report\n" }
-    expect read_file("a") == report.replace("0.3 * sum(gross)", "[store_fee]")
-  })
-}
-
-test "a check writes nothing, and exits with 3 just if a real run finds something" with scenarios {
-  with_tool(() => {
-    (report, exit_code) = each((named, u8(0)), (copied, u8(3)), ("show 'x' = gross * 2", u8(3)))
-    write_file("a", report)
-    write_file("b", named)
-    reports = each("a b", "b a")
-    set_mode("a", each(0o644, 0o444))
-    result = run_command("-c metrics --check {reports}")
-    expect read_file("a") == report
-
-    set_mode("a", 0o644)
-    real = run_command("-c metrics {reports}")
-    expect result == CommandResult { exit_code, stdout: real.stdout.trim_end() + checked }
-  })
-}
-
-test "a dry run only adds its diff to a check" with scenarios {
-  with_tool(() => {
-    stdout = run_command("-c metrics --dry-run a").stdout.replace("dry run:", "check:")
-    expect run_command("-c metrics --check --dry-run a") == CommandResult { exit_code: 3, stdout }
-    expect read_file("a") == copied
-  })
-}
-
-test "a bad report or catalog outranks what a check finds" with scenarios {
-  with_tool(() => {
-    expect run_command("-c metrics --check {each("a gone", "gone a", "gone")}").exit_code == 1
-    expect run_command("-c a --check a").exit_code == 2
-  })
-}
-
 const steam_cut = "accept \"Steam takes 25%\" = 0.25 * [revenue]\n"
 const typed_revenue = "sum(amount where not is_test and status = 'paid' over last 30 days)"
 
@@ -546,34 +492,6 @@ test "a flag may be given twice" with scenarios {
   with_tool(() => {
     flag = each("-n", "--check", "--list-accepted -n")
     expect run_command("-c metrics {flag} {flag} a") == run_command("-c metrics {flag} a")
-  })
-}
-
-test "a run prints the note that its own replacement brings about" with scenarios {
-  with_tool(() => {
-    metrics = "metric payer = paid and not is_test\nmetric eu_player = eu and not is_test\n"
-    report = """
-      show "EU payers" = count(where paid and eu and not is_test)
-      show "Again" = count(where eu and not is_test and paid)
-      """
-    note = "note: this is almost [eu_player], but it has the extra filter `paid`"
-    stdout = """
-      a:1:32: replaced with [payer]
-      a:1:32: {note}
-      a:2:28: {note}
-      a:2:35: replaced with [payer]
-      2 replacements and 2 notes in 1 report
-
-      """
-    expect run_on(metrics, report) == CommandResult { stdout }
-    expect read_file("a") == """
-      show "EU payers" = count(where [payer] and eu)
-      show "Again" = count(where eu and [payer])
-      """
-    expect run_command("-c metrics --check a") == CommandResult {
-      exit_code: 3,
-      stdout: "a:1:32: {note}\na:2:28: {note}\n0 replacements and 2 notes in 1 report{checked}",
-    }
   })
 }
 

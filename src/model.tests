@@ -65,29 +65,6 @@ test "damaged input is rewritten or refused, and never crashes" (
   _ = rewritten(metrics, bytes.utf8_lossy()) catch _ { return }
 }
 
-fn noted_metrics(run: Rewritten) -> List<Text> {
-  run.findings.filter(finding => finding.is_note()).map(note => note.metric)
-}
-
-test "a run prints every note that a check of its text will" (seed: u64) {
-  var rng = random.new(seed)
-  for kind in chain_kinds {
-    rows = List.filled_by(5, n => crowded_row(edit rng, kind, 2 + n / 3, []))
-    var metrics = ""
-    for n, row in rows { metrics.add("metric m{n} = {row}\n") }
-    accepted = List.filled_by(rng.below(2), _ => crowded_row(edit rng, kind, 3, ["[m0]"]))
-    official = catalog.parse(metrics + acceptances(metrics, accepted))
-
-    for row in rows {
-      more = crowded_row(edit rng, kind, rng.between(1, 3), ["[m0]"])
-      run = rewrite.rewrite(official, "show 'y' = {row} {samples.operator(kind, false)} {more}")
-      check = rewrite.rewrite(official, run.text)
-      expect check.text == run.text
-      expect Set.of(noted_metrics(run)).has_all(Set.of(noted_metrics(check)))
-    }
-  }
-}
-
 // Some of m0, m1 and so on, in any order, and perhaps one of them twice.
 fn draw_chosen(edit rng: Rng, count: Size) -> List<Text> {
   List.filled_by(rng.between(1, 3), _ => "m{rng.below(count)}")

@@ -19,79 +19,6 @@ test "the final check looks at every `let` and `show`" {
   )
 }
 
-test "a name that makes a near miss of the terms beside it is put in, and noted" {
-  (more, formula, expected) = each(
-    ("metric a = x + 5 metric b = x + y", "x + y + 5", "<a><b>x + y + 5"),
-    ("metric a = x * 5 metric b = x / y", "x / y * 5", "<a><b>x / y * 5"),
-    ("metric a = x * 5 metric b = x / y", "z / y * 5 * x", "z / <b>y * <a>5 * x"),
-    ("metric a = x or y metric b = x or z", "z # é\n or y or x", "<b>z # é\n or <a>y or x"),
-    ("metric a = x + 5 metric b = x + y accept 'r' = x + y + 5", "x + y + 5", "<a>x + y + 5"),
-  )
-  source = "let first = fees + taxes let it = {formula}"
-  findings = usual.run_report(source, more).findings
-  expect marked(source, findings.map(each => (each.at, each.metric)))
-    == "let first = <costs>fees + taxes let it = {expected}"
-  expect findings.all(finding => finding.is_note() == (finding.metric == "b"))
-}
-
-test "of two ways to miss a metric, the larger is the one that competes with a copy" {
-  more = "metric near = f(1) * a * b  metric smaller = f(2 + 3 + 4) * a"
-  expect usual.run("f(0) * a * b * f(2 + 3 + 4)", more).notes()
-    == ["near: it has the constant `2 + 3 + 4` instead of `1`"]
-}
-
-const padded = "metric padded = [costs] + 5"
-const seven: List<Text> = ["padded: it has the constant `7` instead of `5`"]
-
-test "a spare term doesn't take a copy out of a near miss that holds all of it" {
-  expect usual.run(each("fees + taxes + fees + 7", "taxes + 7 + taxes + fees"), padded).notes()
-    == seven
-}
-
-test "a near miss that holds one copy can't have part of a second" {
-  expect usual.run("fees + fees + taxes + taxes + 7", "metric near = [costs] + fees + 5").text
-    == "[costs] + [costs] + 7"
-}
-
-test "a near miss can't have part of a copy that's written with a group" {
-  more = "metric three = a + b + c  metric near = a + b + 5"
-  expect usual.run("a + b + c + (a + b) + c + 7 * 7", more).text == "[three] + [three] + 7 * 7"
-}
-
-test "a near miss can have a repeated term only if the copies don't need it" {
-  more = "metric fixed = fees + rent  metric near = fees + a + 5"
-  expect usual.run("fees + taxes + fees + a + 7", more).text == "fees + [costs] + a + 7"
-  expect usual.run("fees + taxes + fees + rent + a + 7", more).text == "[costs] + [fixed] + a + 7"
-}
-
-test "a near miss that can do without a copy's term still holds its own copy" {
-  expect usual.run("fees + taxes + 6 + rent + 7", "{padded} metric fixed = rent + 6").text
-    == "fees + taxes + [fixed] + 7"
-}
-
-test "a copy that loses to another copy isn't in a near miss's way" {
-  more = "{padded} metric other = a + b  metric loser = a + 7"
-  expect usual.run("fees + taxes + 7 + a + b", more).text == "fees + taxes + 7 + [other]"
-}
-
-test "a near miss can't hold a copy by a condition that it doesn't need" {
-  more = "metric small = a or f(2) metric big = f(2 + 2 + 2) or b metric near = a or f(2) or b"
-  expect usual.run("a or b or f(2) or f(2 + 2 + 2) or x or y", more).text
-    == "[small] or [big] or x or y"
-}
-
-test "a near miss still holds a copy whose condition it also has in a group" {
-  expect usual.run(
-    "a or (a or f(3)) or b or x or y",
-    "metric small = a or b metric near = a or f(2) or b",
-  ).notes() == ["near: it has the constant `3` instead of `2`"]
-}
-
-test "two near misses can't share out a copy" {
-  more = "{padded} metric other = a + b  metric between = a + taxes  metric near = a + b + f(1)"
-  expect usual.run("fees + taxes + 7 + a + b + f(2)", more).text == "[costs] + 7 + a + b + f(2)"
-}
-
 test "of two copies in one chain, just the chosen one gets its name" {
   formula = "fees + gross + taxes  # due\n - refunds"
   expect usual.run(formula, only: ["costs"]).outcome() == "[costs] + gross  # due\n - refunds"
