@@ -133,22 +133,6 @@ test "a title doesn't finish the formula above it" with scenarios {
   })
 }
 
-const steam_cut = "accept \"Steam takes 25%\" = 0.25 * [revenue]\n"
-const typed_revenue = "sum(amount where not is_test and status = 'paid' over last 30 days)"
-
-test "accepting a copy of a metric makes a bad catalog" with scenarios {
-  with_tool(() => {
-    report = "show \"Sales\" = {typed_revenue}\n"
-    expect run_on("{store}{steam_cut}metric steam_fee = [revenue] * .25\n", report)
-      == CommandResult {
-        exit_code: 2,
-        stderr: "submetric: metrics:6:1: this is a copy of [steam_fee], so it can't be accepted\n",
-      }
-
-    expect read_file("a") == report
-  })
-}
-
 test "`accept` is a mistake in a report, and may be a column" with scenarios {
   with_tool(() => {
     write_file("metrics", "metric accepted_offers = sum(accept)\n")
@@ -159,153 +143,6 @@ test "`accept` is a mistake in a report, and may be a column" with scenarios {
       stdout: "b:1:17: replaced with [accepted_offers]\n1 replacement and 0 notes in 1 report{checked}",
       stderr: "submetric: a:1:1: `accept` belongs in the catalog\n",
     }
-  })
-}
-
-const qa_buys = `accept "QA counts test buys" in "QA", "Load test" = sum(amount where status = 'paid' over last 30 days)`
-
-test "an acceptance with titles leaves the other reports their notes" with scenarios {
-  with_tool(() => {
-    sales = "show \"Sales\" = sum(amount where status = 'paid' over last 30 days)\n"
-    write_file("metrics", store + qa_buys)
-    write_file("a", "title 'Load test'\n{sales}")
-    write_file("b", "title \"qa\"\n{sales}")
-    write_file("c", sales)
-    write_file("d", "{sales}title \"QA\"\n")
-    note = "note: this is almost [revenue], but it lacks the filter `not is_test`"
-    expect run_command("-c metrics --check a b c d") == CommandResult {
-      exit_code: 3,
-      stdout: "b:2:16: {note}\nc:1:16: {note}\n0 replacements and 2 notes in 4 reports{checked}",
-    }
-
-    expect run_command("-c metrics --check a d")
-      == CommandResult { stdout: "0 replacements and 0 notes in 2 reports{checked}" }
-  })
-}
-
-const steam_report = """
-  show "Steam" = {typed_revenue} * .25
-  show "Typo" = {typed_revenue} * 0.26
-  show "Weighted" = weight * 0.25 * {typed_revenue}
-  show "Each" = 0.25 * {typed_revenue} / {typed_players}
-
-  """
-
-const typo =
-  "a:2:15: note: this is almost [store_fee], but it has the constant `0.26` instead of `0.3`"
-
-test "Steam's cut is accepted, alone or among other factors, and a typo isn't" with scenarios {
-  with_tool(() => {
-    stdout = """
-      a:1:16: replaced with [revenue]
-      {typo}
-      a:3:35: replaced with [revenue]
-      a:4:22: replaced with [arpu]
-      3 replacements and 1 note in 1 report
-
-      """
-    expect run_on(store + steam_cut + qa_buys, steam_report) == CommandResult { stdout }
-    expect read_file("a") == """
-      show "Steam" = [revenue] * .25
-      show "Typo" = {typed_revenue} * 0.26
-      show "Weighted" = weight * 0.25 * [revenue]
-      show "Each" = 0.25 * [arpu]
-
-      """
-  })
-}
-
-test "accepting a day's share doesn't excuse another constant beside it" with scenarios {
-  with_tool(() => {
-    report = "show \"Weekly\" = 7 * {typed_revenue} / 30\nshow \"Daily\" = {typed_revenue} / 30\n"
-    write_file("metrics", "{store}accept \"A day's share\" = [revenue] / 30\n")
-    write_file("a", report)
-    stdout = """
-      a:1:17: note: this is almost [store_fee], but it has the constant `7` instead of `0.3`
-      a:2:16: replaced with [revenue]
-      1 replacement and 1 note in 1 report{checked}
-      """
-    expect run_command("-c metrics --check a") == CommandResult { exit_code: 3, stdout }
-    expect read_file("a") == report
-  })
-}
-
-test "a list shows where each acceptance applies, and then the unused ones" with scenarios {
-  with_tool(() => {
-    expect run_on(store + steam_cut + qa_buys, steam_report).exit_code == 0
-    stdout = """
-      a:1:16: accepted: Steam takes 25%
-      {typo}
-      a:3:28: accepted: Steam takes 25%
-      metrics:7:1: unused: QA counts test buys
-      0 replacements and 1 note in 1 report{checked}
-      """
-    expect run_command("-c metrics --check --list-accepted a")
-      == CommandResult { exit_code: 3, stdout }
-  })
-}
-
-test "accepting EU revenue doesn't excuse dividing it by all players" with scenarios {
-  with_tool(() => {
-    eu = "sum(amount where region = 'EU' and not is_test and status = 'paid' over last 30 days)"
-    eu_players = "count_distinct(player_id where region = 'EU' over last 30 days)"
-    statements = """
-      accept "EU only" = sum(amount where real and region = 'EU' over last 30 days)
-      accept "EU per player" = sum(amount where real and region = 'EU' over last 30 days) / {eu_players}
-      """
-    report = """
-      let eu = {eu}
-      show "EU" = eu
-      show "Mixed up" = {eu} / {typed_players}
-      show "EU ARPU" = {eu} / {eu_players}
-      show "EU players" = {eu_players}
-      show "US" = {eu.replace("EU", "US")}
-      show "Steam" = {typed_revenue} * 0.25
-      """
-    stdout = """
-      a:1:10: accepted: EU only
-      a:3:19: note: this is almost [arpu], but it has the extra filter `region = 'EU'`
-      a:4:18: accepted: EU per player
-      a:5:21: note: this is almost [players], but it has the extra filter `region = 'EU'`
-      a:6:13: note: this is almost [revenue], but it has the extra filter `region = 'US'`
-      a:7:16: accepted: Steam takes 25%
-      a:7:16: replaced with [revenue]
-      1 replacement and 3 notes in 1 report
-
-      """
-    write_file("metrics", store + steam_cut + statements)
-    write_file("a", report)
-    expect run_command("-c metrics --list-accepted a") == CommandResult { stdout }
-    expect read_file("a") == report.replace(typed_revenue, "[revenue]")
-  })
-}
-
-test "a statement is unused unless some report gave it a line, and a check still passes"
-    with scenarios {
-  with_tool(() => {
-    write_file(
-      "metrics",
-      "accept 'It''s \u{1b}' = f(1)\n  accept \"\u{7}\" = f(1)\naccept 'B' = f(2)",
-    )
-    write_file("a", "let a = f(1)")
-    write_file("b", "let b = f(2)")
-    stdout = """
-      a:1:9: accepted: It's \u{fffd}
-      b:1:9: accepted: B
-      metrics:2:3: unused: \u{fffd}
-      0 replacements and 0 notes in 2 reports{checked}
-      """
-    expect run_command("-c metrics --check --list-accepted a b") == CommandResult { stdout }
-  })
-}
-
-test "a report that couldn't be saved gives no statement a line" with scenarios {
-  with_tool(() => {
-    write_file("metrics", store + steam_cut)
-    write_file("a", steam_report)
-    set_mode("a", 0o444)
-    expect run_command("-c metrics --list-accepted a").stdout
-      == "metrics:6:1: unused: Steam takes 25%\n0 replacements and 0 notes in 0 reports\n"
   })
 }
 

@@ -2,55 +2,10 @@
 // with the program.
 import random { Rng }
 import ./catalog
-import ./rewrite { Rewritten }
+import ./rewrite
 import ./testing/drawn { Sample, acceptances, crowded_row, rewritten, sample }
 import ./testing/reference { comments }
-import ./testing/samples { chain_kinds, invent, pick, typed }
-
-// Where the findings are, and for which metrics. A note's wording follows the catalog's terms.
-fn Rewritten.outline(self) -> List<Text> {
-  @findings.map(finding => "{finding.at} {finding.metric} {finding.is_note()}")
-}
-
-test "with acceptances, values stay, a second run changes nothing, and `in` holds" (seed: u64) {
-  var rng = random.new(seed)
-  for kind in chain_kinds {
-    var metrics = "", report = "title 'A'\n", formulas = List<Text>()
-    for n in 0..4 {
-      metrics.add("metric m{n} = {crowded_row(edit rng, kind, 2 + n % 2, [])}\n")
-      formulas.push(crowded_row(edit rng, kind, 2 + n / 2, ["[m0]"]))
-    }
-
-    for size in 3..9 {
-      extra = crowded_row(edit rng, kind, size - 1, ["[m0]"])
-      report.add("show 'y' = {pick(edit rng, formulas)} {samples.operator(kind, false)} {extra}\n")
-    }
-
-    accepting = metrics + acceptances(metrics, formulas, "in 'A'")
-    after = rewritten(accepting, report).text
-    expect reference.values(metrics + after.replace("title 'A'", ""))
-      == reference.values(metrics + report.replace("title 'A'", ""))
-    expect rewritten(accepting, after).text == after
-
-    other = report.replace("title 'A'", "title 'a'")
-    expect rewritten(accepting, other).outline() == rewritten(metrics, other).outline()
-    expect rewritten(accepting, other).applied.is_empty()
-  }
-}
-
-test "accepting all of a formula leaves no note, however it's retyped" (seed: u64) {
-  var rng = random.new(seed)
-  Sample { metrics, ideas, .. } = sample(edit rng)
-  for _ in 0..5 {
-    idea = invent(edit rng, 2, ideas)
-    accepting = metrics + acceptances(metrics, [typed(edit rng, idea)])
-    report = "show 'x' = {typed(edit rng, idea)}"
-    after = rewritten(accepting, report)
-    expect not after.findings.any(finding => finding.is_note())
-    expect reference.values(metrics + after.text) == reference.values(metrics + report)
-    expect rewritten(accepting, after.text).findings.is_empty()
-  }
-}
+import ./testing/samples { chain_kinds, pick }
 
 test "damaged input is rewritten or refused, and never crashes" (
   seed: u64,

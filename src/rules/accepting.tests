@@ -1,4 +1,15 @@
-import ./testing/runs { Metrics }
+// Rule 10: an acceptance hides just what was accepted, and `--list-accepted` says where it applies.
+import random
+import server/scenarios { CommandResult, read_file, run_command, write_file }
+import /src/catalog
+import /src/main { checked, run_on, set_mode, store, typed_players, with_tool }
+import /src/rewrite { Rewritten }
+import /src/syntax { Chain }
+import /src/testing/drawn { Sample, acceptances, crowded_row, rewritten, sample }
+import /src/testing/matches { invent_accepted, invent_metrics, invent_terms, statements }
+import /src/testing/reference
+import /src/testing/runs { Metrics }
+import /src/testing/samples { chain_kinds, invent, pick, typed }
 
 const with_fees = Metrics {
   source: """
@@ -236,4 +247,259 @@ test "the first statement that covers the report gives the reason" {
   expect with_fees.run(formula, statements).listed == "<Steam>{formula}"
   expect with_fees.run_report("title 'QA' let a = {formula}", statements).listed
     == "title 'QA' let a = <QA>{formula}"
+}
+
+const steam_cut = "accept \"Steam takes 25%\" = 0.25 * [revenue]\n"
+const typed_revenue = "sum(amount where not is_test and status = 'paid' over last 30 days)"
+
+test "accepting a copy of a metric makes a bad catalog" with scenarios {
+  with_tool(() => {
+    report = "show \"Sales\" = {typed_revenue}\n"
+    expect run_on("{store}{steam_cut}metric steam_fee = [revenue] * .25\n", report)
+      == CommandResult {
+        exit_code: 2,
+        stderr: "submetric: metrics:6:1: this is a copy of [steam_fee], so it can't be accepted\n",
+      }
+
+    expect read_file("a") == report
+  })
+}
+
+const qa_buys = `accept "QA counts test buys" in "QA", "Load test" = sum(amount where status = 'paid' over last 30 days)`
+
+test "an acceptance with titles leaves the other reports their notes" with scenarios {
+  with_tool(() => {
+    sales = "show \"Sales\" = sum(amount where status = 'paid' over last 30 days)\n"
+    write_file("metrics", store + qa_buys)
+    write_file("a", "title 'Load test'\n{sales}")
+    write_file("b", "title \"qa\"\n{sales}")
+    write_file("c", sales)
+    write_file("d", "{sales}title \"QA\"\n")
+    note = "note: this is almost [revenue], but it lacks the filter `not is_test`"
+    expect run_command("-c metrics --check a b c d") == CommandResult {
+      exit_code: 3,
+      stdout: "b:2:16: {note}\nc:1:16: {note}\n0 replacements and 2 notes in 4 reports{checked}",
+    }
+
+    expect run_command("-c metrics --check a d")
+      == CommandResult { stdout: "0 replacements and 0 notes in 2 reports{checked}" }
+  })
+}
+
+const steam_report = """
+  show "Steam" = {typed_revenue} * .25
+  show "Typo" = {typed_revenue} * 0.26
+  show "Weighted" = weight * 0.25 * {typed_revenue}
+  show "Each" = 0.25 * {typed_revenue} / {typed_players}
+
+  """
+
+const typo =
+  "a:2:15: note: this is almost [store_fee], but it has the constant `0.26` instead of `0.3`"
+
+test "Steam's cut is accepted, alone or among other factors, and a typo isn't" with scenarios {
+  with_tool(() => {
+    stdout = """
+      a:1:16: replaced with [revenue]
+      {typo}
+      a:3:35: replaced with [revenue]
+      a:4:22: replaced with [arpu]
+      3 replacements and 1 note in 1 report
+
+      """
+    expect run_on(store + steam_cut + qa_buys, steam_report) == CommandResult { stdout }
+    expect read_file("a") == """
+      show "Steam" = [revenue] * .25
+      show "Typo" = {typed_revenue} * 0.26
+      show "Weighted" = weight * 0.25 * [revenue]
+      show "Each" = 0.25 * [arpu]
+
+      """
+  })
+}
+
+test "accepting a day's share doesn't excuse another constant beside it" with scenarios {
+  with_tool(() => {
+    report = "show \"Weekly\" = 7 * {typed_revenue} / 30\nshow \"Daily\" = {typed_revenue} / 30\n"
+    write_file("metrics", "{store}accept \"A day's share\" = [revenue] / 30\n")
+    write_file("a", report)
+    stdout = """
+      a:1:17: note: this is almost [store_fee], but it has the constant `7` instead of `0.3`
+      a:2:16: replaced with [revenue]
+      1 replacement and 1 note in 1 report{checked}
+      """
+    expect run_command("-c metrics --check a") == CommandResult { exit_code: 3, stdout }
+    expect read_file("a") == report
+  })
+}
+
+test "a list shows where each acceptance applies, and then the unused ones" with scenarios {
+  with_tool(() => {
+    expect run_on(store + steam_cut + qa_buys, steam_report).exit_code == 0
+    stdout = """
+      a:1:16: accepted: Steam takes 25%
+      {typo}
+      a:3:28: accepted: Steam takes 25%
+      metrics:7:1: unused: QA counts test buys
+      0 replacements and 1 note in 1 report{checked}
+      """
+    expect run_command("-c metrics --check --list-accepted a")
+      == CommandResult { exit_code: 3, stdout }
+  })
+}
+
+test "accepting EU revenue doesn't excuse dividing it by all players" with scenarios {
+  with_tool(() => {
+    eu = "sum(amount where region = 'EU' and not is_test and status = 'paid' over last 30 days)"
+    eu_count = "count_distinct(player_id where region = 'EU' over last 30 days)"
+    statements = """
+      accept "EU only" = sum(amount where real and region = 'EU' over last 30 days)
+      accept "EU per player" = sum(amount where real and region = 'EU' over last 30 days) / {eu_count}
+      """
+    report = """
+      let eu = {eu}
+      show "EU" = eu
+      show "Mixed up" = {eu} / {typed_players}
+      show "EU ARPU" = {eu} / {eu_count}
+      show "EU players" = {eu_count}
+      show "US" = {eu.replace("EU", "US")}
+      show "Steam" = {typed_revenue} * 0.25
+      """
+    stdout = """
+      a:1:10: accepted: EU only
+      a:3:19: note: this is almost [arpu], but it has the extra filter `region = 'EU'`
+      a:4:18: accepted: EU per player
+      a:5:21: note: this is almost [players], but it has the extra filter `region = 'EU'`
+      a:6:13: note: this is almost [revenue], but it has the extra filter `region = 'US'`
+      a:7:16: accepted: Steam takes 25%
+      a:7:16: replaced with [revenue]
+      1 replacement and 3 notes in 1 report
+
+      """
+    write_file("metrics", store + steam_cut + statements)
+    write_file("a", report)
+    expect run_command("-c metrics --list-accepted a") == CommandResult { stdout }
+    expect read_file("a") == report.replace(typed_revenue, "[revenue]")
+  })
+}
+
+test "a statement is unused unless some report gave it a line, and a check still passes"
+    with scenarios {
+  with_tool(() => {
+    write_file(
+      "metrics",
+      "accept 'It''s \u{1b}' = f(1)\n  accept \"\u{7}\" = f(1)\naccept 'B' = f(2)",
+    )
+    write_file("a", "let a = f(1)")
+    write_file("b", "let b = f(2)")
+    stdout = """
+      a:1:9: accepted: It's \u{fffd}
+      b:1:9: accepted: B
+      metrics:2:3: unused: \u{fffd}
+      0 replacements and 0 notes in 2 reports{checked}
+      """
+    expect run_command("-c metrics --check --list-accepted a b") == CommandResult { stdout }
+  })
+}
+
+test "a report that couldn't be saved gives no statement a line" with scenarios {
+  with_tool(() => {
+    write_file("metrics", store + steam_cut)
+    write_file("a", steam_report)
+    set_mode("a", 0o444)
+    expect run_command("-c metrics --list-accepted a").stdout
+      == "metrics:6:1: unused: Steam takes 25%\n0 replacements and 0 notes in 0 reports\n"
+  })
+}
+
+// Where the findings are, and for which metrics. A note's wording follows the catalog's terms.
+fn Rewritten.outline(self) -> List<Text> {
+  @findings.map(finding => "{finding.at} {finding.metric} {finding.is_note()}")
+}
+
+test "with acceptances, values stay, a second run changes nothing, and `in` holds" (seed: u64) {
+  var rng = random.new(seed)
+  for kind in chain_kinds {
+    var metrics = "", report = "title 'A'\n", formulas = List<Text>()
+    for n in 0..4 {
+      metrics.add("metric m{n} = {crowded_row(edit rng, kind, 2 + n % 2, [])}\n")
+      formulas.push(crowded_row(edit rng, kind, 2 + n / 2, ["[m0]"]))
+    }
+
+    for size in 3..9 {
+      extra = crowded_row(edit rng, kind, size - 1, ["[m0]"])
+      report.add("show 'y' = {pick(edit rng, formulas)} {samples.operator(kind, false)} {extra}\n")
+    }
+
+    accepting = metrics + acceptances(metrics, formulas, "in 'A'")
+    after = rewritten(accepting, report).text
+    expect reference.values(metrics + after.replace("title 'A'", ""))
+      == reference.values(metrics + report.replace("title 'A'", ""))
+    expect rewritten(accepting, after).text == after
+
+    other = report.replace("title 'A'", "title 'a'")
+    expect rewritten(accepting, other).outline() == rewritten(metrics, other).outline()
+    expect rewritten(accepting, other).applied.is_empty()
+  }
+}
+
+test "accepting all of a formula leaves no note, however it's retyped" (seed: u64) {
+  var rng = random.new(seed)
+  Sample { metrics, ideas, .. } = sample(edit rng)
+  for _ in 0..5 {
+    idea = invent(edit rng, 2, ideas)
+    accepting = metrics + acceptances(metrics, [typed(edit rng, idea)])
+    report = "show 'x' = {typed(edit rng, idea)}"
+    after = rewritten(accepting, report)
+    expect not after.findings.any(finding => finding.is_note())
+    expect reference.values(metrics + after.text) == reference.values(metrics + report)
+    expect rewritten(accepting, after.text).findings.is_empty()
+  }
+}
+
+test "an acceptance hides just the near misses within it, unless a copy splits it" (seed: u64) {
+  var rng = random.new(seed)
+  for chain in Chain.all {
+    operator = " {chain.operator} "
+    metrics = invent_metrics(edit rng)
+    for _ in 0..5 {
+      terms = invent_terms(edit rng, rng.between(3, 8))
+      source = "show 'it' = {(terms.map(term => term.text()) + ["x", "y"]).join(operator)}"
+      copies = metrics.filter(each => each.is_in(source))
+      near_misses = metrics.flat_map(each => each.near_misses()).filter(each => each.is_in(source))
+      accepted = invent_accepted(edit rng, terms, metrics, near_misses)
+      official = catalog.parse(
+        statements("metric _", metrics, operator) + statements("accept '_'", accepted, operator)
+      )
+      after = rewrite.rewrite(official, source)
+      expect rewrite.rewrite(official, after.text).text == after.text
+
+      named = copies.filter(each => after.text.contains("[{each.metric}]"))
+      noted = near_misses.filter(each => after.findings.any(finding => each.is_noted_by(finding)))
+      applying = accepted.filter(each => not named.any(exact => each.splits(exact)))
+      for exact in copies {
+        expect named.any(other => other.beats(exact)) or noted.any(near => near.holds(exact))
+      }
+
+      for near in near_misses {
+        if applying.any(each => each.holds(near)) {
+          expect not noted.has(near)
+        } else if not copies.any(exact => near.splits(exact)) {
+          expect (named + noted).any(other => other.beats(near))
+          if noted.has(near) { expect near.is_in(after.text) }
+        }
+      }
+
+      // Of two that are the same, it's the first that's listed.
+      listed = applying.filter(
+        each => not noted.any(near => near.holds(each))
+          and not applying.any(
+            other => other.holds(each)
+              and (other.terms.size > each.terms.size or other.metric < each.metric)
+          )
+      )
+      expect after.applied.map(each => accepted[each.statement].metric).sorted()
+        == listed.map(each => each.metric)
+    }
+  }
 }
