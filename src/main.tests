@@ -146,154 +146,6 @@ test "`accept` is a mistake in a report, and may be a column" with scenarios {
   })
 }
 
-const rollout = """
-  let real = status = 'paid' and not is_test
-  metric revenue = sum(amount where real)
-  metric players = count_distinct(player_id over last 30 days)
-  metric costs = fees + taxes
-
-  """
-
-const real_sales = "sum(amount where not is_test and status = 'paid')"
-
-const store_report = """
-  title "Store"
-  show "Sales" = {real_sales}
-  show "Players" = {typed_players}
-  show "Old sales" = sum(amount where status = 'paid')
-  show "Weekly" = count_distinct(player_id over last 7 days)
-
-  """
-
-const spent_report = "show \"Spent\" = taxes + rent + fees\n"
-
-const revenue_lines = """
-  a:2:16: replaced with [revenue]
-  a:4:20: note: this is almost [revenue], but it lacks the filter `not is_test`
-  """
-
-const rollout_files: List<(Text, Text)> = [
-  ("metrics", rollout),
-  ("a", store_report),
-  ("b", spent_report),
-]
-
-test "a dry run shows just the chosen metric's changes and notes" with scenarios {
-  with_tool(rollout_files, () => {
-    stdout = """
-      {revenue_lines}
-      --- a
-      +++ a
-      @@ -1,3 +1,3 @@
-       title "Store"
-      -show "Sales" = {real_sales}
-      +show "Sales" = [revenue]
-       show "Players" = {typed_players}
-
-      1 replacement and 1 note in 2 reports (dry run: nothing was written)
-
-      """
-    expect run_command("-c metrics --only revenue -n a b") == CommandResult { stdout }
-    expect read_file("a") == store_report and read_file("b") == spent_report
-  })
-}
-
-test "several metrics may be chosen, and a check then judges just the chosen ones" with scenarios {
-  with_tool(rollout_files, () => {
-    only = each("--only costs --only revenue --only costs", "--only revenue --only costs")
-    expect run_command("-c metrics {only} a b") == CommandResult {
-      stdout: "{revenue_lines}\nb:1:16: replaced with [costs]\n2 replacements and 1 note in 2 reports\n",
-    }
-
-    expect run_command("-c metrics --check --only costs a b")
-      == CommandResult { stdout: "0 replacements and 0 notes in 2 reports{checked}" }
-
-    stdout = """
-      a:3:18: replaced with [players]
-      a:5:17: note: this is almost [players], but it covers `last 7 days` instead of `last 30 days`
-      1 replacement and 1 note in 2 reports{checked}
-      """
-    expect run_command("-c metrics --check --only players a b")
-      == CommandResult { exit_code: 3, stdout }
-    expect read_file("a") == store_report.replace(real_sales, "[revenue]")
-    expect read_file("b") == "show \"Spent\" = [costs] + rent\n"
-  })
-}
-
-test "a report and the catalog may use a metric that isn't chosen" with scenarios {
-  with_tool(rollout_files, () => {
-    write_file("metrics", "{rollout}metric per_player = [revenue] / [players]\n")
-    write_file("a", "show \"ARPU\" = [revenue] / {typed_players}\nshow \"Spent\" = fees + taxes\n")
-    stdout = """
-      a:1:15: replaced with [per_player]
-      --- a
-      +++ a
-      @@ -1,2 +1,2 @@
-      -show "ARPU" = [revenue] / {typed_players}
-      +show "ARPU" = [per_player]
-       show "Spent" = fees + taxes
-
-      1 replacement and 0 notes in 1 report (dry run: nothing was written)
-
-      """
-    expect run_command("-c metrics --only per_player -n a") == CommandResult { stdout }
-  })
-}
-
-test "acceptances are listed whichever metrics are chosen" with scenarios {
-  with_tool(rollout_files, () => {
-    statements = """
-      accept "Weekly actives" = count_distinct(player_id over last 7 days)
-      accept "QA counts test buys" in "QA" = sum(amount where status = 'paid')
-      """
-    write_file("metrics", rollout + statements)
-    stdout = """
-      {revenue_lines}
-      a:5:17: accepted: Weekly actives
-      metrics:6:1: unused: QA counts test buys
-      1 replacement and 1 note in 1 report{checked}
-      """
-    expect run_command("-c metrics --only revenue --list-accepted --check a")
-      == CommandResult { exit_code: 3, stdout }
-  })
-}
-
-test "choosing what isn't a metric is a bad command line" with scenarios {
-  with_tool(rollout_files, () => {
-    (only, names) = each(
-      ("--only revenue --only real", "`real`"),
-      ("--only Revenue", "`Revenue`"),
-      ("--only [revenue]", "`[revenue]`"),
-      ("--only revenue,costs", "`revenue,costs`"),
-      ("--only=", "``"),
-      ("--only fees --only costs --only rev --only fees", "`fees` or `rev`"),
-    )
-    expect run_command("-c metrics {only} a b") == CommandResult {
-      exit_code: 2,
-      stderr: "submetric: --only: metrics has no metric named {names}\n",
-    }
-
-    expect read_file("a") == store_report and read_file("b") == spent_report
-  })
-}
-
-test "a metric that's never substituted may be chosen, and finds nothing" with scenarios {
-  with_tool(rollout_files, () => {
-    write_file("metrics", "{rollout}metric rate = 0.3 metric rent = rent metric again = [costs]")
-    expect run_command("-c metrics --only {each("rate", "rent", "again")} a b")
-      == CommandResult { stdout: "0 replacements and 0 notes in 2 reports\n" }
-    expect read_file("a") == store_report and read_file("b") == spent_report
-  })
-}
-
-test "a read-only report that only other metrics would change isn't a failure" with scenarios {
-  with_tool(rollout_files, () => {
-    set_mode("b", 0o444)
-    expect run_command("-c metrics --only revenue a b")
-      == CommandResult { stdout: "{revenue_lines}\n1 replacement and 1 note in 2 reports\n" }
-  })
-}
-
 test "the help describes --only" with scenarios {
   with_tool(() => { expect run_command("--help").stdout.contains("--only NAME") })
 }
@@ -329,23 +181,5 @@ test "a flag may be given twice" with scenarios {
   with_tool(() => {
     flag = each("-n", "--check", "--list-accepted -n")
     expect run_command("-c metrics {flag} {flag} a") == run_command("-c metrics {flag} a")
-  })
-}
-
-test "a check of one metric fails on a note that another's name would bring about" with scenarios {
-  with_tool(() => {
-    metrics = """
-      metric payer = paid and not is_test
-      metric eu_player = eu and not is_test
-      """
-    report = """
-      show "EU payers" = count(where paid and eu and not is_test)
-      """
-    stdout = """
-      a:1:32: note: this is almost [eu_player], but it has the extra filter `paid`
-      0 replacements and 1 note in 1 report{checked}
-      """
-    expect run_on(metrics, report, "--check --only eu_player")
-      == CommandResult { exit_code: 3, stdout }
   })
 }

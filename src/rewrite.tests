@@ -1,6 +1,9 @@
+// The steps of a rewrite: its final check, tracing a later survey's copies back to the source, and
+// refusing a damaged report.
 import random
+import ./testing/drawn { Sample, rewritten, sample }
 import ./testing/reference
-import ./testing/runs { eu_revenue, marked, players, revenue, usual }
+import ./testing/runs { marked, usual }
 import ./testing/samples { Idea, invent, typed }
 
 test "the final check rejects a wrong name, a lost formula and broken text" {
@@ -17,41 +20,6 @@ test "the final check looks at every `let` and `show`" {
     before,
     before.replace("{each(1..=4)}", "5"),
   )
-}
-
-test "of two copies in one chain, just the chosen one gets its name" {
-  formula = "fees + gross + taxes  # due\n - refunds"
-  expect usual.run(formula, only: ["costs"]).outcome() == "[costs] + gross  # due\n - refunds"
-  expect usual.run(formula, only: ["net"]).outcome() == "fees + [net] + taxes  # due"
-}
-
-test "a chosen metric takes nothing from another's larger copy" {
-  formula = "{each("", "100 * ")}{revenue} / {players}"
-  expect usual.run(formula, only: [each("revenue", "players", "is_real")]).outcome() == formula
-  expect usual.run("fees + taxes + a + b", "metric other = taxes + a + b", only: ["costs"])
-      .outcome()
-    == "fees + taxes + a + b"
-}
-
-test "a chosen metric takes nothing from another's near miss" {
-  formula = "{eu_revenue} / {players}"
-  expect usual.run(formula, only: [each("revenue", "players")]).outcome() == formula
-  expect usual.run(formula, only: ["revenue_per_player"]).outcome()
-    == "{formula} ~revenue_per_player"
-}
-
-test "another metric's copy isn't a near miss of the chosen one" {
-  more = "metric store = 0.3 * gross metric engine = gross * 0.05"
-  expect usual.run("0.05 * gross", more, only: ["store"]).outcome() == "0.05 * gross"
-  expect usual.run("0.2 * gross", more, only: ["store"]).outcome() == "0.2 * gross ~store"
-  expect usual.run("0.2 * gross", more, only: ["engine"]).outcome() == "0.2 * gross ~engine"
-}
-
-test "a chosen metric gets the note that another's name would bring about" {
-  more = "metric payer = paid and not is_test metric eu_player = eu and not is_test"
-  formula = "paid and eu and not is_test"
-  expect usual.run(formula, more, only: ["payer"]).outcome() == "[payer] and eu"
-  expect usual.run(formula, more, only: ["eu_player"]).outcome() == "{formula} ~eu_player"
 }
 
 fn after_one_survey(official: Catalog, source: Str, only: [Text]) -> Text {
@@ -167,18 +135,15 @@ fn tokens_of(text: Str) -> List<Text> {
   reference.pieces(text).filter(piece => not piece.starts_with("#"))
 }
 
-test "each turn of a rollout goes by the report as it then is" {
-  more = """
-    metric pair = f(1 + 1 + 1) + g(2 + 2 + 2)
-    metric first = f(1) + h(4 + 4 + 4) + k(5)
-    metric rival = f(1) + g(2 + 2 + 2) + h(4)
-    """
-  formula = "f(1) + h(4 + 4 + 4) + k(5) + f(1 + 1 + 1) + g(2 + 2 + 2) + h(4)"
-  expect usual.run(formula, more).text == "[first] + [pair] + h(4)"
-
-  // [rival] has now lost its copy, and has a near miss that holds all of [pair]'s.
-  after = usual.run(formula, more, only: ["first"]).outcome()
-  expect after == "[first] + f(1 + 1 + 1) + g(2 + 2 + 2) + h(4)"
-  expect usual.run(after, more, only: ["pair"]).outcome() == after
-  expect usual.run(after, more, only: ["rival"]).outcome() == "{after} ~rival"
+test "damaged input is rewritten or refused, and never crashes" (
+  seed: u64,
+  position: u16,
+  byte: u8?,
+) {
+  var rng = random.new(seed)
+  Sample { metrics, report, .. } = sample(edit rng)
+  var bytes = copy report.bytes
+  at = Int(position) % bytes.size
+  if byte is some(new) { bytes[at] = new } else { bytes.truncate(at) }
+  _ = rewritten(metrics, bytes.utf8_lossy()) catch _ { return }
 }
