@@ -111,7 +111,7 @@ pub fn without_redundant(offers: [Offer], positions: [Size]) -> List<Size> {
   needed
 }
 
-// Returns the offers that remain once `wanted` has been taken from them as often as it's found.
+// Takes `wanted` from the offers in `rest` as often as it's found, and returns those that remain.
 pub fn left_over(chain: Chain, wanted: Part, take rest: List<Offer>) -> List<Offer> {
   while find(chain, wanted, rest) is some(positions) {
     // All that are written alike go at once, so that a long chain isn't searched again for each.

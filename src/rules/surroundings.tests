@@ -2,7 +2,6 @@
 // and knows every byte that the report should end up with.
 import random { Rng }
 import /src/catalog
-import /src/main { named }
 import /src/rewrite
 import /src/testing/reference
 import /src/testing/runs { usual }
