@@ -83,10 +83,15 @@ pub fn Variant.find(
   offers: [Offer],
   look_among: fn([Offer]) -> List<Size>?,
 ) -> List<Size>? {
-  if @reshaped is none { return look_among(offers) }
+  // The two exceptions below don't apply to a swap. They're rare, and copying the offers is slow.
+  own = pattern.part.terms
+  if @reshaped is none
+      or not offers.any(offer => offer.part.terms.has_all(own) or offer.may_drop_sign) {
+    return look_among(offers)
+  }
 
   // In `100 * [m]`, the name is there already.
-  var usable = offers.filter(offer => not offer.part.terms.has_all(pattern.part.terms))
+  var usable = offers.filter(offer => not offer.part.terms.has_all(own))
   if look_among(usable) is some(positions) { return positions }
 
   // In `x - a / b * 100`, the minus sign needn't be the quotient's.
